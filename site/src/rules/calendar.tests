@@ -1,4 +1,4 @@
-fn date(text: Str) -> Date { Date.parse(text) else panic("not a date") }
+import ./helpers { date }
 
 expect clock(545) == "9:05"
 expect hours(705, 810) == "11:45–13:30"
