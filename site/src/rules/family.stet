@@ -1,0 +1,181 @@
+// Everything that a parent enters. The groups, the pickups and the lists are all worked out from
+// it.
+import json { Json }
+import time { Date }
+import ./calendar { Day, Minute, age_on }
+import ./groups { Age, Group, place_child }
+import ./skills { Answers }
+
+// The search for a rota tries sets of pickups, and each further child doubles their number.
+pub const max_children = 8
+
+pub type ChildId = distinct Int
+pub type AdultId = distinct Int
+
+pub table Part | label: Str         | euros: Int {
+  morning      | "Morning lesson"   | 45
+  lunch        | "Lunch club"       | 22
+  afternoon    | "Afternoon lesson" | 38
+}
+
+pub data Child {
+  key id: ChildId,
+  name: Text = "",
+  born: Date? = none,
+  answers: Answers = Answers {},
+  booked: Set<(Day, Part)> = Set(),
+  notes: Text = "",
+}
+
+pub fn Child.title(self) -> Text {
+  if @name.is_blank() { "Unnamed child" } else { @name.trim() }
+}
+
+// It's the age on the week's Monday that counts, so a birthday never moves a child in midweek.
+pub fn Child.age(self, week: Date) -> Int? { age_on(week, try @born) }
+
+// Returns none if the child has no date of birth, or is too young or too old for the club.
+pub fn Child.group(self, week: Date) -> Group? { place_child(try Age.of(try @age(week)), @answers) }
+
+pub fn Child.has_booked(self, day: Day, part: Part) -> Bool { @booked.has((day, part)) }
+
+pub fn Child.book(edit self, day: Day, part: Part, is_wanted: Bool) {
+  if is_wanted { @booked.add((day, part)) } else { @booked.swap_remove((day, part)) }
+}
+
+pub fn Child.days_booked(self, part: Part) -> Int { Day.all.count(day => @has_booked(day, part)) }
+
+pub fn Child.euros(self) -> Int { Part.all.sum(part => @days_booked(part) * part.euros) }
+
+// Every pickup falls between these times.
+pub const earliest_free = 11 * 60
+pub const latest_free = 17 * 60
+
+// Some hours in which an adult can be at a meeting point. They include `from` but not `to`.
+pub data FreeTime { days: Set<Day>, from: Minute, to: Minute } where from <= to
+
+pub fn FreeTime.all_week() -> FreeTime {
+  FreeTime { days: Set.of(Day.all), from: earliest_free, to: latest_free }
+}
+
+pub data Adult {
+  key id: AdultId,
+  name: Text = "",
+  phone: Text = "",
+  approved_for: Set<ChildId> = Set(),
+  free: List<FreeTime> = [],
+}
+
+pub fn Adult.title(self) -> Text {
+  if @name.is_blank() { "Unnamed adult" } else { @name.trim() }
+}
+
+pub fn Adult.approve(edit self, child: ChildId, is_approved: Bool) {
+  if is_approved { @approved_for.add(child) } else { @approved_for.swap_remove(child) }
+}
+
+pub fn Adult.is_free_at(self, day: Day, minute: Int) -> Bool {
+  @free.any(time => time.days.has(day) and time.from <= minute < time.to)
+}
+
+// Free times that touch or overlap count as one.
+pub fn Adult.is_free(self, day: Day, from: Minute, to: Minute) -> Bool {
+  claim result == every minute in from..to { @is_free_at(day, minute) }
+
+  for minute in from..to {
+    if not @is_free_at(day, minute) { return false }
+  }
+
+  true
+}
+
+// Names one session of the week, and the pickup that may follow it.
+pub data Slot { child: ChildId, day: Day, part: Part }
+
+// The parent's own choice of who makes a pickup.
+pub data Request { slot: Slot, adult: AdultId }
+
+// The adults are in the order in which they're asked, and the newest request comes first.
+pub data Family {
+  week: Date,
+  children: List<Child> = [],
+  adults: List<Adult> = [],
+  requests: List<Request> = [],
+  next_id: Int = 1,
+}
+  where children.size <= max_children
+    and are_distinct_and_below(children.map(child => Int(child.id)), next_id)
+    and are_distinct_and_below(adults.map(adult => Int(adult.id)), next_id)
+
+pub Family is Json
+
+// No id is used twice, so an approval can't pass from one child to another.
+fn are_distinct_and_below(ids: [Int], limit: Int) -> Bool {
+  Set.of(ids).size == ids.size and ids.all(id => id < limit)
+}
+
+pub fn Family.is_empty(self) -> Bool { @children.is_empty() and @adults.is_empty() }
+
+pub fn Family.date_of(self, day: Day) -> Date { @week.plus_days(Int(day)) else @week }
+
+pub fn Family.euros(self) -> Int { @children.sum(child => child.euros()) }
+
+pub fn Family.child(self, id: ChildId) -> read Child? { @children.first_where(it => it.id == id) }
+
+pub fn Family.adult(self, id: AdultId) -> read Adult? { @adults.first_where(it => it.id == id) }
+
+pub fn Family.name_of(self, id: ChildId) -> Text { @child(id)?.title() else "A child" }
+
+// Returns none if the form is full.
+pub fn Family.add_child(edit self) -> ChildId? {
+  if @children.size == max_children { return none }
+
+  id = ChildId(@next_id)
+  @next_id += 1
+  @children.push(Child { id })
+
+  // allow(slow-guard): A family has only a few ids to check.
+  id
+}
+
+// A new adult may collect nobody until the parent says so.
+pub fn Family.add_adult(edit self) -> AdultId {
+  id = AdultId(@next_id)
+  @next_id += 1
+  @adults.push(Adult { id, free: [FreeTime.all_week()] })
+
+  // allow(slow-guard): A family has only a few ids to check.
+  id
+}
+
+// Does nothing if the child has gone, as when another tab has removed them.
+pub fn Family.change_child(edit self, id: ChildId, change: fn(edit Child)) {
+  if @children.find_where(it => it.id == id) is some(at) { change(edit @children[at]) }
+}
+
+pub fn Family.change_adult(edit self, id: AdultId, change: fn(edit Adult)) {
+  if @adults.find_where(it => it.id == id) is some(at) { change(edit @adults[at]) }
+}
+
+pub fn Family.remove_child(edit self, id: ChildId) {
+  @children.retain(child => child.id != id)
+  @requests.retain(request => request.slot.child != id)
+  for edit adult in @adults { adult.approve(id, false) }
+}
+
+pub fn Family.remove_adult(edit self, id: AdultId) {
+  @adults.retain(adult => adult.id != id)
+
+  // allow(slow-guard): A family has only a few ids to check.
+  @requests.retain(request => request.adult != id)
+}
+
+pub fn Family.requested(self, slot: Slot) -> AdultId? {
+  @requests.first_where(request => request.slot == slot)?.adult
+}
+
+// With none, the choice goes back to the form.
+pub fn Family.request(edit self, slot: Slot, adult: AdultId?) {
+  @requests.retain(request => request.slot != slot)
+  if adult is some(id) { @requests.insert(0, Request { slot, adult: id }) }
+}

@@ -1,0 +1,66 @@
+import json
+import ./helpers { answers, date }
+
+fn new_family() -> Family { Family { week: date("2027-02-08") } }
+
+test "a child is placed by their age on the Monday, if it's from 3 to 14" {
+  births = ["2024-02-09", "2024-02-08", "2021-02-09", "2012-02-09", "2012-02-08", "2030-01-01"]
+  groups = births.map(born => Child { id: ChildId(1), born: date(born) }.group(date("2027-02-08")))
+  expect groups == [none, some(Group.chicks), some(:chicks), some(:bears), none, none]
+}
+
+test "a session that's booked twice is paid for once" {
+  var child = Child { id: ChildId(1) }
+  for day in [Day.monday, :monday, :friday] { child.book(day, :morning, true) }
+  child.book(:monday, :lunch, true)
+  child.book(:tuesday, :afternoon, true)
+  child.book(:friday, :lunch, false)
+  expect child.euros() == 45 + 45 + 22 + 38
+}
+
+test "free times join up where they touch, and only on their own days" {
+  adult = Adult {
+    id: AdultId(1),
+    free: [
+      FreeTime { days: Set.of([Day.monday]), from: 750, to: 840 },
+      FreeTime { days: Set.of([Day.monday, :tuesday]), from: 690, to: 750 },
+    ],
+  }
+
+  expect adult.is_free(:monday, 690, 840)
+  expect not adult.is_free(:monday, 690, 841) and not adult.is_free(:monday, 689, 840)
+  expect not adult.is_free(:tuesday, 705, 795)
+}
+
+test "a child who is added after another is removed inherits no approvals" {
+  var family = new_family()
+  adult = family.add_adult()
+  first = family.add_child() else panic("there's room")
+  family.change_adult(adult, it => it.approve(first, true))
+  family.request(Slot { child: first, day: :monday, part: :morning }, adult)
+  family.remove_child(first)
+
+  expect family.add_child() != first
+  expect family.adults[0].approved_for.is_empty() and family.requests.is_empty()
+}
+
+test "the form holds eight children" {
+  var family = new_family()
+  for _ in 0..8 { expect family.add_child() is not none }
+  expect family.add_child() is none
+}
+
+test "a family reads back as it was saved, unless two children share an id" {
+  var family = new_family()
+  for _ in 0..2 {
+    family.change_child(family.add_child() else panic("there's room"), child => {
+      child.answers = answers("yu n")
+      child.book(:friday, :lunch, true)
+    })
+  }
+
+  _ = family.add_adult()
+  saved = json.encode(family)
+  expect json.try_decode<Family>(saved) == family
+  expect json.try_decode<Family>(saved.replace(`"id":2`, `"id":1`)) is none
+}
