@@ -1,4 +1,7 @@
 import time { Date }
+import ./calendar { Day }
+import ./family { Adult, AdultId, Child, ChildId, Family, FreeTime, Part }
+import ./groups { Group }
 import ./skills { Answer, Answers, Skill }
 
 pub fn date(text: Str) -> Date { Date.parse(text) else panic("not a date") }
@@ -16,4 +19,30 @@ pub fn answers(letters: Str) -> Answers {
   }
 
   given
+}
+
+// Makes a child who belongs in this group, and books the parts on the Monday.
+pub fn child(id: Int, group: Group, parts: [Part]) -> Child {
+  Child {
+    id: ChildId(id),
+    name: "Child {id}",
+    born: date("{2027 - group.band.from}-01-01"),
+    answers: answers("y".repeat(group.stage.needs).pad_end(6, fill: 'n')),
+    booked: Set.of(parts.map(part => (Day.monday, part))),
+  }
+}
+
+// Makes an adult who is free all week.
+pub fn adult(id: Int, approved_for: [Int]) -> Adult {
+  Adult {
+    id: AdultId(id),
+    name: "Adult {id}",
+    phone: "555 01{id}",
+    approved_for: Set.of(approved_for.map(number => ChildId(number))),
+    free: [FreeTime.all_week()],
+  }
+}
+
+pub fn family_of(children: List<Child>, adults: List<Adult>) -> Family {
+  Family { week: date("2027-02-08"), children, adults, next_id: 100 }
 }

@@ -1,0 +1,107 @@
+// Turns a day's bookings into sessions, and finds those that have to end with an adult.
+import time { Date }
+import ./calendar { Day, Minute }
+import ./family { Child, Family, Part, Slot }
+import ./groups { Group }
+import ./resort { Place, walk }
+
+pub data Session { slot: Slot, place: Place, start: Minute, end: Minute } where start < end
+
+// Lunch club lasts from one lesson to the next, since it includes the staff's walks with the child.
+pub fn session_for(slot: Slot, group: Group) -> Session {
+  times = group.timetable()
+  match slot.part {
+    :morning => Session { slot, place: group.place, start: times.opens, end: times.noon }
+    :lunch => Session { slot, place: :clubhouse, start: times.noon, end: times.resumes }
+    :afternoon => Session { slot, place: group.place, start: times.resumes, end: times.closes }
+  }
+}
+
+// A child who has no group yet has no times, and so no sessions.
+fn sessions_of(child: Child, week: Date, day: Day) -> List<Session> {
+  claim every part: Part {
+    if child.has_booked(day, part) and child.group(week) is some(group) {
+      result.has(session_for(Slot { child: child.id, day, part }, group))
+    }
+  }
+
+  group = child.group(week) else return []
+  Part.all
+    .filter(part => child.has_booked(day, part))
+    .map(part => session_for(Slot { child: child.id, day, part }, group))
+}
+
+pub fn sessions_on(family: Family, day: Day) -> List<Session> {
+  claim every child in family.children {
+    every part: Part {
+      if child.has_booked(day, part) and child.group(family.week) is some(group) {
+        result.has(session_for(Slot { child: child.id, day, part }, group))
+      }
+    }
+  }
+
+  family.children.flat_map(child => sessions_of(child, family.week, day))
+}
+
+// Returns the child's next session after this one, whether or not there's a gap before it.
+pub fn Session.next(self, sessions: [Session]) -> Session? {
+  sessions
+    .filter(other => other.slot.child == @slot.child and other.start >= @end)
+    .min_by(other => other.start)
+}
+
+// Whether the club's own staff take the child straight on to another session.
+pub fn Session.runs_on(self, sessions: [Session]) -> Bool {
+  sessions.any(other => other.slot.child == @slot.child and other.start == @end)
+}
+
+// An adult's job at the end of a session. If the child has another lesson later, the adult keeps
+// them over lunch and has them at the same meeting point again by `back_at`.
+pub data Pickup { slot: Slot, place: Place, time: Minute, back_at: Minute? }
+
+pub fn Pickup.ends(self, session: Session) -> Bool {
+  @slot == session.slot and @place == session.place and @time == session.end
+}
+
+// Collecting a child takes a few minutes, so it's no use being free only until the lesson ends.
+pub const handover_minutes = 15
+
+// The adult has to be free from `time` until then.
+pub fn Pickup.done_at(self) -> Minute { @back_at else min(@time + handover_minutes, 1440) }
+
+// The times at which the adult has to be at the meeting point.
+pub fn Pickup.stops(self) -> [Minute; 2] { [@time, @back_at else @time] }
+
+// Whether one adult has time to walk between these two, for the pickups and any returns.
+pub fn Pickup.fits_with(self, other: Pickup) -> Bool {
+  spec minutes = walk(@place, other.place)
+  claim result
+    == ((@time - other.time).abs() >= minutes
+      and (if @back_at is some(back) { (back - other.time).abs() >= minutes })
+      and (if other.back_at is some(back) { (back - @time).abs() >= minutes })
+      and (if @back_at is some(a) and other.back_at is some(b) { (a - b).abs() >= minutes }))
+
+  @stops()
+    .all(mine => other.stops().all(theirs => (mine - theirs).abs() >= walk(@place, other.place)))
+}
+
+fn pickup_after(session: Session, sessions: [Session]) -> Pickup {
+  Pickup {
+    slot: session.slot,
+    place: session.place,
+    time: session.end,
+    back_at: session.next(sessions)?.start,
+  }
+}
+
+// Returns the day's pickups, with the earliest first.
+pub fn pickups_after(sessions: [Session]) -> List<Pickup> {
+  claim every session in sessions {
+    session.runs_on(sessions) or any pickup in result { pickup.ends(session) }
+  }
+
+  sessions
+    .filter(session => not session.runs_on(sessions))
+    .map(session => pickup_after(session, sessions))
+    .sorted_by(pickup => pickup.time)
+}
