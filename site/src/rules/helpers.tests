@@ -46,3 +46,30 @@ pub fn adult(id: Int, approved_for: [Int]) -> Adult {
 pub fn family_of(children: List<Child>, adults: List<Adult>) -> Family {
   Family { week: date("2027-02-08"), children, adults, next_id: 100 }
 }
+
+type Quarter = Int where 0 <= it <= 12
+
+data ChildSketch { group: Group, skips: [Bool; 3] }
+data AdultSketch { is_barred: [Bool; 4], late_by: Quarter, early_by: Quarter }
+
+// A family of four children and three adults, for tests to generate. Its plainest values give a
+// busy Monday, on which the pickups are likely to compete.
+pub data Sketch { children: [ChildSketch; 4], adults: [AdultSketch; 3] }
+
+pub fn Sketch.family(self) -> Family {
+  var family = family_of([], [])
+  for i, drawn in @children {
+    family.children.push(
+      child(i + 1, drawn.group, Part.all.filter(part => not drawn.skips[Int(part)]))
+    )
+  }
+
+  for i, drawn in @adults {
+    var added = adult(10 + i, [1, 2, 3, 4].filter(number => not drawn.is_barred[number - 1]))
+    added.free[0].from += 15 * drawn.late_by
+    added.free[0].to -= 15 * drawn.early_by
+    family.adults.push(added)
+  }
+
+  family
+}
