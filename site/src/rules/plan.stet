@@ -1,7 +1,6 @@
 // One day of a family's week: its sessions, the pickups after them, and who makes each.
 import ./calendar { Day }
 import ./family { Family }
-import ./resort { walk }
 import ./rota { Duty, Rota }
 import ./search
 import ./sessions { Pickup, Session, pickups_after, sessions_on }
@@ -12,15 +11,6 @@ pub fn plan_day(family: Family, day: Day) -> Plan {
   claim result.day == day and result.sessions == sessions_on(family, day)
   claim result.pickups == pickups_after(result.sessions)
   claim every duty in result.rota.duties { family.adults.has(duty.adult) }
-
-  // The rota's rule about walks again, without any of the helpers that the code uses to keep it.
-  claim every a in result.rota.duties {
-    every b in result.rota.duties {
-      if a.adult.id == b.adult.id {
-        (a.pickup.time - b.pickup.time).abs() >= walk(a.pickup.place, b.pickup.place)
-      }
-    }
-  }
 
   sessions = sessions_on(family, day)
   pickups = pickups_after(sessions)

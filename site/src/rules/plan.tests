@@ -1,6 +1,7 @@
 import ./family { Adult, AdultId, ChildId, FreeTime, Part, Slot }
 import ./groups { Group }
 import ./helpers { Sketch, adult, child, family_of }
+import ./resort { walk }
 
 // Lists each of Monday's pickups as the child's number and the adult's, which is 0 for nobody.
 fn collectors(family: Family) -> List<(Int, Int)> {

@@ -1,6 +1,7 @@
 // Who makes each of a day's pickups. Duties can only be added through `assign`, so no rota can
 // break the claims below, whoever proposed it.
 import ./family { Adult, AdultId }
+import ./resort { walk }
 import ./sessions { Pickup }
 
 pub data Duty { adult: Adult, pickup: Pickup }
@@ -10,6 +11,13 @@ pub type Rota { pub readonly duties: List<Duty> }
   claim every duty in @duties { may_collect(duty.adult, duty.pickup) }
   claim every duty in @duties { is_free_for(duty.adult, duty.pickup) }
   // Nobody has two pickups that are closer together than the walk between them.
+  claim every a in @duties {
+    every b in @duties {
+      a.adult.id != b.adult.id
+        or (a.pickup.time - b.pickup.time).abs() >= walk(a.pickup.place, b.pickup.place)
+    }
+  }
+  // The same goes for bringing a child back after lunch.
   claim every a in @duties {
     every b in @duties { a.adult.id != b.adult.id or a.pickup.fits_with(b.pickup) }
   }

@@ -25,6 +25,12 @@ fn sessions_of(child: Child, week: Date, day: Day) -> List<Session> {
     }
   }
 
+  claim every session in result {
+    session.slot.day == day
+      and session.slot.child == child.id
+      and child.has_booked(day, session.slot.part)
+  }
+
   group = child.group(week) else return []
   Part.all
     .filter(part => child.has_booked(day, part))
@@ -37,6 +43,12 @@ pub fn sessions_on(family: Family, day: Day) -> List<Session> {
       if child.has_booked(day, part) and child.group(family.week) is some(group) {
         result.has(session_for(Slot { child: child.id, day, part }, group))
       }
+    }
+  }
+
+  claim every session in result {
+    session.slot.day == day and any child in family.children {
+      child.id == session.slot.child and child.has_booked(day, session.slot.part)
     }
   }
 

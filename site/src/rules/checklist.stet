@@ -1,0 +1,59 @@
+// What a parent still has to do before the registration can be printed.
+import unicode
+import ./calendar { Day }
+import ./family { Adult, AdultId, Child, ChildId, Family }
+import ./plan { Plan }
+
+pub type ChildGap = name | shared_name | birth_date | club_age | answers | sessions
+pub type AdultGap = name | shared_name | phone
+
+pub type Todo =
+  | add_a_child
+  | child(ChildId, ChildGap)
+  | adult(AdultId, AdultGap)
+  | cover(Day, count: Int)
+
+// Conflicting answers aren't among these, since the child has a safe group in the meantime.
+pub fn todos(family: Family, plans: [Plan]) -> List<Todo> {
+  var found = List<Todo>()
+  if family.children.is_empty() { found.push(:add_a_child) }
+  for child in family.children {
+    for gap in child_gaps(child, family) { found.push(:child(child.id, gap)) }
+  }
+
+  for adult in family.adults {
+    for gap in adult_gaps(adult, family) { found.push(:adult(adult.id, gap)) }
+  }
+
+  for plan in plans {
+    open = plan.open().size
+    if open > 0 { found.push(:cover(plan.day, open)) }
+  }
+
+  found
+}
+
+fn child_gaps(child: Child, family: Family) -> List<ChildGap> {
+  ChildGap.all.filter(gap => match gap {
+    :name => child.name.is_blank()
+    :shared_name => is_shared(child.name, family.children.map(it => it.name))
+    :birth_date => child.born is none
+    :club_age => child.born is not none and child.group(family.week) is none
+    :answers => child.answers.unanswered() > 0
+    :sessions => child.booked.is_empty()
+  })
+}
+
+fn adult_gaps(adult: Adult, family: Family) -> List<AdultGap> {
+  AdultGap.all.filter(gap => match gap {
+    :name => adult.name.is_blank()
+    :shared_name => is_shared(adult.name, family.adults.map(it => it.name))
+    :phone => not adult.phone.bytes.any(byte => byte.is_digit())
+  })
+}
+
+// The staff go by the names on the sheet, so two people with one name could be mixed up.
+fn is_shared(name: Str, names: [Text]) -> Bool {
+  key = unicode.name_key(name)
+  not name.is_blank() and names.count(other => unicode.name_key(other) == key) > 1
+}

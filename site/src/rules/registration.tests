@@ -1,0 +1,71 @@
+import ./checklist { Todo }
+import ./family { AdultId, Child, ChildId }
+import ./helpers { Sketch, adult, answers, child, date, family_of }
+
+fn left_to_do(family: Family) -> List<Todo> {
+  found = todos(family, Day.all.map(day => plan_day(family, day)))
+  expect (register(family) is none) == not found.is_empty()
+  found
+}
+
+fn ready() -> Family {
+  family_of([child(1, :foxes, [:morning, :afternoon])], [adult(10, [1])])
+}
+
+test "a finished form is registered, even while its skill answers conflict" {
+  var family = ready()
+  expect left_to_do(family).is_empty()
+  family.children[0].answers = answers("ynyyyy")
+  expect left_to_do(family).is_empty()
+}
+
+test "an empty form, or a blank child, isn't registered" {
+  expect left_to_do(family_of([], [])) == [Todo.add_a_child]
+
+  id = ChildId(1)
+  expect left_to_do(family_of([Child { id }], []))
+    == [Todo.child(id, :name), :child(id, :birth_date), :child(id, :answers), :child(id, :sessions)]
+}
+
+test "a child who is too young holds up the form, though they leave no pickup open" {
+  var family = ready()
+  family.children[0].born = date("2025-01-01")
+  expect left_to_do(family) == [Todo.child(ChildId(1), :club_age)]
+}
+
+test "adults need names that tell them apart, and phone numbers" {
+  var family = ready()
+  family.adults.push(adult(11, []))
+  family.adults[1].name = " ADULT 10"
+  family.adults[1].phone = "ask me"
+  expect left_to_do(family) == [
+    Todo.adult(AdultId(10), :shared_name), :adult(AdultId(11), :shared_name),
+    :adult(AdultId(11), :phone),
+  ]
+}
+
+test "an open pickup on Friday holds up the week" {
+  var family = ready()
+  family.children[0].book(:friday, :morning, true)
+  family.adults[0].free[0].days.swap_remove(:friday)
+  expect left_to_do(family) == [Todo.cover(:friday, 1)]
+}
+
+test "a child is never alone between their first session and their last" (sketch: Sketch) {
+  family = sketch.family()
+  plan = plan_day(family, :monday)
+  for it in family.children {
+    own = plan.sessions.filter(session => session.slot.child == it.id)
+    if plan.open().any(pickup => pickup.slot.child == it.id) { continue }
+    for minute in (own.first() else continue).start..=own[own.size - 1].end by 5 {
+      is_with_adult = plan.rota.duties.any(duty => {
+        duty.pickup.slot.child == it.id
+          and duty.pickup.time <= minute < duty.pickup.done_at()
+          and duty.adult.approved_for.has(it.id)
+          and duty.adult.is_free_at(:monday, minute)
+      })
+
+      expect is_with_adult != own.any(session => session.start <= minute < session.end)
+    }
+  }
+}
