@@ -1,0 +1,76 @@
+// The first step, which has a card for each child.
+import icons { Icon }
+import ../form
+import ../rules/family { Child, max_children }
+import ./people { Bib, color_of }
+
+pub fn add_child() {
+  form.change(it => { _ = it.add_child() })
+  if form.family.children.last() is some(child) { Window.focus("name-{Int(child.id)}") }
+}
+
+pub view Children() {
+  <div class="step" tabindex="-1">
+    <hgroup>
+      <h2>"Who is skiing?"</h2>
+      <p>"Tell us what you’ve seen each child do on skis, and we’ll pick their group."</p>
+    </hgroup>
+    for child in form.family.children { <ChildCard child={child}/> }
+    if form.family.children.size < max_children {
+      <button class="add" on.click={add_child()}><Icon name={icons.plus}/>"Add a child"</button>
+    } else {
+      <p class="muted">"One form holds {max_children} children."</p>
+    }
+  </div>
+}
+
+view ChildCard(child: Child) {
+  <article
+    class="panel kid-{color_of(child.id)}"
+    id="child-{Int(child.id)}"
+    aria-label={child.title()}
+  >
+    <header>
+      <Bib child={child.id}/>
+      <h3>{child.title()}</h3>
+      <button
+        class="ghost small end"
+        aria-label="Remove {child.title()}"
+        on.click={form.change(it => it.remove_child(child.id))}
+      >
+        <Icon name={icons.trash_2}/>"Remove"
+      </button>
+    </header>
+    <Details child={child}/>
+  </article>
+}
+
+view Details(child: Child) {
+  <div class="details">
+    <label>
+      "Child’s name"
+      <input
+        id="name-{Int(child.id)}"
+        autocomplete="off"
+        value={child.name}
+        on.input={form.change_child(child.id, it => it.name = copy value)}
+      />
+    </label>
+    <label>
+      "Date of birth"
+      <input
+        type="date"
+        value={child.born}
+        on.change={form.change_child(child.id, it => it.born = value)}
+      />
+    </label>
+    <label>
+      "Allergies or notes"
+      <input
+        placeholder="Optional"
+        value={child.notes}
+        on.input={form.change_child(child.id, it => it.notes = copy value)}
+      />
+    </label>
+  </div>
+}
