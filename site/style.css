@@ -4,6 +4,7 @@
 
 :root {
   --radius: 10px;
+  --font-size: 15px;
   --font-heading: ui-rounded, "Avenir Next", "Segoe UI", system-ui, sans-serif;
   --snow: #eff5fa;
   --panel: #fff;
@@ -33,6 +34,9 @@ body { background: var(--snow) }
   background: var(--panel);
   box-shadow: var(--lift);
 }
+
+/* The look spaces an article as prose, but these are laid out with gaps. */
+:where(article) :where(h2, h3, h4, p, ul, ol, li, dl) { margin-block: 0 }
 
 .panel > header {
   display: flex;

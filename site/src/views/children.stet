@@ -2,7 +2,9 @@
 import icons { Icon }
 import ../form
 import ../rules/family { Child, max_children }
+import ./pass { Pass }
 import ./people { Bib, color_of }
+import ./questions { Questions }
 
 pub fn add_child() {
   form.change(it => { _ = it.add_child() })
@@ -41,7 +43,13 @@ view ChildCard(child: Child) {
         <Icon name={icons.trash_2}/>"Remove"
       </button>
     </header>
-    <Details child={child}/>
+    <div class="body">
+      <div class="fields">
+        <Details child={child}/>
+        <Questions child={child}/>
+      </div>
+      <Pass child={child}/>
+    </div>
   </article>
 }
 
