@@ -47,8 +47,6 @@ body { background: var(--snow) }
 
 .panel > header h3 { font-size: 1.25rem; min-width: 0; overflow-wrap: anywhere }
 .step { display: grid; grid-template-columns: minmax(0, 1fr); gap: 1.25rem }
-.step > hgroup h2 { font-size: 1.6rem; letter-spacing: -.02em }
-.step > hgroup p { max-width: 46rem; margin-top: .35rem }
 
 button.add {
   justify-content: center;

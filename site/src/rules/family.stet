@@ -43,6 +43,11 @@ pub fn Child.book(edit self, day: Day, part: Part, is_wanted: Bool) {
   if is_wanted { @booked.add((day, part)) } else { @booked.swap_remove((day, part)) }
 }
 
+// Whether there's a gap between the day's two lessons, which an adult has to fill.
+pub fn Child.lunches_out(self, day: Day) -> Bool {
+  @has_booked(day, :morning) and @has_booked(day, :afternoon) and not @has_booked(day, :lunch)
+}
+
 pub fn Child.days_booked(self, part: Part) -> Int { Day.all.count(day => @has_booked(day, part)) }
 
 pub fn Child.euros(self) -> Int { Part.all.sum(part => @days_booked(part) * part.euros) }

@@ -9,7 +9,7 @@ pub fn week_title(monday: Date) -> Text {
 }
 
 pub view Banner() {
-  <header class="banner">
+  <header class="banner" id="top">
     <Mountains/>
     <div class="content">
       <hgroup>

@@ -5,6 +5,7 @@ import ../rules/family { Child, max_children }
 import ./pass { Pass }
 import ./people { Bib, color_of }
 import ./questions { Questions }
+import ./steps { StepTitle }
 
 pub fn add_child() {
   form.change(it => { _ = it.add_child() })
@@ -13,10 +14,9 @@ pub fn add_child() {
 
 pub view Children() {
   <div class="step" tabindex="-1">
-    <hgroup>
-      <h2>"Who is skiing?"</h2>
-      <p>"Tell us what you’ve seen each child do on skis, and we’ll pick their group."</p>
-    </hgroup>
+    <StepTitle title="Who is skiing?">
+      "Tell us what you’ve seen each child do on skis, and we’ll pick their group."
+    </StepTitle>
     for child in form.family.children { <ChildCard child={child}/> }
     if form.family.children.size < max_children {
       <button class="add" on.click={add_child()}><Icon name={icons.plus}/>"Add a child"</button>

@@ -1,0 +1,11 @@
+import json
+import test_tabs { BrowserTab, open_tab }
+import ../rules/family { Family }
+
+// Opens the page with this family already saved.
+pub fn open_with(family: Family, address: Str = "/") -> BrowserTab {
+  tab = open_tab(address)
+  tab.store(:local, "family", json.encode(family))
+  tab.reload()
+  tab
+}
