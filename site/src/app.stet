@@ -1,6 +1,7 @@
 // A family's registration for a week at a children's ski club.
 import site
 import widgets/tabs
+import ./views/adults { Adults }
 import ./views/banner { Banner }
 import ./views/booking { Booking }
 import ./views/children { Children }
@@ -16,6 +17,7 @@ view Page() {
       match steps.current {
         :children => <Children/>
         :sessions => <Booking/>
+        :adults => <Adults/>
       }
     </tabs.Panel>
     <StepButtons/>

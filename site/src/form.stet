@@ -17,6 +17,10 @@ pub live todos = checklist.todos(@family, @plans)
 
 pub fn change(make_change: pure fn(edit Family)) { @store.change(make_change) }
 
+pub fn change_adult(id: AdultId, make_change: pure fn(edit Adult)) {
+  change(it => it.change_adult(id, make_change))
+}
+
 pub fn change_child(id: ChildId, make_change: pure fn(edit Child)) {
   change(it => it.change_child(id, make_change))
 }

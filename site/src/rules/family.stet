@@ -63,6 +63,10 @@ pub fn FreeTime.all_week() -> FreeTime {
   FreeTime { days: Set.of(Day.all), from: earliest_free, to: latest_free }
 }
 
+pub fn FreeTime.set_day(edit self, day: Day, is_free: Bool) {
+  if is_free { @days.add(day) } else { @days.swap_remove(day) }
+}
+
 pub data Adult {
   key id: AdultId,
   name: Text = "",

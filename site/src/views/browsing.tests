@@ -9,3 +9,7 @@ pub fn open_with(family: Family, address: Str = "/") -> BrowserTab {
   tab.reload()
   tab
 }
+
+pub fn saved_family(tab: BrowserTab) -> Family {
+  json.try_decode<Family>(tab.stored(:local, "family") else "") else panic("nothing is saved")
+}

@@ -8,6 +8,7 @@ import ../rules/checklist { Todo }
 pub table Step | label: Str {
   children     | "Children"
   sessions     | "Sessions"
+  adults       | "Adults"
 }
 
 pub live current = Step.from_name(router.query("step") else "") else Step.children
@@ -20,6 +21,7 @@ pub fn open(step: Step) {
 pub fn step_for(todo: Todo) -> Step {
   match todo {
     :child(_, :sessions) => :sessions
+    :adult(_, _) => :adults
     else => :children
   }
 }

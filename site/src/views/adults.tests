@@ -1,0 +1,55 @@
+import test_tabs { BrowserTab, css }
+import ../rules/family { AdultId, ChildId }
+import ../rules/helpers { adult, child, family_of }
+import ./browsing { open_with, saved_family }
+
+with test_tabs
+
+fn open_adults(adults: List<Adult>) -> BrowserTab {
+  children = [child(1, :foxes, [:morning]), child(2, :otters, [:morning])]
+  open_with(family_of(children, adults), address: "/?step=adults")
+}
+
+test "a new adult may collect nobody, and then only the child who is ticked" {
+  tab = open_adults([])
+  tab.click("Add an adult")
+  tab.type("Name, as on their ID", "Ana")
+  expect tab.is_visible("Until you tick a child, Ana can’t collect anyone.")
+  tab.click("Ana may collect Child 2")
+  expect saved_family(tab).adults[0].approved_for == Set.of([ChildId(2)])
+  tab.click("Ana may collect Child 2")
+  expect saved_family(tab).adults[0].approved_for.is_empty()
+}
+
+test "the days and hours that are picked are the ones that count" {
+  tab = open_adults([adult(10, [1])])
+  tab.click("Adult 10, hours 1: Tuesday")
+  tab.type("Adult 10, hours 1: from", "720")
+  tab.type("Adult 10, hours 1: until", "795")
+  expect tab.texts(css(".time strong")) == ["12:00–13:15"]
+
+  saved = saved_family(tab).adults[0]
+  expect saved.is_free(:monday, 720, 795) and not saved.is_free_at(:monday, 795)
+  expect not saved.is_free_at(:monday, 719) and not saved.is_free_at(:tuesday, 730)
+}
+
+test "removing the first hours leaves the second, slider and all" {
+  tab = open_adults([adult(10, [1])])
+  tab.click("Add other hours for Adult 10")
+  expect tab.texts(css(".time strong")) == ["11:00–17:00", "Pick the days"]
+  tab.click("Adult 10, hours 2: Friday")
+  tab.type("Adult 10, hours 2: from", "900")
+  tab.click("Remove Adult 10, hours 1")
+  expect tab.texts(css(".time strong")) == ["15:00–17:00"]
+  expect tab.value("Adult 10, hours 1: from") == "900"
+
+  tab.click("Remove Adult 10, hours 1")
+  expect tab.is_visible("Never free, so we’ll give them no pickups.")
+}
+
+test "the adults can be put in another order" {
+  tab = open_adults([adult(10, [1]), adult(11, [1])])
+  tab.focus(css(".order li:first-child button"))
+  for key in ["space", "right", "space"] { tab.press(key) }
+  expect saved_family(tab).adults.map(it => it.id) == [AdultId(11), AdultId(10)]
+}

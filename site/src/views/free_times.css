@@ -1,0 +1,27 @@
+.times { display: grid; gap: .4rem; outline: none }
+.times > button { justify-self: start }
+h4 { font-size: 1rem; font-weight: 500 }
+.time { padding: .6rem .75rem .5rem; border: 1px solid var(--border); border-radius: 12px; background: var(--muted) }
+header { display: flex; flex-wrap: wrap; align-items: center; gap: .4rem; margin-bottom: .4rem }
+strong { font-variant-numeric: tabular-nums }
+.days { display: flex; gap: .25rem }
+
+.days label {
+  position: relative;
+  display: block;
+  width: 2.9rem;
+  padding-block: .35rem;
+  border-radius: 8px;
+  background: var(--accent);
+  color: var(--muted-foreground);
+  font-size: .85rem;
+  text-align: center;
+}
+
+.days input { position: absolute; inset: 0; width: 100%; height: 100%; margin: 0; opacity: 0; cursor: pointer }
+.days label:has(:checked) { background: var(--primary); color: var(--primary-foreground) }
+.days label:has(:focus-visible) { outline: 2px solid var(--ring); outline-offset: 2px }
+
+/* The margin is one thumb wide, which lines the hours up with the slider. */
+.scale { display: flex; justify-content: space-between; margin-inline: 16px; color: var(--muted-foreground); font-size: .72rem }
+.scale span { display: flex; justify-content: center; width: 0 }
