@@ -4,6 +4,8 @@ main {
   padding: 0 clamp(.75rem, 3vw, 2rem) 4rem;
 }
 
+main > .alert { margin-bottom: 1rem }
+
 .toolbar {
   position: sticky;
   top: .5rem;
@@ -19,8 +21,13 @@ main {
   box-shadow: var(--lift);
 }
 
-@media (max-width: 44rem) {
+.tools { display: flex }
+.tools button { border-radius: 2rem }
+
+/* On a phone the steps need the whole bar, so the tools go above it, and scroll away. */
+@media (max-width: 54rem) {
   .toolbar { border-radius: 16px }
+  .tools { position: absolute; right: 0; bottom: calc(100% + .6rem); border-radius: 2rem; background: var(--panel) }
 }
 
 @media print {

@@ -1,7 +1,9 @@
 // The form's state. It's saved in the browser at every change, and all else is derived from it.
 import locale
 import storage
-import time { Date }
+import time
+import extra/undo
+import widgets/toasts
 import ./rules/calendar { Day, coming_weeks }
 import ./rules/checklist
 import ./rules/family { Adult, AdultId, Child, ChildId, Family }
@@ -9,18 +11,74 @@ import ./rules/plan { plan_day }
 
 pub var today = locale.local_date(Clock.now()) else time.date(Clock.now())
 
-live store = storage.slot("family", Family { week: coming_weeks(@today)[0] })
+var history = undo.History<Family>.new(max_steps: 200)
+
+// The field that was changed last, so that typing a name is one step to undo.
+var last_field: Text? = none
+
+live store = storage.slot(
+  "family",
+  Family { week: coming_weeks(@today)[0] },
+  on.outside_change: forget_history(),
+)
 
 pub live family = @store.value
 pub live plans = Day.all.map(day => plan_day(@family, day))
 pub live todos = checklist.todos(@family, @plans)
+pub live can_undo = @history.can_undo()
+pub live can_redo = @history.can_redo()
+pub live is_unreadable = @store.is_unreadable
 
-pub fn change(make_change: pure fn(edit Family)) { @store.change(make_change) }
+// Changes that follow one another in the same `field` are undone together.
+pub fn change(make_change: pure fn(edit Family), field: Text? = none) {
+  before = @store.change(it => {
+    original = copy it
+    make_change(edit it)
+    original
+  })
 
-pub fn change_adult(id: AdultId, make_change: pure fn(edit Adult)) {
-  change(it => it.change_adult(id, make_change))
+  if before == @family { return }
+  if field is none or field != @last_field { @history.record(before) }
+  @last_field = field
 }
 
-pub fn change_child(id: ChildId, make_change: pure fn(edit Child)) {
-  change(it => it.change_child(id, make_change))
+pub fn change_child(id: ChildId, make_change: pure fn(edit Child), field: Str? = none) {
+  change(it => it.change_child(id, make_change), field: field.map(name => "{name} {Int(id)}"))
+}
+
+pub fn change_adult(id: AdultId, make_change: pure fn(edit Adult), field: Str? = none) {
+  change(it => it.change_adult(id, make_change), field: field.map(name => "{name} {Int(id)}"))
+}
+
+pub fn undo() {
+  var shown = copy @family
+  if @history.undo(edit shown) { @store.set(shown) }
+  @last_field = none
+}
+
+pub fn redo() {
+  var shown = copy @family
+  if @history.redo(edit shown) { @store.set(shown) }
+  @last_field = none
+}
+
+// Undoing past another tab's change would erase it.
+fn forget_history() {
+  @history.clear()
+  @last_field = none
+}
+
+// Announces the change that was just made, with a button that takes it back.
+pub action offer_undo(news: Text) {
+  overlap if running
+
+  announced = copy @family
+  if not await toasts.show_with_button(news, "Undo") { return }
+  if @family == announced {
+    undo()
+  } else {
+    toasts.show(
+      "The form has changed since then. The arrow at the top undoes one change at a time."
+    )
+  }
 }

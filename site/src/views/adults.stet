@@ -13,6 +13,11 @@ fn add_adult() {
   if form.family.adults.last() is some(adult) { Window.focus("name-{Int(adult.id)}") }
 }
 
+fn remove(adult: Adult) {
+  form.change(it => it.remove_adult(adult.id))
+  form.offer_undo("Removed {adult.title()}.")
+}
+
 pub view Adults() {
   <div class="step" tabindex="-1">
     <StepTitle title="Who may collect them?">
@@ -29,11 +34,7 @@ view AdultCard(adult: Adult) {
     <header>
       <Avatar name={adult.title()} aria-hidden="true"/>
       <h3>{adult.title()}</h3>
-      <button
-        class="ghost small end"
-        aria-label="Remove {adult.title()}"
-        on.click={form.change(it => it.remove_adult(adult.id))}
-      >
+      <button class="ghost small end" aria-label="Remove {adult.title()}" on.click={remove(adult)}>
         <Icon name={icons.trash_2}/>"Remove"
       </button>
     </header>
@@ -55,7 +56,7 @@ view Contact(adult: Adult) {
         id="name-{Int(adult.id)}"
         autocomplete="off"
         value={adult.name}
-        on.input={form.change_adult(adult.id, it => it.name = copy value)}
+        on.input={form.change_adult(adult.id, it => it.name = copy value, field: "name")}
       />
     </label>
     <label>
@@ -64,7 +65,7 @@ view Contact(adult: Adult) {
         type="tel"
         autocomplete="off"
         value={adult.phone}
-        on.input={form.change_adult(adult.id, it => it.phone = copy value)}
+        on.input={form.change_adult(adult.id, it => it.phone = copy value, field: "phone")}
       />
     </label>
   </div>

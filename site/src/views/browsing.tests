@@ -13,3 +13,10 @@ pub fn open_with(family: Family, address: Str = "/") -> BrowserTab {
 pub fn saved_family(tab: BrowserTab) -> Family {
   json.try_decode<Family>(tab.stored(:local, "family") else "") else panic("nothing is saved")
 }
+
+pub fn open_example(address: Str = "/") -> BrowserTab {
+  tab = open_tab("/")
+  tab.click("Try an example family")
+  if address != "/" { tab.visit(address) }
+  tab
+}

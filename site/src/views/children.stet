@@ -12,6 +12,11 @@ pub fn add_child() {
   if form.family.children.last() is some(child) { Window.focus("name-{Int(child.id)}") }
 }
 
+fn remove(child: Child) {
+  form.change(it => it.remove_child(child.id))
+  form.offer_undo("Removed {child.title()}.")
+}
+
 pub view Children() {
   <div class="step" tabindex="-1">
     <StepTitle title="Who is skiing?">
@@ -35,11 +40,7 @@ view ChildCard(child: Child) {
     <header>
       <Bib child={child.id}/>
       <h3>{child.title()}</h3>
-      <button
-        class="ghost small end"
-        aria-label="Remove {child.title()}"
-        on.click={form.change(it => it.remove_child(child.id))}
-      >
+      <button class="ghost small end" aria-label="Remove {child.title()}" on.click={remove(child)}>
         <Icon name={icons.trash_2}/>"Remove"
       </button>
     </header>
@@ -61,7 +62,7 @@ view Details(child: Child) {
         id="name-{Int(child.id)}"
         autocomplete="off"
         value={child.name}
-        on.input={form.change_child(child.id, it => it.name = copy value)}
+        on.input={form.change_child(child.id, it => it.name = copy value, field: "name")}
       />
     </label>
     <label>
@@ -69,7 +70,7 @@ view Details(child: Child) {
       <input
         type="date"
         value={child.born}
-        on.change={form.change_child(child.id, it => it.born = value)}
+        on.change={form.change_child(child.id, it => it.born = value, field: "born")}
       />
     </label>
     <label>
@@ -77,7 +78,7 @@ view Details(child: Child) {
       <input
         placeholder="Optional"
         value={child.notes}
-        on.input={form.change_child(child.id, it => it.notes = copy value)}
+        on.input={form.change_child(child.id, it => it.notes = copy value, field: "notes")}
       />
     </label>
   </div>

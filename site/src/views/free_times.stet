@@ -7,10 +7,15 @@ import ../rules/family { Adult, AdultId, FreeTime, earliest_free, latest_free }
 
 const step_minutes = 15
 
-fn change_time(adult: AdultId, position: Int, make_change: pure fn(edit FreeTime)) {
+fn change_time(
+  adult: AdultId,
+  position: Int,
+  make_change: pure fn(edit FreeTime),
+  field: Str? = none,
+) {
   form.change_adult(adult, it => {
     if position < it.free.size { make_change(edit it.free[position]) }
-  })
+  }, field: field)
 }
 
 fn remove_time(adult: AdultId, position: Int) {
@@ -50,6 +55,15 @@ view TimeRow(adult: Adult, position: Int, time: FreeTime) {
     change_time(adult.id, position, it => it.set_day(day, is_free))
   }
 
+  fn set_hours(range: Range) {
+    change_time(
+      adult.id,
+      position,
+      it => it = FreeTime { ..it, from: range.low, to: range.high },
+      field: "hours {position}",
+    )
+  }
+
   <div class="time" role="group" aria-label={@label}>
     <header>
       <div class="days">
@@ -76,15 +90,7 @@ view TimeRow(adult: Adult, position: Int, time: FreeTime) {
         <Icon name={icons.x}/>
       </button>
     </header>
-    <HoursSlider
-      label={@label}
-      time={time}
-      on.change={change_time(adult.id, position, it => it = FreeTime {
-        ..it,
-        from: value.low,
-        to: value.high,
-      })}
-    />
+    <HoursSlider label={@label} time={time} on.change={set_hours(value)}/>
   </div>
 }
 

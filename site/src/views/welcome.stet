@@ -1,0 +1,35 @@
+// What an empty form shows.
+import icons { Icon }
+import ../form
+import ../rules/example { example_family }
+import ./children { add_child }
+
+pub view Welcome() {
+  <section class="panel welcome">
+    <div class="pitch">
+      <h2 id="step-title" tabindex="-1">"Book their week. Know who’s at every pickup."</h2>
+      <p>
+        "One form for all your children. Lessons end at different times, at different ends of the village, so we check the walks for you."
+      </p>
+      <ul>
+        <li><Icon name={icons.mountain_snow}/>"Six plain questions find each child’s group."</li>
+        <li>
+          <Icon name={icons.footprints}/>
+          "Uncovered lunches and clashing pickups show up now, and not on the day."
+        </li>
+        <li>
+          <Icon name={icons.printer}/>"Print the registration, and a daily list for each adult."
+        </li>
+      </ul>
+      <div class="row">
+        <button class="primary" on.click={add_child()}>
+          <Icon name={icons.plus}/>"Add a child"
+        </button>
+        <button on.click={form.change(it => it = example_family(it.week))}>
+          "Try an example family"
+        </button>
+      </div>
+      <small class="muted">"What you enter stays in this browser."</small>
+    </div>
+  </section>
+}
