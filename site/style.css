@@ -18,13 +18,13 @@
 body { background: var(--snow) }
 
 /* Each child keeps one color on every screen. White text can be read on all of them. */
-.kid-0 { --kid: #c9481c }
-.kid-1 { --kid: #0b7d78 }
-.kid-2 { --kid: #7a4cc2 }
-.kid-3 { --kid: #b8357d }
+.kid-0 { --kid: #0b7d78 }
+.kid-1 { --kid: #7a4cc2 }
+.kid-2 { --kid: #b8357d }
+.kid-3 { --kid: #2563c9 }
 .kid-4 { --kid: #4a7a17 }
-.kid-5 { --kid: #2563c9 }
-.kid-6 { --kid: #946200 }
+.kid-5 { --kid: #b9520f }
+.kid-6 { --kid: #80602a }
 .kid-7 { --kid: #55657a }
 
 .panel {

@@ -9,8 +9,9 @@ hgroup { min-width: 0; overflow-wrap: anywhere }
 
 .cell {
   position: relative;
-  display: grid;
-  place-items: center;
+  display: flex;
+  align-items: center;
+  justify-content: center;
   height: 2.9rem;
   border: 1px solid var(--border);
   border-radius: 10px;
