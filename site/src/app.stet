@@ -10,6 +10,7 @@ import ./views/adults { Adults }
 import ./views/banner { Banner }
 import ./views/booking { Booking }
 import ./views/children { Children }
+import ./views/pickups { Pickups }
 import ./views/steps { StepButtons, StepTabs }
 import ./views/welcome { Welcome }
 
@@ -31,6 +32,7 @@ view Page() {
         :children => if @is_welcome { <Welcome/> } else { <Children/> }
         :sessions => <Booking/>
         :adults => <Adults/>
+        :pickups => <Pickups/>
       }
     </tabs.Panel>
     if not @is_welcome { <StepButtons/> }

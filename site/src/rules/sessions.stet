@@ -97,6 +97,12 @@ pub fn Pickup.fits_with(self, other: Pickup) -> Bool {
     .all(mine => other.stops().all(theirs => (mine - theirs).abs() >= walk(@place, other.place)))
 }
 
+// Returns the stop of this pickup and the stop of the other that are nearest to each other in time.
+pub fn Pickup.closest_stops(self, other: Pickup) -> (Minute, Minute) {
+  pairs = @stops().flat_map(mine => other.stops().map(theirs => (mine, theirs)))
+  pairs.min_by(((mine, theirs)) => (mine - theirs).abs()) else panic("every pickup has a stop")
+}
+
 fn pickup_after(session: Session, sessions: [Session]) -> Pickup {
   Pickup {
     slot: session.slot,

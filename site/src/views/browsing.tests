@@ -1,5 +1,5 @@
 import json
-import test_tabs { BrowserTab, open_tab }
+import test_tabs { BrowserTab, css, open_tab }
 import ../rules/family { Family }
 
 // Opens the page with this family already saved.
@@ -19,4 +19,9 @@ pub fn open_example(address: Str = "/") -> BrowserTab {
   tab.click("Try an example family")
   if address != "/" { tab.visit(address) }
   tab
+}
+
+// The days are numbered from 1, for Monday.
+pub fn open_day(tab: BrowserTab, number: Int) {
+  tab.click(css(".days [role=tab]:nth-child({number})"))
 }

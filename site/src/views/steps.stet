@@ -9,6 +9,7 @@ pub table Step | label: Str {
   children     | "Children"
   sessions     | "Sessions"
   adults       | "Adults"
+  pickups      | "Pickups"
 }
 
 pub live current = Step.from_name(router.query("step") else "") else Step.children
@@ -22,7 +23,8 @@ pub fn step_for(todo: Todo) -> Step {
   match todo {
     :child(_, :sessions) => :sessions
     :adult(_, _) => :adults
-    else => :children
+    :cover(_, _) => :pickups
+    :add_a_child | :child(_, _) => :children
   }
 }
 

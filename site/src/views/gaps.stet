@@ -1,0 +1,62 @@
+// A pickup that nobody can make, with each adult's reason.
+import icons { Icon }
+import ../form
+import ../rules/calendar { clock, hours }
+import ../rules/family { Family }
+import ../rules/plan { Plan }
+import ../rules/resort { walk }
+import ../rules/rota { Obstacle }
+import ../rules/sessions { Pickup }
+
+// Returns the rest of a sentence that begins with the adult's name.
+pub fn explain(obstacle: Obstacle, pickup: Pickup, family: Family) -> Text {
+  match obstacle {
+    :not_approved => "isn’t approved for {family.name_of(pickup.slot.child)}"
+    :not_free if pickup.back_at is some(back) => "isn’t free for all of {hours(pickup.time, back)}"
+    :not_free => "isn’t free at {clock(pickup.time)}"
+    :clash(other) => explain_clash(pickup, other, family)
+  }
+}
+
+fn explain_clash(pickup: Pickup, other: Pickup, family: Family) -> Text {
+  (mine, theirs) = pickup.closest_stops(other)
+  name = family.name_of(other.slot.child)
+  errand = if theirs == other.time { "collects {name} at" } else { "brings {name} back to" }
+  time_left = if mine == theirs { "no time" } else { "{(mine - theirs).abs()} minutes" }
+  "{errand} the {other.place.label} at {clock(theirs)}, which leaves {time_left} for a walk of {walk(pickup.place, other.place)} minutes"
+}
+
+pub view Gap(plan: Plan, pickup: Pickup) {
+  live name = form.family.name_of(pickup.slot.child)
+  live is_clash =
+    form.family.adults.any(adult => plan.rota.obstacle(adult, pickup) is some(:clash(_)))
+
+  <article class="panel gap">
+    <div class="what">
+      <p class="kind">
+        <Icon name={icons.triangle_alert}/>
+        if @is_clash {
+          "Clashing pickups"
+        } else if pickup.back_at is none {
+          "Uncovered pickup"
+        } else {
+          "Uncovered lunch hour"
+        }
+      </p>
+      <h3>
+        if pickup.back_at is some(back) {
+          "Nobody has {@name} from {clock(pickup.time)} to {clock(back)}, at the {pickup.place.label}"
+        } else {
+          "Nobody collects {@name} at {clock(pickup.time)}, at the {pickup.place.label}"
+        }
+      </h3>
+      <ul>
+        for adult in form.family.adults {
+          obstacle = plan.rota.obstacle(adult, pickup) else continue
+          <li><strong>{adult.title()}</strong>" {explain(obstacle, pickup, form.family)}."</li>
+        }
+        if form.family.adults.is_empty() { <li>"You haven’t named any adults yet."</li> }
+      </ul>
+    </div>
+  </article>
+}

@@ -1,0 +1,73 @@
+// A day's pickups in order, each with a menu from which the parent can choose the adult.
+import icons { Icon }
+import widgets/menus
+import ../form
+import ../rules/calendar { clock }
+import ../rules/family { Adult, AdultId, Slot }
+import ../rules/plan { Plan }
+import ../rules/sessions { Pickup }
+import ./gaps { explain }
+import ./people { Bib }
+
+pub view PickupList(plan: Plan) {
+  <section class="panel">
+    <header><h3>"{plan.day.label}’s pickups"</h3></header>
+    <ol>
+      for pickup in plan.pickups key pickup.slot { <PickupRow plan={plan} pickup={pickup}/> }
+    </ol>
+  </section>
+}
+
+view PickupRow(plan: Plan, pickup: Pickup) {
+  live adult = plan.rota.adult_for(pickup)
+  live requested = form.family.requested(pickup.slot)
+
+  <li class="pickup">
+    <strong class="time">{clock(pickup.time)}</strong>
+    <Bib child={pickup.slot.child}/>
+    <p class="who">
+      <strong>{form.family.name_of(pickup.slot.child)}</strong>
+      <small>
+        {pickup.place.label}
+        if pickup.back_at is some(back) { " · lunch, then back by {clock(back)}" }
+      </small>
+    </p>
+    <Chooser plan={plan} pickup={pickup} adult={@adult} requested={@requested}/>
+    if @requested is some(id) and @adult?.id != id and form.family.adult(id) is some(wanted) {
+      <p class="passed-over">"You chose {wanted.title()}, who can’t make this one now."</p>
+    }
+  </li>
+}
+
+fn request(slot: Slot, adult: AdultId?) { form.change(it => it.request(slot, adult)) }
+
+view Chooser(plan: Plan, pickup: Pickup, adult: Adult?, requested: AdultId?) {
+  live name = adult?.title() else "Nobody"
+
+  <div class="chooser" class.open={adult is none}>
+    <menus.Select aria-label="Who collects {form.family.name_of(pickup.slot.child)} at {clock(pickup.time)}">
+      view label() {
+        if requested is not none and requested == adult?.id { <Icon name={icons.pin}/> }
+        {@name}
+      }
+      <menus.Option selected={requested is none} on.click={request(pickup.slot, none)}>
+        "Let the form choose"
+      </menus.Option>
+      for candidate in form.family.adults {
+        obstacle = plan.rota.obstacle(candidate, pickup)
+
+        // A clash doesn't rule an adult out, since their other pickup is then shared out afresh.
+        <menus.Option
+          selected={requested == candidate.id}
+          disabled={obstacle is some(:not_approved | :not_free)}
+          on.click={request(pickup.slot, candidate.id)}
+        >
+          <span class="option">
+            {candidate.title()}
+            if obstacle is some(reason) { <small>{explain(reason, pickup, form.family)}</small> }
+          </span>
+        </menus.Option>
+      }
+    </menus.Select>
+  </div>
+}

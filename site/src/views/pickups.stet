@@ -1,0 +1,86 @@
+// The fourth step, which goes through the week's pickups a day at a time.
+import icons { Icon }
+import widgets/tabs
+import ../form
+import ../rules/calendar { Day }
+import ../rules/family { Family }
+import ../rules/plan { Plan }
+import ./gaps { Gap }
+import ./pickup_list { PickupList }
+import ./steps { StepTitle }
+
+var day = Day.monday
+
+pub fn show_day(chosen: Day) { @day = chosen }
+
+pub view Pickups() {
+  live plan = form.plans[Int(@day)]
+
+  <div class="step">
+    <StepTitle title="Can someone make every pickup?">{verdict(form.family, form.plans)}</StepTitle>
+    <Unplaced/>
+    <tabs.Tabs
+      id="days"
+      class="days"
+      aria-label="Days"
+      items={Day.all}
+      selected={@day}
+      on.select={@day = value}
+    >
+      view label(shown) { <DayLabel plan={form.plans[Int(shown)]}/> }
+    </tabs.Tabs>
+    <tabs.Panel id="days">
+      if @plan.sessions.is_empty() {
+        <p class="empty">"Nothing is booked on {@day.label}."</p>
+      } else {
+        <DayPlan plan={@plan} key={@day}/>
+      }
+    </tabs.Panel>
+  </div>
+}
+
+fn verdict(family: Family, plans: [Plan]) -> Text {
+  total = plans.sum(plan => plan.pickups.size)
+  open = plans.sum(plan => plan.open().size)
+  if total == 0 {
+    return "Once a child has a group and a session, their pickups will be here."
+  }
+
+  if open == 0 and family.children.any(child => child.group(family.week) is none) {
+    return "We can’t tell until every child has a group."
+  }
+
+  if open == 0 {
+    return "Yes. The week has {total.with_noun("pickup", "pickups")}, and each has an approved adult with time to get there."
+  }
+
+  "Not yet. The week has {total.with_noun("pickup", "pickups")}, with nobody for {open}."
+}
+
+view Unplaced() {
+  for child in form.family.children if child.group(form.family.week) is none {
+    <p class="alert warning">
+      "{child.title()} has no group yet, so their pickups haven’t been checked."
+    </p>
+  }
+}
+
+view DayLabel(plan: Plan) {
+  live open = plan.open().size
+
+  <strong>"{plan.day.short} {form.family.date_of(plan.day).day}"</strong>
+  if plan.pickups.is_empty() {
+    <span class="state">"Day off"</span>
+  } else if @open == 0 {
+    <span class="state success"><Icon name={icons.circle_check}/>"Covered"</span>
+  } else {
+    <span class="state danger"><Icon name={icons.triangle_alert}/>"{@open} open"</span>
+  }
+}
+
+view DayPlan(plan: Plan) {
+  <div class="step" tabindex="-1">
+    for pickup in plan.open() key pickup.slot { <Gap plan={plan} pickup={pickup}/> }
+    <PickupList plan={plan}/>
+  </div>
+}

@@ -1,0 +1,96 @@
+import test_tabs { BrowserTab, css, open_tab, role }
+import ../rules/helpers { adult, child, family_of }
+import ./browsing { open_day, open_example, open_with }
+
+with test_tabs
+
+const step = "/?step=pickups"
+
+fn collectors(tab: BrowserTab) -> List<Text> { tab.texts(css(".chooser > button")) }
+
+test "the example's week has a gap on Wednesday and on Thursday" {
+  tab = open_example(address: step)
+  expect tab.is_visible("Not yet. The week has 19 pickups, with nobody for 2.")
+  expect tab.texts(css(".state")) == ["Covered", "Covered", "1 open", "1 open", "Covered"]
+}
+
+test "a day lists its pickups in order, with who makes each" {
+  tab = open_example(address: step)
+  open_day(tab, 2)
+  expect tab.texts(css(".pickup .time")) == ["11:45", "12:00", "15:30", "15:45", "16:00"]
+  expect tab.texts(css(".who strong")) == ["Theo", "Juno", "Theo", "Mia", "Juno"]
+  expect tab.texts(css(".who small"))[1..3]
+    == ["Larch Chair · lunch, then back by 13:30", "Snow Garden"]
+  expect collectors(tab) == ["Rosa Marín", "Ana Keller", "Tom Keller", "Tom Keller", "Tom Keller"]
+}
+
+test "an uncovered lunch hour gives each adult's reason" {
+  tab = open_example(address: step)
+  open_day(tab, 3)
+  expect tab.texts(css(".gap :is(.kind, h3, li)")) == [
+    "Uncovered lunch hour",
+    "Nobody has Mia from 12:00 to 13:30, at the Meadow Lift",
+    "Ana Keller isn’t free for all of 12:00–13:30.",
+    "Tom Keller isn’t free for all of 12:00–13:30.",
+    "Rosa Marín isn’t approved for Mia.",
+  ]
+}
+
+test "a clash gives the gap and the walk, and goes when Juno moves up a group" {
+  tab = open_example(address: step)
+  open_day(tab, 4)
+  expect tab.texts(css(".gap :is(.kind, h3, li:first-child)")) == [
+    "Clashing pickups",
+    "Nobody collects Juno at 12:00, at the Larch Chair",
+    "Ana Keller collects Theo at the Snow Garden at 11:45, which leaves 15 minutes for a walk of 18 minutes.",
+  ]
+
+  tab.click(role(:tab, "Children"))
+  tab.click("Can ride a drag lift alone")
+  tab.click(role(:tab, "Pickups (unfinished)"))
+  expect collectors(tab) == ["Ana Keller", "Ana Keller", "Tom Keller"]
+}
+
+test "a clash with a return from lunch says so" {
+  children = [child(1, :otters, [:morning, :afternoon]), child(2, :foxes, [:lunch])]
+  tab = open_with(family_of(children, [adult(10, [1, 2])]), address: step)
+  expect tab.texts(css(".gap li")) == [
+    "Adult 10 brings Child 1 back to the Meadow Lift at 13:30, which leaves no time for a walk of 5 minutes.",
+  ]
+}
+
+test "a parent can choose the adult, but only one who is approved and free" {
+  tab = open_example(address: step)
+  tab.click("Who collects Theo at 11:45")
+  expect tab.is_disabled(css("[role=option]", showing: "Tom Keller"))
+  tab.click(role(:option, "Rosa Marín"))
+  expect collectors(tab)[..2] == ["Rosa Marín", "Ana Keller"]
+
+  tab.click(role(:tab, "Adults"))
+  tab.click("Rosa Marín may collect Theo")
+  tab.click("Next: Pickups")
+  expect collectors(tab)[0] == "Ana Keller"
+  expect tab.is_visible("You chose Rosa Marín, who can’t make this one now.")
+}
+
+test "choosing an adult who has a clash takes their other pickup away" {
+  tab = open_example(address: step)
+  open_day(tab, 4)
+  tab.click("Who collects Juno at 12:00")
+  tab.click(css("[role=option]", showing: "Ana Keller"))
+  expect collectors(tab)[..2] == ["Nobody", "Ana Keller"]
+  tab.click("Who collects Juno at 12:00")
+  tab.click("Let the form choose")
+  expect collectors(tab)[..2] == ["Ana Keller", "Nobody"]
+}
+
+test "an empty week, and a child with no group, each get a sentence" {
+  expect open_tab(step).is_visible("Nothing is booked on Monday.")
+
+  var family =
+    family_of([child(1, :foxes, [:morning]), child(2, :foxes, [:morning])], [adult(10, [1])])
+  family.children[1].born = none
+  tab = open_with(family, address: step)
+  expect tab.is_visible("Child 2 has no group yet, so their pickups haven’t been checked.")
+  expect tab.is_visible("We can’t tell until every child has a group.")
+}
