@@ -35,8 +35,8 @@ body { background: var(--snow) }
   box-shadow: var(--lift);
 }
 
-/* The look spaces an article as prose, but these are laid out with gaps. */
-:where(article) :where(h2, h3, h4, p, ul, ol, li, dl) { margin-block: 0 }
+/* The look spaces articles and lists as prose, but panels are laid out with gaps. */
+:where(.panel) :where(h2, h3, h4, p, ul, ol, li, dl) { margin-block: 0 }
 
 .panel > header {
   display: flex;

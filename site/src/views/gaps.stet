@@ -7,6 +7,7 @@ import ../rules/plan { Plan }
 import ../rules/resort { walk }
 import ../rules/rota { Obstacle }
 import ../rules/sessions { Pickup }
+import ./suggestions { Suggestions }
 
 // Returns the rest of a sentence that begins with the adult's name.
 pub fn explain(obstacle: Obstacle, pickup: Pickup, family: Family) -> Text {
@@ -58,5 +59,6 @@ pub view Gap(plan: Plan, pickup: Pickup) {
         if form.family.adults.is_empty() { <li>"You haven’t named any adults yet."</li> }
       </ul>
     </div>
+    <Suggestions plan={plan} pickup={pickup}/>
   </article>
 }

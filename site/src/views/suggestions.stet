@@ -1,0 +1,58 @@
+// The buttons that mend an open pickup.
+import icons { Icon }
+import ../form
+import ../rules/calendar { hours }
+import ../rules/family { AdultId, Family }
+import ../rules/fixes { Fix, fixes_for, parts_to_stay_for }
+import ../rules/plan { Plan }
+import ../rules/sessions { Pickup }
+import ./booking { euros }
+import ./steps
+
+fn wording(fix: Fix, family: Family) -> Text {
+  match fix {
+    :forget_requests(day) => "Let the form choose all of {day.label}’s adults"
+    :stay_for(slot) => {
+      cost = euros(parts_to_stay_for(family, slot).sum(part => part.euros))
+      name = family.name_of(slot.child)
+      if slot.part == :lunch {
+        "Book lunch club for {name} (+{cost})"
+      } else {
+        "Book {name} in for the rest of the day (+{cost})"
+      }
+    }
+    :free_up(adult, pickup) =>
+      "Mark {adult_name(family, adult)} as free {hours(pickup.time, pickup.done_at())}"
+    :approve(adult, child) =>
+      "Approve {adult_name(family, adult)} to collect {family.name_of(child)}, all week"
+    :cancel(slot) => "Cancel {family.name_of(slot.child)}’s {slot.part.name} lesson"
+  }
+}
+
+fn adult_name(family: Family, id: AdultId) -> Text { family.adult(id)?.title() else "an adult" }
+
+fn accept(fix: Fix) {
+  news = "Done: {wording(fix, form.family)}."
+  form.change(it => fix.apply(edit it))
+  form.offer_undo(news)
+}
+
+pub view Suggestions(plan: Plan, pickup: Pickup) {
+  live fixes = fixes_for(form.family, plan, pickup)
+
+  <div class="fixes">
+    <h4>
+      if @fixes.is_empty() {
+        "We found no quick way to cover it"
+      } else {
+        "Any one of these would cover it"
+      }
+    </h4>
+    for position, fix in @fixes key position {
+      <button on.click={accept(fix)}>
+        {wording(fix, form.family)}<Icon name={icons.arrow_right}/>
+      </button>
+    }
+    <button class="link" on.click={steps.open(:adults)}>"Add or change an adult"</button>
+  </div>
+}
