@@ -60,3 +60,9 @@ button.add {
 }
 
 button.add:hover { background: var(--selected) }
+
+@page { margin: 14mm }
+
+@media print {
+  :root { --font-size: 10pt; --snow: #fff }
+}

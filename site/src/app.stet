@@ -11,6 +11,7 @@ import ./views/banner { Banner }
 import ./views/booking { Booking }
 import ./views/children { Children }
 import ./views/pickups { Pickups }
+import ./views/printing { Printing }
 import ./views/steps { StepButtons, StepTabs }
 import ./views/welcome { Welcome }
 
@@ -33,6 +34,7 @@ view Page() {
         :sessions => <Booking/>
         :adults => <Adults/>
         :pickups => <Pickups/>
+        :print => <Printing/>
       }
     </tabs.Panel>
     if not @is_welcome { <StepButtons/> }

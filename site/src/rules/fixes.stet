@@ -18,7 +18,9 @@ pub type Fix =
 // Returns the parts of the day from lunch up to the slot's, which the child hasn't booked yet.
 pub fn parts_to_stay_for(family: Family, slot: Slot) -> List<Part> {
   child = family.child(slot.child) else return []
-  [Part.lunch, :afternoon].filter(part => Int(part) <= Int(slot.part) and not child.has_booked(slot.day, part))
+  [Part.lunch, :afternoon].filter(
+    part => Int(part) <= Int(slot.part) and not child.has_booked(slot.day, part)
+  )
 }
 
 pub fn Fix.apply(self, edit family: Family) {
@@ -64,14 +66,17 @@ fn candidates(family: Family, plan: Plan, pickup: Pickup) -> List<Fix> {
     }
   }
 
-  if pickup.back_at is not none { ideas.push(:cancel(Slot { ..pickup.slot, part: :afternoon })) }
+  if pickup.back_at is not none {
+    ideas.push(:cancel(Slot { ..pickup.slot, part: :afternoon }))
+  }
+
   ideas
 }
 
 fn ideas_for(family: Family, plan: Plan, pickup: Pickup) -> List<Fix> {
   var ideas = List<Fix>()
   if pickup.slot.part == :morning { ideas.push(:stay_for(Slot { ..pickup.slot, part: :lunch })) }
-  if pickup.slot.part != :afternoon and pickup.back_at is none {
+  if pickup.is_midday() and pickup.back_at is none {
     ideas.push(:stay_for(Slot { ..pickup.slot, part: :afternoon }))
   }
 

@@ -15,8 +15,8 @@ pub fn propose(rota: Rota, adults: [Adult], pickups: [Pickup]) -> List<Duty> {
 
   // Lunch is over long before the first afternoon lesson ends, so the two are searched separately.
   // That leaves at most one pickup for each child in a search.
-  midday = open.filter(pickup => pickup.slot.part != :afternoon)
-  closing = open.filter(pickup => pickup.slot.part == :afternoon)
+  midday = open.filter(pickup => pickup.is_midday())
+  closing = open.filter(pickup => not pickup.is_midday())
   share_out(rota, adults, midday) + share_out(rota, adults, closing)
 }
 

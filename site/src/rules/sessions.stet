@@ -75,6 +75,9 @@ pub fn Pickup.ends(self, session: Session) -> Bool {
   @slot == session.slot and @place == session.place and @time == session.end
 }
 
+// Whether it's at lunchtime, and not at the end of the day.
+pub fn Pickup.is_midday(self) -> Bool { @slot.part != :afternoon }
+
 // Collecting a child takes a few minutes, so it's no use being free only until the lesson ends.
 pub const handover_minutes = 15
 

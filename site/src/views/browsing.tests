@@ -25,3 +25,14 @@ pub fn open_example(address: Str = "/") -> BrowserTab {
 pub fn open_day(tab: BrowserTab, number: Int) {
   tab.click(css(".days [role=tab]:nth-child({number})"))
 }
+
+// Mends the example's two gaps, and goes to the last step.
+pub fn open_finished_example() -> BrowserTab {
+  tab = open_example(address: "/?step=pickups")
+  open_day(tab, 3)
+  tab.click("Book lunch club for Mia (+€22)")
+  open_day(tab, 4)
+  tab.click("Mark Tom Keller as free 12:00–12:15")
+  tab.visit("/?step=print")
+  tab
+}

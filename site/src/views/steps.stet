@@ -10,6 +10,7 @@ pub table Step | label: Str {
   sessions     | "Sessions"
   adults       | "Adults"
   pickups      | "Pickups"
+  print        | "Print"
 }
 
 pub live current = Step.from_name(router.query("step") else "") else Step.children
@@ -51,7 +52,7 @@ pub view StepTabs() {
   </tabs.Tabs>
 }
 
-fn turn_to(step: Step) {
+pub fn turn_to(step: Step) {
   open(step)
   Window.scroll_to("top")
   Window.focus("step-title")

@@ -1,0 +1,87 @@
+// The last step, which has either the sheets to print or the list of what's holding them up.
+import icons { Icon }
+import ../form
+import ../rules/checklist { Todo }
+import ../rules/family { Family }
+import ../rules/groups { oldest, youngest }
+import ../rules/registration { Registration, register }
+import ./pickups { show_day }
+import ./sheet { RegistrationSheet }
+import ./steps { StepTitle }
+
+pub view Printing() {
+  live registration = register(form.family)
+
+  <div class="step">
+    if @registration is some(registration) {
+      <StepTitle title="Ready to print">
+        "Every session ends in a handover. Nothing has been sent to the club, so sign the registration and bring it to the Clubhouse."
+      </StepTitle>
+      <Sheets registration={registration}/>
+    } else {
+      <StepTitle title="Not ready to print yet">
+        "Each of these takes you to where it can be done."
+      </StepTitle>
+      <Checklist/>
+    }
+  </div>
+}
+
+view Sheets(registration: Registration) {
+  <div class="actions">
+    <button class="primary" on.click={Window.print()}>
+      <Icon name={icons.printer}/>"Print these sheets"
+    </button>
+  </div>
+  <div class="sheets">
+    <RegistrationSheet registration={registration}/>
+  </div>
+}
+
+view Checklist() {
+  <ul class="panel todos">
+    for position, todo in form.todos key position {
+      <li>
+        <button class="plain" on.click={go_to(todo)}>
+          <Icon name={icons.circle_dashed}/>
+          <span>{wording(todo, form.family)}</span>
+          <Icon name={icons.arrow_right}/>
+        </button>
+      </li>
+    }
+  </ul>
+}
+
+fn go_to(todo: Todo) {
+  if todo is :cover(day, _) { show_day(day) }
+  steps.turn_to(steps.step_for(todo))
+  match todo {
+    :child(_, :sessions) | :cover(_, _) | :add_a_child => {}
+    :child(id, _) => Window.focus("name-{Int(id)}")
+    :adult(id, _) => Window.focus("name-{Int(id)}")
+  }
+}
+
+fn wording(todo: Todo, family: Family) -> Text {
+  match todo {
+    :add_a_child => "Add a child"
+    :child(id, gap) => child_wording(gap, family.name_of(id))
+    :adult(id, gap) => adult_wording(gap, family.adult(id)?.title() else "An adult")
+    :cover(day, count) => "Cover {count.with_noun("pickup", "pickups")} on {day.label}"
+  }
+}
+
+table child_wording(gap: checklist.ChildGap, name: Str) -> Text {
+  :name        | _ => "Give the unnamed child a name"
+  :shared_name | _ => "{name} has the same name as another child"
+  :birth_date  | _ => "{name} needs a date of birth"
+  :club_age    | _ => "{name} isn’t aged {youngest} to {oldest} when the week begins"
+  :answers     | _ => "{name} has skill questions left to answer"
+  :sessions    | _ => "{name} has no sessions booked"
+}
+
+table adult_wording(gap: checklist.AdultGap, name: Str) -> Text {
+  :name        | _ => "Give the unnamed adult a name"
+  :shared_name | _ => "{name} has the same name as another adult"
+  :phone       | _ => "{name} needs a phone number"
+}

@@ -1,0 +1,71 @@
+import test_tabs { BrowserTab, css, open_tab, role }
+import ./browsing { open_example, open_finished_example }
+
+with test_tabs
+
+fn rows_of(tab: BrowserTab, position: Int) -> List<Text> {
+  cells = tab.texts(css(".child:nth-of-type({position}) tbody :is(th, td)"))
+  cells.chunks(4).map(row => row.join(" | "))
+}
+
+test "there's nothing to print while a pickup is open, and the list leads to its day" {
+  tab = open_example(address: "/?step=print")
+  expect tab.count(css(".sheet")) == 0 and not tab.is_visible("Print these sheets")
+  expect tab.texts(css(".todos li"))
+    == ["Cover 1 pickup on Wednesday", "Cover 1 pickup on Thursday"]
+  tab.click("Cover 1 pickup on Thursday")
+  expect tab.is_visible("Thursday’s pickups")
+}
+
+test "a half-filled form lists what's missing" {
+  tab = open_tab("/")
+  tab.click("Add a child")
+  tab.type("Child’s name", "Ben")
+  tab.click(role(:tab, "Adults"))
+  tab.click("Add an adult")
+  tab.click(role(:tab, "Print"))
+  expect tab.texts(css(".todos li")) == [
+    "Ben needs a date of birth",
+    "Ben has skill questions left to answer",
+    "Ben has no sessions booked",
+    "Give the unnamed adult a name",
+    "Unnamed adult needs a phone number",
+  ]
+  tab.click("Give the unnamed adult a name")
+  expect tab.is_focused("Name, as on their ID")
+}
+
+test "the registration shows who takes over from each session" {
+  tab = open_finished_example()
+  expect tab.is_visible("Print these sheets")
+  expect rows_of(tab, 2) == [
+    "Monday | 9:30–11:45 → Ana Keller | – | –",
+    "Tuesday | 9:30–11:45 → Rosa Marín | With Rosa Marín | 13:15–15:30 → Tom Keller",
+    "Wednesday | 9:30–11:45 → Rosa Marín | – | –",
+    "Thursday | 9:30–11:45 → Ana Keller | – | –",
+    "Friday | 9:30–11:45 → lunch club | 11:45–13:15 → Ana Keller | –",
+  ]
+  expect rows_of(tab, 1)[2]
+    == "Wednesday | 9:15–12:00 → lunch club | 12:00–13:30 → lesson | 13:30–15:45 → Tom Keller"
+  expect tab.texts(css(".sum strong")) == ["€1,231"]
+}
+
+test "each child's details name only the adults who are approved for them" {
+  tab = open_finished_example()
+  parents = "Ana Keller (07700 900104), Tom Keller (07700 900105)"
+  expect tab.texts(css(".child:nth-of-type(1) dd"))
+    == ["October 8, 2019", "Can link left and right turns.", parents, "€503"]
+  expect tab.texts(css(".child:nth-of-type(2) dd"))[2..4]
+    == ["Allergic to nuts", "{parents}, Rosa Marín (07700 900106)"]
+  expect tab.has_text(css(".child:nth-of-type(3)"), "Owls, at the Larch Chair")
+  expect tab.has_text(
+    css(".child:nth-of-type(3)"),
+    "In the easier group until the answers are settled",
+  )
+}
+
+test "the sheets go as soon as another tab removes an adult whom they rely on" {
+  tab = open_finished_example()
+  open_tab("/?step=adults").click("Remove Rosa Marín")
+  expect tab.count(css(".sheet")) == 0 and tab.is_visible("Not ready to print yet")
+}

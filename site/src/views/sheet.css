@@ -1,0 +1,21 @@
+.sheet { display: grid; grid-template-columns: minmax(0, 1fr); gap: 1.25rem; padding: clamp(1rem, 4vw, 3rem); border-radius: 4px; background: #fff; color: var(--foreground) }
+.sheet > header { flex-wrap: wrap; align-items: end; margin: 0; padding-bottom: .75rem; border-bottom: 3px solid var(--foreground) }
+.sheet > header h3 { font-size: 1.7rem; letter-spacing: -.02em }
+hgroup p { font-size: .75rem; font-weight: 600; letter-spacing: .1em; text-transform: uppercase }
+.child { display: grid; grid-template-columns: minmax(0, 1fr); gap: .6rem; break-inside: avoid }
+.child > header { display: flex; flex-wrap: wrap; align-items: center; gap: .6rem }
+h4 { font-size: 1.25rem; overflow-wrap: anywhere }
+dl { display: grid; grid-template-columns: max-content minmax(0, 1fr); gap: .1rem 1.25rem }
+dt, dd { margin: 0; font-size: .93rem; font-weight: 400; overflow-wrap: anywhere }
+dt { color: var(--muted-foreground) }
+.child :global(:is(td, th)) { height: auto; padding-block: .3rem; font-size: .9rem; white-space: normal }
+footer { display: grid; gap: .5rem; break-inside: avoid }
+.sum { font-size: 1.2rem }
+.signing { display: grid; grid-template-columns: 2fr 1fr; gap: 2rem; margin-top: 2.5rem }
+.signing span { padding-top: .25rem; border-top: 1px solid; color: var(--muted-foreground); font-size: .8rem }
+
+@media print {
+  .sheet { display: block; padding: 0; border: 0; box-shadow: none }
+  .sheet + .sheet { break-before: page }
+  .sheet > :global(*) + :global(*) { margin-top: 1rem }
+}

@@ -1,0 +1,115 @@
+// The registration, as it's handed in at the club's desk.
+import fields
+import locale
+import extra/data_table
+import ../rules/calendar { hours }
+import ../rules/family { Child, Family, Part, Slot }
+import ../rules/plan { Plan }
+import ../rules/registration { Registration }
+import ../rules/sessions { Session }
+import ../rules/skills { Skill }
+import ./banner { week_title }
+import ./booking { euros }
+import ./people { Bib }
+
+pub view Sheet(title: Str, family: Family, children: view()) {
+  <article class="panel sheet light" aria-label={title}>
+    <header>
+      <hgroup>
+        <p>"Val Marmotte children’s ski club"</p>
+        <h3>{title}</h3>
+      </hgroup>
+      <strong class="end">{week_title(family.week)}</strong>
+    </header>
+    children()
+  </article>
+}
+
+pub view RegistrationSheet(registration: Registration) {
+  <Sheet title="Registration" family={registration.family}>
+    for child in registration.family.children {
+      <ChildSection registration={registration} child={child}/>
+    }
+    <footer>
+      <p class="sum">
+        "Total for the week: " <strong>{euros(registration.family.euros())}</strong>
+      </p>
+      <p>
+        "The club may hand each child to the adults who are listed for them here, and to nobody else."
+      </p>
+      <div class="signing"><span>"Parent or guardian’s signature"</span><span>"Date"</span></div>
+    </footer>
+  </Sheet>
+}
+
+view ChildSection(registration: Registration, child: Child) {
+  family = registration.family
+  group = child.group(family.week) else return
+  born = child.born else return
+  approved = family.adults.filter(adult => adult.approved_for.has(child.id))
+
+  <section class="child">
+    <header>
+      <Bib child={child.id}/>
+      <h4>{child.title()}</h4>
+      <strong class="end">"{group.mascot} {group.label}, at the {group.place.label}"</strong>
+    </header>
+    <dl>
+      <dt>"Born"</dt><dd>{locale.date(born, :long)}</dd>
+      <dt>"Skiing"</dt><dd>{skiing(child)}</dd>
+      if not child.notes.is_blank() { <dt>"Notes"</dt><dd><strong>{child.notes}</strong></dd> }
+      <dt>"May go with"</dt>
+      <dd>{approved.map(adult => "{adult.title()} ({adult.phone.trim()})").join(", ")}</dd>
+      <dt>"Fees"</dt><dd>{euros(child.euros())}</dd>
+    </dl>
+    <WeekTable child={child} rows={registration.plans.map(plan => day_row(plan, child))}/>
+  </section>
+}
+
+fn skiing(child: Child) -> Text {
+  if child.answers.conflict() is some(conflict) {
+    return "In the easier group until the answers are settled: said to {conflict.harder.can}, but perhaps not to {conflict.easier.can}."
+  }
+
+  best = Skill.all.get(child.answers.level() - 1) else return "Beginner."
+  "Can {best.can}."
+}
+
+data DayRow { day: Text, morning: Text, lunch: Text, afternoon: Text }
+DayRow is fields.Fields
+
+fn day_row(plan: Plan, child: Child) -> DayRow {
+  DayRow {
+    day: plan.day.label,
+    morning: cell(plan, child, :morning),
+    lunch: cell(plan, child, :lunch),
+    afternoon: cell(plan, child, :afternoon),
+  }
+}
+
+fn cell(plan: Plan, child: Child, part: Part) -> Text {
+  slot = Slot { child: child.id, day: plan.day, part }
+  if plan.sessions.first_where(it => it.slot == slot) is some(session) {
+    return "{hours(session.start, session.end)} → {taken_over_by(plan, session)}"
+  }
+
+  morning = plan.pickups.first_where(it => it.slot == Slot { ..slot, part: :morning })
+  if part == :lunch and morning is some(pickup) and pickup.back_at is not none {
+    "With {plan.rota.adult_for(pickup)?.title() else panic("a registration has no open pickups")}"
+  } else {
+    "–"
+  }
+}
+
+fn taken_over_by(plan: Plan, session: Session) -> Text {
+  duty = plan.rota.duties.first_where(it => it.pickup.ends(session))
+  duty?.adult.title() else if session.slot.part == :morning { "lunch club" } else { "lesson" }
+}
+
+view WeekTable(child: Child, rows: List<DayRow>) {
+  live columns = [data_table.column("day", "Day", sortable: false)]
+    + Part.all.map(part => data_table.column(part.name, part.label, sortable: false))
+  live table = data_table.table(rows, row => row.day, @columns)
+
+  <data_table.Table table={@table} label="{child.title()}’s sessions and handovers"/>
+}
