@@ -79,6 +79,8 @@ pub fn Adult.title(self) -> Text {
   if @name.is_blank() { "Unnamed adult" } else { @name.trim() }
 }
 
+pub fn Adult.contact(self) -> Text { "{@title()} ({@phone.trim()})" }
+
 pub fn Adult.approve(edit self, child: ChildId, is_approved: Bool) {
   if is_approved { @approved_for.add(child) } else { @approved_for.swap_remove(child) }
 }

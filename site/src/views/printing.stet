@@ -2,9 +2,10 @@
 import icons { Icon }
 import ../form
 import ../rules/checklist { Todo }
-import ../rules/family { Family }
+import ../rules/family { AdultId, Family }
 import ../rules/groups { oldest, youngest }
 import ../rules/registration { Registration, register }
+import ./daily_list { DailyList }
 import ./pickups { show_day }
 import ./sheet { RegistrationSheet }
 import ./steps { StepTitle }
@@ -27,14 +28,41 @@ pub view Printing() {
   </div>
 }
 
+type Selection = everything | registration | list(AdultId)
+
+fn Selection.label(self, family: Family) -> Text {
+  match self {
+    :everything => "Everything"
+    :registration => "Registration"
+    :list(id) => family.adult(id)?.title() else "An adult"
+  }
+}
+
 view Sheets(registration: Registration) {
+  var chosen = Selection.everything
+  live adults = registration.family.adults
+  live selections = [Selection.everything, :registration] + @adults.map(it => Selection.list(it.id))
+
+  // The chosen adult may since have been removed.
+  live shown = if @selections.has(@chosen) { @chosen } else { Selection.everything }
+
   <div class="actions">
+    <div class="segmented" role="group" aria-label="Sheets to print">
+      for position, selection in @selections key position {
+        <button aria-pressed={selection == @shown} on.click={@chosen = selection}>
+          {selection.label(registration.family)}
+        </button>
+      }
+    </div>
     <button class="primary" on.click={Window.print()}>
       <Icon name={icons.printer}/>"Print these sheets"
     </button>
   </div>
   <div class="sheets">
-    <RegistrationSheet registration={registration}/>
+    if @shown is :everything | :registration { <RegistrationSheet registration={registration}/> }
+    for adult in @adults if @shown == :everything or @shown == :list(adult.id) {
+      <DailyList registration={registration} adult={adult}/>
+    }
   </div>
 }
 

@@ -40,7 +40,7 @@ test "the registration shows who takes over from each session" {
   expect tab.is_visible("Print these sheets")
   expect rows_of(tab, 2) == [
     "Monday | 9:30–11:45 → Ana Keller | – | –",
-    "Tuesday | 9:30–11:45 → Rosa Marín | With Rosa Marín | 13:15–15:30 → Tom Keller",
+    "Tuesday | 9:30–11:45 → Rosa Marín | Out with Rosa Marín | 13:15–15:30 → Tom Keller",
     "Wednesday | 9:30–11:45 → Rosa Marín | – | –",
     "Thursday | 9:30–11:45 → Ana Keller | – | –",
     "Friday | 9:30–11:45 → lunch club | 11:45–13:15 → Ana Keller | –",

@@ -1,4 +1,4 @@
-.sheet { display: grid; grid-template-columns: minmax(0, 1fr); gap: 1.25rem; padding: clamp(1rem, 4vw, 3rem); border-radius: 4px; background: #fff; color: var(--foreground) }
+.sheet { --background: #fff; display: grid; grid-template-columns: minmax(0, 1fr); gap: 1.25rem; padding: clamp(1rem, 4vw, 3rem); border-radius: 4px; background: #fff; color: var(--foreground) }
 .sheet > header { flex-wrap: wrap; align-items: end; margin: 0; padding-bottom: .75rem; border-bottom: 3px solid var(--foreground) }
 .sheet > header h3 { font-size: 1.7rem; letter-spacing: -.02em }
 hgroup p { font-size: .75rem; font-weight: 600; letter-spacing: .1em; text-transform: uppercase }
@@ -8,6 +8,8 @@ h4 { font-size: 1.25rem; overflow-wrap: anywhere }
 dl { display: grid; grid-template-columns: max-content minmax(0, 1fr); gap: .1rem 1.25rem }
 dt, dd { margin: 0; font-size: .93rem; font-weight: 400; overflow-wrap: anywhere }
 dt { color: var(--muted-foreground) }
+.child :global(table) { table-layout: fixed }
+.child :global(th:first-child) { width: 7rem }
 .child :global(:is(td, th)) { height: auto; padding-block: .3rem; font-size: .9rem; white-space: normal }
 footer { display: grid; gap: .5rem; break-inside: avoid }
 .sum { font-size: 1.2rem }

@@ -35,7 +35,7 @@ pub view RegistrationSheet(registration: Registration) {
         "Total for the week: " <strong>{euros(registration.family.euros())}</strong>
       </p>
       <p>
-        "The club may hand each child to the adults who are listed for them here, and to nobody else."
+        "An arrow shows who takes over when a session ends. The club may hand each child to the adults who are listed for them here, and to nobody else."
       </p>
       <div class="signing"><span>"Parent or guardian’s signature"</span><span>"Date"</span></div>
     </footer>
@@ -59,7 +59,7 @@ view ChildSection(registration: Registration, child: Child) {
       <dt>"Skiing"</dt><dd>{skiing(child)}</dd>
       if not child.notes.is_blank() { <dt>"Notes"</dt><dd><strong>{child.notes}</strong></dd> }
       <dt>"May go with"</dt>
-      <dd>{approved.map(adult => "{adult.title()} ({adult.phone.trim()})").join(", ")}</dd>
+      <dd>{approved.map(adult => adult.contact()).join(", ")}</dd>
       <dt>"Fees"</dt><dd>{euros(child.euros())}</dd>
     </dl>
     <WeekTable child={child} rows={registration.plans.map(plan => day_row(plan, child))}/>
@@ -95,7 +95,7 @@ fn cell(plan: Plan, child: Child, part: Part) -> Text {
 
   morning = plan.pickups.first_where(it => it.slot == Slot { ..slot, part: :morning })
   if part == :lunch and morning is some(pickup) and pickup.back_at is not none {
-    "With {plan.rota.adult_for(pickup)?.title() else panic("a registration has no open pickups")}"
+    "Out with {plan.rota.adult_for(pickup)?.title() else panic("a registration has no open pickups")}"
   } else {
     "–"
   }

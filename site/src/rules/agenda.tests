@@ -1,0 +1,26 @@
+import ./helpers { Sketch, adult, child, family_of }
+import ./plan { plan_day }
+
+test "a lunch is two stops, and other pickups fall between them" {
+  children = [child(1, :chicks, [:morning, :afternoon]), child(2, :otters, [:morning])]
+  stops = stops_of(plan_day(family_of(children, [adult(10, [1, 2])]), :monday), AdultId(10))
+  expect stops.map(stop => (stop.time, stop.errand))
+    == [(705, Errand.collect_for_lunch), (720, :collect), (795, :bring_back), (930, :collect)]
+  expect leg_to(stops, 1) == Leg { from: :garden, minutes: 7, leave_by: 713, spare: 8 }
+  expect leg_to(stops, 0) is none and leg_to(stops, 2) is none
+}
+
+test "each covered pickup is on just one list, and no list is rushed" (sketch: Sketch) {
+  family = sketch.family()
+  plan = plan_day(family, :monday)
+  var collections = 0
+  for it in family.adults {
+    stops = stops_of(plan, it.id)
+    collections += stops.count(stop => stop.errand != :bring_back)
+    for i in 1..stops.size {
+      expect stops[i].time - stops[i - 1].time >= walk(stops[i - 1].place, stops[i].place)
+    }
+  }
+
+  expect collections == plan.pickups.size - plan.open().size
+}

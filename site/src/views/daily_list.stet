@@ -1,0 +1,80 @@
+// One adult's sheet, with where they have to be on each day.
+import icons { Icon }
+import ../rules/agenda { Leg, Stop, leg_to, stops_of }
+import ../rules/calendar { clock }
+import ../rules/family { Adult, Child, Family }
+import ../rules/plan { Plan }
+import ../rules/registration { Registration }
+import ./people { Bib }
+import ./sheet { Sheet }
+
+pub view DailyList(registration: Registration, adult: Adult) {
+  family = registration.family
+
+  <Sheet title="{adult.title()}’s daily list" family={family}>
+    <div>
+      for plan in registration.plans key plan.day {
+        <DaySection family={family} plan={plan} adult={adult}/>
+      }
+    </div>
+    <footer>
+      for child in family.children if adult.approved_for.has(child.id) {
+        <ChildNote family={family} child={child} reader={adult}/>
+      }
+    </footer>
+  </Sheet>
+}
+
+// Only those who are approved for this child are named as someone to call.
+view ChildNote(family: Family, child: Child, reader: Adult) {
+  group = child.group(family.week) else return
+  others = family.adults.filter(it => it.id != reader.id and it.approved_for.has(child.id))
+
+  <p>
+    <strong>"{child.title()}, {group.label}. "</strong>
+    if others.is_empty() {
+      "Only you may collect them."
+    } else {
+      "If you’re held up, call {others.map(it => it.contact()).join(" or ")}."
+    }
+    if not child.notes.is_blank() { <strong>" Note: {child.notes}"</strong> }
+  </p>
+}
+
+view DaySection(family: Family, plan: Plan, adult: Adult) {
+  live stops = stops_of(plan, adult.id)
+
+  <section class="day">
+    <h4>"{plan.day.label} {family.date_of(plan.day).day}"</h4>
+    if @stops.is_empty() {
+      <p class="muted">"No pickups"</p>
+    } else {
+      <ol>
+        for position, stop in @stops key position {
+          if leg_to(@stops, position) is some(leg) {
+            <li class="leg"><Icon name={icons.footprints}/>{leg_wording(leg)}</li>
+          }
+          <li class="stop">
+            <strong>"{clock(stop.time)} "</strong>
+            <Bib child={stop.child}/>
+            <span>{errand_wording(stop, family)}</span>
+          </li>
+        }
+      </ol>
+    }
+  </section>
+}
+
+fn errand_wording(stop: Stop, family: Family) -> Text {
+  (name, place) = (family.name_of(stop.child), stop.place.label)
+  match stop.errand {
+    :collect => "Collect {name} at the {place}"
+    :collect_for_lunch => "Collect {name} at the {place}, and keep them for lunch"
+    :bring_back => "Bring {name} back to the {place}"
+  }
+}
+
+fn leg_wording(leg: Leg) -> Text {
+  slack = if leg.spare == 0 { "no time" } else { "{leg.spare} min" }
+  "Leave by {clock(leg.leave_by)}: it’s a walk of {leg.minutes} min, with {slack} to spare"
+}
