@@ -8,6 +8,7 @@ import ../rules/plan { Plan }
 import ./gaps { Gap }
 import ./pickup_list { PickupList }
 import ./steps { StepTitle }
+import ./timeline { Timeline }
 
 var day = Day.monday
 
@@ -82,5 +83,6 @@ view DayPlan(plan: Plan) {
   <div class="step" tabindex="-1">
     for pickup in plan.open() key pickup.slot { <Gap plan={plan} pickup={pickup}/> }
     <PickupList plan={plan}/>
+    <Timeline plan={plan}/>
   </div>
 }

@@ -1,0 +1,32 @@
+.panel > header { flex-wrap: wrap; margin-bottom: .5rem }
+.legend { display: flex; gap: 1rem; padding: 0; color: var(--muted-foreground); font-size: .8rem; list-style: none }
+.legend li { display: flex; align-items: center; gap: .35rem }
+.legend i { width: 1.3rem; height: .8rem; border-radius: 3px }
+.legend .walk { height: 4px }
+
+.scroller { overflow-x: auto }
+.chart { --names: 8rem; position: relative; min-width: 52rem }
+.lane { display: grid; grid-template-columns: var(--names) 1fr }
+.child + .adult { margin-top: .4rem; border-top: 1px solid var(--border); padding-top: .4rem }
+.name { position: sticky; left: 0; z-index: 2; display: flex; align-items: center; gap: .5rem; padding-inline-end: .5rem; background: var(--panel); font-size: .9rem; font-weight: 600 }
+.name span { overflow: hidden; text-overflow: ellipsis; white-space: nowrap }
+
+.axis { position: relative; height: 1.4rem; color: var(--muted-foreground); font-size: .75rem }
+.axis > * { position: absolute; padding-inline-start: .3rem; border-inline-start: 1px solid var(--border); height: 100% }
+.track { position: relative; min-height: 2.5rem; background: linear-gradient(90deg, var(--border) 1px, transparent 0) 0 / 12.5% }
+.track > * { position: absolute; top: .3rem; bottom: .3rem }
+
+.bar { display: flex; align-items: center; padding-inline: .6rem; border-radius: 8px; font-size: .82rem; font-weight: 600; white-space: nowrap }
+.bar span { overflow: hidden; text-overflow: ellipsis }
+.part-morning, .part-afternoon { background: var(--kid); color: #fff }
+.part-lunch { border: 2px solid var(--kid); background: var(--panel) }
+.handover { border: 2px dashed var(--kid); background: var(--panel) }
+.brief { padding-inline: .35rem 0; border: 0; background: none }
+.brief::before { content: "→"; margin-inline-end: .25rem }
+.alone { border-color: var(--destructive); color: var(--destructive); background: repeating-linear-gradient(135deg, var(--destructive-soft) 0 6px, var(--panel) 6px 10px); box-shadow: inset 0 0 0 1px var(--destructive) }
+
+.free { border-radius: 8px; background: var(--success-soft) }
+.walk { background: var(--foreground) }
+.track .walk { top: calc(50% - 2px); bottom: auto; height: 4px; border-radius: 2px }
+.stop { display: flex; align-items: center; font-size: .62rem }
+.stop > :global(*) { margin-inline-end: -.45rem; box-shadow: 0 0 0 1.5px var(--panel) }

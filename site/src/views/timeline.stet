@@ -1,0 +1,114 @@
+// One day as a chart, with a row for each child's sessions and one for each adult's errands.
+import ../form
+import ../rules/agenda { leg_to, stops_of }
+import ../rules/calendar { clock, hours }
+import ../rules/family { Adult, Child }
+import ../rules/plan { Plan }
+import ../rules/sessions { Pickup }
+import ./people { Bib, color_of }
+
+pub const day_starts = 9 * 60
+pub const day_ends = 17 * 60
+
+fn percent(minutes: Int) -> F64 { F64(minutes) * 100.0 / F64(day_ends - day_starts) }
+
+// Something that's drawn along a row, from one time to another.
+view Span(from: Int, to: Int, children: view(), ...div) {
+  <div style.left="{percent(from - day_starts)}%" style.width="{percent(to - from)}%" ...>
+    children()
+  </div>
+}
+
+pub view Timeline(plan: Plan) {
+  <section class="panel">
+    <header>
+      <h3>"{plan.day.label} at a glance"</h3>
+      <ul class="legend end" aria-hidden="true">
+        <li><i class="free"></i>"Free"</li>
+        <li><i class="walk"></i>"Walking"</li>
+        <li><i class="alone"></i>"Nobody"</li>
+      </ul>
+    </header>
+    <div class="scroller" tabindex="0" role="group" aria-label="Timeline">
+      <div class="chart">
+        <div class="lane">
+          <span class="name"></span>
+          <div class="axis" aria-hidden="true">
+            for minute in day_starts..day_ends by 60 {
+              <Span from={minute} to={minute + 60}>{clock(minute)}</Span>
+            }
+          </div>
+        </div>
+        for child in form.family.children { <ChildLane plan={plan} child={child}/> }
+        for adult in form.family.adults { <AdultLane plan={plan} adult={adult}/> }
+      </div>
+    </div>
+  </section>
+}
+
+view ChildLane(plan: Plan, child: Child) {
+  <div class="lane child kid-{color_of(child.id)}">
+    <span class="name"><Bib child={child.id}/><span>{child.title()}</span></span>
+    <div class="track">
+      for session in plan.sessions if session.slot.child == child.id key session.slot {
+        <Span
+          from={session.start}
+          to={session.end}
+          class="bar part-{session.slot.part.name}"
+          data-tip={hours(session.start, session.end)}
+        >
+          if session.slot.part == :lunch { "Lunch club" } else { {session.place.label} }
+        </Span>
+      }
+      for pickup in plan.pickups if pickup.slot.child == child.id key pickup.slot {
+        <Handover pickup={pickup} adult={plan.rota.adult_for(pickup)}/>
+      }
+    </div>
+  </div>
+}
+
+view Handover(pickup: Pickup, adult: Adult?) {
+  // A pickup with no return is drawn an hour long, to leave room for the name.
+  <Span
+    from={pickup.time}
+    to={pickup.back_at else (pickup.time + 60)}
+    class="bar handover"
+    class.alone={adult is none}
+    class.brief={pickup.back_at is none}
+  >
+    <span>{adult?.title() else "Nobody"}</span>
+  </Span>
+}
+
+view AdultLane(plan: Plan, adult: Adult) {
+  live stops = stops_of(plan, adult.id)
+
+  <div class="lane adult">
+    <span class="name"><span>{adult.title()}</span></span>
+    <div class="track">
+      for position, time in adult.free if time.days.has(plan.day) key position {
+        <Span
+          from={time.from}
+          to={time.to}
+          class="free"
+          data-tip="Free {hours(time.from, time.to)}"
+        ></Span>
+      }
+      for position, stop in @stops key position {
+        if leg_to(@stops, position) is some(leg) {
+          <Span
+            from={leg.leave_by}
+            to={stop.time}
+            class="walk"
+            data-tip="{leg.minutes} min from the {leg.from.label}"
+          ></Span>
+        }
+      }
+      for minute in Set.of(@stops.map(stop => stop.time)) {
+        <Span from={minute} to={minute} class="stop">
+          for stop in @stops if stop.time == minute key stop.child { <Bib child={stop.child}/> }
+        </Span>
+      }
+    </div>
+  </div>
+}
