@@ -6,6 +6,7 @@ ul { display: grid; gap: .7rem; margin: 0; padding: 0; list-style: none }
 li { display: flex; align-items: center; gap: .75rem }
 li :global(svg) { flex: none; box-sizing: content-box; padding: .5rem; border-radius: 10px; background: var(--selected); color: var(--primary-text) }
 button { min-height: 2.75rem; padding-inline: 1.25rem }
+.skier { font-size: 30px; text-anchor: middle; dominant-baseline: central }
 
 @media (max-width: 52rem) {
   .welcome { grid-template-columns: minmax(0, 1fr) }

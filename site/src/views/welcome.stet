@@ -2,7 +2,12 @@
 import icons { Icon }
 import ../form
 import ../rules/example { example_family }
+import ../rules/groups { Group }
 import ./children { add_child }
+import ./resort_map { ResortMap, on_run }
+
+// The mascots on the map, and how far each has come down its run.
+const skiers: List<(Group, F64)> = [(:penguins, 0.4), (:hares, 0.45), (:foxes, 0.4), (:eagles, 0.2), (:wolves, 0.6)]
 
 pub view Welcome() {
   <section class="panel welcome">
@@ -31,5 +36,11 @@ pub view Welcome() {
       </div>
       <small class="muted">"What you enter stays in this browser."</small>
     </div>
+    <ResortMap>
+      for (group, share) in skiers key group {
+        point = on_run(group.place, share)
+        <text class="skier" x={point.x} y={point.y}>{group.mascot}</text>
+      }
+    </ResortMap>
   </section>
 }
