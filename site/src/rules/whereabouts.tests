@@ -1,0 +1,32 @@
+import ./helpers { Sketch, adult, child, family_of }
+import ./plan { plan_day }
+
+test "an adult waits, and then takes the first child along to fetch the second" {
+  children = [child(1, :otters, [:morning]), child(2, :ibexes, [:morning])]
+  plan = plan_day(family_of(children, [adult(10, [1, 2])]), :monday)
+  expect adult_spot(plan, AdultId(10), 700.0) is none
+  expect adult_spot(plan, AdultId(10), 715.0) == :at(:meadow)
+
+  // That's five minutes to the Clubhouse, and then five of the ten to the Gondola.
+  halfway = Spot.on_path(:clubhouse, :gondola, 0.5, :gondola)
+  expect child_spot(plan, ChildId(1), 730.0) == (halfway, Company.adult(AdultId(10)))
+  expect child_spot(plan, ChildId(2), 730.0) is some((:on_run(:gondola, _), :instructor))
+  expect child_spot(plan, ChildId(1), 800.0) is none
+}
+
+test "the staff walk a child to lunch club and back" {
+  plan = plan_day(family_of([child(1, :chicks, [:morning, :lunch, :afternoon])], []), :monday)
+  expect [706.0, 750.0, 794.0].map(now => child_spot(plan, ChildId(1), now)?.0) == [
+    some(Spot.on_path(:garden, :clubhouse, 0.25, :clubhouse)),
+    some(:at(:clubhouse)),
+    some(:on_path(:clubhouse, :garden, 0.75, :garden)),
+  ]
+}
+
+test "at each pickup the adult is there, or else the child is shown alone" (sketch: Sketch) {
+  plan = plan_day(sketch.family(), :monday)
+  for pickup in plan.pickups {
+    company = if plan.rota.adult_for(pickup) is some(it) { Company.adult(it.id) } else { :nobody }
+    expect child_spot(plan, pickup.slot.child, F64(pickup.time)) == (Spot.at(pickup.place), company)
+  }
+}
