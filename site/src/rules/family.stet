@@ -135,7 +135,9 @@ pub fn Family.child(self, id: ChildId) -> read Child? { @children.first_where(it
 
 pub fn Family.adult(self, id: AdultId) -> read Adult? { @adults.first_where(it => it.id == id) }
 
-pub fn Family.name_of(self, id: ChildId) -> Text { @child(id)?.title() else "A child" }
+pub fn Family.child_name(self, id: ChildId) -> Text { @child(id)?.title() else "A child" }
+
+pub fn Family.adult_name(self, id: AdultId) -> Text { @adult(id)?.title() else "An adult" }
 
 // Returns none if the form is full.
 pub fn Family.add_child(edit self) -> ChildId? {

@@ -66,7 +66,7 @@ view DaySection(family: Family, plan: Plan, adult: Adult) {
 }
 
 fn errand_wording(stop: Stop, family: Family) -> Text {
-  (name, place) = (family.name_of(stop.child), stop.place.label)
+  (name, place) = (family.child_name(stop.child), stop.place.label)
   match stop.errand {
     :collect => "Collect {name} at the {place}"
     :collect_for_lunch => "Collect {name} at the {place}, and keep them for lunch"

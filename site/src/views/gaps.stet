@@ -12,7 +12,7 @@ import ./suggestions { Suggestions }
 // Returns the rest of a sentence that begins with the adult's name.
 pub fn explain(obstacle: Obstacle, pickup: Pickup, family: Family) -> Text {
   match obstacle {
-    :not_approved => "isn’t approved for {family.name_of(pickup.slot.child)}"
+    :not_approved => "isn’t approved for {family.child_name(pickup.slot.child)}"
     :not_free if pickup.back_at is some(back) => "isn’t free for all of {hours(pickup.time, back)}"
     :not_free => "isn’t free at {clock(pickup.time)}"
     :clash(other) => explain_clash(pickup, other, family)
@@ -21,14 +21,14 @@ pub fn explain(obstacle: Obstacle, pickup: Pickup, family: Family) -> Text {
 
 fn explain_clash(pickup: Pickup, other: Pickup, family: Family) -> Text {
   (mine, theirs) = pickup.closest_stops(other)
-  name = family.name_of(other.slot.child)
+  name = family.child_name(other.slot.child)
   errand = if theirs == other.time { "collects {name} at" } else { "brings {name} back to" }
   time_left = if mine == theirs { "no time" } else { "{(mine - theirs).abs()} minutes" }
   "{errand} the {other.place.label} at {clock(theirs)}, which leaves {time_left} for a walk of {walk(pickup.place, other.place)} minutes"
 }
 
 pub view Gap(plan: Plan, pickup: Pickup) {
-  live name = form.family.name_of(pickup.slot.child)
+  live name = form.family.child_name(pickup.slot.child)
   live is_clash =
     form.family.adults.any(adult => plan.rota.obstacle(adult, pickup) is some(:clash(_)))
 

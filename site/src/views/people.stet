@@ -10,10 +10,15 @@ pub fn initial(name: Str) -> Text {
   "?"
 }
 
+pub fn initials(name: Str) -> Text {
+  words = name.words().list()
+  if words.size > 1 { initial(name) + initial(words[words.size - 1]) } else { initial(name) }
+}
+
 pub view Bib(child: ChildId) {
   <span
     class="bib kid-{color_of(child)}"
     aria-hidden="true"
-    data-initial={initial(form.family.name_of(child))}
+    data-initial={initial(form.family.child_name(child))}
   ></span>
 }

@@ -26,7 +26,7 @@ view PickupRow(plan: Plan, pickup: Pickup) {
     <strong class="time">{clock(pickup.time)}</strong>
     <Bib child={pickup.slot.child}/>
     <p class="who">
-      <strong>{form.family.name_of(pickup.slot.child)}</strong>
+      <strong>{form.family.child_name(pickup.slot.child)}</strong>
       <small>
         {pickup.place.label}
         if pickup.back_at is some(back) { " · lunch, then back by {clock(back)}" }
@@ -45,7 +45,7 @@ view Chooser(plan: Plan, pickup: Pickup, adult: Adult?, requested: AdultId?) {
   live name = adult?.title() else "Nobody"
 
   <div class="chooser" class.open={adult is none}>
-    <menus.Select aria-label="Who collects {form.family.name_of(pickup.slot.child)} at {clock(pickup.time)}">
+    <menus.Select aria-label="Who collects {form.family.child_name(pickup.slot.child)} at {clock(pickup.time)}">
       view label() {
         if requested is not none and requested == adult?.id { <Icon name={icons.pin}/> }
         {@name}

@@ -18,6 +18,11 @@
 .days :global([role=tab][aria-selected=true]) { border-color: var(--primary); box-shadow: 0 0 0 2px var(--primary), var(--lift) }
 strong { font-size: 1.1rem }
 .state { display: flex; align-items: center; gap: .3rem; font-size: .85rem }
+.side-by-side { display: grid; grid-template-columns: minmax(0, 5fr) minmax(0, 6fr); gap: 1.25rem }
+
+@media (max-width: 58rem) {
+  .side-by-side { grid-template-columns: minmax(0, 1fr) }
+}
 
 @media (max-width: 44rem) {
   .days { gap: .3rem }

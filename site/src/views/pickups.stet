@@ -7,6 +7,7 @@ import ../rules/family { Family }
 import ../rules/plan { Plan }
 import ./gaps { Gap }
 import ./pickup_list { PickupList }
+import ./rehearsal { Rehearsal }
 import ./steps { StepTitle }
 import ./timeline { Timeline }
 
@@ -79,10 +80,18 @@ view DayLabel(plan: Plan) {
   }
 }
 
+// The map opens on the day's first open pickup, or else on its first.
+fn telling_moment(plan: Plan) -> F64 { F64((plan.open() + plan.pickups).first()?.time else 720) }
+
 view DayPlan(plan: Plan) {
+  var now = telling_moment(plan)
+
   <div class="step" tabindex="-1">
     for pickup in plan.open() key pickup.slot { <Gap plan={plan} pickup={pickup}/> }
-    <PickupList plan={plan}/>
-    <Timeline plan={plan}/>
+    <div class="side-by-side">
+      <PickupList plan={plan}/>
+      <Rehearsal plan={plan} now={edit @now}/>
+    </div>
+    <Timeline plan={plan} now={@now}/>
   </div>
 }

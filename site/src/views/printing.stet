@@ -34,7 +34,7 @@ fn Selection.label(self, family: Family) -> Text {
   match self {
     :everything => "Everything"
     :registration => "Registration"
-    :list(id) => family.adult(id)?.title() else "An adult"
+    :list(id) => family.adult_name(id)
   }
 }
 
@@ -93,8 +93,8 @@ fn go_to(todo: Todo) {
 fn wording(todo: Todo, family: Family) -> Text {
   match todo {
     :add_a_child => "Add a child"
-    :child(id, gap) => child_wording(gap, family.name_of(id))
-    :adult(id, gap) => adult_wording(gap, family.adult(id)?.title() else "An adult")
+    :child(id, gap) => child_wording(gap, family.child_name(id))
+    :adult(id, gap) => adult_wording(gap, family.adult_name(id))
     :cover(day, count) => "Cover {count.with_noun("pickup", "pickups")} on {day.label}"
   }
 }

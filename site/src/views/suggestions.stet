@@ -2,7 +2,7 @@
 import icons { Icon }
 import ../form
 import ../rules/calendar { hours }
-import ../rules/family { AdultId, Family }
+import ../rules/family { Family }
 import ../rules/fixes { Fix, fixes_for, parts_to_stay_for }
 import ../rules/plan { Plan }
 import ../rules/sessions { Pickup }
@@ -14,7 +14,7 @@ fn wording(fix: Fix, family: Family) -> Text {
     :forget_requests(day) => "Let the form choose all of {day.label}’s adults"
     :stay_for(slot) => {
       cost = euros(parts_to_stay_for(family, slot).sum(part => part.euros))
-      name = family.name_of(slot.child)
+      name = family.child_name(slot.child)
       if slot.part == :lunch {
         "Book lunch club for {name} (+{cost})"
       } else {
@@ -22,14 +22,12 @@ fn wording(fix: Fix, family: Family) -> Text {
       }
     }
     :free_up(adult, pickup) =>
-      "Mark {adult_name(family, adult)} as free {hours(pickup.time, pickup.done_at())}"
+      "Mark {family.adult_name(adult)} as free {hours(pickup.time, pickup.done_at())}"
     :approve(adult, child) =>
-      "Approve {adult_name(family, adult)} to collect {family.name_of(child)}, all week"
-    :cancel(slot) => "Cancel {family.name_of(slot.child)}’s {slot.part.name} lesson"
+      "Approve {family.adult_name(adult)} to collect {family.child_name(child)}, all week"
+    :cancel(slot) => "Cancel {family.child_name(slot.child)}’s {slot.part.name} lesson"
   }
 }
-
-fn adult_name(family: Family, id: AdultId) -> Text { family.adult(id)?.title() else "an adult" }
 
 fn accept(fix: Fix) {
   news = "Done: {wording(fix, form.family)}."

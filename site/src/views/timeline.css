@@ -30,3 +30,6 @@
 .track .walk { top: calc(50% - 2px); bottom: auto; height: 4px; border-radius: 2px }
 .stop { display: flex; align-items: center; font-size: .62rem }
 .stop > :global(*) { margin-inline-end: -.45rem; box-shadow: 0 0 0 1.5px var(--panel) }
+
+.playhead-area { position: absolute; inset: 1.4rem 0 0 var(--names); pointer-events: none }
+.playhead { position: absolute; height: 100%; border-inline-start: 2px solid var(--primary); opacity: .6 }

@@ -8,7 +8,7 @@ import ../rules/sessions { Pickup }
 import ./people { Bib, color_of }
 
 pub const day_starts = 9 * 60
-pub const day_ends = 17 * 60
+const day_ends = 17 * 60
 
 fn percent(minutes: Int) -> F64 { F64(minutes) * 100.0 / F64(day_ends - day_starts) }
 
@@ -19,7 +19,7 @@ view Span(from: Int, to: Int, children: view(), ...div) {
   </div>
 }
 
-pub view Timeline(plan: Plan) {
+pub view Timeline(plan: Plan, now: F64) {
   <section class="panel">
     <header>
       <h3>"{plan.day.label} at a glance"</h3>
@@ -41,6 +41,9 @@ pub view Timeline(plan: Plan) {
         </div>
         for child in form.family.children { <ChildLane plan={plan} child={child}/> }
         for adult in form.family.adults { <AdultLane plan={plan} adult={adult}/> }
+        <div class="playhead-area">
+          <div class="playhead" style.left="{(now - F64(day_starts)) * percent(1)}%"></div>
+        </div>
       </div>
     </div>
   </section>

@@ -7,7 +7,9 @@ import ./children { add_child }
 import ./resort_map { ResortMap, on_run }
 
 // The mascots on the map, and how far each has come down its run.
-const skiers: List<(Group, F64)> = [(:penguins, 0.4), (:hares, 0.45), (:foxes, 0.4), (:eagles, 0.2), (:wolves, 0.6)]
+const skiers: List<(Group, F64)> = [
+  (:penguins, 0.4), (:hares, 0.45), (:foxes, 0.4), (:eagles, 0.2), (:wolves, 0.6),
+]
 
 pub view Welcome() {
   <section class="panel welcome">
