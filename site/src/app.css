@@ -32,5 +32,5 @@ main > .alert { margin-bottom: 1rem }
 
 @media print {
   main { padding: 0 }
-  .toolbar { display: none }
+  .toolbar, main > .alert { display: none }
 }

@@ -28,6 +28,11 @@ view Page() {
         "The form that was saved in this browser couldn’t be read, so this one starts empty."
       </p>
     }
+    if form.family.date_of(:friday) < form.today {
+      <p class="alert warning" role="alert">
+        "This form is for a week that’s over. Pick another at the top, and check the groups again."
+      </p>
+    }
     <tabs.Panel id="steps">
       match steps.current {
         :children => if @is_welcome { <Welcome/> } else { <Children/> }

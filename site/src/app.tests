@@ -1,5 +1,7 @@
-import test_tabs { BrowserTab, css, open_tab }
-import ./views/browsing { open_example, saved_family }
+import test_tabs { BrowserTab, css, open_tab, role }
+import ./rules/groups { Group }
+import ./rules/helpers { adult, child, date, family_of }
+import ./views/browsing { open_example, open_with, saved_family }
 
 with test_tabs
 
@@ -66,4 +68,68 @@ test "a saved form that's damaged is reported" {
   tab.store(:local, "family", "\{\"week\": 7")
   tab.reload()
   expect tab.has_text(css(".alert"), "couldn’t be read")
+}
+
+test "a form for a week that's over says so, until another is picked" {
+  tab = open_with(Family {
+    ..family_of([child(1, :foxes, [:morning])], []),
+    week: date("2026-12-07"),
+  })
+
+  expect tab.has_text(css(".alert"), "a week that’s over")
+  tab.type("Your week", "Mar 8 – Mar 12, 2027")
+  expect tab.count(css(".alert")) == 0
+}
+
+test "a double click doesn't answer a second question that nobody has read" {
+  tab = open_example()
+  tab.click(css("#answer-3-stop-no"))
+  tab.double_click("Can stop when asked")
+  expect tab.is_visible("Can ride a drag lift alone")
+}
+
+test "a family of one goes from an empty form to its printed sheets" {
+  tab = open_tab("/")
+  tab.click("Add a child")
+  tab.type("Child’s name", "Ben")
+  tab.type("Date of birth", "2016-05-05")
+  tab.click("Never skied")
+  tab.click("Next: Sessions")
+  tab.click("All week: Ben, morning")
+  tab.click("Next: Adults")
+  tab.click("Add an adult")
+  tab.type("Name, as on their ID", "Jo")
+  tab.type("Mobile phone", "555 0100")
+  tab.click("Next: Pickups")
+  expect tab.is_visible("Not yet. The week has 5 pickups, with nobody for 5.")
+  tab.click("Approve Jo to collect Ben, all week")
+  expect tab.is_visible(
+    "Yes. The week has 5 pickups, and each has an approved adult with time to get there."
+  )
+  tab.click("Next: Print")
+  expect tab.texts(css(".stop")) == List.filled(5, "12:00 Collect Ben at the Meadow Lift")
+  expect tab.texts(css(".sum strong")) == ["€225"]
+}
+
+test "every step fits a small phone, with a full form and long names" {
+  set_time_limit(120s)
+
+  var family = family_of(
+    List.filled_by(8, i => child(i + 1, Group.all[i], [:morning, :afternoon])),
+    List.filled_by(4, i => adult(10 + i, [1, 2, 3, 4, 5, 6, 7, 8])),
+  )
+  family.children[0].name = "Maximiliane-Friederike von Hohenzollern"
+  family.adults[0].name = "Wolfeschlegelsteinhausenbergerdorff"
+  tab = open_with(family)
+  tab.resize(360, 740)
+  for step in steps.Step.all {
+    tab.click(role(:tab, step.label))
+    expect not tab.overflows_horizontally(css("html"))
+  }
+}
+
+test "clicking and typing at random never breaks the page" {
+  set_time_limit(120s)
+
+  open_example(address: "/?step={each(steps.Step.all).name}").run_random_steps(25)
 }

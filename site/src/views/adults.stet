@@ -4,6 +4,7 @@ import icons { Icon }
 import extra/sortable { Sortable }
 import ../form
 import ../rules/family { Adult }
+import ./clicks { is_first_click }
 import ./free_times { FreeTimes }
 import ./people { Bib, color_of }
 import ./steps { StepTitle }
@@ -34,7 +35,11 @@ view AdultCard(adult: Adult) {
     <header>
       <Avatar name={adult.title()} aria-hidden="true"/>
       <h3>{adult.title()}</h3>
-      <button class="ghost small end" aria-label="Remove {adult.title()}" on.click={remove(adult)}>
+      <button
+        class="ghost small end"
+        aria-label="Remove {adult.title()}"
+        on.click={if is_first_click(event) { remove(adult) }}
+      >
         <Icon name={icons.trash_2}/>"Remove"
       </button>
     </header>

@@ -2,6 +2,7 @@
 import icons { Icon }
 import ../form
 import ../rules/family { Child, max_children }
+import ./clicks { is_first_click }
 import ./pass { Pass }
 import ./people { Bib, color_of }
 import ./questions { Questions }
@@ -40,7 +41,11 @@ view ChildCard(child: Child) {
     <header>
       <Bib child={child.id}/>
       <h3>{child.title()}</h3>
-      <button class="ghost small end" aria-label="Remove {child.title()}" on.click={remove(child)}>
+      <button
+        class="ghost small end"
+        aria-label="Remove {child.title()}"
+        on.click={if is_first_click(event) { remove(child) }}
+      >
         <Icon name={icons.trash_2}/>"Remove"
       </button>
     </header>

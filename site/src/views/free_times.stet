@@ -4,6 +4,7 @@ import widgets/range_slider { Range, Slider }
 import ../form
 import ../rules/calendar { Day, clock, hours }
 import ../rules/family { Adult, AdultId, FreeTime, earliest_free, latest_free }
+import ./clicks { is_first_click }
 
 const step_minutes = 15
 
@@ -85,7 +86,7 @@ view TimeRow(adult: Adult, position: Int, time: FreeTime) {
       <button
         class="ghost icon small"
         aria-label="Remove {@label}"
-        on.click={remove_time(adult.id, position)}
+        on.click={if is_first_click(event) { remove_time(adult.id, position) }}
       >
         <Icon name={icons.x}/>
       </button>

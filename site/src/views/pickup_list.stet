@@ -15,6 +15,9 @@ pub view PickupList(plan: Plan) {
     <ol>
       for pickup in plan.pickups key pickup.slot { <PickupRow plan={plan} pickup={pickup}/> }
     </ol>
+    <p class="note">
+      "Choose an adult yourself, and we’ll fit the other pickups around them. We don’t plan the first drop-off of a child’s day, which anyone may do."
+    </p>
   </section>
 }
 

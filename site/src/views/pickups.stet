@@ -33,7 +33,7 @@ pub view Pickups() {
     </tabs.Tabs>
     <tabs.Panel id="days">
       if @plan.sessions.is_empty() {
-        <p class="empty">"Nothing is booked on {@day.label}."</p>
+        <p class="empty">"There are no sessions to check on {@day.label}."</p>
       } else {
         <DayPlan plan={@plan} key={@day}/>
       }
@@ -72,7 +72,7 @@ view DayLabel(plan: Plan) {
 
   <strong>"{plan.day.short} {form.family.date_of(plan.day).day}"</strong>
   if plan.pickups.is_empty() {
-    <span class="state">"Day off"</span>
+    <span class="state">"No pickups"</span>
   } else if @open == 0 {
     <span class="state success"><Icon name={icons.circle_check}/>"Covered"</span>
   } else {

@@ -85,7 +85,7 @@ test "choosing an adult who has a clash takes their other pickup away" {
 }
 
 test "an empty week, and a child with no group, each get a sentence" {
-  expect open_tab(step).is_visible("Nothing is booked on Monday.")
+  expect open_tab(step).is_visible("There are no sessions to check on Monday.")
 
   var family =
     family_of([child(1, :foxes, [:morning]), child(2, :foxes, [:morning])], [adult(10, [1])])

@@ -3,6 +3,7 @@ import icons { Icon }
 import ../form
 import ../rules/family { Child }
 import ../rules/skills { Answer, Answers, Conflict, Skill }
+import ./clicks { is_first_click }
 
 table answer_label(answer: Answer) -> Str {
   :yes    => "Yes"
@@ -68,6 +69,12 @@ view Query(child: Child, conflict: Conflict) {
   live name = first_name(child)
   live doubt = if child.answers.to(conflict.easier) == :no { "can’t" } else { "might not" }
 
+  fn settle(click: PointerEvent, skill: Skill, answer: Answer) {
+    if is_first_click(click) {
+      form.change_child(child.id, it => it.answers.set(skill, answer))
+    }
+  }
+
   <div class="query" role="alert">
     <h4><Icon name={icons.circle_question_mark}/>"Two answers don’t fit together"</h4>
     <p>
@@ -75,10 +82,8 @@ view Query(child: Child, conflict: Conflict) {
       "Until that’s settled, we’ll go by the easier answer. Which is right?"
     </p>
     <div class="row">
-      <button on.click={form.change_child(child.id, it => it.answers.set(conflict.easier, :yes))}>
-        "Can {conflict.easier.can}"
-      </button>
-      <button on.click={form.change_child(child.id, it => it.answers.set(conflict.harder, :no))}>
+      <button on.click={settle(event, conflict.easier, :yes)}>"Can {conflict.easier.can}"</button>
+      <button on.click={settle(event, conflict.harder, :no)}>
         "Can’t {conflict.harder.can} yet"
       </button>
     </div>

@@ -7,6 +7,7 @@ import ../rules/fixes { Fix, fixes_for, parts_to_stay_for }
 import ../rules/plan { Plan }
 import ../rules/sessions { Pickup }
 import ./booking { euros }
+import ./clicks { is_first_click }
 import ./steps
 
 fn wording(fix: Fix, family: Family) -> Text {
@@ -47,7 +48,7 @@ pub view Suggestions(plan: Plan, pickup: Pickup) {
       }
     </h4>
     for position, fix in @fixes key position {
-      <button on.click={accept(fix)}>
+      <button on.click={if is_first_click(event) { accept(fix) }}>
         {wording(fix, form.family)}<Icon name={icons.arrow_right}/>
       </button>
     }
