@@ -64,5 +64,5 @@ button.add:hover { background: var(--selected) }
 @page { margin: 14mm }
 
 @media print {
-  :root { --font-size: 10pt; --snow: #fff }
+  :root { --font-size: 1rem; --snow: #fff; font-size: 9.5pt }
 }

@@ -27,7 +27,7 @@ svg { position: absolute; inset: 0 0 -1px; width: 100%; height: calc(100% + 1px)
 
 hgroup p { color: #cfe4f7; font-size: .8rem; font-weight: 600; letter-spacing: .1em; text-transform: uppercase }
 h1 { font-size: clamp(1.7rem, 4vw, 2.4rem); font-weight: 800; letter-spacing: -.025em }
-label { display: flex; align-items: center; gap: .6rem; color: #fff; white-space: nowrap }
+label { display: flex; align-items: center; gap: .6rem; padding: .3rem .3rem .3rem .8rem; border-radius: 14px; background: #0c2f54; color: #fff; white-space: nowrap }
 select { width: auto; background-color: var(--panel); color: var(--foreground) }
 
 @media (prefers-color-scheme: dark) {

@@ -40,14 +40,17 @@ fn point_of(spot: Spot) -> Point {
   }
 }
 
-const figure_width = 34.0
+// A large crowd closes up, so that it stays on the map.
+fn offset_in_row(place: Int, size: Int) -> F64 {
+  (F64(place) - F64(size - 1) / 2.0) * min(34.0, 140.0 / F64(size))
+}
 
 pub view Figures(plan: Plan, now: F64) {
   for number, (spot, crowd) in crowds(form.family, plan, now) key number {
     point = point_of(spot)
     <g class="crowd" transform="translate({point.x.to_fixed(1)} {point.y.to_fixed(1)})">
       for place, figure in crowd key place {
-        <g transform="translate({(F64(place) - F64(crowd.size - 1) / 2.0) * figure_width} -24)">
+        <g transform="translate({offset_in_row(place, crowd.size)} -24)">
           match figure {
             :adult(name) => <AdultFigure name={name}/>
             :child(id, is_alone) => <ChildFigure child={id} is_alone={is_alone}/>

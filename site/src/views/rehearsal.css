@@ -1,4 +1,4 @@
-.rehearsal { display: grid; grid-template-columns: minmax(0, 1fr); gap: .75rem; padding: 1rem }
+.rehearsal { display: grid; grid-template-columns: minmax(0, 1fr); align-content: start; gap: .75rem; padding: 1rem }
 .controls { display: flex; align-items: center; gap: .75rem }
 .controls button { flex: none; width: 7.5rem }
 .controls input { flex: 1; min-width: 0 }

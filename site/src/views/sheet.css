@@ -17,7 +17,8 @@ footer { display: grid; gap: .5rem; break-inside: avoid }
 .signing span { padding-top: .25rem; border-top: 1px solid; color: var(--muted-foreground); font-size: .8rem }
 
 @media print {
-  .sheet { display: block; padding: 0; border: 0; box-shadow: none }
+  .sheet { display: block; padding: 0 8px; border: 0; box-shadow: none }
+  .child :global(:is(td, th)) { padding-block: .15rem }
   .sheet + .sheet { break-before: page }
   .sheet > :global(*) + :global(*) { margin-top: 1rem }
 }

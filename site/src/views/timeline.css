@@ -5,7 +5,7 @@
 .legend .walk { height: 4px }
 
 .scroller { overflow-x: auto }
-.chart { --names: 8rem; position: relative; min-width: 52rem }
+.chart { --names: 8rem; position: relative; min-width: 46rem }
 .lane { display: grid; grid-template-columns: var(--names) 1fr }
 .child + .adult { margin-top: .4rem; border-top: 1px solid var(--border); padding-top: .4rem }
 .name { position: sticky; left: 0; z-index: 2; display: flex; align-items: center; gap: .5rem; padding-inline-end: .5rem; background: var(--panel); font-size: .9rem; font-weight: 600 }
@@ -25,7 +25,7 @@
 .brief::before { content: "→"; margin-inline-end: .25rem }
 .alone { border-color: var(--destructive); color: var(--destructive); background: repeating-linear-gradient(135deg, var(--destructive-soft) 0 6px, var(--panel) 6px 10px); box-shadow: inset 0 0 0 1px var(--destructive) }
 
-.free { border-radius: 8px; background: var(--success-soft) }
+.free { border-radius: 8px; background: rgb(46 180 100 / 20%) }
 .walk { background: var(--foreground) }
 .track .walk { top: calc(50% - 2px); bottom: auto; height: 4px; border-radius: 2px }
 .stop { display: flex; align-items: center; font-size: .62rem }
