@@ -8,8 +8,14 @@ pub data Duty { adult: Adult, pickup: Pickup }
 
 pub type Rota { pub readonly duties: List<Duty> }
   // Each child goes to an adult who is approved for them, and who is free for the whole job.
-  claim every duty in @duties { may_collect(duty.adult, duty.pickup) }
-  claim every duty in @duties { is_free_for(duty.adult, duty.pickup) }
+  claim every duty in @duties { duty.adult.approved_for.has(duty.pickup.slot.child) }
+  claim every duty in @duties {
+    every minute in duty.pickup.time..duty.pickup.done_at() {
+      any free in duty.adult.free {
+        free.days.has(duty.pickup.slot.day) and free.from <= minute < free.to
+      }
+    }
+  }
   // Nobody has two pickups that are closer together than the walk between them.
   claim every a in @duties {
     every b in @duties {

@@ -11,8 +11,11 @@ fn only(position: Int) -> Picks { u32(1) << position }
 
 // Proposes duties for the pickups that the rota doesn't cover yet.
 pub fn propose(rota: Rota, adults: [Adult], pickups: [Pickup]) -> List<Duty> {
-  // Leaving out those that nobody could make lets the search stop as soon as it has covered the rest.
-  open = pickups.filter(pickup => not rota.covers(pickup) and adults.any(it => rota.obstacle(it, pickup) is none))
+  // Leaving out those that nobody could make lets the search stop as soon as it has covered the
+  // rest.
+  open = pickups.filter(
+    pickup => not rota.covers(pickup) and adults.any(it => rota.obstacle(it, pickup) is none)
+  )
 
   // Lunch is over long before the first afternoon lesson ends, so the two are searched separately.
   // That leaves at most one pickup for each child in a search.

@@ -82,7 +82,11 @@ pub fn Pickup.is_midday(self) -> Bool { @slot.part != :afternoon }
 pub const handover_minutes = 15
 
 // The adult has to be free from `time` until then.
-pub fn Pickup.done_at(self) -> Minute { @back_at else min(@time + handover_minutes, 1440) }
+pub fn Pickup.done_at(self) -> Minute {
+  claim if @back_at is some(back) { result == back } else { result > @time or @time == 1440 }
+
+  @back_at else min(@time + handover_minutes, 1440)
+}
 
 // The times at which the adult has to be at the meeting point.
 pub fn Pickup.stops(self) -> [Minute; 2] { [@time, @back_at else @time] }
@@ -106,7 +110,18 @@ pub fn Pickup.closest_stops(self, other: Pickup) -> (Minute, Minute) {
   pairs.min_by(((mine, theirs)) => (mine - theirs).abs()) else panic("every pickup has a stop")
 }
 
+spec fn lasts_until_next_session(pickup: Pickup, sessions: [Session]) -> Bool {
+  later = sessions.filter(it => it.slot.child == pickup.slot.child and it.start >= pickup.time)
+  if pickup.back_at is some(back) {
+    later.any(it => it.start == back) and later.all(it => it.start >= back)
+  } else {
+    later.is_empty()
+  }
+}
+
 fn pickup_after(session: Session, sessions: [Session]) -> Pickup {
+  claim result.ends(session) and lasts_until_next_session(result, sessions)
+
   Pickup {
     slot: session.slot,
     place: session.place,
@@ -120,6 +135,10 @@ pub fn pickups_after(sessions: [Session]) -> List<Pickup> {
   claim every session in sessions {
     session.runs_on(sessions) or any pickup in result { pickup.ends(session) }
   }
+
+  // No lunch hour is overlooked. If the child has a later session, the pickup lasts until one
+  // begins.
+  claim every pickup in result { lasts_until_next_session(pickup, sessions) }
 
   sessions
     .filter(session => not session.runs_on(sessions))

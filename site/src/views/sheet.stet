@@ -102,8 +102,11 @@ fn cell(plan: Plan, child: Child, part: Part) -> Text {
 }
 
 fn taken_over_by(plan: Plan, session: Session) -> Text {
-  duty = plan.rota.duties.first_where(it => it.pickup.ends(session))
-  duty?.adult.title() else if session.slot.part == :morning { "lunch club" } else { "lesson" }
+  if plan.rota.duties.first_where(it => it.pickup.ends(session)) is some(duty) {
+    return duty.adult.title()
+  }
+
+  if session.slot.part == :morning { "lunch club" } else { "lesson" }
 }
 
 view WeekTable(child: Child, rows: List<DayRow>) {
