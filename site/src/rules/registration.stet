@@ -39,6 +39,7 @@ fn complete_plan(family: Family, day: Day) -> Plan? {
   plan = plan_day(family, day)
   if not plan.pickups.all(pickup => plan.rota.covers(pickup)) { return none }
 
+  // A session that doesn't run on has a pickup, and the rota only gives that to an approved adult.
   prove every session in plan.sessions { is_handed_over(session, family, plan) } by {
     covered_pickups_are_handovers(session, family, plan)
   }
