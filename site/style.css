@@ -3,6 +3,7 @@
 @palette { color: #1565b0; gray: cool }
 
 :root {
+  scroll-padding-top: 6rem;
   --radius: 10px;
   --font-size: 15px;
   --font-heading: ui-rounded, "Avenir Next", "Segoe UI", system-ui, sans-serif;

@@ -10,6 +10,6 @@
 .todos span { flex: 1; overflow-wrap: anywhere }
 
 @media print {
-  .actions { display: none }
+  .actions, .unsettled { display: none }
   .step, .sheets { display: block; padding: 0; background: none }
 }

@@ -18,6 +18,7 @@ pub view Printing() {
       <StepTitle title="Ready to print">
         "Every session ends in a handover. Nothing has been sent to the club, so sign the registration and bring it to the Clubhouse."
       </StepTitle>
+      <Unsettled/>
       <Sheets registration={registration}/>
     } else {
       <StepTitle title="Not ready to print yet">
@@ -26,6 +27,14 @@ pub view Printing() {
       <Checklist/>
     }
   </div>
+}
+
+view Unsettled() {
+  for child in form.family.children if child.answers.conflict() is not none {
+    <p class="alert warning unsettled">
+      "{child.title()}’s skill answers still conflict, so these sheets use the easier group. Settling them may change the pickups."
+    </p>
+  }
 }
 
 type Selection = everything | registration | list(AdultId)

@@ -69,3 +69,12 @@ test "the sheets go as soon as another tab removes an adult whom they rely on" {
   open_tab("/?step=adults").click("Remove Rosa Marín")
   expect tab.count(css(".sheet")) == 0 and tab.is_visible("Not ready to print yet")
 }
+
+test "a conflict that's still open is mentioned before printing, until it's settled" {
+  tab = open_finished_example()
+  expect tab.has_text(css(".unsettled"), "Juno’s skill answers still conflict")
+  tab.click(role(:tab, "Children"))
+  tab.click("Can’t ski a blue run with parallel skis yet")
+  tab.click(role(:tab, "Print"))
+  expect tab.is_visible("Ready to print") and tab.count(css(".unsettled")) == 0
+}

@@ -16,7 +16,9 @@ pub table Step | label: Str {
 pub live current = Step.from_name(router.query("step") else "") else Step.children
 
 pub fn open(step: Step) {
-  if step != @current { router.push("?step={step.name}") }
+  if step == @current { return }
+  router.push("?step={step.name}")
+  Window.scroll_to("top")
 }
 
 // Returns the step on which a parent would deal with this.
@@ -54,7 +56,6 @@ pub view StepTabs() {
 
 pub fn turn_to(step: Step) {
   open(step)
-  Window.scroll_to("top")
   Window.focus("step-title")
 }
 
