@@ -69,3 +69,11 @@ test "a child is never alone between their first session and their last" (sketch
     }
   }
 }
+
+test "two children can't share a name" {
+  var family = ready()
+  family.children.push(Child { ..family.children[0], id: ChildId(2) })
+  family.adults[0].approve(ChildId(2), true)
+  expect left_to_do(family)
+    == [Todo.child(ChildId(1), :shared_name), :child(ChildId(2), :shared_name)]
+}

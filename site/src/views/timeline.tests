@@ -28,3 +28,9 @@ test "the bars are drawn at their own times" {
   expect measured(tab, ".track .walk") == ["15:49–16:00"]
   expect measured(tab, ".stop .bib").map(span => span.first_bytes(5)) == ["15:45", "16:00", "11:45"]
 }
+
+test "the line across the chart is at the rehearsal's time" {
+  tab = open_example(address: "/?step=pickups")
+  tab.type("Time of day", "870")
+  expect measured(tab, ".playhead")[0].starts_with("14:30")
+}
