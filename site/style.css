@@ -16,7 +16,7 @@
   :root { --snow: #0e1722; --panel: #172332 }
 }
 
-body { background: var(--snow) }
+html, body { background: var(--snow) }
 
 /* Each child keeps one color on every screen. White text can be read on all of them. */
 .kid-0 { --kid: #0b7d78 }
