@@ -16,8 +16,15 @@ pub fn clock(minute: Int) -> Text { "{minute / 60}:{(minute % 60).zero_pad(2)}" 
 
 pub fn hours(from: Int, to: Int) -> Text { "{clock(from)}–{clock(to)}" }
 
+pub spec fn has_turned(years: Int, born: Date, day: Date) -> Bool {
+  (born.year + years, born.month, born.day) <= (Int(day.year), day.month, day.day)
+}
+
 // Someone who was born on February 29 turns a year older on March 1.
 pub fn age_on(day: Date, born: Date) -> Int {
+  // The birthday of that number has come, and the next one hasn't.
+  claim has_turned(result, born, day) and not has_turned(result + 1, born, day)
+
   has_had_birthday = day.month > born.month or (day.month == born.month and day.day >= born.day)
   Int(day.year) - Int(born.year) - (if has_had_birthday { 0 } else { 1 })
 }

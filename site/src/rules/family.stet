@@ -2,9 +2,9 @@
 // it.
 import json { Json }
 import time { Date }
-import ./calendar { Day, Minute, age_on }
-import ./groups { Age, Group, place_child }
-import ./skills { Answers }
+import ./calendar { Day, Minute, age_on, has_turned }
+import ./groups { Age, Group, is_right_group, place_child }
+import ./skills { Answer, Answers, Skill }
 
 // The search for a rota tries sets of pickups, and each further child doubles their number.
 pub const max_children = 8
@@ -32,10 +32,53 @@ pub fn Child.title(self) -> Text {
 }
 
 // It's the age on the week's Monday that counts, so a birthday never moves a child in midweek.
-pub fn Child.age(self, week: Date) -> Int? { age_on(week, try @born) }
+pub fn Child.age(self, week: Date) -> Int? {
+  claim (result is none) == (@born is none)
+  claim if result is some(years) and @born is some(born) {
+    has_turned(years, born, week) and not has_turned(years + 1, born, week)
+  }
+
+  age_on(week, try @born)
+}
 
 // Returns none if the child has no date of birth, or is too young or too old for the club.
-pub fn Child.group(self, week: Date) -> Group? { place_child(try Age.of(try @age(week)), @answers) }
+pub fn Child.group(self, week: Date) -> Group? {
+  claim (result is not none) == (@age(week) is some(3..=14))
+  claim if result is some(group) and @age(week) is some(age) {
+    is_right_group(group, age, @answers)
+  }
+
+  // Whatever else was answered, a child who might not be able to stop stays with the beginners.
+  claim if result is some(group) and @answers.to(:stop) != :yes { group.stage == :first }
+
+  place_child(try Age.of(try @age(week)), @answers)
+}
+
+spec fn differs_only_in(changed: Child, child: Child, skill: Skill, answer: Answer) -> Bool {
+  changed.born == child.born and every other: Skill {
+    changed.answers.to(other) == if other == skill { some(answer) } else { child.answers.to(other) }
+  }
+}
+
+// A conflict can be settled upward, with a yes to the easier skill, or downward, with a no to the
+// harder one. Until then the child is where the downward answer would put them, which is never
+// harder than where the upward one would. That goes for every conflict, asked about yet or not.
+pub proof fn conflicts_get_the_easier_group(
+  child: Child,
+  week: Date,
+  easier: Skill,
+  harder: Skill,
+  up: Child,
+  down: Child,
+) {
+  require Int(easier) < Int(harder)
+  require child.answers.to(easier) is some(:no | :unsure) and child.answers.to(harder) == :yes
+  require differs_only_in(up, child, easier, :yes) and differs_only_in(down, child, harder, :no)
+  claim child.group(week) == down.group(week)
+  claim if child.group(week) is some(group) {
+    up.group(week) is some(upper) and group.stage.needs <= upper.stage.needs
+  }
+}
 
 pub fn Child.has_booked(self, day: Day, part: Part) -> Bool { @booked.has((day, part)) }
 

@@ -9,6 +9,17 @@ test "a child is placed by their age on the Monday, if it's from 3 to 14" {
   expect groups == [none, some(Group.chicks), some(:chicks), some(:bears), none, none]
 }
 
+test "a conflict holds a child back, whether it's with a no or a doubt" {
+  groups = ["ynyyyy", "yuyyyy", "yyynyy", "yyyyuy", "yyyyyy"].map(letters => {
+    Child { id: ChildId(1), born: date("2019-06-01"), answers: answers(letters) }.group(
+      date("2027-02-08")
+    )
+  })
+
+  expect groups
+    == [some(Group.squirrels), some(:squirrels), some(:otters), some(:foxes), some(:ibexes)]
+}
+
 test "a session that's booked twice is paid for once" {
   var child = Child { id: ChildId(1) }
   for day in [Day.monday, :monday, :friday] { child.book(day, :morning, true) }

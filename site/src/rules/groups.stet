@@ -62,14 +62,21 @@ spec fn has_every_skill_for(answers: Answers, group: Group) -> Bool {
   }
 }
 
-// Returns the hardest group for this age whose skills have all had a yes.
-pub fn place_child(age: Age, answers: Answers) -> Group {
-  claim result.band.has(age) and has_every_skill_for(answers, result)
-  claim every other: Group {
-    if other.band.has(age) and has_every_skill_for(answers, other) {
-      other.stage.needs <= result.stage.needs
+spec fn qualifies_for(group: Group, age: Int, answers: Answers) -> Bool {
+  group.band.from <= age <= group.band.to and has_every_skill_for(answers, group)
+}
+
+// Whether it's the hardest group for this age whose skills have all had a yes.
+pub spec fn is_right_group(group: Group, age: Int, answers: Answers) -> Bool {
+  qualifies_for(group, age, answers) and every other: Group {
+    if other != group and qualifies_for(other, age, answers) {
+      other.stage.needs < group.stage.needs
     }
   }
+}
+
+pub fn place_child(age: Age, answers: Answers) -> Group {
+  claim is_right_group(result, age, answers)
 
   level = answers.level()
   Group.all.last_where(group => group.band.has(age) and group.stage.needs <= level)
@@ -78,30 +85,4 @@ pub fn place_child(age: Age, answers: Answers) -> Group {
 
 claim every age: Age {
   any group: Group { group.band.has(age) and group.stage.needs == 0 }
-}
-
-// A conflict can be settled upward, with a yes to the easier skill, or downward, with a no to the
-// harder one. Until then the child is where the downward answer would put them, which is never
-// harder than where the upward one would.
-pub proof fn conflicts_get_the_easier_group(
-  age: Age,
-  answers: Answers,
-  up: Answers,
-  down: Answers,
-) {
-  claim if answers.conflict() is some(conflict)
-      and (every skill: Skill {
-        up.to(skill) == if skill == conflict.easier { some(:yes) } else { answers.to(skill) }
-      })
-      and (every skill: Skill {
-        down.to(skill) == if skill == conflict.harder { some(:no) } else { answers.to(skill) }
-      }) {
-    place_child(age, answers) == place_child(age, down)
-      and place_child(age, answers).stage.needs <= place_child(age, up).stage.needs
-  }
-}
-
-// Whatever else was answered, a child who might not be able to stop stays with the beginners.
-pub proof fn nobody_leaves_the_nursery_slope_without_stopping(age: Age, answers: Answers) {
-  claim if answers.to(:stop) != :yes { place_child(age, answers).stage == :first }
 }
