@@ -9,12 +9,28 @@ pub data Session { slot: Slot, place: Place, start: Minute, end: Minute } where 
 
 // Lunch club lasts from one lesson to the next, since it includes the staff's walks with the child.
 pub fn session_for(slot: Slot, group: Group) -> Session {
+  // Both lessons meet where the child's pass says, at the times that it gives.
+  claim result.slot == slot
+  claim result.place == if slot.part == :lunch { Place.clubhouse } else { group.place }
+  claim (result.start, result.end) == match slot.part {
+    :morning => (group.timetable().opens, group.timetable().noon)
+    :lunch => (group.timetable().noon, group.timetable().resumes)
+    :afternoon => (group.timetable().resumes, group.timetable().closes)
+  }
+
   times = group.timetable()
   match slot.part {
     :morning => Session { slot, place: group.place, start: times.opens, end: times.noon }
     :lunch => Session { slot, place: :clubhouse, start: times.noon, end: times.resumes }
     :afternoon => Session { slot, place: group.place, start: times.resumes, end: times.closes }
   }
+}
+
+// Whether the child has booked this session, and it has the place and times of their group.
+pub spec fn is_booked_by(session: Session, child: Child, week: Date, day: Day) -> Bool {
+  child.has_booked(day, session.slot.part)
+    and child.group(week) is some(group)
+    and session == session_for(Slot { child: child.id, day, part: session.slot.part }, group)
 }
 
 // A child who has no group yet has no times, and so no sessions.
@@ -25,16 +41,22 @@ fn sessions_of(child: Child, week: Date, day: Day) -> List<Session> {
     }
   }
 
-  claim every session in result {
-    session.slot.day == day
-      and session.slot.child == child.id
-      and child.has_booked(day, session.slot.part)
-  }
+  claim every session in result { is_booked_by(session, child, week, day) }
 
   group = child.group(week) else return []
   Part.all
     .filter(part => child.has_booked(day, part))
     .map(part => session_for(Slot { child: child.id, day, part }, group))
+}
+
+// A child's sessions never overlap. If there's a gap between two, the child is expected back at
+// the place where they were collected.
+pub spec fn follow_one_timetable(a: Session, b: Session) -> Bool {
+  if a.slot.child == b.slot.child and a != b {
+    a.slot != b.slot
+      and (a.end <= b.start or b.end <= a.start)
+      and (a.end == b.start or b.end == a.start or a.place == b.place)
+  }
 }
 
 pub fn sessions_on(family: Family, day: Day) -> List<Session> {
@@ -47,9 +69,11 @@ pub fn sessions_on(family: Family, day: Day) -> List<Session> {
   }
 
   claim every session in result {
-    session.slot.day == day and any child in family.children {
-      child.id == session.slot.child and child.has_booked(day, session.slot.part)
-    }
+    any child in family.children { is_booked_by(session, child, family.week, day) }
+  }
+
+  claim every a in result {
+    every b in result { follow_one_timetable(a, b) }
   }
 
   family.children.flat_map(child => sessions_of(child, family.week, day))
@@ -71,7 +95,10 @@ pub fn Session.runs_on(self, sessions: [Session]) -> Bool {
 // them over lunch and has them at the same meeting point again by `back_at`.
 pub data Pickup { slot: Slot, place: Place, time: Minute, back_at: Minute? }
 
+// The claims about handovers all rest on this, so it has one of its own.
 pub fn Pickup.ends(self, session: Session) -> Bool {
+  claim result == ((@slot, @place, @time) == (session.slot, session.place, session.end))
+
   @slot == session.slot and @place == session.place and @time == session.end
 }
 
@@ -83,7 +110,7 @@ pub const handover_minutes = 15
 
 // The adult has to be free from `time` until then.
 pub fn Pickup.done_at(self) -> Minute {
-  claim if @back_at is some(back) { result == back } else { result > @time or @time == 1440 }
+  claim if @back_at is some(back) { result == back } else { result == min(@time + 15, 1440) }
 
   @back_at else min(@time + handover_minutes, 1440)
 }
@@ -139,6 +166,11 @@ pub fn pickups_after(sessions: [Session]) -> List<Pickup> {
   // No lunch hour is overlooked. If the child has a later session, the pickup lasts until one
   // begins.
   claim every pickup in result { lasts_until_next_session(pickup, sessions) }
+
+  // Nobody is sent for a child who is still in a session, or who isn't there.
+  claim every pickup in result {
+    any session in sessions { pickup.ends(session) and not session.runs_on(sessions) }
+  }
 
   sessions
     .filter(session => not session.runs_on(sessions))
