@@ -3,9 +3,54 @@ import ./calendar { Day }
 import ./family { Family }
 import ./rota { Duty, Rota }
 import ./search
-import ./sessions { Pickup, Session, pickups_after, sessions_on }
+import ./sessions {
+  Pickup, Session, follow_one_timetable, lasts_until_next_session, pickups_after, sessions_on,
+}
 
-pub data Plan { day: Day, sessions: List<Session>, pickups: List<Pickup>, rota: Rota }
+pub type Plan {
+  pub readonly day: Day,
+  pub readonly sessions: List<Session>,
+  pub readonly pickups: List<Pickup>,
+  pub readonly rota: Rota,
+}
+  // A session is followed by a pickup just when the child doesn't go straight on to another.
+  claim every session in @sessions {
+    goes_straight_on(session, @sessions) != any pickup in @pickups { pickup.ends(session) }
+  }
+  // Each pickup ends a session of this day, and lasts until the child's next.
+  claim every pickup in @pickups {
+    pickup.slot.day == @day
+      and (any session in @sessions { pickup.ends(session) })
+      and bridges_the_gap(pickup, @sessions)
+  }
+  // Each duty is one of those pickups, and no two adults are sent for the end of one session.
+  claim every duty in @rota.duties { @pickups.has(duty.pickup) }
+  claim every later in 0..@rota.duties.size {
+    every earlier in 0..later {
+      @rota.duties[earlier].pickup.slot != @rota.duties[later].pickup.slot
+    }
+  }
+
+pub spec fn goes_straight_on(session: Session, sessions: [Session]) -> Bool {
+  any next in sessions {
+    next.slot.child == session.slot.child and next.start == session.end
+  }
+}
+
+// The child is brought back to where their next session meets, just as it begins. If they aren't
+// brought back, they have no later session.
+pub spec fn bridges_the_gap(pickup: Pickup, sessions: [Session]) -> Bool {
+  (every other in sessions {
+    if other.slot.child == pickup.slot.child and other.end > pickup.time {
+      pickup.back_at is some(back) and back <= other.start
+    }
+  })
+    and if pickup.back_at is some(back) {
+      back > pickup.time and any next in sessions {
+        next.slot.child == pickup.slot.child and next.start == back and next.place == pickup.place
+      }
+    }
+}
 
 pub fn plan_day(family: Family, day: Day) -> Plan {
   claim result.day == day and result.sessions == sessions_on(family, day)
@@ -17,7 +62,32 @@ pub fn plan_day(family: Family, day: Day) -> Plan {
   var rota = Rota()
   assign_all(edit rota, family, requested_duties(family, pickups))
   assign_all(edit rota, family, search.propose(rota, family.adults, pickups))
+
+  // A pickup only knows when the next session begins. That it meets in the same place comes from
+  // the timetable.
+  prove every pickup in pickups { bridges_the_gap(pickup, sessions) } by {
+    prove every session in sessions {
+      if pickup.ends(session) and not session.runs_on(sessions) {
+        bridges_the_gap(pickup, sessions)
+      }
+    } by {
+      returns_to_the_same_place(pickup, session, sessions)
+    }
+  }
+
+  // The rota never has the same pickup twice, and a session has only one.
+  prove every a in pickups {
+    every b in pickups { a.slot != b.slot or a == b }
+  }
+
   Plan { day, sessions, pickups, rota }
+}
+
+proof fn returns_to_the_same_place(pickup: Pickup, session: Session, sessions: [Session]) {
+  require pickup.ends(session) and not session.runs_on(sessions)
+  require sessions.has(session) and lasts_until_next_session(pickup, sessions)
+  require every other in sessions { follow_one_timetable(session, other) }
+  claim bridges_the_gap(pickup, sessions)
 }
 
 // A duty that can't be done is passed over. That happens to a request when a newer one clashes with
@@ -25,6 +95,9 @@ pub fn plan_day(family: Family, day: Day) -> Plan {
 fn assign_all(edit rota: Rota, family: Family, duties: [Duty]) {
   proved require every duty in rota.duties { family.adults.has(duty.adult) }
   claim every duty in rota.duties { family.adults.has(duty.adult) }
+  claim every duty in rota.duties {
+    (old rota).duties.has(duty) or any given in duties { given.pickup == duty.pickup }
+  }
 
   for duty in duties {
     if family.adult(duty.adult.id) is some(adult) { _ = rota.assign(adult, duty.pickup) }
@@ -32,6 +105,8 @@ fn assign_all(edit rota: Rota, family: Family, duties: [Duty]) {
 }
 
 fn requested_duties(family: Family, pickups: [Pickup]) -> List<Duty> {
+  claim every duty in result { pickups.has(duty.pickup) }
+
   family.requests.filter_map(request => {
     pickup = try pickups.first_where(it => it.slot == request.slot)
     Duty { adult: try family.adult(request.adult), pickup }
@@ -39,4 +114,11 @@ fn requested_duties(family: Family, pickups: [Pickup]) -> List<Duty> {
 }
 
 // Returns the pickups that nobody is making.
-pub fn Plan.open(self) -> List<Pickup> { @pickups.filter(pickup => not @rota.covers(pickup)) }
+pub fn Plan.open(self) -> List<Pickup> {
+  claim every pickup: Pickup {
+    result.has(pickup)
+      == (@pickups.has(pickup) and every duty in @rota.duties { duty.pickup != pickup })
+  }
+
+  @pickups.filter(pickup => not @rota.covers(pickup))
+}

@@ -11,6 +11,8 @@ fn only(position: Int) -> Picks { u32(1) << position }
 
 // Proposes duties for the pickups that the rota doesn't cover yet.
 pub fn propose(rota: Rota, adults: [Adult], pickups: [Pickup]) -> List<Duty> {
+  claim every duty in result { pickups.has(duty.pickup) }
+
   // Leaving out those that nobody could make lets the search stop as soon as it has covered the
   // rest.
   open = pickups.filter(
@@ -25,6 +27,8 @@ pub fn propose(rota: Rota, adults: [Adult], pickups: [Pickup]) -> List<Duty> {
 }
 
 fn share_out(rota: Rota, adults: [Adult], pickups: [Pickup]) -> List<Duty> {
+  claim every duty in result { pickups.has(duty.pickup) }
+
   // For each set that the adults so far can cover between them, this has the share of each adult.
   var ways = Map<Picks, List<Picks>>()
   ways[0] = []

@@ -137,7 +137,7 @@ pub fn Pickup.closest_stops(self, other: Pickup) -> (Minute, Minute) {
   pairs.min_by(((mine, theirs)) => (mine - theirs).abs()) else panic("every pickup has a stop")
 }
 
-spec fn lasts_until_next_session(pickup: Pickup, sessions: [Session]) -> Bool {
+pub spec fn lasts_until_next_session(pickup: Pickup, sessions: [Session]) -> Bool {
   later = sessions.filter(it => it.slot.child == pickup.slot.child and it.start >= pickup.time)
   if pickup.back_at is some(back) {
     later.any(it => it.start == back) and later.all(it => it.start >= back)
