@@ -1,10 +1,11 @@
 // A registration that's fit to print. The printed sheets are drawn from nothing else, and
 // `register` is the only way to get one.
-import ./calendar { Day }
+import ./calendar { Day, Minute }
 import ./checklist { todos }
-import ./family { Family, Part, Slot }
-import ./plan { Plan, plan_day }
-import ./sessions { Session, session_for, sessions_on }
+import ./family { ChildId, Family }
+import ./plan { Plan, bridges_the_gap, goes_straight_on, plan_day }
+import ./rota { Duty, Rota }
+import ./sessions { Session, sessions_on }
 
 // Either the child's next session begins as this one ends, or one of the family's adults, who is
 // approved for that child, is there at that time.
@@ -19,20 +20,36 @@ spec fn is_handed_over(session: Session, family: Family, plan: Plan) -> Bool {
     }
 }
 
+spec fn is_shared_out(plan: Plan, family: Family) -> Bool {
+  (every pickup in plan.pickups {
+    any duty in plan.rota.duties { duty.pickup == pickup }
+  })
+    and every duty in plan.rota.duties {
+      plan.pickups.has(duty.pickup) and family.adults.has(duty.adult)
+    }
+}
+
 pub type Registration { pub readonly family: Family, pub readonly plans: List<Plan> }
   // Every child has a group, so every booking is among its day's sessions.
   claim every child in @family.children { child.group(@family.week) is not none }
   claim @plans.size == 5
-  claim every day: Day { @plans[Int(day)].sessions == sessions_on(@family, day) }
+  claim every day: Day {
+    @plans[Int(day)].day == day and @plans[Int(day)].sessions == sessions_on(@family, day)
+  }
   // Every session ends in a handover.
   claim every plan in @plans {
     every session in plan.sessions { is_handed_over(session, @family, plan) }
   }
+  // The duties are just the day's pickups, and each goes to one of the family's adults. Plan's own
+  // claims then say that it lasts until the child's next session.
+  claim every plan in @plans { is_shared_out(plan, @family) }
 
 // Returns the day's plan, unless it leaves a child with nobody.
 fn complete_plan(family: Family, day: Day) -> Plan? {
   claim if result is some(plan) {
-    plan.sessions == sessions_on(family, day)
+    plan.day == day
+      and plan.sessions == sessions_on(family, day)
+      and is_shared_out(plan, family)
       and every session in plan.sessions { is_handed_over(session, family, plan) }
   }
 
@@ -63,4 +80,65 @@ pub fn register(family: Family) -> Registration? {
   var plans = List<Plan>()
   for day in Day.all { plans.push(try complete_plan(family, day)) }
   if todos(family, plans).is_empty() { Registration { family, plans } } else { none }
+}
+
+spec fn is_looked_after(child: ChildId, minute: Int, family: Family, plan: Plan) -> Bool {
+  (any session in plan.sessions {
+    session.slot.child == child and session.start <= minute < session.end
+  })
+    or any duty in plan.rota.duties {
+      duty.pickup.slot.child == child
+        and duty.pickup.time <= minute < duty.pickup.done_at()
+        and family.adults.has(duty.adult)
+        and duty.adult.approved_for.has(child)
+        and any free in duty.adult.free {
+          free.days.has(plan.day) and free.from <= minute < free.to
+        }
+    }
+}
+
+// From the start of a child's first session until a quarter of an hour after their last, they're
+// either in a session, or with an adult who is approved for them and is free at that minute.
+pub proof fn no_child_is_left_alone(
+  registration: Registration,
+  day: Day,
+  first: Session,
+  last: Session,
+  minute: Minute,
+) {
+  spec plan = registration.plans[Int(day)]
+
+  require plan.sessions.has(first) and plan.sessions.has(last)
+  require first.slot.child == last.slot.child and first.start <= minute < min(last.end + 15, 1440)
+
+  claim is_looked_after(first.slot.child, minute, registration.family, plan)
+
+  // It's enough to look at the last session to have begun by then.
+  begun = plan.sessions.filter(it => it.slot.child == first.slot.child and it.start <= minute)
+  if begun.max_by(it => it.start) is some(latest) and latest.end <= minute {
+    prove every other in plan.sessions {
+      if other.slot.child == first.slot.child {
+        other.start <= latest.start or minute < other.start
+      }
+    }
+
+    prove not goes_straight_on(latest, plan.sessions)
+    if plan.pickups.first_where(it => it.ends(latest)) is some(pickup) {
+      prove bridges_the_gap(pickup, plan.sessions)
+      prove pickup.time <= minute < pickup.done_at()
+      prove pickup.slot.day == plan.day
+      prove is_shared_out(plan, registration.family)
+      if plan.rota.duties.first_where(it => it.pickup == pickup) is some(duty) {
+        prove duty.pickup.time <= minute < duty.pickup.done_at()
+        proof adult_is_free_at(minute, duty, plan.rota)
+      }
+    }
+  }
+}
+
+proof fn adult_is_free_at(minute: Int, duty: Duty, rota: Rota) {
+  require rota.duties.has(duty) and duty.pickup.time <= minute < duty.pickup.done_at()
+  claim any free in duty.adult.free {
+    free.days.has(duty.pickup.slot.day) and free.from <= minute < free.to
+  }
 }
