@@ -1,9 +1,11 @@
 // One adult's day, as a list of the stops that they make.
-import ./calendar { Minute }
-import ./family { AdultId, ChildId }
-import ./plan { Plan }
+import ./calendar { Day, Minute }
+import ./family { Adult, AdultId, ChildId }
+import ./plan { Plan, goes_straight_on }
+import ./registration { Registration }
 import ./resort { Place, walk }
-import ./sessions { Pickup }
+import ./rota { Rota }
+import ./sessions { Pickup, Session }
 
 pub type Errand = collect | collect_for_lunch | bring_back
 
@@ -12,7 +14,34 @@ pub data Stop { time: Minute, place: Place, child: ChildId, errand: Errand, is_m
 // The walk to a stop from the one before it.
 pub data Leg { from: Place, minutes: Int, leave_by: Int, spare: Int }
 
+spec fn is_collection(stop: Stop, pickup: Pickup) -> Bool {
+  (stop.child, stop.place, stop.time) == (pickup.slot.child, pickup.place, pickup.time)
+    and stop.errand == if pickup.back_at is none { Errand.collect } else { :collect_for_lunch }
+}
+
+spec fn is_return(stop: Stop, pickup: Pickup) -> Bool {
+  (stop.child, stop.place, stop.errand) == (pickup.slot.child, pickup.place, Errand.bring_back)
+    and pickup.back_at == stop.time
+}
+
+spec fn belongs_to(stop: Stop, pickup: Pickup) -> Bool {
+  is_collection(stop, pickup) or is_return(stop, pickup)
+}
+
+spec fn is_for_a_duty(stop: Stop, rota: Rota, adult: AdultId) -> Bool {
+  any duty in rota.duties { duty.adult.id == adult and belongs_to(stop, duty.pickup) }
+}
+
+spec fn is_listed(pickup: Pickup, stops: [Stop]) -> Bool {
+  (any stop in stops { is_collection(stop, pickup) })
+    and (pickup.back_at is none or any stop in stops { is_return(stop, pickup) })
+}
+
 fn stops_for(pickup: Pickup) -> List<Stop> {
+  claim result.size == if pickup.back_at is none { 1 } else { 2 }
+  claim is_collection(result[0], pickup)
+  claim if pickup.back_at is not none { is_return(result[1], pickup) }
+
   stop = Stop {
     time: pickup.time,
     place: pickup.place,
@@ -26,9 +55,56 @@ fn stops_for(pickup: Pickup) -> List<Stop> {
 }
 
 pub fn stops_of(plan: Plan, adult: AdultId) -> List<Stop> {
+  // The list has each of this adult's duties, with its time and place.
+  claim every duty in plan.rota.duties {
+    if duty.adult.id == adult { is_listed(duty.pickup, result) }
+  }
+
+  // It has nothing else, and nothing twice.
+  claim every stop in result { is_for_a_duty(stop, plan.rota, adult) }
+  claim result.size
+    == plan.rota.duties
+      .filter(duty => duty.adult.id == adult)
+      .sum(duty => if duty.pickup.back_at is none { 1 } else { 2 })
+
+  // Someone who follows it from the top always has time for the walk.
+  claim every i in 1..result.size { result[i - 1].time <= result[i].time }
+  claim every i in 1..result.size {
+    result[i - 1].time + walk(result[i - 1].place, result[i].place) <= result[i].time
+  }
+
+  pickups = plan.rota.pickups_of(adult)
+  stops = in_order_of_time(pickups)
+  prove every i in 1..stops.size {
+    (stops[i - 1].time - stops[i].time).abs() >= walk(stops[i - 1].place, stops[i].place)
+  } by {
+    leaves_time_to_walk(stops[i - 1], stops[i], plan.rota, adult)
+  }
+
+  stops
+}
+
+proof fn leaves_time_to_walk(a: Stop, b: Stop, rota: Rota, adult: AdultId) {
+  require is_for_a_duty(a, rota, adult) and is_for_a_duty(b, rota, adult)
+  claim (a.time - b.time).abs() >= walk(a.place, b.place)
+
+  if rota.duties.first_where(it => it.adult.id == adult and belongs_to(a, it.pickup)) is some(first)
+      and rota.duties.first_where(it => it.adult.id == adult and belongs_to(b, it.pickup))
+        is some(second) {
+    prove first.pickup.fits_with(second.pickup)
+  }
+}
+
+fn in_order_of_time(pickups: [Pickup]) -> List<Stop> {
+  claim every pickup in pickups { is_listed(pickup, result) }
+  claim every stop in result {
+    any pickup in pickups { belongs_to(stop, pickup) }
+  }
+
+  claim result.size == pickups.sum(pickup => if pickup.back_at is none { 1 } else { 2 })
   claim every i in 1..result.size { result[i - 1].time <= result[i].time }
 
-  plan.rota.pickups_of(adult).flat_map(stops_for).sorted_by(stop => stop.time)
+  pickups.flat_map(stops_for).sorted_by(stop => stop.time)
 }
 
 // After a longer gap than this, there's no telling where the adult will be coming from.
@@ -36,10 +112,51 @@ const longest_errand_gap = 45
 
 // Returns none if the adult is there already, or doesn't come straight from the last stop.
 pub fn leg_to(stops: [Stop], position: Int) -> Leg? {
+  claim (result is not none)
+    == (1 <= position < stops.size
+      and stops[position - 1].place != stops[position].place
+      and stops[position].time - stops[position - 1].time <= 45)
+
+  // Someone who leaves by the time that's given arrives just as they're needed.
+  claim if result is some(leg) {
+    leg.from == stops[position - 1].place
+      and leg.minutes == walk(leg.from, stops[position].place)
+      and leg.leave_by + leg.minutes == stops[position].time
+      and stops[position - 1].time + leg.spare == leg.leave_by
+  }
+
   (previous, stop) = (try stops.get(position - 1), try stops.get(position))
   gap = stop.time - previous.time
   if previous.place == stop.place or gap > longest_errand_gap { return none }
 
   minutes = walk(previous.place, stop.place)
   Leg { from: previous.place, minutes, leave_by: stop.time - minutes, spare: gap - minutes }
+}
+
+// Whatever is on an adult's list, it's for a child whom that adult may collect.
+pub proof fn lists_only_have_approved_children(registration: Registration, day: Day, adult: Adult) {
+  require registration.family.adults.has(adult)
+  claim every stop in stops_of(registration.plans[Int(day)], adult.id) {
+    adult.approved_for.has(stop.child)
+  }
+}
+
+// Unless the club keeps the child, the end of their session is on the list of one of the adults.
+pub proof fn every_handover_is_on_a_list(registration: Registration, day: Day, session: Session) {
+  spec plan = registration.plans[Int(day)]
+
+  require plan.sessions.has(session) and not goes_straight_on(session, plan.sessions)
+  require every adult in registration.family.adults { stops_of(plan, adult.id) returns _ }
+
+  claim any adult in registration.family.adults {
+    any stop in stops_of(plan, adult.id) {
+      (stop.child, stop.place, stop.time) == (session.slot.child, session.place, session.end)
+        and stop.errand != :bring_back
+    }
+  }
+
+  if plan.rota.duties.first_where(it => it.pickup.ends(session)) is some(duty) {
+    prove registration.family.adults.has(duty.adult)
+    prove is_listed(duty.pickup, stops_of(plan, duty.adult.id))
+  }
 }
