@@ -10,9 +10,9 @@ test "a lunch is two stops, and other pickups fall between them" {
   expect leg_to(stops, 0) is none and leg_to(stops, 2) is none
 }
 
-test "each covered pickup is on just one list, and no list is rushed" (sketch: Sketch) {
+test "each covered pickup is on just one list, and no list is rushed" (sketch: Sketch, day: Day) {
   family = sketch.family()
-  plan = plan_day(family, :monday)
+  plan = plan_day(family, day)
   var collections = 0
   for it in family.adults {
     stops = stops_of(plan, it.id)

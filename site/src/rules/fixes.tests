@@ -24,16 +24,23 @@ test "a parent's own choice is pointed out when it's what is in the way" {
   expect offered(family)[0] == :forget_requests(:monday)
 }
 
-test "every fix leaves fewer pickups open, and doing it twice adds nothing" (sketch: Sketch) {
+test "every fix covers its pickup and opens no other, and doing it twice adds nothing" (
+  sketch: Sketch,
+  day: Day,
+) {
   family = sketch.family()
-  plan = plan_day(family, :monday)
-  for fix in fixes_for(family, plan, plan.open().first() else return) {
-    var once = copy family
-    fix.apply(edit once)
-    expect plan_day(once, :monday).open().size < plan.open().size
+  plan = plan_day(family, day)
+  for pickup in plan.open() {
+    for fix in fixes_for(family, plan, pickup) {
+      var once = copy family
+      fix.apply(edit once)
+      left = plan_day(once, day).open()
+      expect left.size < plan.open().size
+      expect left.all(it => it.slot != pickup.slot and plan.open().has(it))
 
-    var twice = copy once
-    fix.apply(edit twice)
-    expect twice == once
+      var twice = copy once
+      fix.apply(edit twice)
+      expect twice == once
+    }
   }
 }

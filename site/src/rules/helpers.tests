@@ -1,6 +1,8 @@
 import time { Date }
 import ./calendar { Day }
-import ./family { Adult, AdultId, Child, ChildId, Family, FreeTime, Part }
+import ./family {
+  Adult, AdultId, Child, ChildId, Family, FreeTime, Part, Slot, earliest_free, latest_free,
+}
 import ./groups { Group }
 import ./skills { Answer, Answers, Skill }
 
@@ -49,27 +51,83 @@ pub fn family_of(children: List<Child>, adults: List<Adult>) -> Family {
 
 type Quarter = Int where 0 <= it <= 12
 
-data ChildSketch { group: Group, skips: [Bool; 3] }
-data AdultSketch { is_barred: [Bool; 4], late_by: Quarter, early_by: Quarter }
+data ChildSketch { group: Group, skips: [[Bool; 3]; 5] }
+
+// An adult has two spans of free time, one on each side of a break. If the break has no length they
+// touch, and if its length is negative they overlap.
+data AdultSketch {
+  is_barred: [Bool; 8],
+  late_by: Quarter,
+  early_by: Quarter,
+  break_at: BreakQuarter,
+  break_length: BreakLength,
+  days_off: [Day?; 2],
+}
+
+type BreakQuarter = Int where 0 <= it <= 24
+type BreakLength = Int where -1 <= it <= 2
+type Position = Int where 0 <= it <= 7
+
+// The parent's choice of an adult, which they make on every day that it doesn't skip.
+data ChoiceSketch { child: Position, part: Part, adult: Position, skips: [Bool; 5] }
 
 // A family of four children and three adults, for tests to generate. Its plainest values give a
-// busy Monday, on which the pickups are likely to compete.
-pub data Sketch { children: [ChildSketch; 4], adults: [AdultSketch; 3] }
+// busy week, in which the pickups are likely to compete.
+pub data Sketch {
+  children: [ChildSketch; 4],
+  adults: [AdultSketch; 3],
+  choices: List<ChoiceSketch>,
+}
 
-pub fn Sketch.family(self) -> Family {
-  var family = family_of([], [])
-  for i, drawn in @children {
-    family.children.push(
-      child(i + 1, drawn.group, Part.all.filter(part => not drawn.skips[Int(part)]))
-    )
-  }
+// The same for a full form, which is too large for a model that tries every plan.
+pub data FullSketch {
+  children: [ChildSketch; 8],
+  adults: [AdultSketch; 5],
+  choices: List<ChoiceSketch>,
+}
 
-  for i, drawn in @adults {
-    var added = adult(10 + i, [1, 2, 3, 4].filter(number => not drawn.is_barred[number - 1]))
-    added.free[0].from += 15 * drawn.late_by
-    added.free[0].to -= 15 * drawn.early_by
-    family.adults.push(added)
+pub fn Sketch.family(self) -> Family { sketched(@children, @adults, @choices) }
+
+pub fn FullSketch.family(self) -> Family { sketched(@children, @adults, @choices) }
+
+fn sketched(children: [ChildSketch], adults: [AdultSketch], choices: [ChoiceSketch]) -> Family {
+  var family = family_of(
+    List.filled_by(children.size, i => children[i].child(i + 1)),
+    List.filled_by(adults.size, i => adults[i].adult(10 + i, children.size)),
+  )
+
+  for choice in choices {
+    child_id = ChildId(1 + choice.child % children.size)
+    adult_id = AdultId(10 + choice.adult % adults.size)
+    for day in Day.all.filter(it => not choice.skips[Int(it)]) {
+      family.request(Slot { child: child_id, day, part: choice.part }, adult_id)
+    }
   }
 
   family
 }
+
+fn ChildSketch.child(self, id: Int) -> Child {
+  var made = child(id, @group, [])
+  for day in Day.all {
+    for part in Part.all { made.book(day, part, not @skips[Int(day)][Int(part)]) }
+  }
+
+  made
+}
+
+fn AdultSketch.adult(self, id: Int, children: Int) -> Adult {
+  (from, to) = (earliest_free + 15 * @late_by, latest_free - 15 * @early_by)
+  leaves = earliest_free + 15 * @break_at
+  returns = leaves + 15 * @break_length
+
+  Adult {
+    ..adult(id, List.filled_by(children, i => i + 1).filter(it => not @is_barred[it - 1])),
+    free: [
+      FreeTime { days: all_but(@days_off[0]), from: returns.clamp(from, to), to },
+      FreeTime { days: all_but(@days_off[1]), from, to: leaves.clamp(from, to) },
+    ],
+  }
+}
+
+fn all_but(day_off: Day?) -> Set<Day> { Set.of(Day.all.filter(day => day != day_off)) }

@@ -1,6 +1,6 @@
 import ./family { Adult, AdultId, ChildId, FreeTime, Part, Slot }
 import ./groups { Group }
-import ./helpers { Sketch, adult, child, family_of }
+import ./helpers { FullSketch, Sketch, adult, child, family_of }
 import ./resort { walk }
 
 // Lists each of Monday's pickups as the child's number and the adult's, which is 0 for nobody.
@@ -46,30 +46,65 @@ test "a request is honored, and the newer of two that clash wins" {
   expect collectors(family) == [(1, 10), (2, 11)]
 }
 
+test "a request stands even if it leaves a pickup open, but only on its own day" {
+  var family = clashing_pair([adult(10, [1, 2]), adult(11, [1])])
+  family.request(Slot { ..morning(1), day: :tuesday }, AdultId(10))
+  expect collectors(family) == [(1, 11), (2, 10)]
+  family.request(morning(1), AdultId(10))
+  expect collectors(family) == [(1, 10), (2, 0)]
+}
+
 test "a request doesn't outlast the adult's approval" {
   var family = clashing_pair([adult(10, [1, 2]), adult(11, [2])])
   family.request(morning(1), AdultId(11))
   expect collectors(family) == [(1, 10), (2, 11)]
 }
 
-// A slow model, which tries every adult for every pickup and knows nothing of the search or the
-// rota.
-fn most_covered(adults: [Adult], pickups: [Pickup], taken: List<(AdultId, Pickup)>) -> Int {
-  pickup = pickups.first() else return taken.size
-  var most = most_covered(adults, pickups[1..], taken)
-  for candidate in adults {
-    if can_do(candidate, pickup)
-        and not taken.any(((id, other)) => id == candidate.id and collide(pickup, other)) {
-      most = max(most, most_covered(adults, pickups[1..], taken + [(candidate.id, pickup)]))
+// A slow model, which knows nothing of the search or the rota. A job is an adult's position in the
+// asking order, and a pickup that they make.
+type Job = (Int, Pickup)
+
+// Goes through the parent's choices from the newest, and keeps each that's still possible.
+fn granted_choices(family: Family, pickups: [Pickup]) -> List<Job> {
+  var granted = List<Job>()
+  for request in family.requests {
+    pickup = pickups.first_where(it => it.slot == request.slot) else continue
+    position = family.adults.find_where(it => it.id == request.adult) else continue
+    if can_add(family.adults, (position, pickup), granted) { granted.push((position, pickup)) }
+  }
+
+  granted
+}
+
+// Counts the pickups that are open, then those of the last adult, and so on up to the first. Of two
+// plans, the one with the lower cost is the better.
+fn cost(adults: [Adult], pickups: [Pickup], jobs: [Job]) -> List<Int> {
+  loads = List.filled_by(adults.size, position => jobs.count(job => job.0 == position))
+  [pickups.size - jobs.size] + loads.reversed()
+}
+
+// Tries every adult, and nobody, for each pickup from `next` on.
+fn lowest_cost(adults: [Adult], pickups: [Pickup], next: Int, jobs: List<Job>) -> List<Int> {
+  pickup = pickups.get(next) else return cost(adults, pickups, jobs)
+  var lowest = lowest_cost(adults, pickups, next + 1, jobs)
+  if jobs.any(job => job.1 == pickup) { return lowest }
+  for position in 0..adults.size {
+    if can_add(adults, (position, pickup), jobs) {
+      found = lowest_cost(adults, pickups, next + 1, jobs + [(position, pickup)])
+      if found < lowest { lowest = found }
     }
   }
 
-  most
+  lowest
+}
+
+fn can_add(adults: [Adult], job: Job, jobs: [Job]) -> Bool {
+  can_do(adults[job.0], job.1) and not jobs.any(it => it.0 == job.0 and collide(job.1, it.1))
 }
 
 fn can_do(candidate: Adult, pickup: Pickup) -> Bool {
   for minute in pickup.time..(pickup.back_at else (pickup.time + 15)) by 5 {
-    if not candidate.free.any(it => it.days.has(:monday) and it.from <= minute < it.to) {
+    if not candidate.free.any(it => it.days.has(pickup.slot.day) and it.from <= minute < it.to) {
       return false
     }
   }
@@ -89,10 +124,38 @@ fn collide(a: Pickup, b: Pickup) -> Bool {
   false
 }
 
-test "the plan covers as many pickups as any plan could" (sketch: Sketch) {
+fn jobs_in(plan: Plan, family: Family) -> List<Job> {
+  plan.rota.duties.map(duty => {
+    (family.adults.find(duty.adult) else panic("the adult is one of the family's"), duty.pickup)
+  })
+}
+
+test "around the parent's choices, no plan covers more, or asks less of the later adults" (
+  sketch: Sketch,
+) {
   family = sketch.family()
-  plan = plan_day(family, :monday)
-  expect plan.pickups.size - plan.open().size == most_covered(family.adults, plan.pickups, [])
+  for day in Day.all {
+    plan = plan_day(family, day)
+    (jobs, granted) = (jobs_in(plan, family), granted_choices(family, plan.pickups))
+    expect granted.all(job => jobs.has(job))
+    expect cost(family.adults, plan.pickups, jobs)
+      == lowest_cost(family.adults, plan.pickups, 0, granted)
+  }
+}
+
+test "on a full form, nobody could take an open pickup, or one that went to a later adult" (
+  sketch: FullSketch,
+) {
+  family = sketch.family()
+  for day in Day.all {
+    plan = plan_day(family, day)
+    (jobs, granted) = (jobs_in(plan, family), granted_choices(family, plan.pickups))
+    expect granted.all(job => jobs.has(job))
+    for pickup in plan.pickups.filter(it => not granted.any(job => job.1 == it)) {
+      given_to = jobs.first_where(job => job.1 == pickup)?.0 else family.adults.size
+      for earlier in 0..given_to { expect not can_add(family.adults, (earlier, pickup), jobs) }
+    }
+  }
 }
 
 test "eight children in four places take no more adults than they need" {

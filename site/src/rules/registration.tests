@@ -51,9 +51,12 @@ test "an open pickup on Friday holds up the week" {
   expect left_to_do(family) == [Todo.cover(:friday, 1)]
 }
 
-test "a child is never alone between their first session and their last" (sketch: Sketch) {
+test "a child is never alone between their first session and their last" (
+  sketch: Sketch,
+  day: Day,
+) {
   family = sketch.family()
-  plan = plan_day(family, :monday)
+  plan = plan_day(family, day)
   for it in family.children {
     own = plan.sessions.filter(session => session.slot.child == it.id)
     if plan.open().any(pickup => pickup.slot.child == it.id) { continue }
@@ -62,7 +65,7 @@ test "a child is never alone between their first session and their last" (sketch
         duty.pickup.slot.child == it.id
           and duty.pickup.time <= minute < duty.pickup.done_at()
           and duty.adult.approved_for.has(it.id)
-          and duty.adult.is_free_at(:monday, minute)
+          and duty.adult.is_free_at(day, minute)
       })
 
       expect is_with_adult != own.any(session => session.start <= minute < session.end)

@@ -1,3 +1,4 @@
+import ./calendar { Day }
 import ./helpers { Sketch, adult, child, family_of }
 import ./plan { plan_day }
 
@@ -23,8 +24,11 @@ test "the staff walk a child to lunch club and back" {
   ]
 }
 
-test "at each pickup the adult is there, or else the child is shown alone" (sketch: Sketch) {
-  plan = plan_day(sketch.family(), :monday)
+test "at each pickup the adult is there, or else the child is shown alone" (
+  sketch: Sketch,
+  day: Day,
+) {
+  plan = plan_day(sketch.family(), day)
   for pickup in plan.pickups {
     company = if plan.rota.adult_for(pickup) is some(it) { Company.adult(it.id) } else { :nobody }
     expect child_spot(plan, pickup.slot.child, F64(pickup.time)) == (Spot.at(pickup.place), company)
