@@ -54,6 +54,9 @@ fn adult_gaps(adult: Adult, family: Family) -> List<AdultGap> {
 
 // The staff go by the names on the sheet, so two people with one name could be mixed up.
 fn is_shared(name: Str, names: [Text]) -> Bool {
-  key = unicode.name_key(name)
-  not name.is_blank() and names.count(other => unicode.name_key(other) == key) > 1
+  key = name_key(name)
+  not name.is_blank() and names.count(other => name_key(other) == key) > 1
 }
+
+// A browser prints any run of spaces as one.
+fn name_key(name: Str) -> Text { unicode.name_key(unicode.words(name).join(" ")) }

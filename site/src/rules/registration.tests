@@ -1,5 +1,5 @@
 import ./checklist { Todo }
-import ./family { AdultId, Child, ChildId }
+import ./family { Adult, AdultId, Child, ChildId }
 import ./helpers { Sketch, adult, answers, child, date, family_of }
 
 fn left_to_do(family: Family) -> List<Todo> {
@@ -79,4 +79,18 @@ test "two children can't share a name" {
   family.adults[0].approve(ChildId(2), true)
   expect left_to_do(family)
     == [Todo.child(ChildId(1), :shared_name), :child(ChildId(2), :shared_name)]
+}
+
+test "names that differ only in their spacing would print alike, so they count as the same" {
+  var family = ready()
+  family.adults.push(Adult {
+    ..adult(11, []),
+    name: each("Adult  10", "Adult\u{a0}10", "Adult\t10"),
+  })
+
+  expect left_to_do(family)
+    == [Todo.adult(AdultId(10), :shared_name), :adult(AdultId(11), :shared_name)]
+
+  family.adults[1].name = "Adult10"
+  expect left_to_do(family).is_empty()
 }
