@@ -3,6 +3,7 @@ import unicode
 import ./calendar { Day }
 import ./family { Adult, AdultId, Child, ChildId, Family }
 import ./plan { Plan }
+import ./skills { Skill }
 
 pub type ChildGap = name | shared_name | birth_date | club_age | answers | sessions
 pub type AdultGap = name | shared_name | phone
@@ -13,8 +14,31 @@ pub type Todo =
   | adult(AdultId, AdultGap)
   | cover(Day, count: Int)
 
+spec fn is_child_complete(child: Child, family: Family) -> Bool {
+  not child.name.is_blank()
+    and not is_shared(child.name, family.children.map(it => it.name))
+    and child.group(family.week) is not none
+    and (every skill: Skill { child.answers.to(skill) is not none })
+    and not child.booked.is_empty()
+}
+
+spec fn is_adult_complete(adult: Adult, family: Family) -> Bool {
+  not adult.name.is_blank()
+    and not is_shared(adult.name, family.adults.map(it => it.name))
+    and any byte in adult.phone.bytes { byte.is_digit() }
+}
+
+pub spec fn is_filled_in(family: Family) -> Bool {
+  family.children.size > 0
+    and (every child in family.children { is_child_complete(child, family) })
+    and every adult in family.adults { is_adult_complete(adult, family) }
+}
+
 // Conflicting answers aren't among these, since the child has a safe group in the meantime.
 pub fn todos(family: Family, plans: [Plan]) -> List<Todo> {
+  claim result.is_empty()
+    == (is_filled_in(family) and every plan in plans { plan.open().is_empty() })
+
   var found = List<Todo>()
   if family.children.is_empty() { found.push(:add_a_child) }
   for child in family.children {
@@ -34,6 +58,8 @@ pub fn todos(family: Family, plans: [Plan]) -> List<Todo> {
 }
 
 fn child_gaps(child: Child, family: Family) -> List<ChildGap> {
+  claim result.is_empty() == is_child_complete(child, family)
+
   ChildGap.all.filter(gap => match gap {
     :name => child.name.is_blank()
     :shared_name => is_shared(child.name, family.children.map(it => it.name))
@@ -45,6 +71,8 @@ fn child_gaps(child: Child, family: Family) -> List<ChildGap> {
 }
 
 fn adult_gaps(adult: Adult, family: Family) -> List<AdultGap> {
+  claim result.is_empty() == is_adult_complete(adult, family)
+
   AdultGap.all.filter(gap => match gap {
     :name => adult.name.is_blank()
     :shared_name => is_shared(adult.name, family.adults.map(it => it.name))

@@ -1,7 +1,7 @@
 // A registration that's fit to print. The printed sheets are drawn from nothing else, and
 // `register` is the only way to get one.
 import ./calendar { Day, Minute }
-import ./checklist { todos }
+import ./checklist { is_filled_in, todos }
 import ./family { ChildId, Family }
 import ./plan { Plan, bridges_the_gap, goes_straight_on, plan_day }
 import ./rota { Duty, Rota }
@@ -46,6 +46,8 @@ pub type Registration { pub readonly family: Family, pub readonly plans: List<Pl
 
 // Returns the day's plan, unless it leaves a child with nobody.
 fn complete_plan(family: Family, day: Day) -> Plan? {
+  claim (result is not none) == plan_day(family, day).open().is_empty()
+  claim if result is some(plan) { plan.open().is_empty() }
   claim if result is some(plan) {
     plan.day == day
       and plan.sessions == sessions_on(family, day)
@@ -74,6 +76,8 @@ proof fn covered_pickups_are_handovers(session: Session, family: Family, plan: P
 // Returns none while anything is left on the checklist.
 pub fn register(family: Family) -> Registration? {
   claim if result is some(registration) { registration.family == family }
+  claim (result is not none)
+    == (is_filled_in(family) and every day: Day { plan_day(family, day).open().is_empty() })
 
   if family.children.any(child => child.group(family.week) is none) { return none }
 
