@@ -51,7 +51,7 @@ pub fn family_of(children: List<Child>, adults: List<Adult>) -> Family {
 
 type Quarter = Int where 0 <= it <= 12
 
-data ChildSketch { group: Group, skips: [[Bool; 3]; 5] }
+pub data ChildSketch { group: Group, skips: [[Bool; 3]; 5] }
 
 // An adult has two spans of free time, one on each side of a break. If the break has no length they
 // touch, and if its length is negative they overlap.

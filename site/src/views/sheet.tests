@@ -1,0 +1,114 @@
+// Reads back what's printed for generated families. No claim covers what a view draws, and the
+// club and the adults have only the paper to go by.
+import test_tabs { BrowserTab, css }
+import ../rules/calendar { Day, clock }
+import ../rules/family { Adult }
+import ../rules/groups { Group }
+import ../rules/helpers { Sketch, adult }
+import ../rules/plan { plan_day }
+import ./browsing { open_with }
+
+with test_tabs
+
+// Gives every child a session, and adds a spare adult for each of the five meeting points, so that
+// the form can always be printed.
+fn finished(sketch: Sketch) -> Family {
+  var family = sketch.family()
+  for edit child in family.children {
+    if child.booked.is_empty() { child.book(:friday, :morning, true) }
+  }
+
+  for id in 20..25 { family.adults.push(adult(id, [1, 2, 3, 4])) }
+  family
+}
+
+// What the sheets should say about one child's day: a row of the registration, and some lines of
+// the daily lists, each with the name of the adult whose list it's on.
+data Printed { row: List<Text>, lines: List<(Text, Text)> }
+
+fn expected(plan: Plan, child: Child, group: Group) -> Printed {
+  (times, name, place) = (group.timetable(), child.name, group.place.label)
+  [morning, lunch, afternoon] =
+    Part.all.map(part => child.has_booked(plan.day, part)) else panic("a day has three parts")
+
+  var row: List<Text> = [plan.day.label, "–", "–", "–"], lines = List<(Text, Text)>()
+  if morning {
+    next: Text = if lunch { "lunch club" } else { collector(plan, child, :morning) }
+    row[1] = "{clock(times.opens)}–{clock(times.noon)} → {next}"
+    collect = "{clock(times.noon)} Collect {name} at the {place}"
+    if afternoon and not lunch {
+      row[2] = "Out with {next}"
+      lines.push((next, "{collect}, and keep them for lunch"))
+      lines.push((next, "{clock(times.resumes)} Bring {name} back to the {place}"))
+    } else if not lunch {
+      lines.push((next, collect))
+    }
+  }
+
+  if lunch {
+    next: Text = if afternoon { "lesson" } else { collector(plan, child, :lunch) }
+    row[2] = "{clock(times.noon)}–{clock(times.resumes)} → {next}"
+    if not afternoon {
+      lines.push((next, "{clock(times.resumes)} Collect {name} at the Clubhouse"))
+    }
+  }
+
+  if afternoon {
+    next = collector(plan, child, :afternoon)
+    row[3] = "{clock(times.resumes)}–{clock(times.closes)} → {next}"
+    lines.push((next, "{clock(times.closes)} Collect {name} at the {place}"))
+  }
+
+  Printed { row, lines }
+}
+
+fn collector(plan: Plan, child: Child, part: Part) -> Text {
+  slot = Slot { child: child.id, day: plan.day, part }
+  plan.rota.duties.first_where(it => it.pickup.slot == slot)?.adult.name
+    else panic("the spare adults can make any pickup")
+}
+
+// Sorts the stops that share a time, since either may come first, and leaves the rest as they are.
+fn with_ties_sorted(lines: [Text]) -> List<Text> {
+  lines.chunks_by(line => line.first_bytes(5)).flat_map(tied => tied.sorted())
+}
+
+test "the registration and the daily lists tell the same story as the bookings" (sketch: Sketch) {
+  set_time_limit(120s)
+
+  family = finished(sketch)
+  tab = open_with(family, address: "/?step=print")
+  plans = Day.all.map(day => plan_day(family, day))
+  var lines = List.filled(Day.all.size, List<(Text, Text)>())
+  for i, child in family.children {
+    group = sketch.children[i].group
+    approved = family.adults.filter(it => it.approved_for.has(child.id))
+    var section: List<Text> = [
+      child.name,
+      "{group.mascot} {group.label}, at the {group.place.label}",
+      approved.map(it => "{it.name} ({it.phone})").join(", "),
+    ]
+
+    for plan in plans {
+      printed = expected(plan, child, group)
+      section.extend(printed.row)
+      lines[Int(plan.day)].extend(printed.lines)
+    }
+
+    parts = "h4, .end, dd:nth-of-type(3), tbody th, tbody td"
+    expect tab.texts(css(".child:nth-of-type({i + 1}) :is({parts})")) == section
+  }
+
+  for it in family.adults {
+    var list = List<Text>()
+    for day in Day.all {
+      list.push("{day.label} {8 + Int(day)}")
+
+      // Every stop is between 11:00 and 17:00, so the times sort as text does.
+      list.extend(lines[Int(day)].filter(line => line.0 == it.name).map(line => line.1).sorted())
+    }
+
+    shown = tab.texts(css("[aria-label='{it.name}’s daily list'] :is(h4, .stop)"))
+    expect with_ties_sorted(shown) == list
+  }
+}
