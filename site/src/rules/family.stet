@@ -83,6 +83,10 @@ pub proof fn conflicts_get_the_easier_group(
 pub fn Child.has_booked(self, day: Day, part: Part) -> Bool { @booked.has((day, part)) }
 
 pub fn Child.book(edit self, day: Day, part: Part, is_wanted: Bool) {
+  claim every other: (Day, Part) {
+    @booked.has(other) == if other == (day, part) { is_wanted } else { old @booked.has(other) }
+  }
+
   if is_wanted { @booked.add((day, part)) } else { @booked.swap_remove((day, part)) }
 }
 
@@ -125,6 +129,11 @@ pub fn Adult.title(self) -> Text {
 pub fn Adult.contact(self) -> Text { "{@title()} ({@phone.trim()})" }
 
 pub fn Adult.approve(edit self, child: ChildId, is_approved: Bool) {
+  claim every other: ChildId {
+    @approved_for.has(other)
+      == if other == child { is_approved } else { old @approved_for.has(other) }
+  }
+
   if is_approved { @approved_for.add(child) } else { @approved_for.swap_remove(child) }
 }
 
@@ -232,6 +241,10 @@ pub fn Family.requested(self, slot: Slot) -> AdultId? {
 
 // With none, the choice goes back to the form.
 pub fn Family.request(edit self, slot: Slot, adult: AdultId?) {
+  claim every other: Slot {
+    @requested(other) == if other == slot { adult } else { old @requested(other) }
+  }
+
   @requests.retain(request => request.slot != slot)
   if adult is some(id) { @requests.insert(0, Request { slot, adult: id }) }
 }

@@ -1,5 +1,5 @@
 import json
-import ./helpers { answers, date }
+import ./helpers { adult, answers, child, date, family_of }
 
 fn new_family() -> Family { Family { week: date("2027-02-08") } }
 
@@ -74,4 +74,32 @@ test "a family reads back as it was saved, unless two children share an id" {
   saved = json.encode(family)
   expect json.try_decode<Family>(saved) == family
   expect json.try_decode<Family>(saved.replace(`"id":2`, `"id":1`)) is none
+}
+
+test "removing someone forgets the parent's choices about them, and no others" {
+  var family = family_of(
+    [child(1, :foxes, [:morning]), child(2, :foxes, [:morning]), child(3, :foxes, [:morning])],
+    [adult(10, [1, 2, 3]), adult(11, [1, 2, 3])],
+  )
+
+  slots = [1, 2, 3].map(id => Slot { child: ChildId(id), day: :monday, part: :morning })
+  for i, id in [10, 10, 11] { family.request(slots[i], AdultId(id)) }
+
+  family.remove_child(ChildId(1))
+  expect slots.map(slot => family.requested(slot)) == [none, some(AdultId(10)), some(AdultId(11))]
+  expect family.adults == [adult(10, [2, 3]), adult(11, [2, 3])]
+
+  family.remove_adult(AdultId(11))
+  expect slots.map(slot => family.requested(slot)) == [none, some(AdultId(10)), none]
+  expect family.adults == [adult(10, [2, 3])]
+}
+
+test "a new choice replaces the one for that pickup, and leaves the child's others" {
+  var family = new_family()
+  monday = Slot { child: ChildId(1), day: :monday, part: :morning }
+  slots = [monday, Slot { ..monday, day: :tuesday }, Slot { ..monday, part: :afternoon }]
+  for slot in slots { family.request(slot, AdultId(10)) }
+  family.request(monday, AdultId(11))
+  expect family.requests.map(it => (it.slot, Int(it.adult)))
+    == [(monday, 11), (slots[2], 10), (slots[1], 10)]
 }

@@ -44,3 +44,62 @@ test "every fix covers its pickup and opens no other, and doing it twice adds no
     }
   }
 }
+
+// Each thing that a parent has said, which the pickups depend on.
+type Fact =
+  | booked(Slot)
+  | approved(AdultId, ChildId)
+  | free(AdultId, Day, minute: Int)
+  | chosen(Slot, AdultId)
+
+fn facts(family: Family) -> Set<Fact> {
+  var found = Set.of(family.requests.map(it => Fact.chosen(it.slot, it.adult)))
+  for it in family.children {
+    for (day, part) in it.booked { found.add(:booked(Slot { child: it.id, day, part })) }
+  }
+
+  for it in family.adults {
+    for id in it.approved_for { found.add(:approved(it.id, id)) }
+    for day in Day.all {
+      for minute in 0..1440 by 15 {
+        if it.is_free_at(day, minute) { found.add(:free(it.id, day, minute)) }
+      }
+    }
+  }
+
+  found
+}
+
+// Returns the facts as they should be after a fix, going by the words on its button.
+fn promised(fix: Fix, take known: Set<Fact>) -> Set<Fact> {
+  match fix {
+    :forget_requests(day) =>
+      known.retain(it => not (it is :chosen(chosen, _) and chosen.day == day))
+    :stay_for(last) => {
+      known.add(:booked(Slot { ..last, part: :lunch }))
+      known.add(:booked(last))
+    }
+    :free_up(id, pickup) => for minute in pickup.time..(pickup.back_at
+        else (pickup.time + 15)) by 15 {
+      known.add(:free(id, pickup.slot.day, minute))
+    }
+    :approve(id, child_id) => known.add(:approved(id, child_id))
+    :cancel(lesson) => known.swap_remove(:booked(lesson))
+  }
+
+  known
+}
+
+// The rules are proved about the form as it stands, so a fix that approved or freed an adult for
+// more than it says would get past them all.
+test "a fix changes just what its button says" (sketch: Sketch, day: Day) {
+  family = sketch.family()
+  (plan, before) = (plan_day(family, day), facts(family))
+  for pickup in plan.open() {
+    for fix in candidates(family, plan, pickup) {
+      var changed = copy family
+      fix.apply(edit changed)
+      expect facts(changed) == promised(fix, before)
+    }
+  }
+}

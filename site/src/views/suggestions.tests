@@ -1,5 +1,7 @@
 import test_tabs { BrowserTab, css, role }
-import ./browsing { open_day, open_example, saved_family }
+import ../rules/family { AdultId, ChildId, Slot }
+import ../rules/helpers { adult, child, family_of }
+import ./browsing { open_day, open_example, open_with, saved_family }
 
 with test_tabs
 
@@ -38,4 +40,34 @@ test "a suggestion costs what it says" {
   tab.click("Book Juno in for the rest of the day (+€60)")
   tab.click(role(:tab, "Sessions"))
   expect tab.texts(css(".total strong")) == ["€1,269"]
+}
+
+test "canceling a lesson is offered by name, and takes only that lesson" {
+  var family = family_of([child(1, :foxes, [:morning, :afternoon])], [adult(10, [1])])
+  family.adults[0].free[0].to = 750
+  tab = open_with(family, address: "/?step=pickups")
+  tab.click("Cancel Child 1’s afternoon lesson")
+  expect saved_family(tab).children == [child(1, :foxes, [:morning])]
+  expect tab.count(css(".gap")) == 0
+}
+
+test "a choice that's in the way can be handed back to the form" {
+  children = [child(1, :otters, [:morning]), child(2, :foxes, [:morning])]
+  var family = family_of(children, [adult(10, [1, 2]), adult(11, [1])])
+  family.request(Slot { child: ChildId(1), day: :monday, part: :morning }, AdultId(10))
+  tab = open_with(family, address: "/?step=pickups")
+  expect tab.count(css(".passed-over")) == 0
+  expect tab.is_visible("Not yet. The week has 2 pickups, with nobody for 1.")
+  tab.click("Let the form choose all of Monday’s adults")
+  expect tab.texts(css(".chooser > button")) == ["Adult 11", "Adult 10"]
+}
+
+test "with no adults, an open pickup says so, and offers nothing" {
+  tab = open_with(family_of([child(1, :foxes, [:morning])], []), address: "/?step=pickups")
+  expect tab.texts(css(".gap :is(.kind, li, h4)")) == [
+    "Uncovered pickup",
+    "You haven’t named any adults yet.",
+    "We found no quick way to cover it",
+  ]
+  expect offered(tab).is_empty()
 }
