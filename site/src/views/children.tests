@@ -72,6 +72,7 @@ test "settling downward asks about each harder skill in turn" {
   tab = open_with_mia("2019-06-01")
   answer(tab, ["yes", "unsure", "yes", "yes", "no", "no"])
   tab.click("Can’t ride a drag lift alone yet")
+  expect tab.is_checked(css("#answer-1-lift-no")) and tab.is_checked(css("#answer-1-stop-unsure"))
   expect tab.has_text(css(".query"), "Mia can link left and right turns, but might not stop")
   tab.click("Can’t link left and right turns yet")
   expect pass(tab) == ["Squirrels", "First steps · Age 7"]

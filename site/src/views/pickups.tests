@@ -73,6 +73,13 @@ test "a parent can choose the adult, but only one who is approved and free" {
   expect tab.is_visible("You chose Rosa Marín, who can’t make this one now.")
 }
 
+test "an adult who is free can't be chosen for a child whom they may not collect" {
+  tab = open_example(address: step)
+  tab.click("Who collects Mia at 12:00")
+  expect tab.is_disabled(css("[role=option]", showing: "Rosa Marín"))
+  expect not tab.is_disabled(css("[role=option]", showing: "Ana Keller"))
+}
+
 test "choosing an adult who has a clash takes their other pickup away" {
   tab = open_example(address: step)
   open_day(tab, 4)
