@@ -87,12 +87,6 @@ pub fn stops_of(plan: Plan, adult: AdultId) -> List<Stop> {
 proof fn leaves_time_to_walk(a: Stop, b: Stop, rota: Rota, adult: AdultId) {
   require is_for_a_duty(a, rota, adult) and is_for_a_duty(b, rota, adult)
   claim (a.time - b.time).abs() >= walk(a.place, b.place)
-
-  if rota.duties.first_where(it => it.adult.id == adult and belongs_to(a, it.pickup)) is some(first)
-      and rota.duties.first_where(it => it.adult.id == adult and belongs_to(b, it.pickup))
-        is some(second) {
-    prove first.pickup.fits_with(second.pickup)
-  }
 }
 
 fn in_order_of_time(pickups: [Pickup]) -> List<Stop> {

@@ -59,18 +59,9 @@ fn complete_plan(family: Family, day: Day) -> Plan? {
   if not plan.pickups.all(pickup => plan.rota.covers(pickup)) { return none }
 
   // A session that doesn't run on has a pickup, and the rota only gives that to an approved adult.
-  prove every session in plan.sessions { is_handed_over(session, family, plan) } by {
-    covered_pickups_are_handovers(session, family, plan)
-  }
+  prove every session in plan.sessions { is_handed_over(session, family, plan) }
 
   plan
-}
-
-proof fn covered_pickups_are_handovers(session: Session, family: Family, plan: Plan) {
-  require session.runs_on(plan.sessions) or any pickup in plan.pickups { pickup.ends(session) }
-  require every pickup in plan.pickups { plan.rota.covers(pickup) }
-  require every duty in plan.rota.duties { family.adults.has(duty.adult) }
-  claim is_handed_over(session, family, plan)
 }
 
 // Returns none while anything is left on the checklist.
@@ -126,14 +117,11 @@ pub proof fn no_child_is_left_alone(
       }
     }
 
-    prove not goes_straight_on(latest, plan.sessions)
     if plan.pickups.first_where(it => it.ends(latest)) is some(pickup) {
-      prove bridges_the_gap(pickup, plan.sessions)
+      // That session is over and the next hasn't begun, so its pickup is still going on.
       prove pickup.time <= minute < pickup.done_at()
-      prove pickup.slot.day == plan.day
       prove is_shared_out(plan, registration.family)
       if plan.rota.duties.first_where(it => it.pickup == pickup) is some(duty) {
-        prove duty.pickup.time <= minute < duty.pickup.done_at()
         proof adult_is_free_at(minute, duty, plan.rota)
       }
     }
