@@ -28,7 +28,7 @@ pub fn session_for(slot: Slot, group: Group) -> Session {
 
 // Whether the child has booked this session, and it has the place and times of their group.
 pub spec fn is_booked_by(session: Session, child: Child, week: Date, day: Day) -> Bool {
-  child.has_booked(day, session.slot.part)
+  child.booked.has((day, session.slot.part))
     and child.group(week) is some(group)
     and session == session_for(Slot { child: child.id, day, part: session.slot.part }, group)
 }
@@ -36,7 +36,7 @@ pub spec fn is_booked_by(session: Session, child: Child, week: Date, day: Day) -
 // A child who has no group yet has no times, and so no sessions.
 fn sessions_of(child: Child, week: Date, day: Day) -> List<Session> {
   claim every part: Part {
-    if child.has_booked(day, part) and child.group(week) is some(group) {
+    if child.booked.has((day, part)) and child.group(week) is some(group) {
       result.has(session_for(Slot { child: child.id, day, part }, group))
     }
   }
@@ -62,7 +62,7 @@ pub spec fn follow_one_timetable(a: Session, b: Session) -> Bool {
 pub fn sessions_on(family: Family, day: Day) -> List<Session> {
   claim every child in family.children {
     every part: Part {
-      if child.has_booked(day, part) and child.group(family.week) is some(group) {
+      if child.booked.has((day, part)) and child.group(family.week) is some(group) {
         result.has(session_for(Slot { child: child.id, day, part }, group))
       }
     }
