@@ -32,6 +32,16 @@ test "a notice's Undo doesn't take back a later change" {
   expect tab.has_text(css(".toasts"), "The form has changed since then.")
 }
 
+test "a notice's Undo brings back who was removed, after a tick that was taken off again" {
+  tab = open_example(address: "/?step=adults")
+  before = saved_family(tab)
+  tab.click("Remove Ana Keller")
+  for _ in 0..2 { tab.click("Rosa Marín may collect Mia") }
+  tab.click("Undo")
+  expect not tab.is_checked("Rosa Marín may collect Mia")
+  expect saved_family(tab) == before
+}
+
 test "typing a name is one step to undo and redo" {
   tab = open_tab("/")
   expect tab.is_disabled("Undo the last change")
