@@ -78,7 +78,6 @@ view Toolbar() {
 }
 
 fn start_over() {
-  form.change(it => it = Family { week: it.week })
-  form.offer_undo("The form was cleared.")
+  form.change_and_announce("The form was cleared.", it => it = Family { week: it.week })
   steps.open(:children)
 }

@@ -29,17 +29,21 @@ pub live can_undo = @history.can_undo()
 pub live can_redo = @history.can_redo()
 pub live is_unreadable = @store.is_unreadable
 
-// Changes that follow one another in the same `field` are undone together.
-pub fn change(make_change: pure fn(edit Family), field: Text? = none) {
+// Returns the form as it was. Changes that follow one another in the same `field` are undone
+// together.
+pub fn change(make_change: pure fn(edit Family), field: Text? = none) -> ignorable Family {
   before = @store.change(it => {
     original = copy it
     make_change(edit it)
     original
   })
 
-  if before == @family { return }
-  if field is none or field != @last_field { @history.record(before) }
-  @last_field = field
+  if before != @family {
+    if field is none or field != @last_field { @history.record(before) }
+    @last_field = field
+  }
+
+  before
 }
 
 pub fn change_child(id: ChildId, make_change: pure fn(edit Child), field: Str? = none) {
@@ -68,15 +72,20 @@ fn forget_history() {
   @last_field = none
 }
 
-// Announces the change that was just made, with a button that takes it back.
-pub action offer_undo(news: Text) {
+// Makes a change, and shows a notice with a button that takes it back.
+pub fn change_and_announce(news: Text, make_change: pure fn(edit Family)) {
+  before = change(make_change)
+  offer_undo(news, before, @family)
+}
+
+// By the time that the button is pressed, the latest step in the history may be another one. So
+// this puts the form back by a change of its own.
+action offer_undo(news: Text, before: Family, after: Family) {
   overlap if running
 
-  announced = copy @family
   if not await toasts.show_with_button(news, "Undo") { return }
-  if @family == announced {
-    undo()
-  } else {
+  found = change(it => if it == after { it = copy before })
+  if found != after {
     toasts.show(
       "The form has changed since then. The arrow at the top undoes one change at a time."
     )

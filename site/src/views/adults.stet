@@ -15,8 +15,7 @@ fn add_adult() {
 }
 
 fn remove(adult: Adult) {
-  form.change(it => it.remove_adult(adult.id))
-  form.offer_undo("Removed {adult.title()}.")
+  form.change_and_announce("Removed {adult.title()}.", it => it.remove_adult(adult.id))
 }
 
 pub view Adults() {

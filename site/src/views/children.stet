@@ -14,8 +14,7 @@ pub fn add_child() {
 }
 
 fn remove(child: Child) {
-  form.change(it => it.remove_child(child.id))
-  form.offer_undo("Removed {child.title()}.")
+  form.change_and_announce("Removed {child.title()}.", it => it.remove_child(child.id))
 }
 
 pub view Children() {

@@ -31,9 +31,7 @@ fn wording(fix: Fix, family: Family) -> Text {
 }
 
 fn accept(fix: Fix) {
-  news = "Done: {wording(fix, form.family)}."
-  form.change(it => fix.apply(edit it))
-  form.offer_undo(news)
+  form.change_and_announce("Done: {wording(fix, form.family)}.", it => fix.apply(edit it))
 }
 
 pub view Suggestions(plan: Plan, pickup: Pickup) {
