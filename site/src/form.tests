@@ -1,24 +1,24 @@
 // Undo and Redo, in any order with the changes that they take back.
 import test_tabs { BrowserTab, css }
-import ./views/browsing { open_day, open_example, saved_family }
+import ./rules/helpers { adult, child, date, family_of }
+import ./views/browsing { open_with, saved_family }
 
 with test_tabs
 
+fn open_step(step: Str) -> BrowserTab {
+  small = family_of([child(1, :foxes, [:morning])], [adult(10, [])])
+  open_with(Family { ..small, week: date("2027-03-08") }, address: "/?step={step}")
+}
+
 // The buttons whose change is announced in a notice.
 table Announced | step: Str  | button: Str {
-  child_removed | "children" | "Remove Theo"
-  adult_removed | "adults"   | "Remove Ana Keller"
-  suggestion    | "pickups"  | "Approve Rosa Marín to collect Mia, all week"
-  cleared       | "children" | "Start over"
+  child_removed | "children" | "Remove Child 1"
+  adult_removed | "adults"   | "Remove Adult 10"
+  suggestion    | "pickups"  | "Approve Adult 10 to collect Child 1, all week"
+  cleared       | "sessions" | "Start over"
 }
 
-fn Announced.open(self) -> BrowserTab {
-  tab = open_example(address: "/?step={@step}")
-  if self == :suggestion { open_day(tab, 3) }
-  tab
-}
-
-// What a parent can do from any step. The example starts in the first of the two weeks.
+// What a parent can do from any step. The form starts in the first of the two weeks.
 type Move = first_week | second_week | undo | redo
 
 fn Move.make(self, tab: BrowserTab) {
@@ -36,7 +36,7 @@ test "a notice's Undo takes back its own change, or says why not and changes not
 ) {
   set_time_limit(120s)
 
-  tab = change.open()
+  tab = open_step(change.step)
   before = saved_family(tab)
   tab.click(change.button)
   announced = saved_family(tab)
