@@ -1,4 +1,5 @@
 // Undo and Redo, in any order with the changes that they take back.
+import json
 import test_tabs { BrowserTab, css }
 import ./rules/helpers { adult, child, date, family_of }
 import ./views/browsing { open_with, saved_family }
@@ -46,4 +47,21 @@ test "a notice's Undo takes back its own change, or says why not and changes not
   tab.click("Undo")
   expect saved_family(tab) == if latest == announced { before } else { latest }
   expect tab.has_text(css("body"), "The form has changed since then.") == (latest != announced)
+}
+
+// A tab that's frozen, or in the back/forward cache, doesn't hear what the others save.
+test "nothing that takes a change back erases another tab's work, whether or not it was heard" {
+  tab = open_step("adults")
+  tab.click("Adult 10 may collect Child 1")
+  tab.click("Add an adult")
+  tab.click("Remove Adult 10")
+  button = each("Undo the last change", "Redo", "Undo")
+  if button == "Redo" { tab.click("Undo the last change") }
+
+  var elsewhere = saved_family(tab)
+  elsewhere.children[0].notes = "Asthma"
+  tab.store(:local, "family", json.encode(elsewhere), is_heard: each(true, false))
+  if tab.is_enabled(button) { tab.click(button) }
+  expect saved_family(tab) == elsewhere
+  expect tab.is_disabled("Undo the last change") and tab.is_disabled("Redo")
 }
