@@ -55,15 +55,21 @@ pub fn change_adult(id: AdultId, make_change: pure fn(edit Adult), field: Str? =
 }
 
 pub fn undo() {
-  var shown = copy @family
+  var shown = newest()
   if @history.undo(edit shown) { @store.set(shown) }
   @last_field = none
 }
 
 pub fn redo() {
-  var shown = copy @family
+  var shown = newest()
   if @history.redo(edit shown) { @store.set(shown) }
   @last_field = none
+}
+
+// A tab that was frozen may have missed another's change. Reading it now also forgets the history.
+fn newest() -> Family {
+  @store.read_again()
+  @family
 }
 
 // Undoing past another tab's change would erase it.
