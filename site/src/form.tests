@@ -1,6 +1,6 @@
 // Undo and Redo, in any order with the changes that they take back.
 import json
-import test_tabs { BrowserTab, css }
+import test_tabs { BrowserTab, css, role }
 import ./rules/helpers { adult, child, date, family_of }
 import ./views/browsing { open_with, saved_family }
 
@@ -64,4 +64,14 @@ test "nothing that takes a change back erases another tab's work, whether or not
   if tab.is_enabled(button) { tab.click(button) }
   expect saved_family(tab) == elsewhere
   expect tab.is_disabled("Undo the last change") and tab.is_disabled("Redo")
+}
+
+test "Undo brings back a note that was typed over on a later visit" {
+  tab = open_step("children")
+  tab.type("Allergies or notes", "Allergic to nuts")
+  tab.click("Next: Sessions")
+  tab.click("Back")
+  tab.type("Allergies or notes", "x")
+  tab.click("Undo the last change")
+  expect tab.value("Allergies or notes") == "Allergic to nuts"
 }
