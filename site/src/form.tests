@@ -75,3 +75,34 @@ test "Undo brings back a note that was typed over on a later visit" {
   tab.click("Undo the last change")
   expect tab.value("Allergies or notes") == "Allergic to nuts"
 }
+
+// The fields that save as they're being filled in, with something new to enter on each visit.
+table Field  | tab: Str   | label: Str                | entries: [Str; 3] {
+  child_name | "Children" | "Child’s name"            | ["Ben", "Bea", "Bo"]
+  born       | "Children" | "Date of birth"           | ["2019-06-01", "2018-05-02", "2017-04-03"]
+  notes      | "Children" | "Allergies or notes"      | ["Nuts", "Eggs", "Milk"]
+  adult_name | "Adults"   | "Name, as on their ID"    | ["Jo", "Al", "Vi"]
+  phone      | "Adults"   | "Mobile phone"            | ["51", "52", "53"]
+  hours      | "Adults"   | "Adult 10, hours 1: from" | ["720", "750", "780"]
+}
+
+test "Undo goes back through the form as it was each time that a field was left" (
+  visits: [Field; 3],
+) {
+  set_time_limit(120s)
+
+  tab = open_step("print")
+  var earlier_forms = List<Family>()
+  for i, field in visits {
+    before = saved_family(tab)
+    tab.click(css("[role=tab]", showing: field.tab))
+    tab.type(field.label.replace("Adult 10", before.adults[0].title()), field.entries[i])
+    tab.click(role(:tab, "Print"))
+    earlier_forms.push(before)
+  }
+
+  for earlier in reverse earlier_forms {
+    tab.click("Undo the last change")
+    expect saved_family(tab) == earlier
+  }
+}
