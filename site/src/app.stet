@@ -21,7 +21,7 @@ view Page() {
   live is_welcome = form.family.is_empty() and steps.current == :children
 
   <Banner/>
-  <main>
+  <main on.focusin={form.begin_entry()}>
     <Toolbar/>
     if form.is_unreadable {
       <p class="alert warning" role="alert">

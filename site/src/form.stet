@@ -13,7 +13,7 @@ pub var today = locale.local_date(Clock.now()) else time.date(Clock.now())
 
 var history = undo.History<Family>.new(max_steps: 200)
 
-// The field that was changed last, so that typing a name is one step to undo.
+// The field that's being filled in, so that typing a name is one step to undo.
 var last_field: Text? = none
 
 live store = storage.slot(
@@ -53,6 +53,9 @@ pub fn change_child(id: ChildId, make_change: pure fn(edit Child), field: Str? =
 pub fn change_adult(id: AdultId, make_change: pure fn(edit Adult), field: Str? = none) {
   change(it => it.change_adult(id, make_change), field: field.map(name => "{name} {Int(id)}"))
 }
+
+// Whatever is entered from now on is a new step, even if it's in the same field as the last.
+pub fn begin_entry() { @last_field = none }
 
 pub fn undo() {
   var shown = newest()
