@@ -103,3 +103,18 @@ test "a fix changes just what its button says" (sketch: Sketch, day: Day) {
     }
   }
 }
+
+test "an approval isn't offered for Monday if it would leave a child with nobody on Tuesday" {
+  children = [child(1, :otters, [:morning]), child(2, :foxes, [])]
+  var family = family_of(children, [adult(10, [1]), adult(11, [2])])
+  for edit it in family.children { it.book(:tuesday, :morning, true) }
+  family.adults[0].free[0].set_day(:monday, false)
+  approval = Fix.approve(AdultId(11), ChildId(1))
+  expect offered(family).has(approval)
+
+  // This choice is passed over for now. The approval would bring it back, and only that adult may
+  // collect the other child.
+  family.request(Slot { ..slot(1, :morning), day: :tuesday }, AdultId(11))
+  expect plan_day(family, :tuesday).open().is_empty()
+  expect not offered(family).has(approval)
+}
