@@ -24,7 +24,7 @@ test "a parent's own choice is pointed out when it's what is in the way" {
   expect offered(family)[0] == :forget_requests(:monday)
 }
 
-test "every fix covers its pickup and opens no other, and doing it twice adds nothing" (
+test "every fix covers its pickup and opens no other all week, and doing it twice adds nothing" (
   sketch: Sketch,
   day: Day,
 ) {
@@ -36,7 +36,10 @@ test "every fix covers its pickup and opens no other, and doing it twice adds no
       fix.apply(edit once)
       left = plan_day(once, day).open()
       expect left.size < plan.open().size
-      expect left.all(it => it.slot != pickup.slot and plan.open().has(it))
+      expect left.all(it => it.slot != pickup.slot)
+      for any_day in Day.all {
+        expect plan_day(once, any_day).open().all(it => plan_day(family, any_day).open().has(it))
+      }
 
       var twice = copy once
       fix.apply(edit twice)
