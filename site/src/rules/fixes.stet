@@ -39,21 +39,27 @@ pub fn Fix.apply(self, edit family: Family) {
 }
 
 pub fn fixes_for(family: Family, plan: Plan, pickup: Pickup) -> List<Fix> {
+  already_open = open_all_week(family)
   var found = List<Fix>()
   for fix in candidates(family, plan, pickup) {
     if found.size == most_offered { break }
-    if not found.has(fix) and does_help(fix, family, plan, pickup) { found.push(fix) }
+    if not found.has(fix) and does_help(fix, family, pickup, already_open) { found.push(fix) }
   }
 
   found
 }
 
-fn does_help(fix: Fix, family: Family, plan: Plan, pickup: Pickup) -> Bool {
+fn does_help(fix: Fix, family: Family, pickup: Pickup, already_open: [Pickup]) -> Bool {
   var changed = copy family
   fix.apply(edit changed)
 
-  (before, after) = (plan.open(), plan_day(changed, plan.day).open())
-  not after.has(pickup) and after.all(open => before.has(open))
+  // An approval is for the whole week, and can bring back a parent's choice on any day of it.
+  not plan_day(changed, pickup.slot.day).open().has(pickup)
+    and open_all_week(changed).all(open => already_open.has(open))
+}
+
+fn open_all_week(family: Family) -> List<Pickup> {
+  Day.all.flat_map(day => plan_day(family, day).open())
 }
 
 // A clash can be mended from either end, so the other pickups in it get their turn too.
