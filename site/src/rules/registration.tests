@@ -94,3 +94,13 @@ test "names that differ only in their spacing would print alike, so they count a
   family.adults[1].name = "Adult10"
   expect left_to_do(family).is_empty()
 }
+
+test "a name that's pasted with invisible marks is the name that's printed" {
+  var family = ready()
+  family.adults.push(Adult { ..adult(11, []), name: "\u{202a}Adult 10\u{202c}" })
+  expect left_to_do(family)
+    == [Todo.adult(AdultId(10), :shared_name), :adult(AdultId(11), :shared_name)]
+
+  family.adults[1].name = "\u{200e}"
+  expect left_to_do(family) == [Todo.adult(AdultId(11), :name)]
+}
