@@ -1,7 +1,7 @@
 // What a parent still has to do before the registration can be printed.
-import unicode
 import ./calendar { Day }
 import ./family { Adult, AdultId, Child, ChildId, Family }
+import ./names { is_nameless, is_shared }
 import ./plan { Plan }
 import ./skills { Skill }
 
@@ -15,7 +15,7 @@ pub type Todo =
   | cover(Day, count: Int)
 
 spec fn is_child_complete(child: Child, family: Family) -> Bool {
-  not child.name.is_blank()
+  not is_nameless(child.name)
     and not is_shared(child.name, family.children.map(it => it.name))
     and child.group(family.week) is not none
     and (every skill: Skill { child.answers.to(skill) is not none })
@@ -23,7 +23,7 @@ spec fn is_child_complete(child: Child, family: Family) -> Bool {
 }
 
 spec fn is_adult_complete(adult: Adult, family: Family) -> Bool {
-  not adult.name.is_blank()
+  not is_nameless(adult.name)
     and not is_shared(adult.name, family.adults.map(it => it.name))
     and any byte in adult.phone.bytes { byte.is_digit() }
 }
@@ -61,7 +61,7 @@ fn child_gaps(child: Child, family: Family) -> List<ChildGap> {
   claim result.is_empty() == is_child_complete(child, family)
 
   ChildGap.all.filter(gap => match gap {
-    :name => child.name.is_blank()
+    :name => is_nameless(child.name)
     :shared_name => is_shared(child.name, family.children.map(it => it.name))
     :birth_date => child.born is none
     :club_age => child.born is not none and child.group(family.week) is none
@@ -74,17 +74,8 @@ fn adult_gaps(adult: Adult, family: Family) -> List<AdultGap> {
   claim result.is_empty() == is_adult_complete(adult, family)
 
   AdultGap.all.filter(gap => match gap {
-    :name => adult.name.is_blank()
+    :name => is_nameless(adult.name)
     :shared_name => is_shared(adult.name, family.adults.map(it => it.name))
     :phone => not adult.phone.bytes.any(byte => byte.is_digit())
   })
 }
-
-// The staff go by the names on the sheet, so two people with one name could be mixed up.
-fn is_shared(name: Str, names: [Text]) -> Bool {
-  key = name_key(name)
-  not name.is_blank() and names.count(other => name_key(other) == key) > 1
-}
-
-// A browser prints any run of spaces as one.
-fn name_key(name: Str) -> Text { unicode.name_key(unicode.words(name).join(" ")) }

@@ -4,6 +4,7 @@ import json { Json }
 import time { Date }
 import ./calendar { Day, Minute, age_on, has_turned }
 import ./groups { Age, Group, is_right_group, place_child }
+import ./names { is_nameless }
 import ./skills { Answer, Answers, Skill }
 
 // The search for a rota tries sets of pickups, and each further child doubles their number.
@@ -28,7 +29,7 @@ pub data Child {
 }
 
 pub fn Child.title(self) -> Text {
-  if @name.is_blank() { "Unnamed child" } else { @name.trim() }
+  if is_nameless(@name) { "Unnamed child" } else { @name.trim() }
 }
 
 // It's the age on the week's Monday that counts, so a birthday never moves a child in midweek.
@@ -123,7 +124,7 @@ pub data Adult {
 }
 
 pub fn Adult.title(self) -> Text {
-  if @name.is_blank() { "Unnamed adult" } else { @name.trim() }
+  if is_nameless(@name) { "Unnamed adult" } else { @name.trim() }
 }
 
 pub fn Adult.contact(self) -> Text { "{@title()} ({@phone.trim()})" }

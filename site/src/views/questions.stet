@@ -2,6 +2,7 @@
 import icons { Icon }
 import ../form
 import ../rules/family { Child }
+import ../rules/names { is_nameless }
 import ../rules/skills { Answer, Answers, Conflict, Skill }
 import ./clicks { is_first_click }
 
@@ -12,7 +13,7 @@ table answer_label(answer: Answer) -> Str {
 }
 
 fn first_name(child: Child) -> Text {
-  if child.name.is_blank() { "your child" } else { child.title() }
+  if is_nameless(child.name) { "your child" } else { child.title() }
 }
 
 pub view Questions(child: Child) {
