@@ -130,3 +130,9 @@ test "no character that's left out of print makes a name, or tells two names apa
     expect family.adults[1].title() == "Unnamed adult"
   }
 }
+
+test "a phone number can be typed in the digits of any keyboard" {
+  var family = ready()
+  family.adults[0].phone = each("٠٧٧٠٠ ٩٠٠١٠٤", "０７７００ ９００１０４")
+  expect left_to_do(family).is_empty()
+}
