@@ -1,4 +1,5 @@
 // What a parent still has to do before the registration can be printed.
+import unicode
 import ./calendar { Day }
 import ./family { Adult, AdultId, Child, ChildId, Family }
 import ./names { is_nameless, is_shared }
@@ -25,7 +26,7 @@ spec fn is_child_complete(child: Child, family: Family) -> Bool {
 spec fn is_adult_complete(adult: Adult, family: Family) -> Bool {
   not is_nameless(adult.name)
     and not is_shared(adult.name, family.adults.map(it => it.name))
-    and any byte in adult.phone.bytes { byte.is_digit() }
+    and any typed in adult.phone.chars.list() { unicode.is_digit(typed) }
 }
 
 pub spec fn is_filled_in(family: Family) -> Bool {
@@ -76,6 +77,6 @@ fn adult_gaps(adult: Adult, family: Family) -> List<AdultGap> {
   AdultGap.all.filter(gap => match gap {
     :name => is_nameless(adult.name)
     :shared_name => is_shared(adult.name, family.adults.map(it => it.name))
-    :phone => not adult.phone.bytes.any(byte => byte.is_digit())
+    :phone => not adult.phone.chars.list().any(unicode.is_digit)
   })
 }
