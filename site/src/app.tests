@@ -1,4 +1,4 @@
-import test_tabs { BrowserTab, css, open_tab, role }
+import test_tabs { BrowserTab, css, open_tab, role, wait }
 import ./rules/groups { Group }
 import ./rules/helpers { adult, child, date, family_of }
 import ./views/browsing { open_example, open_with, saved_family }
@@ -89,6 +89,14 @@ test "a form for a week that's over says so, until another is picked" {
   expect tab.has_text(css(".alert"), "a week that’s over")
   tab.type("Your week", "Mar 8 – Mar 12, 2027")
   expect tab.count(css(".alert")) == 0
+}
+
+test "a tab that's left open says when its week is over" {
+  tab = open_example()
+  wait(24h * 11)
+  expect tab.count(css(".alert")) == 0
+  wait(24h)
+  expect tab.has_text(css("main"), "a week that’s over")
 }
 
 test "a double click doesn't answer a second question that nobody has read" {
