@@ -99,6 +99,18 @@ test "a tab that's left open says when its week is over" {
   expect tab.has_text(css("main"), "a week that’s over")
 }
 
+test "however long a tab is left open, it shows what a new one would" {
+  tab = if each(true, false) { open_example() } else { open_tab("/") }
+  for _ in 0..5 {
+    wait(24h * 3)
+    fresh = open_tab("/")
+    parts = css("option, .alert, .face")
+    expect tab.texts(parts) == fresh.texts(parts)
+    expect tab.value("Your week") == fresh.value("Your week")
+    fresh.close()
+  }
+}
+
 test "a double click doesn't answer a second question that nobody has read" {
   tab = open_example()
   tab.click(css("#answer-3-stop-no"))
