@@ -100,6 +100,8 @@ test "a tab that's left open says when its week is over" {
 }
 
 test "however long a tab is left open, it shows what a new one would" {
+  set_time_limit(120s)
+
   tab = if each(true, false) { open_example() } else { open_tab("/") }
   for _ in 0..5 {
     wait(24h * 3)

@@ -9,7 +9,18 @@ import ./rules/checklist
 import ./rules/family { Adult, AdultId, Child, ChildId, Family }
 import ./rules/plan { plan_day }
 
-pub var today = locale.local_date(Clock.now()) else time.date(Clock.now())
+fn local_today() -> time.Date { locale.local_date(Clock.now()) else time.date(Clock.now()) }
+
+pub var today = local_today()
+
+// A tab can stay open for weeks. One long sleep until midnight wouldn't count the time for which
+// the device is asleep.
+task follow_the_date {
+  loop {
+    await sleep(1m)
+    @today = local_today()
+  }
+}
 
 var history = undo.History<Family>.new(max_steps: 200)
 
