@@ -1,5 +1,8 @@
+import json
 import test_tabs { BrowserTab, css, role }
-import ./browsing { open_example, saved_family }
+import ../rules/helpers { adult, child, family_of }
+import ./browsing { open_example, open_with, saved_family }
+import ./steps { Step }
 
 with test_tabs
 
@@ -26,4 +29,38 @@ test "a double click on Next doesn't move the slider that comes in its place" {
   tab.double_click("Next: Adults")
   expect tab.is_visible("Who may collect them?")
   expect saved_family(tab) == before
+}
+
+// The screen's text has each control's name in square brackets.
+fn button_names(tab: BrowserTab) -> List<Text> {
+  screen = tab.screen()
+  names = screen.split('[').list().map(it => "{it.cut(']').0}")
+  names.filter(name => not name.is_empty() and tab.count(role(:button, name)) == 1)
+}
+
+test "a double click on any button changes the form just as one click does" {
+  set_time_limit(120s)
+
+  var family = family_of([child(1, :foxes, [:morning, :afternoon])], [adult(10, [])])
+  family.children[0].answers.set(:glide, :no)
+  address = "/?step={each(Step.all).name}"
+  tab = open_with(family, address: address)
+
+  // Asking for this runs the test in Chromium, where the second click lands on what's there by
+  // then.
+  expect not tab.overflows_horizontally(css("html"))
+
+  names = button_names(tab)
+  expect names.size >= 3
+  for name in names {
+    outcomes = [false, true].map(is_double => {
+      tab.store(:local, "family", json.encode(family))
+      tab.visit(address)
+      button = role(:button, name)
+      if is_double { tab.double_click(button) } else { tab.click(button) }
+      (name, saved_family(tab))
+    })
+
+    expect outcomes[1] == outcomes[0]
+  }
 }
