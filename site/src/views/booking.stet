@@ -6,6 +6,7 @@ import ../rules/calendar { Day, hours }
 import ../rules/family { Child, Part, Slot }
 import ../rules/groups { Group }
 import ../rules/sessions { session_for }
+import ./clicks { is_first_click }
 import ./people { Bib, color_of }
 import ./steps { StepTitle }
 
@@ -94,7 +95,7 @@ view PartRow(child: Child, group: Group?, part: Part) {
     <button
       class="ghost small"
       aria-label="{label}: {child.title()}, {part.name}"
-      on.click={book(Day.all, not @is_all_week)}
+      on.click={if is_first_click(event) { book(Day.all, not @is_all_week) }}
     >
       {label}
     </button>

@@ -114,6 +114,7 @@ view HoursSlider(label: Str, time: FreeTime, on.change: Range) {
     step={step_minutes}
     value={edit @range}
     on.input={on.change(@range)}
+    on.mousedown={if not is_first_click(event) { event.prevent_default() }}
   />
   <div class="scale" aria-hidden="true">
     for minute in earliest_free..=latest_free by 60 { <span>{clock(minute)}</span> }
