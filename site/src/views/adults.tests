@@ -53,3 +53,16 @@ test "the adults can be put in another order" {
   for key in ["space", "right", "space"] { tab.press(key) }
   expect saved_family(tab).adults.map(it => it.id) == [AdultId(11), AdultId(10)]
 }
+
+test "a drag that begins on the slider's track is one step to undo" {
+  tab = open_adults([adult(10, [1])])
+  thumb = "Adult 10, hours 1: from"
+  tab.point_at(thumb, 60.0, 8.0)
+  tab.pointer_down()
+  tab.point_at(thumb, 120.0, 8.0)
+  tab.pointer_up()
+  expect saved_family(tab).adults[0].free[0].from > 11 * 60
+
+  tab.click("Undo the last change")
+  expect saved_family(tab).adults == [adult(10, [1])]
+}

@@ -105,6 +105,8 @@ view HoursSlider(label: Str, time: FreeTime, on.change: Range) {
     @range = Range { low: time.from, high: time.to }
   }
 
+  // A press moves the thumb before it brings the focus, which mustn't split the drag into two steps
+  // to undo.
   <Slider
     aria-label="{label}: times"
     low_label="{label}: from"
@@ -114,6 +116,7 @@ view HoursSlider(label: Str, time: FreeTime, on.change: Range) {
     step={step_minutes}
     value={edit @range}
     on.input={on.change(@range)}
+    on.focusin={event.stop_propagation()}
     on.mousedown={if not is_first_click(event) { event.prevent_default() }}
   />
   <div class="scale" aria-hidden="true">
