@@ -12,7 +12,7 @@ test "a double click on All week books the week, and doesn't then clear it" {
   expect saved_family(tab).children[0].days_booked(:lunch) == 5
 }
 
-test "a double click on Next doesn't move the slider that comes in its place" {
+test "a double click or tap on Next doesn't move the slider that comes in its place" {
   tab = open_example(address: "/?step=adults")
   before = saved_family(tab)
   slider = tab.bounding_box("Tom Keller, hours 1: until")
@@ -25,8 +25,19 @@ test "a double click on Next doesn't move the slider that comes in its place" {
   tab.scroll_by(css("main"), 0.0, 5000.0)
   expect tab.bounding_box("Next: Adults").overlaps(slider)
 
-  tab.point_at("Next: Adults", 20.0, 18.0)
-  tab.double_click("Next: Adults")
+  button = tab.bounding_box("Next: Adults")
+  is_mouse = each(true, false)
+  if is_mouse {
+    tab.point_at("Next: Adults", 20.0, 18.0)
+    tab.double_click("Next: Adults")
+  } else {
+    for _ in 0..2 {
+      page = tab.bounding_box(css("main"))
+      tab.finger_down(css("main"), button.x + 20.0 - page.x, button.y + 18.0 - page.y)
+      tab.finger_up()
+    }
+  }
+
   expect tab.is_visible("Who may collect them?")
   expect saved_family(tab) == before
 }
