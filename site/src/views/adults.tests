@@ -1,4 +1,4 @@
-import test_tabs { BrowserTab, css }
+import test_tabs { BrowserTab, css, wait }
 import ../rules/family { AdultId, ChildId }
 import ../rules/helpers { adult, child, family_of }
 import ./browsing { open_with, saved_family }
@@ -57,6 +57,7 @@ test "the adults can be put in another order" {
 test "a drag that begins on the slider's track is one step to undo" {
   tab = open_adults([adult(10, [1])])
   thumb = "Adult 10, hours 1: from"
+  wait(1s)
   tab.point_at(thumb, 60.0, 8.0)
   tab.pointer_down()
   tab.point_at(thumb, 120.0, 8.0)

@@ -22,6 +22,8 @@ strong { font-variant-numeric: tabular-nums }
 .days label:has(:checked) { background: var(--primary); color: var(--primary-foreground) }
 .days label:has(:focus-visible) { outline: 2px solid var(--ring); outline-offset: 2px }
 
+.new, .new :global(input) { pointer-events: none }
+
 /* The margin is one thumb wide, which lines the hours up with the slider. */
 .scale { display: flex; justify-content: space-between; margin-inline: 16px; color: var(--muted-foreground); font-size: .72rem }
 .scale span { display: flex; justify-content: center; width: 0 }

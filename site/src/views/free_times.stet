@@ -97,6 +97,13 @@ view TimeRow(adult: Adult, position: Int, time: FreeTime) {
 
 view HoursSlider(label: Str, time: FreeTime, on.change: Range) {
   var range = Range { low: time.from, high: time.to }
+  var is_new = true
+
+  // A touch has no count of clicks, so a slider that has just appeared lets a second tap go by.
+  task outlast_a_double_tap {
+    await sleep(500ms)
+    @is_new = false
+  }
 
   // The saved hours can also change without the slider, as when an earlier row is removed.
   task follow_saved_hours {
@@ -111,6 +118,7 @@ view HoursSlider(label: Str, time: FreeTime, on.change: Range) {
     aria-label="{label}: times"
     low_label="{label}: from"
     high_label="{label}: until"
+    class.new={@is_new}
     min={earliest_free}
     max={latest_free}
     step={step_minutes}
