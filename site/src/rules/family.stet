@@ -52,6 +52,14 @@ pub fn Child.group(self, week: Date) -> Group? {
   // Whatever else was answered, a child who might not be able to stop stays with the beginners.
   claim if result is some(group) and @answers.to(:stop) != :yes { group.stage == :first }
 
+  // Nor does anyone leave the green runs without turning and riding a lift, or go on red ones
+  // without a yes to those. The skills are named here so that a slip in `needs` can't get through.
+  claim if result is some(group) and group.stage is :blue | :red {
+    @answers.to(:turn) == :yes and @answers.to(:lift) == :yes
+  }
+
+  claim if result is some(group) and group.stage == :red { @answers.to(:red) == :yes }
+
   place_child(try Age.of(try @age(week)), @answers)
 }
 

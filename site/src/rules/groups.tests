@@ -1,3 +1,4 @@
+import ./calendar { hours }
 import ./helpers { answers }
 
 test "age picks the band, at both ends of each" {
@@ -22,4 +23,26 @@ test "a child who skis red runs but can't stop is a beginner" {
 
 test "every group has a timetable" (group: Group) {
   expect group.timetable().resumes - group.timetable().noon == 90
+}
+
+test "each group meets at its own place and times" {
+  rows = Group.all.map(group => {
+    times = group.timetable()
+    lessons = "{hours(times.opens, times.noon)} {hours(times.resumes, times.closes)}"
+    "{group.label}, {group.place.label}, {lessons}"
+  })
+
+  expect rows == [
+    "Chicks, Snow Garden, 9:30–11:45 13:15–15:30",
+    "Penguins, Snow Garden, 9:30–11:45 13:15–15:30",
+    "Hares, Meadow Lift, 9:15–12:00 13:30–15:45",
+    "Squirrels, Snow Garden, 9:30–11:45 13:15–15:30",
+    "Otters, Meadow Lift, 9:15–12:00 13:30–15:45",
+    "Foxes, Larch Chair, 9:00–12:00 13:30–16:00",
+    "Ibexes, Gondola, 9:00–12:15 13:45–16:00",
+    "Bears, Meadow Lift, 9:15–12:00 13:30–15:45",
+    "Owls, Larch Chair, 9:00–12:00 13:30–16:00",
+    "Wolves, Gondola, 9:00–12:15 13:45–16:00",
+    "Eagles, Gondola, 9:00–12:15 13:45–16:00",
+  ]
 }
