@@ -66,6 +66,18 @@ test "nothing that takes a change back erases another tab's work, whether or not
   expect tab.is_disabled("Undo the last change") and tab.is_disabled("Redo")
 }
 
+test "while nothing can be saved, Undo and Redo still go one change at a time" {
+  tab = open_step("children")
+  tab.set_storage_full(true)
+  tab.type("Allergies or notes", "Asthma")
+  tab.type("Child’s name", "Benjamin Keller")
+  tab.click("Undo the last change")
+  expect (tab.value("Child’s name"), tab.value("Allergies or notes")) == ("Child 1", "Asthma")
+  tab.click("Redo")
+  expect tab.value("Child’s name") == "Benjamin Keller"
+  expect tab.has_text(css("body"), "couldn't be saved")
+}
+
 test "Undo brings back a note that was typed over on a later visit" {
   tab = open_step("children")
   tab.type("Allergies or notes", "Allergic to nuts")
