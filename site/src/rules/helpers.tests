@@ -49,6 +49,29 @@ pub fn family_of(children: List<Child>, adults: List<Adult>) -> Family {
   Family { week: date("2027-02-08"), children, adults, next_id: 100 }
 }
 
+// Makes an adult who may collect Mia and Leo, and is free on Monday for hours such as "11:00–15:45".
+fn adult_free(id: Int, name: Str, spans: [Str]) -> Adult {
+  free = spans.map(span => {
+    (from, some(to)) = span.cut_text("–") else panic("not a span")
+    FreeTime { days: Set.of([Day.monday]), from: minute_at(from), to: minute_at(to) }
+  })
+
+  Adult { ..adult(id, [1, 2]), name, free }
+}
+
+fn minute_at(time: Str) -> Int {
+  [hour, minute] = time.split(':').list().filter_map(it => it.to_int()) else panic("not a time")
+  hour * 60 + minute
+}
+
+pub fn ana(spans: [Str]) -> Adult { adult_free(10, "Ana", spans) }
+
+pub fn ben(spans: [Str]) -> Adult { adult_free(11, "Ben", spans) }
+
+pub fn mia(group: Group, parts: [Part]) -> Child { Child { ..child(1, group, parts), name: "Mia" } }
+
+pub fn leo(group: Group, parts: [Part]) -> Child { Child { ..child(2, group, parts), name: "Leo" } }
+
 type Quarter = Int where 0 <= it <= 12
 
 pub data ChildSketch { group: Group, skips: [[Bool; 3]; 5] }

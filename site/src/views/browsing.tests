@@ -26,6 +26,14 @@ pub fn open_day(tab: BrowserTab, number: Int) {
   tab.click(css(".days [role=tab]:nth-child({number})"))
 }
 
+pub fn collectors(tab: BrowserTab) -> List<Text> { tab.texts(css(".chooser > button")) }
+
+// Goes to the last step to find out.
+pub fn does_print(tab: BrowserTab) -> Bool {
+  tab.visit("/?step=print")
+  tab.count(css(".sheet")) > 0
+}
+
 // Mends the example's two gaps, and goes to the last step.
 pub fn open_finished_example() -> BrowserTab {
   tab = open_example(address: "/?step=pickups")

@@ -1,12 +1,10 @@
-import test_tabs { BrowserTab, css, open_tab, role }
+import test_tabs { css, open_tab, role }
 import ../rules/helpers { adult, child, family_of }
-import ./browsing { open_day, open_example, open_with }
+import ./browsing { collectors, open_day, open_example, open_with }
 
 with test_tabs
 
 const step = "/?step=pickups"
-
-fn collectors(tab: BrowserTab) -> List<Text> { tab.texts(css(".chooser > button")) }
 
 test "the example's week has a gap on Wednesday and on Thursday" {
   tab = open_example(address: step)

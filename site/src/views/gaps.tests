@@ -1,0 +1,71 @@
+import test_tabs { css }
+import ../rules/family { Adult, AdultId, ChildId, Slot }
+import ../rules/helpers { ana, ben, family_of, leo, mia }
+import ./browsing { collectors, does_print, open_with }
+
+with test_tabs
+
+const step = "/?step=pickups"
+
+// The pickups are at the Snow Garden at 15:30, and at the Larch Chair at 16:00.
+fn afternoons(adults: List<Adult>) -> Family {
+  family_of([mia(:chicks, [:afternoon]), leo(:foxes, [:afternoon])], adults)
+}
+
+fn busy_ana() -> Adult { ana(["11:00–15:45", "16:00–17:00"]) }
+
+test "an adult who is busy between two places gets only one of them" {
+  tab = open_with(afternoons([busy_ana()]), address: step)
+  expect collectors(tab) == ["Ana", "Nobody"]
+  expect not does_print(tab)
+}
+
+test "hours that touch or overlap are one stretch to walk in" {
+  tab = open_with(
+    afternoons([ana(["11:00–15:45", each("15:45–17:00", "15:30–17:00")])]),
+    address: step,
+  )
+  expect collectors(tab) == ["Ana", "Ana"]
+}
+
+test "the next adult is asked when the first is busy for the walk" {
+  tab = open_with(afternoons([busy_ana(), ben(["11:00–17:00"])]), address: step)
+  expect collectors(tab) == ["Ana", "Ben"]
+  expect does_print(tab)
+}
+
+test "of two choices with busy time between them, the older is passed over" {
+  var family = afternoons([busy_ana(), ben(["11:00–17:00"])])
+  for id in [1, 2] {
+    family.request(Slot { child: ChildId(id), day: :monday, part: :afternoon }, AdultId(10))
+  }
+
+  tab = open_with(family, address: step)
+  expect collectors(tab) == ["Ben", "Ana"]
+  expect tab.texts(css(".pickup:first-child .passed-over"))
+    == ["You chose Ana, who can’t make this one now."]
+}
+
+test "the walk on from bringing a child back takes free time too" {
+  children = [mia(:chicks, [:morning, :afternoon]), leo(:foxes, [:morning, :lunch])]
+  busy = open_with(family_of(children, [ana(["11:00–13:15", "13:30–17:00"])]), address: step)
+  expect collectors(busy) == ["Ana", "Nobody", "Ana"]
+
+  free = open_with(family_of(children, [ana(["11:00–17:00"])]), address: step)
+  expect collectors(free) == ["Ana", "Ana", "Ana"]
+}
+
+test "an adult may be busy between stops that are hours apart, or at one place" {
+  far_apart = family_of(
+    [mia(:chicks, [:morning]), leo(:foxes, [:afternoon])],
+    [ana(["11:45–12:00", "16:00–16:15"])],
+  )
+  at_the_clubhouse = family_of(
+    [mia(:chicks, [:morning, :lunch]), leo(:ibexes, [:morning, :lunch])],
+    [ana(["13:15–13:30", "13:45–14:00"])],
+  )
+
+  tab = open_with(each(far_apart, at_the_clubhouse), address: step)
+  expect collectors(tab) == ["Ana", "Ana"]
+  expect does_print(tab)
+}
