@@ -135,6 +135,16 @@ pub proof fn lists_only_have_approved_children(registration: Registration, day: 
   }
 }
 
+// Wherever a list gives a walk, the adult is free from the stop before it until they arrive.
+pub proof fn nobody_walks_while_busy(registration: Registration, day: Day, adult: Adult, position: Int) {
+  spec stops = stops_of(registration.plans[Int(day)], adult.id)
+
+  require registration.family.adults.has(adult) and leg_to(stops, position) is not none
+  claim every minute in stops[position - 1].time..stops[position].time {
+    any free in adult.free { free.days.has(day) and free.from <= minute < free.to }
+  }
+}
+
 // Unless the club keeps the child, the end of their session is on the list of one of the adults.
 pub proof fn every_handover_is_on_a_list(registration: Registration, day: Day, session: Session) {
   spec plan = registration.plans[Int(day)]

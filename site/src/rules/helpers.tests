@@ -154,3 +154,29 @@ fn AdultSketch.adult(self, id: Int, children: Int) -> Adult {
 }
 
 fn all_but(day_off: Day?) -> Set<Day> { Set.of(Day.all.filter(day => day != day_off)) }
+
+// A Sketch's break seldom falls between two stops. Here each adult is free all week, but for up to
+// three quarters of an hour a day, which begin just as some session ends.
+pub data BusySketch { sketch: Sketch, appointments: [[[SessionEnd?; 3]; 5]; 3] }
+
+data SessionEnd { group: Group, part: Part }
+
+fn SessionEnd.time(self) -> Int {
+  times = @group.timetable()
+  [times.noon, times.resumes, times.closes][Int(@part)]
+}
+
+pub fn BusySketch.family(self) -> Family {
+  var family = @sketch.family()
+  for position, week in @appointments {
+    var free = List<FreeTime>()
+    for from in earliest_free..latest_free by 15 {
+      days = Day.all.filter(day => not week[Int(day)].any(it => it?.time() == from))
+      free.push(FreeTime { days: Set.of(days), from, to: from + 15 })
+    }
+
+    family.adults[position].free = free
+  }
+
+  family
+}

@@ -1,6 +1,6 @@
 import ./family { Adult, AdultId, ChildId, FreeTime, Part, Slot }
 import ./groups { Group }
-import ./helpers { FullSketch, Sketch, adult, child, family_of }
+import ./helpers { BusySketch, FullSketch, Sketch, adult, child, family_of }
 import ./resort { walk }
 
 // Lists each of Monday's pickups as the child's number and the adult's, which is 0 for nobody.
@@ -99,25 +99,36 @@ fn lowest_cost(adults: [Adult], pickups: [Pickup], next: Int, jobs: List<Job>) -
 }
 
 fn can_add(adults: [Adult], job: Job, jobs: [Job]) -> Bool {
-  can_do(adults[job.0], job.1) and not jobs.any(it => it.0 == job.0 and collide(job.1, it.1))
+  candidate = adults[job.0]
+  can_do(candidate, job.1) and not jobs.any(it => it.0 == job.0 and collide(candidate, job.1, it.1))
 }
 
 fn can_do(candidate: Adult, pickup: Pickup) -> Bool {
-  for minute in pickup.time..(pickup.back_at else (pickup.time + 15)) by 5 {
-    if not candidate.free.any(it => it.days.has(pickup.slot.day) and it.from <= minute < it.to) {
-      return false
-    }
-  }
-
   candidate.approved_for.has(pickup.slot.child)
+    and not is_ever_busy(
+      candidate,
+      pickup.slot.day,
+      pickup.time,
+      pickup.back_at else (pickup.time + 15),
+    )
 }
 
-fn collide(a: Pickup, b: Pickup) -> Bool {
+fn is_ever_busy(candidate: Adult, day: Day, from: Int, to: Int) -> Bool {
+  for minute in from..to by 5 {
+    if not candidate.free.any(it => it.days.has(day) and it.from <= minute < it.to) { return true }
+  }
+
+  false
+}
+
+fn collide(candidate: Adult, a: Pickup, b: Pickup) -> Bool {
+  if a.place == b.place { return false }
   for first in [some(a.time), a.back_at] {
     for second in [some(b.time), b.back_at] {
-      if ((first else continue) - (second else continue)).abs() < walk(a.place, b.place) {
-        return true
-      }
+      (some(one), some(other)) = (first, second) else continue
+      (from, to) = (min(one, other), max(one, other))
+      if to - from < walk(a.place, b.place) { return true }
+      if to - from <= 45 and is_ever_busy(candidate, a.slot.day, from, to) { return true }
     }
   }
 
@@ -130,10 +141,7 @@ fn jobs_in(plan: Plan, family: Family) -> List<Job> {
   })
 }
 
-test "around the parent's choices, no plan covers more, or asks less of the later adults" (
-  sketch: Sketch,
-) {
-  family = sketch.family()
+fn compare_with_the_model(family: Family) {
   for day in Day.all {
     plan = plan_day(family, day)
     (jobs, granted) = (jobs_in(plan, family), granted_choices(family, plan.pickups))
@@ -141,6 +149,18 @@ test "around the parent's choices, no plan covers more, or asks less of the late
     expect cost(family.adults, plan.pickups, jobs)
       == lowest_cost(family.adults, plan.pickups, 0, granted)
   }
+}
+
+test "around the parent's choices, no plan covers more, or asks less of the later adults" (
+  sketch: Sketch,
+) {
+  compare_with_the_model(sketch.family())
+}
+
+test "the plan is still the best when the adults have appointments between pickups" (
+  sketch: BusySketch,
+) {
+  compare_with_the_model(sketch.family())
 }
 
 test "on a full form, nobody could take an open pickup, or one that went to a later adult" (
