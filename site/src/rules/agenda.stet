@@ -1,11 +1,11 @@
 // One adult's day, as a list of the stops that they make.
 import ./calendar { Day, Minute }
-import ./family { Adult, AdultId, ChildId }
+import ./family { Adult, AdultId, ChildId, one_adult_to_an_id }
 import ./plan { Plan, goes_straight_on }
 import ./registration { Registration }
 import ./resort { Place, walk }
-import ./rota { Rota }
-import ./sessions { Pickup, Session }
+import ./rota { Duty, Rota, is_free_between }
+import ./sessions { Pickup, Session, longest_errand_gap }
 
 pub type Errand = collect | collect_for_lunch | bring_back
 
@@ -101,9 +101,6 @@ fn in_order_of_time(pickups: [Pickup]) -> List<Stop> {
   pickups.flat_map(stops_for).sorted_by(stop => stop.time)
 }
 
-// After a longer gap than this, there's no telling where the adult will be coming from.
-const longest_errand_gap = 45
-
 // Returns none if the adult is there already, or doesn't come straight from the last stop.
 pub fn leg_to(stops: [Stop], position: Int) -> Leg? {
   claim (result is not none)
@@ -136,13 +133,39 @@ pub proof fn lists_only_have_approved_children(registration: Registration, day: 
 }
 
 // Wherever a list gives a walk, the adult is free from the stop before it until they arrive.
-pub proof fn nobody_walks_while_busy(registration: Registration, day: Day, adult: Adult, position: Int) {
+pub proof fn nobody_walks_while_busy(
+  registration: Registration,
+  day: Day,
+  adult: Adult,
+  position: Int,
+  minute: Minute,
+) {
   spec stops = stops_of(registration.plans[Int(day)], adult.id)
 
   require registration.family.adults.has(adult) and leg_to(stops, position) is not none
-  claim every minute in stops[position - 1].time..stops[position].time {
-    any free in adult.free { free.days.has(day) and free.from <= minute < free.to }
+
+  require stops[position - 1].time <= minute < stops[position].time
+
+  claim any free in adult.free { free.days.has(day) and free.from <= minute < free.to }
+
+  spec plan = registration.plans[Int(day)]
+  prove every duty in plan.rota.duties { duty.pickup.slot.day == day }
+  prove every duty in plan.rota.duties { duty.adult.id != adult.id or duty.adult == adult } by {
+    one_adult_to_an_id(registration.family, duty.adult, adult)
   }
+
+  is_free_from_stop_to_stop(stops[position - 1], stops[position], plan.rota, day, adult)
+  prove adult.is_free_at(day, minute)
+}
+
+proof fn is_free_from_stop_to_stop(from: Stop, to: Stop, rota: Rota, day: Day, adult: Adult) {
+  require is_for_a_duty(from, rota, adult.id) and is_for_a_duty(to, rota, adult.id)
+  require from.place != to.place and to.time - from.time <= 45
+  require every duty in rota.duties {
+    duty.pickup.slot.day == day and (duty.adult.id != adult.id or duty.adult == adult)
+  }
+
+  claim every minute in from.time..to.time { adult.is_free_at(day, minute) }
 }
 
 // Unless the club keeps the child, the end of their session is on the list of one of the adults.

@@ -186,6 +186,11 @@ fn are_distinct_and_below(ids: [Int], limit: Int) -> Bool {
   Set.of(ids).size == ids.size and ids.all(id => id < limit)
 }
 
+pub proof fn one_adult_to_an_id(family: Family, a: Adult, b: Adult) {
+  require family.adults.has(a) and family.adults.has(b)
+  claim a.id != b.id or a == b
+}
+
 pub fn Family.is_empty(self) -> Bool { @children.is_empty() and @adults.is_empty() }
 
 pub fn Family.date_of(self, day: Day) -> Date { @week.plus_days(Int(day)) else @week }

@@ -49,7 +49,8 @@ pub fn family_of(children: List<Child>, adults: List<Adult>) -> Family {
   Family { week: date("2027-02-08"), children, adults, next_id: 100 }
 }
 
-// Makes an adult who may collect Mia and Leo, and is free on Monday for hours such as "11:00–15:45".
+// Makes an adult who may collect Mia and Leo, and is free on Monday for hours such as
+// "11:00–15:45".
 fn adult_free(id: Int, name: Str, spans: [Str]) -> Adult {
   free = spans.map(span => {
     (from, some(to)) = span.cut_text("–") else panic("not a span")

@@ -1,7 +1,7 @@
 // Looks for the way of sharing out a day's pickups that leaves the fewest open. It only proposes,
 // and the rota has the last word, so a mistake here can't send the wrong adult.
 import ./family { Adult }
-import ./rota { Duty, Rota }
+import ./rota { Duty, Rota, is_free_to_walk }
 import ./sessions { Pickup }
 
 // A set of pickups, with a bit for each position in their list.
@@ -73,7 +73,9 @@ fn possible_shares(rota: Rota, adult: Adult, pickups: [Pickup]) -> List<Picks> {
 
     var clashing: Picks = 0
     for at, other in pickups {
-      if not pickup.fits_with(other) { clashing |= only(at) }
+      if not (pickup.fits_with(other) and is_free_to_walk(adult, pickup, other)) {
+        clashing |= only(at)
+      }
     }
 
     shares.append(

@@ -131,6 +131,20 @@ pub fn Pickup.fits_with(self, other: Pickup) -> Bool {
     .all(mine => other.stops().all(theirs => (mine - theirs).abs() >= walk(@place, other.place)))
 }
 
+// After a longer gap than this, there's no telling where the adult will be coming from.
+pub const longest_errand_gap = 45
+
+// Returns the start and end of each gap in which an adult who had both pickups would be going
+// straight from a stop of one to a stop of the other.
+pub fn Pickup.walking_gaps(self, other: Pickup) -> List<(Minute, Minute)> {
+  if @place == other.place { return [] }
+
+  @stops()
+    .flat_map(mine => other.stops()
+      .map(theirs => if mine < theirs { (mine, theirs) } else { (theirs, mine) }))
+    .filter(((from, to)) => to - from <= longest_errand_gap)
+}
+
 // Returns the stop of this pickup and the stop of the other that are nearest to each other in time.
 pub fn Pickup.closest_stops(self, other: Pickup) -> (Minute, Minute) {
   pairs = @stops().flat_map(mine => other.stops().map(theirs => (mine, theirs)))

@@ -2,29 +2,34 @@
 import icons { Icon }
 import ../form
 import ../rules/calendar { clock, hours }
-import ../rules/family { Family }
+import ../rules/family { Adult, Family }
 import ../rules/plan { Plan }
 import ../rules/resort { walk }
-import ../rules/rota { Obstacle }
+import ../rules/rota { Obstacle, busy_hours }
 import ../rules/sessions { Pickup }
 import ./suggestions { Suggestions }
 
 // Returns the rest of a sentence that begins with the adult's name.
-pub fn explain(obstacle: Obstacle, pickup: Pickup, family: Family) -> Text {
+pub fn explain(obstacle: Obstacle, adult: Adult, pickup: Pickup, family: Family) -> Text {
   match obstacle {
     :not_approved => "isn’t approved for {family.child_name(pickup.slot.child)}"
     :not_free if pickup.back_at is some(back) => "isn’t free for all of {hours(pickup.time, back)}"
     :not_free => "isn’t free at {clock(pickup.time)}"
-    :clash(other) => explain_clash(pickup, other, family)
+    :clash(other) => explain_clash(adult, pickup, other, family)
   }
 }
 
-fn explain_clash(pickup: Pickup, other: Pickup, family: Family) -> Text {
+fn explain_clash(adult: Adult, pickup: Pickup, other: Pickup, family: Family) -> Text {
   (mine, theirs) = pickup.closest_stops(other)
   name = family.child_name(other.slot.child)
   errand = if theirs == other.time { "collects {name} at" } else { "brings {name} back to" }
+  other_stop = "{errand} the {other.place.label} at {clock(theirs)}"
+  if pickup.fits_with(other) and busy_hours(adult, pickup, [other]) is some((from, to)) {
+    return "{other_stop}, and isn’t free {hours(from, to)} to walk between the two"
+  }
+
   time_left = if mine == theirs { "no time" } else { "{(mine - theirs).abs()} minutes" }
-  "{errand} the {other.place.label} at {clock(theirs)}, which leaves {time_left} for a walk of {walk(pickup.place, other.place)} minutes"
+  "{other_stop}, which leaves {time_left} for a walk of {walk(pickup.place, other.place)} minutes"
 }
 
 pub view Gap(plan: Plan, pickup: Pickup) {
@@ -54,7 +59,9 @@ pub view Gap(plan: Plan, pickup: Pickup) {
       <ul>
         for adult in form.family.adults {
           obstacle = plan.rota.obstacle(adult, pickup) else continue
-          <li><strong>{adult.title()}</strong>" {explain(obstacle, pickup, form.family)}."</li>
+          <li>
+            <strong>{adult.title()}</strong>" {explain(obstacle, adult, pickup, form.family)}."
+          </li>
         }
         if form.family.adults.is_empty() { <li>"You haven’t named any adults yet."</li> }
       </ul>

@@ -17,6 +17,11 @@ fn busy_ana() -> Adult { ana(["11:00–15:45", "16:00–17:00"]) }
 test "an adult who is busy between two places gets only one of them" {
   tab = open_with(afternoons([busy_ana()]), address: step)
   expect collectors(tab) == ["Ana", "Nobody"]
+  expect tab.texts(css(".gap :is(.kind, h3, li)")) == [
+    "Clashing pickups",
+    "Nobody collects Leo at 16:00, at the Larch Chair",
+    "Ana collects Mia at the Snow Garden at 15:30, and isn’t free 15:45–16:00 to walk between the two.",
+  ]
   expect not does_print(tab)
 }
 
@@ -46,10 +51,23 @@ test "of two choices with busy time between them, the older is passed over" {
     == ["You chose Ana, who can’t make this one now."]
 }
 
+test "an adult who is busy for the walk can still be chosen, and loses the other pickup" {
+  tab = open_with(afternoons([busy_ana()]), address: step)
+  tab.click("Who collects Leo at 16:00")
+  tab.click(css("[role=option]", showing: "isn’t free 15:45–16:00"))
+  expect collectors(tab) == ["Nobody", "Ana"]
+  expect tab.texts(css(".gap li")) == [
+    "Ana collects Leo at the Larch Chair at 16:00, and isn’t free 15:45–16:00 to walk between the two.",
+  ]
+}
+
 test "the walk on from bringing a child back takes free time too" {
   children = [mia(:chicks, [:morning, :afternoon]), leo(:foxes, [:morning, :lunch])]
   busy = open_with(family_of(children, [ana(["11:00–13:15", "13:30–17:00"])]), address: step)
   expect collectors(busy) == ["Ana", "Nobody", "Ana"]
+  expect busy.texts(css(".gap li")) == [
+    "Ana brings Mia back to the Snow Garden at 13:15, and isn’t free 13:15–13:30 to walk between the two.",
+  ]
 
   free = open_with(family_of(children, [ana(["11:00–17:00"])]), address: step)
   expect collectors(free) == ["Ana", "Ana", "Ana"]

@@ -67,7 +67,9 @@ view Chooser(plan: Plan, pickup: Pickup, adult: Adult?, requested: AdultId?) {
         >
           <span class="option">
             {candidate.title()}
-            if obstacle is some(reason) { <small>{explain(reason, pickup, form.family)}</small> }
+            if obstacle is some(reason) {
+              <small>{explain(reason, candidate, pickup, form.family)}</small>
+            }
           </span>
         </menus.Option>
       }
