@@ -1,8 +1,9 @@
 // Small changes to the form that would cover an open pickup. Each is tried on a copy of the family
 // before it's offered, so none merely moves the problem to another child.
-import ./calendar { Day }
+import ./calendar { Day, Minute }
 import ./family { AdultId, ChildId, Family, FreeTime, Part, Slot }
 import ./plan { Plan, plan_day }
+import ./rota { busy_hours }
 import ./sessions { Pickup }
 
 const most_offered = 4
@@ -11,7 +12,7 @@ pub type Fix =
   | forget_requests(Day)
   // Books whatever is needed to keep the child at the club until the end of this slot.
   | stay_for(Slot)
-  | free_up(AdultId, Pickup)
+  | free_up(AdultId, Day, from: Minute, to: Minute)
   | approve(AdultId, ChildId)
   | cancel(Slot)
 
@@ -29,8 +30,8 @@ pub fn Fix.apply(self, edit family: Family) {
     :stay_for(slot) => for part in parts_to_stay_for(family, slot) {
       family.change_child(slot.child, it => it.book(slot.day, part, true))
     }
-    :free_up(adult, pickup) => {
-      time = FreeTime { days: Set.of([pickup.slot.day]), from: pickup.time, to: pickup.done_at() }
+    :free_up(adult, day, from, to) => {
+      time = FreeTime { days: Set.of([day]), from, to }
       family.change_adult(adult, it => if not it.free.has(time) { it.free.push(time) })
     }
     :approve(adult, child) => family.change_adult(adult, it => it.approve(child, true))
@@ -87,10 +88,23 @@ fn ideas_for(family: Family, plan: Plan, pickup: Pickup) -> List<Fix> {
   }
 
   for adult in family.adults {
-    match plan.rota.obstacle(adult, pickup) {
-      some(:not_free) => ideas.push(:free_up(adult.id, pickup))
-      some(:not_approved) => ideas.push(:approve(adult.id, pickup.slot.child))
-      some(:clash(_)) | none => {}
+    obstacle = plan.rota.obstacle(adult, pickup) else continue
+    busy_on_the_way = busy_hours(adult, pickup, plan.rota.pickups_of(adult.id))
+    match obstacle {
+      :not_free => {
+        ideas.push(:free_up(adult.id, plan.day, pickup.time, pickup.done_at()))
+
+        // Being free for the pickup itself may still leave no way to get there.
+        if busy_on_the_way is some((from, to)) {
+          ideas.push(
+            :free_up(adult.id, plan.day, min(from, pickup.time), max(to, pickup.done_at()))
+          )
+        }
+      }
+      :not_approved => ideas.push(:approve(adult.id, pickup.slot.child))
+      :clash(_) => if busy_on_the_way is some((from, to)) {
+        ideas.push(:free_up(adult.id, plan.day, from, to))
+      }
     }
   }
 

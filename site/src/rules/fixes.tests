@@ -1,4 +1,4 @@
-import ./helpers { Sketch, adult, child, family_of }
+import ./helpers { BusySketch, Sketch, adult, child, family_of }
 
 fn offered(family: Family) -> List<Fix> {
   plan = plan_day(family, :monday)
@@ -24,11 +24,7 @@ test "a parent's own choice is pointed out when it's what is in the way" {
   expect offered(family)[0] == :forget_requests(:monday)
 }
 
-test "every fix covers its pickup and opens no other all week, and doing it twice adds nothing" (
-  sketch: Sketch,
-  day: Day,
-) {
-  family = sketch.family()
+fn try_each_fix(family: Family, day: Day) {
   plan = plan_day(family, day)
   for pickup in plan.open() {
     for fix in fixes_for(family, plan, pickup) {
@@ -46,6 +42,20 @@ test "every fix covers its pickup and opens no other all week, and doing it twic
       expect twice == once
     }
   }
+}
+
+test "every fix covers its pickup and opens no other all week, and doing it twice adds nothing" (
+  sketch: Sketch,
+  day: Day,
+) {
+  try_each_fix(sketch.family(), day)
+}
+
+test "the fixes work as well when the adults have appointments between pickups" (
+  sketch: BusySketch,
+  day: Day,
+) {
+  try_each_fix(sketch.family(), day)
 }
 
 // Each thing that a parent has said, which the pickups depend on.
@@ -82,9 +92,8 @@ fn promised(fix: Fix, take known: Set<Fact>) -> Set<Fact> {
       known.add(:booked(Slot { ..last, part: :lunch }))
       known.add(:booked(last))
     }
-    :free_up(id, pickup) => for minute in pickup.time..(pickup.back_at
-        else (pickup.time + 15)) by 15 {
-      known.add(:free(id, pickup.slot.day, minute))
+    :free_up(id, day, from, to) => for minute in from..to by 15 {
+      known.add(:free(id, day, minute))
     }
     :approve(id, child_id) => known.add(:approved(id, child_id))
     :cancel(lesson) => known.swap_remove(:booked(lesson))
@@ -103,6 +112,9 @@ test "a fix changes just what its button says" (sketch: Sketch, day: Day) {
       var changed = copy family
       fix.apply(edit changed)
       expect facts(changed) == promised(fix, before)
+
+      // The button names no day, so it has to mean the one that's shown.
+      if fix is :free_up(_, freed_day, _, _) { expect freed_day == day }
     }
   }
 }

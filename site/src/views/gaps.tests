@@ -1,7 +1,7 @@
 import test_tabs { css }
 import ../rules/family { Adult, AdultId, ChildId, Slot }
 import ../rules/helpers { ana, ben, family_of, leo, mia }
-import ./browsing { collectors, does_print, open_with }
+import ./browsing { collectors, does_print, open_with, saved_family }
 
 with test_tabs
 
@@ -23,6 +23,25 @@ test "an adult who is busy between two places gets only one of them" {
     "Ana collects Mia at the Snow Garden at 15:30, and isn’t free 15:45–16:00 to walk between the two.",
   ]
   expect not does_print(tab)
+}
+
+test "a suggestion marks the adult free for the missing time, on that day alone" {
+  tab = open_with(afternoons([busy_ana()]), address: step)
+  expect tab.texts(css(".fixes button:not(.link)")) == ["Mark Ana as free 15:45–16:00"]
+  tab.click("Mark Ana as free 15:45–16:00")
+  expect saved_family(tab).adults == [ana(["11:00–15:45", "16:00–17:00", "15:45–16:00"])]
+  expect collectors(tab) == ["Ana", "Ana"]
+  expect does_print(tab)
+  expect tab.texts(css(".leg")) == ["Leave by 15:42: it’s a walk of 18 min, with 12 min to spare"]
+}
+
+test "an adult who is free for neither the pickup nor the walk is offered both at once" {
+  tab = open_with(afternoons([ana(["11:00–15:45"])]), address: step)
+  expect tab.texts(css(".gap li")) == ["Ana isn’t free at 16:00."]
+  expect tab.texts(css(".fixes button:not(.link)")) == ["Mark Ana as free 15:45–16:15"]
+
+  late = open_with(afternoons([ana(["16:00–17:00"])]), address: step)
+  expect late.texts(css(".fixes button:not(.link)")) == ["Mark Ana as free 15:30–16:00"]
 }
 
 test "hours that touch or overlap are one stretch to walk in" {

@@ -22,8 +22,7 @@ fn wording(fix: Fix, family: Family) -> Text {
         "Book {name} in for the rest of the day (+{cost})"
       }
     }
-    :free_up(adult, pickup) =>
-      "Mark {family.adult_name(adult)} as free {hours(pickup.time, pickup.done_at())}"
+    :free_up(adult, _, from, to) => "Mark {family.adult_name(adult)} as free {hours(from, to)}"
     :approve(adult, child) =>
       "Approve {family.adult_name(adult)} to collect {family.child_name(child)}, all week"
     :cancel(slot) => "Cancel {family.child_name(slot.child)}’s {slot.part.name} lesson"
