@@ -1,5 +1,7 @@
 import test_tabs { BrowserTab, css, open_tab, role }
-import ./browsing { open_example, open_finished_example }
+import ../rules/family { Adult }
+import ../rules/helpers { ana, family_of, mia }
+import ./browsing { does_print, open_example, open_finished_example, open_with }
 
 with test_tabs
 
@@ -77,4 +79,17 @@ test "a conflict that's still open is mentioned before printing, until it's sett
   tab.click("Can’t ski a blue run with parallel skis yet")
   tab.click(role(:tab, "Print"))
   expect tab.is_visible("Ready to print") and tab.count(css(".unsettled")) == 0
+}
+
+fn family_with_phone(phone: Str) -> Family {
+  family_of([mia(:chicks, [:morning])], [Adult { ..ana(["11:00–17:00"]), phone }])
+}
+
+test "a phone number of fewer than six digits stops the printing" {
+  tab = open_with(family_with_phone(each("1", "ask 0", "12 345", "٣١٢٣٤")))
+  expect not does_print(tab)
+}
+
+test "six digits of any script are enough, whatever is typed around them" {
+  expect does_print(open_with(family_with_phone(each("312 345", "٣١٢٣٤٥", "+44 (0)7700 900104"))))
 }
