@@ -1,5 +1,6 @@
 // A registration that's fit to print. The printed sheets are drawn from nothing else, and
 // `register` is the only way to get one.
+import unicode
 import ./calendar { Day, Minute }
 import ./checklist { is_filled_in, todos }
 import ./family { ChildId, Family }
@@ -43,6 +44,8 @@ pub type Registration { pub readonly family: Family, pub readonly plans: List<Pl
   // The duties are just the day's pickups, and each goes to one of the family's adults. Plan's own
   // claims then say that it lasts until the child's next session.
   claim every plan in @plans { is_shared_out(plan, @family) }
+  // No phone number is too short to ring.
+  claim every adult in @family.adults { adult.phone.chars.list().count(unicode.is_digit) >= 6 }
 
 // Returns the day's plan, unless it leaves a child with nobody.
 fn complete_plan(family: Family, day: Day) -> Plan? {

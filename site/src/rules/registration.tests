@@ -1,4 +1,3 @@
-import unicode
 import ./checklist { Todo }
 import ./family { Adult, AdultId, Child, ChildId }
 import ./helpers { Sketch, adult, answers, child, date, family_of }
