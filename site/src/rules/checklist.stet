@@ -6,8 +6,10 @@ import ./names { is_nameless, is_shared }
 import ./plan { Plan }
 import ./skills { Skill }
 
+pub const fewest_phone_digits = 6
+
 pub type ChildGap = name | shared_name | birth_date | club_age | answers | sessions
-pub type AdultGap = name | shared_name | phone
+pub type AdultGap = name | shared_name | phone | short_phone
 
 pub type Todo =
   | add_a_child
@@ -26,7 +28,7 @@ spec fn is_child_complete(child: Child, family: Family) -> Bool {
 spec fn is_adult_complete(adult: Adult, family: Family) -> Bool {
   not is_nameless(adult.name)
     and not is_shared(adult.name, family.adults.map(it => it.name))
-    and any typed in adult.phone.chars.list() { unicode.is_digit(typed) }
+    and adult.phone.chars.list().count(unicode.is_digit) >= 6
 }
 
 pub spec fn is_filled_in(family: Family) -> Bool {
@@ -78,5 +80,11 @@ fn adult_gaps(adult: Adult, family: Family) -> List<AdultGap> {
     :name => is_nameless(adult.name)
     :shared_name => is_shared(adult.name, family.adults.map(it => it.name))
     :phone => not adult.phone.chars.list().any(unicode.is_digit)
+    :short_phone => is_short_phone(adult.phone)
   })
+}
+
+// One with no digits at all counts as missing instead.
+pub fn is_short_phone(phone: Str) -> Bool {
+  0 < phone.chars.list().count(unicode.is_digit) < fewest_phone_digits
 }

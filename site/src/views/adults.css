@@ -2,6 +2,7 @@
 .contact { display: grid; grid-template-columns: repeat(auto-fit, minmax(10rem, 1fr)); gap: .75rem 1rem }
 h4 { margin-bottom: .4rem; font-size: 1rem; font-weight: 500 }
 .hint { margin-top: .5rem; color: var(--warning) }
+.contact .hint { grid-column: 1 / -1; margin-top: 0 }
 
 .approval {
   display: flex;

@@ -3,6 +3,7 @@ import avatar { Avatar }
 import icons { Icon }
 import extra/sortable { Sortable }
 import ../form
+import ../rules/checklist { fewest_phone_digits, is_short_phone }
 import ../rules/family { Adult }
 import ./clicks { is_first_click }
 import ./free_times { FreeTimes }
@@ -72,6 +73,11 @@ view Contact(adult: Adult) {
         on.input={form.change_adult(adult.id, it => it.phone = copy value, field: "phone")}
       />
     </label>
+    if is_short_phone(adult.phone) {
+      <p class="hint">
+        "This phone number is too short: it needs at least {fewest_phone_digits} digits."
+      </p>
+    }
   </div>
 }
 

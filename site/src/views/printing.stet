@@ -1,7 +1,7 @@
 // The last step, which has either the sheets to print or the list of what's holding them up.
 import icons { Icon }
 import ../form
-import ../rules/checklist { Todo }
+import ../rules/checklist { Todo, fewest_phone_digits }
 import ../rules/family { AdultId, Family }
 import ../rules/groups { oldest, youngest }
 import ../rules/registration { Registration, register }
@@ -121,4 +121,5 @@ table adult_wording(gap: checklist.AdultGap, name: Str) -> Text {
   :name        | _ => "Give the unnamed adult a name"
   :shared_name | _ => "{name} has the same name as another adult"
   :phone       | _ => "{name} needs a phone number"
+  :short_phone | _ => "{name}’s phone number is too short: it needs at least {fewest_phone_digits} digits"
 }

@@ -1,7 +1,7 @@
 import test_tabs { BrowserTab, css, open_tab, role }
 import ../rules/family { Adult }
 import ../rules/helpers { ana, family_of, mia }
-import ./browsing { does_print, open_example, open_finished_example, open_with }
+import ./browsing { does_print, open_example, open_finished_example, open_with, saved_family }
 
 with test_tabs
 
@@ -88,6 +88,24 @@ fn family_with_phone(phone: Str) -> Family {
 test "a phone number of fewer than six digits stops the printing" {
   tab = open_with(family_with_phone(each("1", "ask 0", "12 345", "٣١٢٣٤")))
   expect not does_print(tab)
+  expect tab.texts(css(".todos li"))
+    == ["Ana’s phone number is too short: it needs at least 6 digits"]
+}
+
+test "a phone number with no digits is missing" {
+  tab = open_with(family_with_phone(each("", "ask me")), address: "/?step=print")
+  expect tab.texts(css(".todos li")) == ["Ana needs a phone number"]
+}
+
+test "a saved form with a short number opens whole, and prints once that's mended" {
+  tab = open_with(family_with_phone("12 345"), address: "/?step=adults")
+  expect tab.value("Mobile phone") == "12 345"
+  expect tab.texts(css(".hint")) == ["This phone number is too short: it needs at least 6 digits."]
+
+  tab.type("Mobile phone", "312 345")
+  expect tab.count(css(".hint")) == 0
+  expect saved_family(tab) == family_with_phone("312 345")
+  expect does_print(tab)
 }
 
 test "six digits of any script are enough, whatever is typed around them" {
