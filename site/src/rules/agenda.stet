@@ -124,6 +124,24 @@ pub fn leg_to(stops: [Stop], position: Int) -> Leg? {
   Leg { from: previous.place, minutes, leave_by: stop.time - minutes, spare: gap - minutes }
 }
 
+// A parent is warned of a walk that has fewer minutes than this to spare.
+const enough_to_spare = 5
+
+pub data TightWalk { from: Stop, to: Stop, spare: Int }
+
+// Returns none unless the daily list gives a walk to this stop, with too little time to spare.
+pub fn tight_walk_to(stops: [Stop], position: Int) -> TightWalk? {
+  claim (result is not none) == (leg_to(stops, position) is some(leg) and leg.spare < 5)
+  claim if result is some(tight) {
+    (tight.from, tight.to) == (stops[position - 1], stops[position])
+      and tight.from.time + walk(tight.from.place, tight.to.place) + tight.spare == tight.to.time
+  }
+
+  spare = (try leg_to(stops, position)).spare
+  if spare >= enough_to_spare { return none }
+  TightWalk { from: stops[position - 1], to: stops[position], spare }
+}
+
 // Whatever is on an adult's list, it's for a child whom that adult may collect.
 pub proof fn lists_only_have_approved_children(registration: Registration, day: Day, adult: Adult) {
   require registration.family.adults.has(adult)

@@ -9,6 +9,7 @@ import ./gaps { Gap }
 import ./pickup_list { PickupList }
 import ./rehearsal { Rehearsal }
 import ./steps { StepTitle }
+import ./tight_walks { TightWalks }
 import ./timeline { Timeline }
 
 var day = Day.monday
@@ -88,6 +89,7 @@ view DayPlan(plan: Plan) {
 
   <div class="step" tabindex="-1">
     for pickup in plan.open() key pickup.slot { <Gap plan={plan} pickup={pickup}/> }
+    for adult in form.family.adults { <TightWalks plan={plan} adult={adult}/> }
     <div class="side-by-side">
       <PickupList plan={plan}/>
       <Rehearsal plan={plan} now={edit @now}/>

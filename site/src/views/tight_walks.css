@@ -1,0 +1,1 @@
+.tight-walk { margin: 0; overflow-wrap: anywhere }

@@ -1,0 +1,68 @@
+import test_tabs { BrowserTab, css, role }
+import ../rules/family { Child }
+import ../rules/helpers { ana, ben, child, family_of, leo, mia }
+import ./browsing { collectors, does_print, open_day, open_example, open_with }
+
+with test_tabs
+
+const step = "/?step=pickups"
+
+const meadow_to_gondola =
+  "Ana has no time to spare on the walk from the Meadow Lift at 12:00 to the Gondola at 12:15."
+
+fn warnings(tab: BrowserTab) -> List<Text> { tab.texts(css(".tight-walk")) }
+
+fn open_with_ana(children: List<Child>) -> BrowserTab {
+  open_with(family_of(children, [ana(["11:00–17:00"])]), address: step)
+}
+
+test "a warning changes no plan and stops no printing, and goes when another adult is chosen" {
+  children = [mia(:otters, [:morning]), leo(:ibexes, [:morning])]
+  tab = open_with(family_of(children, [ana(["11:00–17:00"]), ben(["11:00–17:00"])]), address: step)
+  expect collectors(tab) == ["Ana", "Ana"]
+  expect warnings(tab) == [meadow_to_gondola]
+  expect does_print(tab)
+
+  tab.visit(step)
+  tab.click("Who collects Leo at 12:15")
+  tab.click(role(:option, "Ben"))
+  expect warnings(tab).is_empty()
+}
+
+test "four minutes to spare get a warning" {
+  tab = open_with_ana([mia(:otters, [:afternoon]), leo(:foxes, [:afternoon])])
+  expect warnings(tab) == [
+    "Ana has 4 minutes to spare on the walk from the Meadow Lift at 15:45 to the Larch Chair at 16:00.",
+  ]
+}
+
+test "five minutes to spare get none" {
+  tab = open_with_ana([mia(:otters, [:morning, :lunch]), leo(:ibexes, [:morning, :afternoon])])
+  expect warnings(tab).is_empty()
+  expect does_print(tab)
+  expect tab.texts(css(".leg")) == ["Leave by 13:35: it’s a walk of 10 min, with 5 min to spare"]
+}
+
+test "each tight walk is warned of, returns too, while another pickup is open" {
+  tab = open_with_ana([
+    mia(:otters, [:morning, :afternoon]),
+    leo(:ibexes, [:morning, :afternoon]),
+    child(3, :foxes, [:morning]),
+  ])
+
+  expect tab.count(css(".gap")) == 1
+  expect warnings(tab) == [
+    meadow_to_gondola,
+    "Ana has no time to spare on the walk from the Meadow Lift at 13:30 to the Gondola at 13:45.",
+    "Ana has no time to spare on the walk from the Meadow Lift at 15:45 to the Gondola at 16:00.",
+  ]
+}
+
+test "a later adult's walk is warned of, on its own day" {
+  tab = open_example(address: step)
+  expect warnings(tab) == [
+    "Tom Keller has 4 minutes to spare on the walk from the Meadow Lift at 15:45 to the Larch Chair at 16:00.",
+  ]
+  open_day(tab, 4)
+  expect warnings(tab).is_empty()
+}
