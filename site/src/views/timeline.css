@@ -4,8 +4,16 @@
 .legend i { width: 1.3rem; height: .8rem; border-radius: 3px }
 .legend .walk { height: 4px }
 
+.more { display: flex; justify-content: space-between; margin-bottom: .5rem }
+
+/* A shadow falls on each edge behind which more of the day is hidden. */
+.frame { --names: 8rem; --shade: color-mix(in srgb, var(--foreground) 30%, transparent); position: relative; isolation: isolate }
+.has-earlier::before, .has-later::after { content: ""; position: absolute; inset-block: 0; z-index: 1; width: .9rem; pointer-events: none }
+.has-earlier::before { left: var(--names); background: linear-gradient(to right, var(--shade), transparent) }
+.has-later::after { right: 0; background: linear-gradient(to left, var(--shade), transparent) }
+
 .scroller { overflow-x: auto }
-.chart { --names: 8rem; position: relative; min-width: 46rem }
+.chart { position: relative; min-width: 46rem }
 .lane { display: grid; grid-template-columns: var(--names) 1fr }
 .child + .adult { margin-top: .4rem; border-top: 1px solid var(--border); padding-top: .4rem }
 .name { position: sticky; left: 0; z-index: 2; display: flex; align-items: center; gap: .5rem; padding-inline-end: .5rem; background: var(--panel); font-size: .9rem; font-weight: 600 }

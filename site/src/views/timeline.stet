@@ -1,4 +1,6 @@
 // One day as a chart, with a row for each child's sessions and one for each adult's errands.
+import icons { Icon }
+import page
 import ../form
 import ../rules/agenda { leg_to, stops_of }
 import ../rules/calendar { clock, hours }
@@ -29,24 +31,82 @@ pub view Timeline(plan: Plan, now: F64) {
         <li><i class="alone"></i>"Nobody"</li>
       </ul>
     </header>
-    <div class="scroller" tabindex="0" role="group" aria-label="Timeline">
-      <div class="chart">
-        <div class="lane">
-          <span class="name"></span>
-          <div class="axis" aria-hidden="true">
-            for minute in day_starts..day_ends by 60 {
-              <Span from={minute} to={minute + 60}>{clock(minute)}</Span>
-            }
-          </div>
-        </div>
-        for child in form.family.children { <ChildLane plan={plan} child={child}/> }
-        for adult in form.family.adults { <AdultLane plan={plan} adult={adult}/> }
-        <div class="playhead-area">
-          <div class="playhead" style.left="{(now - F64(day_starts)) * percent(1)}%"></div>
+    <Scroller opens_on={plan.pickups.first()?.time else day_starts}>
+      <div class="lane">
+        <span class="name"></span>
+        <div class="axis" aria-hidden="true">
+          for minute in day_starts..day_ends by 60 {
+            <Span from={minute} to={minute + 60}>{clock(minute)}</Span>
+          }
         </div>
       </div>
-    </div>
+      for child in form.family.children { <ChildLane plan={plan} child={child}/> }
+      for adult in form.family.adults { <AdultLane plan={plan} adult={adult}/> }
+      <div class="playhead-area">
+        <div class="playhead" style.left="{(now - F64(day_starts)) * percent(1)}%"></div>
+      </div>
+    </Scroller>
   </section>
+}
+
+// A little of the lesson shows before its pickup.
+const lead_in_minutes = 30
+
+// On a screen that's too narrow for the whole day, this brings a time into sight, and shows on
+// which side there's more.
+view Scroller(opens_on: Int, children: view()) {
+  // These are all in pixels.
+  var width = 0.0
+  var chart_width = 0.0
+  var day_width = 0.0
+  var scrolled = 0.0
+
+  live hidden = @chart_width - @width
+  live has_earlier = @scrolled >= 1.0
+  live has_later = @hidden - @scrolled >= 1.0
+
+  // A press moves by most of the hours that are in sight, so that none is skipped.
+  live stride = 0.8 * (@day_width - @hidden)
+
+  fn scroll_to(left: F64) {
+    Window.scroll("timeline", left.round().to_int() else return, 0)
+  }
+
+  task follow_the_width {
+    await page.watch_rect("#timeline", found => if found is some(box) { @width = box.width })
+  }
+
+  task bring_into_sight {
+    run while @width > 0.0
+    restart on opens_on, @width
+
+    @chart_width = (page.rect("#timeline .chart") else return).width
+    @day_width = (page.rect("#timeline .axis") else return).width
+    scroll_to(@day_width * percent(opens_on - lead_in_minutes - day_starts) / 100.0)
+  }
+
+  if @has_earlier or @has_later {
+    <div class="more">
+      <button class="small" disabled={not @has_earlier} on.click={scroll_to(@scrolled - @stride)}>
+        <Icon name={icons.arrow_left}/>"Earlier"
+      </button>
+      <button class="small" disabled={not @has_later} on.click={scroll_to(@scrolled + @stride)}>
+        "Later"<Icon name={icons.arrow_right}/>
+      </button>
+    </div>
+  }
+  <div class="frame" class.has-earlier={@has_earlier} class.has-later={@has_later}>
+    <div
+      id="timeline"
+      class="scroller"
+      tabindex="0"
+      role="group"
+      aria-label="Timeline"
+      on.scroll={@scrolled = event.left}
+    >
+      <div class="chart">children()</div>
+    </div>
+  </div>
 }
 
 view ChildLane(plan: Plan, child: Child) {

@@ -1,5 +1,7 @@
-import test_tabs { BrowserTab, css }
-import ./browsing { open_day, open_example }
+import test_tabs { BrowserTab, css, wait }
+import ../rules/family { Part }
+import ../rules/helpers { ana, family_of, mia }
+import ./browsing { open_day, open_example, open_with }
 
 with test_tabs
 
@@ -33,4 +35,59 @@ test "the line across the chart is at the rehearsal's time" {
   tab = open_example(address: "/?step=pickups")
   tab.type("Time of day", "870")
   expect measured(tab, ".playhead")[0].starts_with("14:30")
+}
+
+// Whether all of it is between the column of names, which covers the chart, and the right edge.
+fn is_in_sight(tab: BrowserTab, selector: Str) -> Bool {
+  wait(100ms)  // The page hears of a new size or a scroll at its next frame.
+  names = tab.bounding_boxes(css(".child .name"))[0]
+  (box, frame) = (tab.bounding_box(css(selector)), tab.bounding_box(css(".scroller")))
+  names.x + names.width <= box.x + 1.0 and box.x + box.width <= frame.x + frame.width + 1.0
+}
+
+fn hidden_sides(tab: BrowserTab) -> List<Text> { tab.texts(css(".more button:enabled")) }
+
+fn on_a_phone(take tab: BrowserTab) -> BrowserTab {
+  tab.resize(390, 800)
+  tab.visit("/?step=pickups")
+  tab
+}
+
+test "a phone opens on Theo's pickup, and shows on which side there's more of the day" {
+  tab = on_a_phone(open_example())
+  expect is_in_sight(tab, ".kid-1 .handover")
+  expect measured(tab, ".kid-1 .handover") == ["11:45–12:45"]
+  expect hidden_sides(tab) == ["Earlier", "Later"]
+
+  for _ in 0..2 { tab.click("Later") }
+  expect is_in_sight(tab, ".kid-2 .handover") and not is_in_sight(tab, ".kid-1 .handover")
+  expect hidden_sides(tab) == ["Earlier"]
+
+  tab.scroll_by(css(".scroller"), -1000.0, 0.0)
+  expect is_in_sight(tab, ".axis > :first-child")
+  expect hidden_sides(tab) == ["Later"]
+
+  // Friday's first pickup is at 13:15.
+  open_day(tab, 5)
+  expect is_in_sight(tab, ".kid-1 .handover")
+}
+
+test "the first pickup is in sight however late it is, even with nobody to make it" {
+  tab = on_a_phone(open_with(family_of([mia(:ibexes, [each(Part.all)])], [])))
+  expect is_in_sight(tab, ".handover")
+}
+
+test "the timeline follows the first pickup when a suggestion moves it" {
+  tab = on_a_phone(open_with(family_of([mia(:chicks, [:morning])], [ana(["15:00–17:00"])])))
+  tab.click("Book Mia in for the rest of the day (+€60)")
+  expect is_in_sight(tab, ".handover")
+}
+
+test "a wide window hides nothing, until it's made narrow" {
+  tab = open_example(address: "/?step=pickups")
+  expect is_in_sight(tab, ".axis") and tab.count(css(".more")) == 0
+  tab.resize(390, 800)
+  expect is_in_sight(tab, ".kid-1 .handover") and hidden_sides(tab) == ["Earlier", "Later"]
+  tab.resize(1280, 800)
+  expect is_in_sight(tab, ".axis") and tab.count(css(".more")) == 0
 }
