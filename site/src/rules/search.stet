@@ -71,8 +71,9 @@ fn possible_shares(rota: Rota, adult: Adult, pickups: [Pickup]) -> List<Picks> {
   for position, pickup in pickups {
     if rota.obstacle(adult, pickup) is not none { continue }
 
+    // The shares so far hold only earlier pickups.
     var clashing: Picks = 0
-    for at, other in pickups {
+    for at, other in pickups[..position] {
       if not (pickup.fits_with(other) and is_free_to_walk(adult, pickup, other)) {
         clashing |= only(at)
       }
