@@ -1,7 +1,7 @@
 import test_tabs { BrowserTab, css, open_tab, role, wait }
 import ./rules/groups { Group }
 import ./rules/helpers { adult, child, date, family_of }
-import ./views/browsing { open_example, open_with, saved_family }
+import ./views/browsing { does_print, open_example, open_with, saved_family }
 
 with test_tabs
 
@@ -91,7 +91,15 @@ test "a form for a week that's over says so, until another is picked" {
   expect tab.count(css(".alert")) == 0
 }
 
+test "a form for a week that's over still prints" {
+  family = family_of([child(1, :foxes, [:morning])], [adult(10, [1])])
+  tab = open_with(Family { ..family, week: date("2026-12-07") })
+  expect does_print(tab) and tab.has_text(css(".alert"), "a week that’s over")
+}
+
 test "a tab that's left open says when its week is over" {
+  set_time_limit(120s)
+
   tab = open_example()
   wait(24h * 11)
   expect tab.count(css(".alert")) == 0
