@@ -167,7 +167,6 @@ pub proof fn nobody_walks_while_busy(
   claim any free in adult.free { free.days.has(day) and free.from <= minute < free.to }
 
   spec plan = registration.plans[Int(day)]
-  prove every duty in plan.rota.duties { duty.pickup.slot.day == day }
   prove every duty in plan.rota.duties { duty.adult.id != adult.id or duty.adult == adult } by {
     one_adult_to_an_id(registration.family, duty.adult, adult)
   }
