@@ -5,7 +5,7 @@ import ./plan { Plan, goes_straight_on }
 import ./registration { Registration }
 import ./resort { Place, walk }
 import ./rota { Duty, Rota, is_free_between }
-import ./sessions { Pickup, Session, longest_errand_gap }
+import ./sessions { Job, Session, longest_errand_gap }
 
 pub type Errand = collect | collect_for_lunch | bring_back
 
@@ -14,50 +14,50 @@ pub data Stop { time: Minute, place: Place, child: ChildId, errand: Errand, is_m
 // The walk to a stop from the one before it.
 pub data Leg { from: Place, minutes: Int, leave_by: Int, spare: Int }
 
-spec fn is_collection(stop: Stop, pickup: Pickup) -> Bool {
-  (stop.child, stop.place, stop.time) == (pickup.slot.child, pickup.place, pickup.time)
-    and stop.errand == if pickup.back_at is none { Errand.collect } else { :collect_for_lunch }
+spec fn is_collection(stop: Stop, job: Job) -> Bool {
+  (stop.child, stop.place, stop.time) == (job.slot.child, job.place, job.time)
+    and stop.errand == if job.back_at is none { Errand.collect } else { :collect_for_lunch }
 }
 
-spec fn is_return(stop: Stop, pickup: Pickup) -> Bool {
-  (stop.child, stop.place, stop.errand) == (pickup.slot.child, pickup.place, Errand.bring_back)
-    and pickup.back_at == stop.time
+spec fn is_return(stop: Stop, job: Job) -> Bool {
+  (stop.child, stop.place, stop.errand) == (job.slot.child, job.place, Errand.bring_back)
+    and job.back_at == stop.time
 }
 
-spec fn belongs_to(stop: Stop, pickup: Pickup) -> Bool {
-  is_collection(stop, pickup) or is_return(stop, pickup)
+spec fn belongs_to(stop: Stop, job: Job) -> Bool {
+  is_collection(stop, job) or is_return(stop, job)
 }
 
 spec fn is_for_a_duty(stop: Stop, rota: Rota, adult: AdultId) -> Bool {
-  any duty in rota.duties { duty.adult.id == adult and belongs_to(stop, duty.pickup) }
+  any duty in rota.duties { duty.adult.id == adult and belongs_to(stop, duty.job) }
 }
 
-spec fn is_listed(pickup: Pickup, stops: [Stop]) -> Bool {
-  (any stop in stops { is_collection(stop, pickup) })
-    and (pickup.back_at is none or any stop in stops { is_return(stop, pickup) })
+spec fn is_listed(job: Job, stops: [Stop]) -> Bool {
+  (any stop in stops { is_collection(stop, job) })
+    and (job.back_at is none or any stop in stops { is_return(stop, job) })
 }
 
-fn stops_for(pickup: Pickup) -> List<Stop> {
-  claim result.size == if pickup.back_at is none { 1 } else { 2 }
-  claim is_collection(result[0], pickup)
-  claim if pickup.back_at is not none { is_return(result[1], pickup) }
+fn stops_for(job: Job) -> List<Stop> {
+  claim result.size == if job.back_at is none { 1 } else { 2 }
+  claim is_collection(result[0], job)
+  claim if job.back_at is not none { is_return(result[1], job) }
 
   stop = Stop {
-    time: pickup.time,
-    place: pickup.place,
-    child: pickup.slot.child,
+    time: job.time,
+    place: job.place,
+    child: job.slot.child,
     errand: :collect,
-    is_midday: pickup.is_midday(),
+    is_midday: job.is_midday(),
   }
 
-  back = pickup.back_at else return [stop]
+  back = job.back_at else return [stop]
   [Stop { ..stop, errand: :collect_for_lunch }, Stop { ..stop, time: back, errand: :bring_back }]
 }
 
 pub fn stops_of(plan: Plan, adult: AdultId) -> List<Stop> {
   // The list has each of this adult's duties, with its time and place.
   claim every duty in plan.rota.duties {
-    if duty.adult.id == adult { is_listed(duty.pickup, result) }
+    if duty.adult.id == adult { is_listed(duty.job, result) }
   }
 
   // It has nothing else, and nothing twice.
@@ -65,7 +65,7 @@ pub fn stops_of(plan: Plan, adult: AdultId) -> List<Stop> {
   claim result.size
     == plan.rota.duties
       .filter(duty => duty.adult.id == adult)
-      .sum(duty => if duty.pickup.back_at is none { 1 } else { 2 })
+      .sum(duty => if duty.job.back_at is none { 1 } else { 2 })
 
   // Someone who follows it from the top always has time for the walk.
   claim every i in 1..result.size { result[i - 1].time <= result[i].time }
@@ -73,8 +73,8 @@ pub fn stops_of(plan: Plan, adult: AdultId) -> List<Stop> {
     result[i - 1].time + walk(result[i - 1].place, result[i].place) <= result[i].time
   }
 
-  pickups = plan.rota.pickups_of(adult)
-  stops = in_order_of_time(pickups)
+  jobs = plan.rota.jobs_of(adult)
+  stops = in_order_of_time(jobs)
   prove every i in 1..stops.size {
     (stops[i - 1].time - stops[i].time).abs() >= walk(stops[i - 1].place, stops[i].place)
   } by {
@@ -89,16 +89,16 @@ proof fn leaves_time_to_walk(a: Stop, b: Stop, rota: Rota, adult: AdultId) {
   claim (a.time - b.time).abs() >= walk(a.place, b.place)
 }
 
-fn in_order_of_time(pickups: [Pickup]) -> List<Stop> {
-  claim every pickup in pickups { is_listed(pickup, result) }
+fn in_order_of_time(jobs: [Job]) -> List<Stop> {
+  claim every job in jobs { is_listed(job, result) }
   claim every stop in result {
-    any pickup in pickups { belongs_to(stop, pickup) }
+    any job in jobs { belongs_to(stop, job) }
   }
 
-  claim result.size == pickups.sum(pickup => if pickup.back_at is none { 1 } else { 2 })
+  claim result.size == jobs.sum(job => if job.back_at is none { 1 } else { 2 })
   claim every i in 1..result.size { result[i - 1].time <= result[i].time }
 
-  pickups.flat_map(stops_for).sorted_by(stop => stop.time)
+  jobs.flat_map(stops_for).sorted_by(stop => stop.time)
 }
 
 // Returns none if the adult is there already, or doesn't come straight from the last stop.
@@ -179,7 +179,7 @@ proof fn is_free_from_stop_to_stop(from: Stop, to: Stop, rota: Rota, day: Day, a
   require is_for_a_duty(from, rota, adult.id) and is_for_a_duty(to, rota, adult.id)
   require from.place != to.place and to.time - from.time <= 45
   require every duty in rota.duties {
-    duty.pickup.slot.day == day and (duty.adult.id != adult.id or duty.adult == adult)
+    duty.job.slot.day == day and (duty.adult.id != adult.id or duty.adult == adult)
   }
 
   claim every minute in from.time..to.time { adult.is_free_at(day, minute) }
@@ -199,8 +199,8 @@ pub proof fn every_handover_is_on_a_list(registration: Registration, day: Day, s
     }
   }
 
-  if plan.rota.duties.first_where(it => it.pickup.ends(session)) is some(duty) {
+  if plan.rota.duties.first_where(it => it.job.ends(session)) is some(duty) {
     prove registration.family.adults.has(duty.adult)
-    prove is_listed(duty.pickup, stops_of(plan, duty.adult.id))
+    prove is_listed(duty.job, stops_of(plan, duty.adult.id))
   }
 }

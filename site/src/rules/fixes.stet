@@ -4,7 +4,7 @@ import ./calendar { Day, Minute }
 import ./family { AdultId, ChildId, Family, FreeTime, Part, Slot }
 import ./plan { Plan, plan_day }
 import ./rota { busy_hours }
-import ./sessions { Pickup }
+import ./sessions { Job }
 
 const most_offered = 4
 
@@ -39,69 +39,65 @@ pub fn Fix.apply(self, edit family: Family) {
   }
 }
 
-pub fn fixes_for(family: Family, plan: Plan, pickup: Pickup) -> List<Fix> {
+pub fn fixes_for(family: Family, plan: Plan, job: Job) -> List<Fix> {
   already_open = open_all_week(family)
   var found = List<Fix>()
-  for fix in candidates(family, plan, pickup) {
+  for fix in candidates(family, plan, job) {
     if found.size == most_offered { break }
-    if not found.has(fix) and does_help(fix, family, pickup, already_open) { found.push(fix) }
+    if not found.has(fix) and does_help(fix, family, job, already_open) { found.push(fix) }
   }
 
   found
 }
 
-fn does_help(fix: Fix, family: Family, pickup: Pickup, already_open: [Pickup]) -> Bool {
+fn does_help(fix: Fix, family: Family, job: Job, already_open: [Job]) -> Bool {
   var changed = copy family
   fix.apply(edit changed)
 
   // An approval is for the whole week, and can bring back a parent's choice on any day of it.
-  not plan_day(changed, pickup.slot.day).open().has(pickup)
+  not plan_day(changed, job.slot.day).open().has(job)
     and open_all_week(changed).all(open => already_open.has(open))
 }
 
-fn open_all_week(family: Family) -> List<Pickup> {
+fn open_all_week(family: Family) -> List<Job> {
   Day.all.flat_map(day => plan_day(family, day).open())
 }
 
 // A clash can be mended from either end, so the other pickups in it get their turn too.
-fn candidates(family: Family, plan: Plan, pickup: Pickup) -> List<Fix> {
+fn candidates(family: Family, plan: Plan, job: Job) -> List<Fix> {
   var ideas: List<Fix> = [:forget_requests(plan.day)]
-  ideas.append(ideas_for(family, plan, pickup))
+  ideas.append(ideas_for(family, plan, job))
   for adult in family.adults {
-    if plan.rota.obstacle(adult, pickup) is some(:clash(other)) {
+    if plan.rota.obstacle(adult, job) is some(:clash(other)) {
       ideas.append(ideas_for(family, plan, other))
     }
   }
 
-  if pickup.back_at is not none {
-    ideas.push(:cancel(Slot { ..pickup.slot, part: :afternoon }))
-  }
+  if job.back_at is not none { ideas.push(:cancel(Slot { ..job.slot, part: :afternoon })) }
 
   ideas
 }
 
-fn ideas_for(family: Family, plan: Plan, pickup: Pickup) -> List<Fix> {
+fn ideas_for(family: Family, plan: Plan, job: Job) -> List<Fix> {
   var ideas = List<Fix>()
-  if pickup.slot.part == :morning { ideas.push(:stay_for(Slot { ..pickup.slot, part: :lunch })) }
-  if pickup.is_midday() and pickup.back_at is none {
-    ideas.push(:stay_for(Slot { ..pickup.slot, part: :afternoon }))
+  if job.slot.part == :morning { ideas.push(:stay_for(Slot { ..job.slot, part: :lunch })) }
+  if job.is_midday() and job.back_at is none {
+    ideas.push(:stay_for(Slot { ..job.slot, part: :afternoon }))
   }
 
   for adult in family.adults {
-    obstacle = plan.rota.obstacle(adult, pickup) else continue
-    busy_on_the_way = busy_hours(adult, pickup, plan.rota.pickups_of(adult.id))
+    obstacle = plan.rota.obstacle(adult, job) else continue
+    busy_on_the_way = busy_hours(adult, job, plan.rota.jobs_of(adult.id))
     match obstacle {
       :not_free => {
-        ideas.push(:free_up(adult.id, plan.day, pickup.time, pickup.done_at()))
+        ideas.push(:free_up(adult.id, plan.day, job.time, job.done_at()))
 
         // Being free for the pickup itself may still leave no way to get there.
         if busy_on_the_way is some((from, to)) {
-          ideas.push(
-            :free_up(adult.id, plan.day, min(from, pickup.time), max(to, pickup.done_at()))
-          )
+          ideas.push(:free_up(adult.id, plan.day, min(from, job.time), max(to, job.done_at())))
         }
       }
-      :not_approved => ideas.push(:approve(adult.id, pickup.slot.child))
+      :not_approved => ideas.push(:approve(adult.id, job.slot.child))
       :clash(_) => if busy_on_the_way is some((from, to)) {
         ideas.push(:free_up(adult.id, plan.day, from, to))
       }

@@ -26,13 +26,13 @@ test "a parent's own choice is pointed out when it's what is in the way" {
 
 fn try_each_fix(family: Family, day: Day) {
   plan = plan_day(family, day)
-  for pickup in plan.open() {
-    for fix in fixes_for(family, plan, pickup) {
+  for job in plan.open() {
+    for fix in fixes_for(family, plan, job) {
       var once = copy family
       fix.apply(edit once)
       left = plan_day(once, day).open()
       expect left.size < plan.open().size
-      expect left.all(it => it.slot != pickup.slot)
+      expect left.all(it => it.slot != job.slot)
       for any_day in Day.all {
         expect plan_day(once, any_day).open().all(it => plan_day(family, any_day).open().has(it))
       }
@@ -107,8 +107,8 @@ fn promised(fix: Fix, take known: Set<Fact>) -> Set<Fact> {
 test "a fix changes just what its button says" (sketch: Sketch, day: Day) {
   family = sketch.family()
   (plan, before) = (plan_day(family, day), facts(family))
-  for pickup in plan.open() {
-    for fix in candidates(family, plan, pickup) {
+  for job in plan.open() {
+    for fix in candidates(family, plan, job) {
       var changed = copy family
       fix.apply(edit changed)
       expect facts(changed) == promised(fix, before)

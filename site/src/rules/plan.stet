@@ -4,13 +4,13 @@ import ./family { Family }
 import ./rota { Duty, Rota }
 import ./search
 import ./sessions {
-  Pickup, Session, follow_one_timetable, lasts_until_next_session, pickups_after, sessions_on,
+  Job, Session, follow_one_timetable, lasts_until_next_session, pickups_after, sessions_on,
 }
 
 pub type Plan {
   pub readonly day: Day,
   pub readonly sessions: List<Session>,
-  pub readonly pickups: List<Pickup>,
+  pub readonly pickups: List<Job>,
   pub readonly rota: Rota,
 }
   // A session is followed by a pickup just when the child doesn't go straight on to another.
@@ -24,10 +24,10 @@ pub type Plan {
       and bridges_the_gap(pickup, @sessions)
   }
   // Each duty is one of those pickups, and no two adults are sent for the end of one session.
-  claim every duty in @rota.duties { @pickups.has(duty.pickup) }
+  claim every duty in @rota.duties { @pickups.has(duty.job) }
   claim every later in 0..@rota.duties.size {
     every earlier in 0..later {
-      @rota.duties[earlier].pickup.slot != @rota.duties[later].pickup.slot
+      @rota.duties[earlier].job.slot != @rota.duties[later].job.slot
     }
   }
 
@@ -39,7 +39,7 @@ pub spec fn goes_straight_on(session: Session, sessions: [Session]) -> Bool {
 
 // The child is brought back to where their next session meets, just as it begins. If they aren't
 // brought back, they have no later session.
-pub spec fn bridges_the_gap(pickup: Pickup, sessions: [Session]) -> Bool {
+pub spec fn bridges_the_gap(pickup: Job, sessions: [Session]) -> Bool {
   (every other in sessions {
     if other.slot.child == pickup.slot.child and other.end > pickup.time {
       pickup.back_at is some(back) and back <= other.start
@@ -83,7 +83,7 @@ pub fn plan_day(family: Family, day: Day) -> Plan {
   Plan { day, sessions, pickups, rota }
 }
 
-proof fn returns_to_the_same_place(pickup: Pickup, session: Session, sessions: [Session]) {
+proof fn returns_to_the_same_place(pickup: Job, session: Session, sessions: [Session]) {
   require pickup.ends(session) and not session.runs_on(sessions)
   require sessions.has(session) and lasts_until_next_session(pickup, sessions)
   require every other in sessions { follow_one_timetable(session, other) }
@@ -96,28 +96,28 @@ fn assign_all(edit rota: Rota, family: Family, duties: [Duty]) {
   proved require every duty in rota.duties { family.adults.has(duty.adult) }
   claim every duty in rota.duties { family.adults.has(duty.adult) }
   claim every duty in rota.duties {
-    (old rota).duties.has(duty) or any given in duties { given.pickup == duty.pickup }
+    (old rota).duties.has(duty) or any given in duties { given.job == duty.job }
   }
 
   for duty in duties {
-    if family.adult(duty.adult.id) is some(adult) { _ = rota.assign(adult, duty.pickup) }
+    if family.adult(duty.adult.id) is some(adult) { _ = rota.assign(adult, duty.job) }
   }
 }
 
-fn requested_duties(family: Family, pickups: [Pickup]) -> List<Duty> {
-  claim every duty in result { pickups.has(duty.pickup) }
+fn requested_duties(family: Family, jobs: [Job]) -> List<Duty> {
+  claim every duty in result { jobs.has(duty.job) }
 
   family.requests.filter_map(request => {
-    pickup = try pickups.first_where(it => it.slot == request.slot)
-    Duty { adult: try family.adult(request.adult), pickup }
+    job = try jobs.first_where(it => it.slot == request.slot)
+    Duty { adult: try family.adult(request.adult), job }
   })
 }
 
 // Returns the pickups that nobody is making.
-pub fn Plan.open(self) -> List<Pickup> {
-  claim every pickup: Pickup {
+pub fn Plan.open(self) -> List<Job> {
+  claim every pickup: Job {
     result.has(pickup)
-      == (@pickups.has(pickup) and every duty in @rota.duties { duty.pickup != pickup })
+      == (@pickups.has(pickup) and every duty in @rota.duties { duty.job != pickup })
   }
 
   @pickups.filter(pickup => not @rota.covers(pickup))

@@ -60,17 +60,17 @@ test "a request doesn't outlast the adult's approval" {
   expect collectors(family) == [(1, 10), (2, 11)]
 }
 
-// A slow model, which knows nothing of the search or the rota. A job is an adult's position in the
-// asking order, and a pickup that they make.
-type Job = (Int, Pickup)
+// A slow model, which knows nothing of the search or the rota. This is an adult's position in the
+// asking order, and a job that they're given.
+type Given = (Int, Job)
 
 // Goes through the parent's choices from the newest, and keeps each that's still possible.
-fn granted_choices(family: Family, pickups: [Pickup]) -> List<Job> {
-  var granted = List<Job>()
+fn granted_choices(family: Family, jobs: [Job]) -> List<Given> {
+  var granted = List<Given>()
   for request in family.requests {
-    pickup = pickups.first_where(it => it.slot == request.slot) else continue
+    job = jobs.first_where(it => it.slot == request.slot) else continue
     position = family.adults.find_where(it => it.id == request.adult) else continue
-    if can_add(family.adults, (position, pickup), granted) { granted.push((position, pickup)) }
+    if can_add(family.adults, (position, job), granted) { granted.push((position, job)) }
   }
 
   granted
@@ -78,19 +78,19 @@ fn granted_choices(family: Family, pickups: [Pickup]) -> List<Job> {
 
 // Counts the pickups that are open, then those of the last adult, and so on up to the first. Of two
 // plans, the one with the lower cost is the better.
-fn cost(adults: [Adult], pickups: [Pickup], jobs: [Job]) -> List<Int> {
-  loads = List.filled_by(adults.size, position => jobs.count(job => job.0 == position))
-  [pickups.size - jobs.size] + loads.reversed()
+fn cost(adults: [Adult], jobs: [Job], given: [Given]) -> List<Int> {
+  loads = List.filled_by(adults.size, position => given.count(one => one.0 == position))
+  [jobs.size - given.size] + loads.reversed()
 }
 
 // Tries every adult, and nobody, for each pickup from `next` on.
-fn lowest_cost(adults: [Adult], pickups: [Pickup], next: Int, jobs: List<Job>) -> List<Int> {
-  pickup = pickups.get(next) else return cost(adults, pickups, jobs)
-  var lowest = lowest_cost(adults, pickups, next + 1, jobs)
-  if jobs.any(job => job.1 == pickup) { return lowest }
+fn lowest_cost(adults: [Adult], jobs: [Job], next: Int, given: List<Given>) -> List<Int> {
+  job = jobs.get(next) else return cost(adults, jobs, given)
+  var lowest = lowest_cost(adults, jobs, next + 1, given)
+  if given.any(one => one.1 == job) { return lowest }
   for position in 0..adults.size {
-    if can_add(adults, (position, pickup), jobs) {
-      found = lowest_cost(adults, pickups, next + 1, jobs + [(position, pickup)])
+    if can_add(adults, (position, job), given) {
+      found = lowest_cost(adults, jobs, next + 1, given + [(position, job)])
       if found < lowest { lowest = found }
     }
   }
@@ -98,19 +98,15 @@ fn lowest_cost(adults: [Adult], pickups: [Pickup], next: Int, jobs: List<Job>) -
   lowest
 }
 
-fn can_add(adults: [Adult], job: Job, jobs: [Job]) -> Bool {
-  candidate = adults[job.0]
-  can_do(candidate, job.1) and not jobs.any(it => it.0 == job.0 and collide(candidate, job.1, it.1))
+fn can_add(adults: [Adult], one: Given, given: [Given]) -> Bool {
+  candidate = adults[one.0]
+  can_do(candidate, one.1)
+    and not given.any(it => it.0 == one.0 and collide(candidate, one.1, it.1))
 }
 
-fn can_do(candidate: Adult, pickup: Pickup) -> Bool {
-  candidate.approved_for.has(pickup.slot.child)
-    and not is_ever_busy(
-      candidate,
-      pickup.slot.day,
-      pickup.time,
-      pickup.back_at else (pickup.time + 15),
-    )
+fn can_do(candidate: Adult, job: Job) -> Bool {
+  candidate.approved_for.has(job.slot.child)
+    and not is_ever_busy(candidate, job.slot.day, job.time, job.back_at else (job.time + 15))
 }
 
 fn is_ever_busy(candidate: Adult, day: Day, from: Int, to: Int) -> Bool {
@@ -121,12 +117,12 @@ fn is_ever_busy(candidate: Adult, day: Day, from: Int, to: Int) -> Bool {
   false
 }
 
-fn collide(candidate: Adult, a: Pickup, b: Pickup) -> Bool {
+fn collide(candidate: Adult, a: Job, b: Job) -> Bool {
   if a.place == b.place { return false }
   for first in [some(a.time), a.back_at] {
     for second in [some(b.time), b.back_at] {
-      (some(one), some(other)) = (first, second) else continue
-      (from, to) = (min(one, other), max(one, other))
+      (some(mine), some(other)) = (first, second) else continue
+      (from, to) = (min(mine, other), max(mine, other))
       if to - from < walk(a.place, b.place) { return true }
       if to - from <= 45 and is_ever_busy(candidate, a.slot.day, from, to) { return true }
     }
@@ -135,18 +131,18 @@ fn collide(candidate: Adult, a: Pickup, b: Pickup) -> Bool {
   false
 }
 
-fn jobs_in(plan: Plan, family: Family) -> List<Job> {
+fn given_in(plan: Plan, family: Family) -> List<Given> {
   plan.rota.duties.map(duty => {
-    (family.adults.find(duty.adult) else panic("the adult is one of the family's"), duty.pickup)
+    (family.adults.find(duty.adult) else panic("the adult is one of the family's"), duty.job)
   })
 }
 
 fn compare_with_the_model(family: Family) {
   for day in Day.all {
     plan = plan_day(family, day)
-    (jobs, granted) = (jobs_in(plan, family), granted_choices(family, plan.pickups))
-    expect granted.all(job => jobs.has(job))
-    expect cost(family.adults, plan.pickups, jobs)
+    (given, granted) = (given_in(plan, family), granted_choices(family, plan.pickups))
+    expect granted.all(one => given.has(one))
+    expect cost(family.adults, plan.pickups, given)
       == lowest_cost(family.adults, plan.pickups, 0, granted)
   }
 }
@@ -169,11 +165,11 @@ test "on a full form, nobody could take an open pickup, or one that went to a la
   family = sketch.family()
   for day in Day.all {
     plan = plan_day(family, day)
-    (jobs, granted) = (jobs_in(plan, family), granted_choices(family, plan.pickups))
-    expect granted.all(job => jobs.has(job))
-    for pickup in plan.pickups.filter(it => not granted.any(job => job.1 == it)) {
-      given_to = jobs.first_where(job => job.1 == pickup)?.0 else family.adults.size
-      for earlier in 0..given_to { expect not can_add(family.adults, (earlier, pickup), jobs) }
+    (given, granted) = (given_in(plan, family), granted_choices(family, plan.pickups))
+    expect granted.all(one => given.has(one))
+    for job in plan.pickups.filter(it => not granted.any(one => one.1 == it)) {
+      given_to = given.first_where(one => one.1 == job)?.0 else family.adults.size
+      for earlier in 0..given_to { expect not can_add(family.adults, (earlier, job), given) }
     }
   }
 }

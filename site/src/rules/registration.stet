@@ -15,7 +15,7 @@ spec fn is_handed_over(session: Session, family: Family, plan: Plan) -> Bool {
     next.slot.child == session.slot.child and next.start == session.end
   })
     or any duty in plan.rota.duties {
-      duty.pickup.ends(session)
+      duty.job.ends(session)
         and family.adults.has(duty.adult)
         and duty.adult.approved_for.has(session.slot.child)
     }
@@ -23,10 +23,10 @@ spec fn is_handed_over(session: Session, family: Family, plan: Plan) -> Bool {
 
 spec fn is_shared_out(plan: Plan, family: Family) -> Bool {
   (every pickup in plan.pickups {
-    any duty in plan.rota.duties { duty.pickup == pickup }
+    any duty in plan.rota.duties { duty.job == pickup }
   })
     and every duty in plan.rota.duties {
-      plan.pickups.has(duty.pickup) and family.adults.has(duty.adult)
+      plan.pickups.has(duty.job) and family.adults.has(duty.adult)
     }
 }
 
@@ -85,8 +85,8 @@ spec fn is_looked_after(child: ChildId, minute: Int, family: Family, plan: Plan)
     session.slot.child == child and session.start <= minute < session.end
   })
     or any duty in plan.rota.duties {
-      duty.pickup.slot.child == child
-        and duty.pickup.time <= minute < duty.pickup.done_at()
+      duty.job.slot.child == child
+        and duty.job.time <= minute < duty.job.done_at()
         and family.adults.has(duty.adult)
         and duty.adult.approved_for.has(child)
         and any free in duty.adult.free {
@@ -124,7 +124,7 @@ pub proof fn no_child_is_left_alone(
       // That session is over and the next hasn't begun, so its pickup is still going on.
       prove pickup.time <= minute < pickup.done_at()
       prove is_shared_out(plan, registration.family)
-      if plan.rota.duties.first_where(it => it.pickup == pickup) is some(duty) {
+      if plan.rota.duties.first_where(it => it.job == pickup) is some(duty) {
         proof adult_is_free_at(minute, duty, plan.rota)
       }
     }
@@ -132,8 +132,8 @@ pub proof fn no_child_is_left_alone(
 }
 
 proof fn adult_is_free_at(minute: Int, duty: Duty, rota: Rota) {
-  require rota.duties.has(duty) and duty.pickup.time <= minute < duty.pickup.done_at()
+  require rota.duties.has(duty) and duty.job.time <= minute < duty.job.done_at()
   claim any free in duty.adult.free {
-    free.days.has(duty.pickup.slot.day) and free.from <= minute < free.to
+    free.days.has(duty.job.slot.day) and free.from <= minute < free.to
   }
 }

@@ -62,8 +62,8 @@ test "a child is never alone between their first session and their last" (
     if plan.open().any(pickup => pickup.slot.child == it.id) { continue }
     for minute in (own.first() else continue).start..=own[own.size - 1].end by 5 {
       is_with_adult = plan.rota.duties.any(duty => {
-        duty.pickup.slot.child == it.id
-          and duty.pickup.time <= minute < duty.pickup.done_at()
+        duty.job.slot.child == it.id
+          and duty.job.time <= minute < duty.job.done_at()
           and duty.adult.approved_for.has(it.id)
           and duty.adult.is_free_at(day, minute)
       })

@@ -1,47 +1,44 @@
-// Who makes each of a day's pickups. Duties can only be added through `assign`, so no rota can
+// Who does each of a day's jobs. Duties can only be added through `assign`, so no rota can
 // break the claims below, whoever proposed it.
 import ./calendar { Minute }
 import ./family { Adult, AdultId }
 import ./resort { walk }
-import ./sessions { Pickup }
+import ./sessions { Job }
 
-pub data Duty { adult: Adult, pickup: Pickup }
+pub data Duty { adult: Adult, job: Job }
 
 pub type Rota { pub readonly duties: List<Duty> }
   // Each child goes to an adult who is approved for them, and who is free for the whole job.
-  claim every duty in @duties { duty.adult.approved_for.has(duty.pickup.slot.child) }
+  claim every duty in @duties { duty.adult.approved_for.has(duty.job.slot.child) }
   claim every duty in @duties {
-    every minute in duty.pickup.time..duty.pickup.done_at() {
+    every minute in duty.job.time..duty.job.done_at() {
       any free in duty.adult.free {
-        free.days.has(duty.pickup.slot.day) and free.from <= minute < free.to
+        free.days.has(duty.job.slot.day) and free.from <= minute < free.to
       }
     }
   }
-  // Nobody has two pickups that are closer together than the walk between them.
+  // Nobody has two jobs that are closer together than the walk between them.
   claim every a in @duties {
     every b in @duties {
-      a.adult.id != b.adult.id
-        or (a.pickup.time - b.pickup.time).abs() >= walk(a.pickup.place, b.pickup.place)
+      a.adult.id != b.adult.id or (a.job.time - b.job.time).abs() >= walk(a.job.place, b.job.place)
     }
   }
   // The same goes for bringing a child back after lunch.
   claim every a in @duties {
-    every b in @duties { a.adult.id != b.adult.id or a.pickup.fits_with(b.pickup) }
+    every b in @duties { a.adult.id != b.adult.id or a.job.fits_with(b.job) }
   }
   // Nobody is busy while they have to get from one stop to another.
   claim every a in @duties {
-    every b in @duties {
-      a.adult != b.adult or is_free_between(a.adult, a.pickup, b.pickup)
-    }
+    every b in @duties { a.adult != b.adult or is_free_between(a.adult, a.job, b.job) }
   }
-  // No two adults are sent for the same pickup.
+  // No two adults are sent for the same job.
   claim every later in 0..@duties.size {
-    every earlier in 0..later { @duties[earlier].pickup != @duties[later].pickup }
+    every earlier in 0..later { @duties[earlier].job != @duties[later].job }
   }
 
 // When two stops are at different places and at most 45 minutes apart, the adult is free for the
 // whole time between them.
-pub spec fn is_free_between(adult: Adult, a: Pickup, b: Pickup) -> Bool {
+pub spec fn is_free_between(adult: Adult, a: Job, b: Job) -> Bool {
   every from in a.stops() {
     every to in b.stops() {
       if a.slot.day == b.slot.day and a.place != b.place and to - from <= 45 {
@@ -53,88 +50,85 @@ pub spec fn is_free_between(adult: Adult, a: Pickup, b: Pickup) -> Bool {
 
 pub fn Rota.new() -> Rota { Rota { duties: [] } }
 
-pub fn may_collect(adult: Adult, pickup: Pickup) -> Bool {
-  adult.approved_for.has(pickup.slot.child)
+pub fn is_approved_for(adult: Adult, job: Job) -> Bool { adult.approved_for.has(job.slot.child) }
+
+pub fn is_free_for(adult: Adult, job: Job) -> Bool {
+  adult.is_free(job.slot.day, job.time, job.done_at())
 }
 
-pub fn is_free_for(adult: Adult, pickup: Pickup) -> Bool {
-  adult.is_free(pickup.slot.day, pickup.time, pickup.done_at())
-}
-
-pub fn is_free_to_walk(adult: Adult, pickup: Pickup, other: Pickup) -> Bool {
-  claim if pickup.slot.day == other.slot.day {
-    result == (is_free_between(adult, pickup, other) and is_free_between(adult, other, pickup))
+pub fn is_free_to_walk(adult: Adult, job: Job, other: Job) -> Bool {
+  claim if job.slot.day == other.slot.day {
+    result == (is_free_between(adult, job, other) and is_free_between(adult, other, job))
   }
 
-  pickup.walking_gaps(other).all(((from, to)) => adult.is_free(pickup.slot.day, from, to))
+  job.walking_gaps(other).all(((from, to)) => adult.is_free(job.slot.day, from, to))
 }
 
-// Returns the hours for which the adult is busy on the way between this pickup and the others.
-pub fn busy_hours(adult: Adult, pickup: Pickup, others: [Pickup]) -> (Minute, Minute)? {
+// Returns the hours for which the adult is busy on the way between this job and the others.
+pub fn busy_hours(adult: Adult, job: Job, others: [Job]) -> (Minute, Minute)? {
   var busy = List<Minute>()
-  for (from, to) in others.flat_map(other => pickup.walking_gaps(other)) {
+  for (from, to) in others.flat_map(other => job.walking_gaps(other)) {
     for minute in from..to {
-      if not adult.is_free_at(pickup.slot.day, minute) { busy.push(minute) }
+      if not adult.is_free_at(job.slot.day, minute) { busy.push(minute) }
     }
   }
 
   (try busy.min(), (try busy.max()) + 1)
 }
 
-pub fn Rota.covers(self, pickup: Pickup) -> Bool { @duties.any(duty => duty.pickup == pickup) }
+pub fn Rota.covers(self, job: Job) -> Bool { @duties.any(duty => duty.job == job) }
 
-pub fn Rota.adult_for(self, pickup: Pickup) -> Adult? {
-  @duties.first_where(duty => duty.pickup == pickup)?.adult
+pub fn Rota.adult_for(self, job: Job) -> Adult? {
+  @duties.first_where(duty => duty.job == job)?.adult
 }
 
-pub fn Rota.pickups_of(self, adult: AdultId) -> List<Pickup> {
-  @duties.filter(duty => duty.adult.id == adult).map(duty => duty.pickup)
+pub fn Rota.jobs_of(self, adult: AdultId) -> List<Job> {
+  @duties.filter(duty => duty.adult.id == adult).map(duty => duty.job)
 }
 
-// Why an adult can't take on a pickup. A clash holds one that they already have, which is either
+// Why an adult can't take on a job. A clash holds one that they already have, which is either
 // too close for the walk, or has some of their busy time in between.
-pub type Obstacle = not_approved | not_free | clash(Pickup)
+pub type Obstacle = not_approved | not_free | clash(Job)
 
-pub fn Rota.obstacle(self, adult: Adult, pickup: Pickup) -> Obstacle? {
+pub fn Rota.obstacle(self, adult: Adult, job: Job) -> Obstacle? {
   claim (result is none)
-    == (may_collect(adult, pickup) and is_free_for(adult, pickup) and every duty in @duties {
+    == (is_approved_for(adult, job) and is_free_for(adult, job) and every duty in @duties {
       duty.adult.id != adult.id
-        or (duty.pickup.fits_with(pickup) and is_free_to_walk(adult, pickup, duty.pickup))
+        or (duty.job.fits_with(job) and is_free_to_walk(adult, job, duty.job))
     })
 
-  if not may_collect(adult, pickup) { return :not_approved }
-  if not is_free_for(adult, pickup) { return :not_free }
+  if not is_approved_for(adult, job) { return :not_approved }
+  if not is_free_for(adult, job) { return :not_free }
 
   // A walk that's too long comes first, since no more free time would mend it.
-  own = @pickups_of(adult.id)
-  if own.first_where(it => not it.fits_with(pickup)) is some(other) { return :clash(other) }
-  :clash(try own.first_where(it => not is_free_to_walk(adult, pickup, it)))
+  own = @jobs_of(adult.id)
+  if own.first_where(it => not it.fits_with(job)) is some(other) { return :clash(other) }
+  :clash(try own.first_where(it => not is_free_to_walk(adult, job, it)))
 }
 
-// Returns false, and changes nothing, if the pickup is taken or the adult can't make it.
-pub fn Rota.assign(edit self, adult: Adult, pickup: Pickup) -> Bool {
-  claim result == (not old @covers(pickup) and old @obstacle(adult, pickup) is none)
-  claim @duties == if result { old @duties + [Duty { adult, pickup }] } else { old @duties }
+// Returns false, and changes nothing, if the job is taken or the adult can't make it.
+pub fn Rota.assign(edit self, adult: Adult, job: Job) -> Bool {
+  claim result == (not old @covers(job) and old @obstacle(adult, job) is none)
+  claim @duties == if result { old @duties + [Duty { adult, job }] } else { old @duties }
 
-  if @covers(pickup) or @obstacle(adult, pickup) is not none { return false }
+  if @covers(job) or @obstacle(adult, job) is not none { return false }
   prove every duty in @duties {
     duty.adult != adult
-      or (is_free_between(adult, pickup, duty.pickup)
-        and is_free_between(duty.adult, duty.pickup, pickup))
+      or (is_free_between(adult, job, duty.job) and is_free_between(duty.adult, duty.job, job))
   } by {
-    if duty.adult == adult { is_free_both_ways(duty, adult, pickup) }
+    if duty.adult == adult { is_free_both_ways(duty, adult, job) }
   }
 
-  @duties.push(Duty { adult, pickup })
+  @duties.push(Duty { adult, job })
   true
 }
 
-proof fn is_free_both_ways(duty: Duty, adult: Adult, pickup: Pickup) {
-  require duty.adult == adult and is_free_to_walk(adult, pickup, duty.pickup)
-  claim is_free_between(adult, pickup, duty.pickup)
-  claim is_free_between(duty.adult, duty.pickup, pickup)
+proof fn is_free_both_ways(duty: Duty, adult: Adult, job: Job) {
+  require duty.adult == adult and is_free_to_walk(adult, job, duty.job)
+  claim is_free_between(adult, job, duty.job)
+  claim is_free_between(duty.adult, duty.job, job)
 
   prove every minute: Int {
-    duty.adult.is_free_at(pickup.slot.day, minute) == adult.is_free_at(pickup.slot.day, minute)
+    duty.adult.is_free_at(job.slot.day, minute) == adult.is_free_at(job.slot.day, minute)
   }
 }

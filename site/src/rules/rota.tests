@@ -2,8 +2,8 @@ import ./family { ChildId, Slot }
 import ./helpers { adult }
 import ./resort { Place }
 
-fn pickup(child: Int, place: Place, time: Int) -> Pickup {
-  Pickup {
+fn pickup(child: Int, place: Place, time: Int) -> Job {
+  Job {
     slot: Slot { child: ChildId(child), day: :monday, part: :morning },
     place,
     time,
@@ -27,7 +27,7 @@ test "an adult who has to leave as the lesson ends can't collect" {
 
 test "lunch takes an adult who is free for all of it" {
   var ana = adult(10, [1])
-  lunch = Pickup { ..pickup(1, :garden, 705), back_at: 795 }
+  lunch = Job { ..pickup(1, :garden, 705), back_at: 795 }
   ana.free[0].to = 780
   expect Rota().obstacle(ana, lunch) == :not_free
   ana.free[0].to = 795

@@ -1,46 +1,45 @@
-// Looks for the way of sharing out a day's pickups that leaves the fewest open. It only proposes,
+// Looks for the way of sharing out a day's jobs that leaves the fewest open. It only proposes,
 // and the rota has the last word, so a mistake here can't send the wrong adult.
 import ./family { Adult }
 import ./rota { Duty, Rota, is_free_to_walk }
-import ./sessions { Pickup }
+import ./sessions { Job }
 
-// A set of pickups, with a bit for each position in their list.
+// A set of jobs, with a bit for each position in their list.
 type Picks = u32
 
 fn only(position: Int) -> Picks { u32(1) << position }
 
-// Proposes duties for the pickups that the rota doesn't cover yet.
-pub fn propose(rota: Rota, adults: [Adult], pickups: [Pickup]) -> List<Duty> {
-  claim every duty in result { pickups.has(duty.pickup) }
+// Proposes duties for the jobs that the rota doesn't cover yet.
+pub fn propose(rota: Rota, adults: [Adult], jobs: [Job]) -> List<Duty> {
+  claim every duty in result { jobs.has(duty.job) }
 
   // Leaving out those that nobody could make lets the search stop as soon as it has covered the
   // rest.
-  open = pickups.filter(
-    pickup => not rota.covers(pickup) and adults.any(it => rota.obstacle(it, pickup) is none)
-  )
+  open =
+    jobs.filter(job => not rota.covers(job) and adults.any(it => rota.obstacle(it, job) is none))
 
   // Lunch is over long before the first afternoon lesson ends, so the two are searched separately.
   // That leaves at most one pickup for each child in a search.
-  midday = open.filter(pickup => pickup.is_midday())
-  closing = open.filter(pickup => not pickup.is_midday())
+  midday = open.filter(job => job.is_midday())
+  closing = open.filter(job => not job.is_midday())
   share_out(rota, adults, midday) + share_out(rota, adults, closing)
 }
 
-fn share_out(rota: Rota, adults: [Adult], pickups: [Pickup]) -> List<Duty> {
-  claim every duty in result { pickups.has(duty.pickup) }
+fn share_out(rota: Rota, adults: [Adult], jobs: [Job]) -> List<Duty> {
+  claim every duty in result { jobs.has(duty.job) }
 
   // For each set that the adults so far can cover between them, this has the share of each adult.
   var ways = Map<Picks, List<Picks>>()
   ways[0] = []
   for adult in adults {
-    if ways.has(only(pickups.size) - 1) { break }
-    ways = with_another_adult(ways, possible_shares(rota, adult, pickups))
+    if ways.has(only(jobs.size) - 1) { break }
+    ways = with_another_adult(ways, possible_shares(rota, adult, jobs))
   }
 
   var duties = List<Duty>()
   for at, share in ways[largest_first(ways)[0]] {
-    for position, pickup in pickups {
-      if (share & only(position)) != 0 { duties.push(Duty { adult: adults[at], pickup }) }
+    for position, job in jobs {
+      if (share & only(position)) != 0 { duties.push(Duty { adult: adults[at], job }) }
     }
   }
 
@@ -65,18 +64,16 @@ fn largest_first(ways: Map<Picks, List<Picks>>) -> List<Picks> {
   ways.keys().sorted_by(covered => -covered.count_ones())
 }
 
-// Returns each set of pickups that this adult could make, on top of those that they already have.
-fn possible_shares(rota: Rota, adult: Adult, pickups: [Pickup]) -> List<Picks> {
+// Returns each set of jobs that this adult could make, on top of those that they already have.
+fn possible_shares(rota: Rota, adult: Adult, jobs: [Job]) -> List<Picks> {
   var shares: List<Picks> = [0]
-  for position, pickup in pickups {
-    if rota.obstacle(adult, pickup) is not none { continue }
+  for position, job in jobs {
+    if rota.obstacle(adult, job) is not none { continue }
 
-    // The shares so far hold only earlier pickups.
+    // The shares so far hold only earlier jobs.
     var clashing: Picks = 0
-    for at, other in pickups[..position] {
-      if not (pickup.fits_with(other) and is_free_to_walk(adult, pickup, other)) {
-        clashing |= only(at)
-      }
+    for at, other in jobs[..position] {
+      if not (job.fits_with(other) and is_free_to_walk(adult, job, other)) { clashing |= only(at) }
     }
 
     shares.append(

@@ -93,33 +93,33 @@ pub fn Session.runs_on(self, sessions: [Session]) -> Bool {
 
 // An adult's job at the end of a session. If the child has another lesson later, the adult keeps
 // them over lunch and has them at the same meeting point again by `back_at`.
-pub data Pickup { slot: Slot, place: Place, time: Minute, back_at: Minute? }
+pub data Job { slot: Slot, place: Place, time: Minute, back_at: Minute? }
 
 // The claims about handovers all rest on this, so it has one of its own.
-pub fn Pickup.ends(self, session: Session) -> Bool {
+pub fn Job.ends(self, session: Session) -> Bool {
   claim result == ((@slot, @place, @time) == (session.slot, session.place, session.end))
 
   @slot == session.slot and @place == session.place and @time == session.end
 }
 
 // Whether it's at lunchtime, and not at the end of the day.
-pub fn Pickup.is_midday(self) -> Bool { @slot.part != :afternoon }
+pub fn Job.is_midday(self) -> Bool { @slot.part != :afternoon }
 
 // Collecting a child takes a few minutes, so it's no use being free only until the lesson ends.
 pub const handover_minutes = 15
 
 // The adult has to be free from `time` until then.
-pub fn Pickup.done_at(self) -> Minute {
+pub fn Job.done_at(self) -> Minute {
   claim if @back_at is some(back) { result == back } else { result == min(@time + 15, 1440) }
 
   @back_at else min(@time + handover_minutes, 1440)
 }
 
 // The times at which the adult has to be at the meeting point.
-pub fn Pickup.stops(self) -> [Minute; 2] { [@time, @back_at else @time] }
+pub fn Job.stops(self) -> [Minute; 2] { [@time, @back_at else @time] }
 
-// Whether one adult has time to walk between these two, for the pickups and any returns.
-pub fn Pickup.fits_with(self, other: Pickup) -> Bool {
+// Whether one adult has time to walk between these two, counting any returns.
+pub fn Job.fits_with(self, other: Job) -> Bool {
   spec minutes = walk(@place, other.place)
   claim result
     == ((@time - other.time).abs() >= minutes
@@ -134,9 +134,9 @@ pub fn Pickup.fits_with(self, other: Pickup) -> Bool {
 // After a longer gap than this, there's no telling where the adult will be coming from.
 pub const longest_errand_gap = 45
 
-// Returns the start and end of each gap in which an adult who had both pickups would be going
+// Returns the start and end of each gap in which an adult who had both jobs would be going
 // straight from a stop of one to a stop of the other.
-pub fn Pickup.walking_gaps(self, other: Pickup) -> List<(Minute, Minute)> {
+pub fn Job.walking_gaps(self, other: Job) -> List<(Minute, Minute)> {
   if @place == other.place { return [] }
 
   @stops()
@@ -145,13 +145,13 @@ pub fn Pickup.walking_gaps(self, other: Pickup) -> List<(Minute, Minute)> {
     .filter(((from, to)) => to - from <= longest_errand_gap)
 }
 
-// Returns the stop of this pickup and the stop of the other that are nearest to each other in time.
-pub fn Pickup.closest_stops(self, other: Pickup) -> (Minute, Minute) {
+// Returns the stop of this job and the stop of the other that are nearest to each other in time.
+pub fn Job.closest_stops(self, other: Job) -> (Minute, Minute) {
   pairs = @stops().flat_map(mine => other.stops().map(theirs => (mine, theirs)))
-  pairs.min_by(((mine, theirs)) => (mine - theirs).abs()) else panic("every pickup has a stop")
+  pairs.min_by(((mine, theirs)) => (mine - theirs).abs()) else panic("every job has a stop")
 }
 
-pub spec fn lasts_until_next_session(pickup: Pickup, sessions: [Session]) -> Bool {
+pub spec fn lasts_until_next_session(pickup: Job, sessions: [Session]) -> Bool {
   later = sessions.filter(it => it.slot.child == pickup.slot.child and it.start >= pickup.time)
   if pickup.back_at is some(back) {
     later.any(it => it.start == back) and later.all(it => it.start >= back)
@@ -160,10 +160,10 @@ pub spec fn lasts_until_next_session(pickup: Pickup, sessions: [Session]) -> Boo
   }
 }
 
-fn pickup_after(session: Session, sessions: [Session]) -> Pickup {
+fn pickup_after(session: Session, sessions: [Session]) -> Job {
   claim result.ends(session) and lasts_until_next_session(result, sessions)
 
-  Pickup {
+  Job {
     slot: session.slot,
     place: session.place,
     time: session.end,
@@ -172,7 +172,7 @@ fn pickup_after(session: Session, sessions: [Session]) -> Pickup {
 }
 
 // Returns the day's pickups, with the earliest first.
-pub fn pickups_after(sessions: [Session]) -> List<Pickup> {
+pub fn pickups_after(sessions: [Session]) -> List<Job> {
   claim every session in sessions {
     session.runs_on(sessions) or any pickup in result { pickup.ends(session) }
   }

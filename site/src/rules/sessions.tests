@@ -2,7 +2,7 @@ import ./calendar { clock }
 import ./family { ChildId, earliest_free, latest_free }
 import ./helpers { child, family_of }
 
-fn pickups_for(group: Group, parts: [Part]) -> List<Pickup> {
+fn pickups_for(group: Group, parts: [Part]) -> List<Job> {
   pickups_after(sessions_on(family_of([child(1, group, parts)], []), :monday))
 }
 

@@ -6,36 +6,35 @@ import ../rules/family { Adult, Family }
 import ../rules/plan { Plan }
 import ../rules/resort { walk }
 import ../rules/rota { Obstacle, busy_hours }
-import ../rules/sessions { Pickup }
+import ../rules/sessions { Job }
 import ./suggestions { Suggestions }
 
 // Returns the rest of a sentence that begins with the adult's name.
-pub fn explain(obstacle: Obstacle, adult: Adult, pickup: Pickup, family: Family) -> Text {
+pub fn explain(obstacle: Obstacle, adult: Adult, job: Job, family: Family) -> Text {
   match obstacle {
-    :not_approved => "isn’t approved for {family.child_name(pickup.slot.child)}"
-    :not_free if pickup.back_at is some(back) => "isn’t free for all of {hours(pickup.time, back)}"
-    :not_free => "isn’t free at {clock(pickup.time)}"
-    :clash(other) => explain_clash(adult, pickup, other, family)
+    :not_approved => "isn’t approved for {family.child_name(job.slot.child)}"
+    :not_free if job.back_at is some(back) => "isn’t free for all of {hours(job.time, back)}"
+    :not_free => "isn’t free at {clock(job.time)}"
+    :clash(other) => explain_clash(adult, job, other, family)
   }
 }
 
-fn explain_clash(adult: Adult, pickup: Pickup, other: Pickup, family: Family) -> Text {
-  (mine, theirs) = pickup.closest_stops(other)
+fn explain_clash(adult: Adult, job: Job, other: Job, family: Family) -> Text {
+  (mine, theirs) = job.closest_stops(other)
   name = family.child_name(other.slot.child)
   errand = if theirs == other.time { "collects {name} at" } else { "brings {name} back to" }
   other_stop = "{errand} the {other.place.label} at {clock(theirs)}"
-  if pickup.fits_with(other) and busy_hours(adult, pickup, [other]) is some((from, to)) {
+  if job.fits_with(other) and busy_hours(adult, job, [other]) is some((from, to)) {
     return "{other_stop}, and isn’t free {hours(from, to)} to walk between the two"
   }
 
   time_left = if mine == theirs { "no time" } else { "{(mine - theirs).abs()} minutes" }
-  "{other_stop}, which leaves {time_left} for a walk of {walk(pickup.place, other.place)} minutes"
+  "{other_stop}, which leaves {time_left} for a walk of {walk(job.place, other.place)} minutes"
 }
 
-pub view Gap(plan: Plan, pickup: Pickup) {
-  live name = form.family.child_name(pickup.slot.child)
-  live is_clash =
-    form.family.adults.any(adult => plan.rota.obstacle(adult, pickup) is some(:clash(_)))
+pub view Gap(plan: Plan, job: Job) {
+  live name = form.family.child_name(job.slot.child)
+  live is_clash = form.family.adults.any(adult => plan.rota.obstacle(adult, job) is some(:clash(_)))
 
   <article class="panel gap">
     <div class="what">
@@ -43,29 +42,29 @@ pub view Gap(plan: Plan, pickup: Pickup) {
         <Icon name={icons.triangle_alert}/>
         if @is_clash {
           "Clashing pickups"
-        } else if pickup.back_at is none {
+        } else if job.back_at is none {
           "Uncovered pickup"
         } else {
           "Uncovered lunch hour"
         }
       </p>
       <h3>
-        if pickup.back_at is some(back) {
-          "Nobody has {@name} from {clock(pickup.time)} to {clock(back)}, at the {pickup.place.label}"
+        if job.back_at is some(back) {
+          "Nobody has {@name} from {clock(job.time)} to {clock(back)}, at the {job.place.label}"
         } else {
-          "Nobody collects {@name} at {clock(pickup.time)}, at the {pickup.place.label}"
+          "Nobody collects {@name} at {clock(job.time)}, at the {job.place.label}"
         }
       </h3>
       <ul>
         for adult in form.family.adults {
-          obstacle = plan.rota.obstacle(adult, pickup) else continue
+          obstacle = plan.rota.obstacle(adult, job) else continue
           <li>
-            <strong>{adult.title()}</strong>" {explain(obstacle, adult, pickup, form.family)}."
+            <strong>{adult.title()}</strong>" {explain(obstacle, adult, job, form.family)}."
           </li>
         }
         if form.family.adults.is_empty() { <li>"You haven’t named any adults yet."</li> }
       </ul>
     </div>
-    <Suggestions plan={plan} pickup={pickup}/>
+    <Suggestions plan={plan} job={job}/>
   </article>
 }

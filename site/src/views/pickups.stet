@@ -6,7 +6,7 @@ import ../rules/calendar { Day }
 import ../rules/family { Family }
 import ../rules/plan { Plan }
 import ./gaps { Gap }
-import ./pickup_list { PickupList }
+import ./job_list { JobList }
 import ./rehearsal { Rehearsal }
 import ./steps { StepTitle }
 import ./tight_walks { TightWalks }
@@ -88,10 +88,10 @@ view DayPlan(plan: Plan) {
   var now = telling_moment(plan)
 
   <div class="step" tabindex="-1">
-    for pickup in plan.open() key pickup.slot { <Gap plan={plan} pickup={pickup}/> }
+    for job in plan.open() key job.slot { <Gap plan={plan} job={job}/> }
     for adult in form.family.adults { <TightWalks plan={plan} adult={adult}/> }
     <div class="side-by-side">
-      <PickupList plan={plan}/>
+      <JobList plan={plan}/>
       <Rehearsal plan={plan} now={edit @now}/>
     </div>
     <Timeline plan={plan} now={@now}/>

@@ -102,7 +102,7 @@ fn cell(plan: Plan, child: Child, part: Part) -> Text {
 }
 
 fn taken_over_by(plan: Plan, session: Session) -> Text {
-  if plan.rota.duties.first_where(it => it.pickup.ends(session)) is some(duty) {
+  if plan.rota.duties.first_where(it => it.job.ends(session)) is some(duty) {
     return duty.adult.title()
   }
 

@@ -64,7 +64,7 @@ fn expected(plan: Plan, child: Child, group: Group) -> Printed {
 
 fn collector(plan: Plan, child: Child, part: Part) -> Text {
   slot = Slot { child: child.id, day: plan.day, part }
-  plan.rota.duties.first_where(it => it.pickup.slot == slot)?.adult.name
+  plan.rota.duties.first_where(it => it.job.slot == slot)?.adult.name
     else panic("the spare adults can make any pickup")
 }
 

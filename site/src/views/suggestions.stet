@@ -5,7 +5,7 @@ import ../rules/calendar { hours }
 import ../rules/family { Family }
 import ../rules/fixes { Fix, fixes_for, parts_to_stay_for }
 import ../rules/plan { Plan }
-import ../rules/sessions { Pickup }
+import ../rules/sessions { Job }
 import ./booking { euros }
 import ./clicks { is_first_click }
 import ./steps
@@ -33,8 +33,8 @@ fn accept(fix: Fix) {
   form.change_and_announce("Done: {wording(fix, form.family)}.", it => fix.apply(edit it))
 }
 
-pub view Suggestions(plan: Plan, pickup: Pickup) {
-  live fixes = fixes_for(form.family, plan, pickup)
+pub view Suggestions(plan: Plan, job: Job) {
+  live fixes = fixes_for(form.family, plan, job)
 
   <div class="fixes">
     <h4>

@@ -6,7 +6,7 @@ import ../rules/agenda { leg_to, stops_of }
 import ../rules/calendar { clock, hours }
 import ../rules/family { Adult, Child }
 import ../rules/plan { Plan }
-import ../rules/sessions { Pickup }
+import ../rules/sessions { Job }
 import ./people { Bib, color_of }
 
 pub const day_starts = 9 * 60
@@ -130,7 +130,7 @@ view ChildLane(plan: Plan, child: Child) {
   </div>
 }
 
-view Handover(pickup: Pickup, adult: Adult?) {
+view Handover(pickup: Job, adult: Adult?) {
   // A pickup with no return is drawn an hour long, to leave room for the name.
   <Span
     from={pickup.time}
