@@ -33,11 +33,11 @@ fn share_out(rota: Rota, adults: [Adult], jobs: [Job]) -> List<Duty> {
   ways[0] = []
   for adult in adults {
     if ways.has(only(jobs.size) - 1) { break }
-    ways = with_another_adult(ways, possible_shares(rota, adult, jobs))
+    ways = with_another_adult(ways, fullest_shares(rota, adult, jobs))
   }
 
   var duties = List<Duty>()
-  for at, share in ways[largest_first(ways)[0]] {
+  for at, share in ways[fullest(ways.keys())[0]] {
     for position, job in jobs {
       if (share & only(position)) != 0 { duties.push(Duty { adult: adults[at], job }) }
     }
@@ -47,25 +47,32 @@ fn share_out(rota: Rota, adults: [Adult], jobs: [Job]) -> List<Duty> {
 }
 
 // The largest sets are extended first, so an adult is only asked for what those before can't do.
+// The order also settles ties, so a change to it would change the plans of saved forms.
 fn with_another_adult(ways: Map<Picks, List<Picks>>, shares: [Picks]) -> Map<Picks, List<Picks>> {
   var extended = Map<Picks, List<Picks>>()
-  for covered in largest_first(ways) {
-    for share in shares {
-      if (covered & share) == 0 and not extended.has(covered | share) {
-        extended[covered | share] = ways[covered] + [share]
-      }
+  for covered in fullest(ways.keys()) {
+    for share in shares.map(it => it & ~covered).sorted() {
+      if not extended.has(covered | share) { extended[covered | share] = ways[covered] + [share] }
     }
   }
 
   extended
 }
 
-fn largest_first(ways: Map<Picks, List<Picks>>) -> List<Picks> {
-  ways.keys().sorted_by(covered => -covered.count_ones())
+// Returns the sets that aren't part of another, from the largest. The rest can't lead to the best
+// plan, since they leave open, or to a later adult, a job that an earlier one could have had.
+fn fullest(sets: [Picks]) -> List<Picks> {
+  var kept = List<Picks>()
+  for picks in sets.sorted_by(it => -it.count_ones()) {
+    if not kept.any(it => (picks & ~it) == 0) { kept.push(picks) }
+  }
+
+  kept
 }
 
-// Returns each set of jobs that this adult could make, on top of those that they already have.
-fn possible_shares(rota: Rota, adult: Adult, jobs: [Job]) -> List<Picks> {
+// Returns the fullest sets of jobs that this adult could do, on top of those that they already
+// have.
+fn fullest_shares(rota: Rota, adult: Adult, jobs: [Job]) -> List<Picks> {
   var shares: List<Picks> = [0]
   for position, job in jobs {
     if rota.obstacle(adult, job) is not none { continue }
@@ -76,9 +83,7 @@ fn possible_shares(rota: Rota, adult: Adult, jobs: [Job]) -> List<Picks> {
       if not (job.fits_with(other) and is_free_to_walk(adult, job, other)) { clashing |= only(at) }
     }
 
-    shares.append(
-      shares.filter(share => (share & clashing) == 0).map(share => share | only(position))
-    )
+    shares = fullest(shares + shares.map(share => (share & ~clashing) | only(position)))
   }
 
   shares
