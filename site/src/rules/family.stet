@@ -108,8 +108,8 @@ pub fn Child.days_booked(self, part: Part) -> Int { Day.all.count(day => @has_bo
 
 pub fn Child.euros(self) -> Int { Part.all.sum(part => @days_booked(part) * part.euros) }
 
-// Every pickup falls between these times.
-pub const earliest_free = 11 * 60
+// Every drop-off and pickup falls between these times.
+pub const earliest_free = 8 * 60
 pub const latest_free = 17 * 60
 
 // Some hours in which an adult can be at a meeting point. They include `from` but not `to`.

@@ -74,6 +74,7 @@ pub fn mia(group: Group, parts: [Part]) -> Child { Child { ..child(1, group, par
 pub fn leo(group: Group, parts: [Part]) -> Child { Child { ..child(2, group, parts), name: "Leo" } }
 
 type Quarter = Int where 0 <= it <= 12
+type LateQuarter = Int where 0 <= it <= 24
 
 pub data ChildSketch { group: Group, skips: [[Bool; 3]; 5] }
 
@@ -81,14 +82,14 @@ pub data ChildSketch { group: Group, skips: [[Bool; 3]; 5] }
 // touch, and if its length is negative they overlap.
 data AdultSketch {
   is_barred: [Bool; 8],
-  late_by: Quarter,
+  late_by: LateQuarter,
   early_by: Quarter,
   break_at: BreakQuarter,
   break_length: BreakLength,
   days_off: [Day?; 2],
 }
 
-type BreakQuarter = Int where 0 <= it <= 24
+type BreakQuarter = Int where 0 <= it <= 36
 type BreakLength = Int where -1 <= it <= 2
 type Position = Int where 0 <= it <= 7
 

@@ -2,6 +2,7 @@ import test_tabs { BrowserTab, css, wait }
 import ../rules/family { AdultId, ChildId }
 import ../rules/helpers { adult, child, family_of }
 import ./browsing { open_with, saved_family }
+import ../rules/calendar
 
 with test_tabs
 
@@ -21,6 +22,14 @@ test "a new adult may collect nobody, and then only the child who is ticked" {
   expect saved_family(tab).adults[0].approved_for.is_empty()
 }
 
+test "a new adult is free from 8:00, which is as early as the hours go" {
+  tab = open_adults([])
+  tab.click("Add an adult")
+  expect tab.texts(css(".time strong")) == ["8:00–17:00"]
+  expect calendar.Day.all.all(day => saved_family(tab).adults[0].is_free(day, 480, 1020))
+  expect tab.attribute("Unnamed adult, hours 1: from", "min") == "480"
+}
+
 test "the days and hours that are picked are the ones that count" {
   tab = open_adults([adult(10, [1])])
   tab.click("Adult 10, hours 1: Tuesday")
@@ -36,7 +45,7 @@ test "the days and hours that are picked are the ones that count" {
 test "removing the first hours leaves the second, slider and all" {
   tab = open_adults([adult(10, [1])])
   tab.click("Add other hours for Adult 10")
-  expect tab.texts(css(".time strong")) == ["11:00–17:00", "Pick the days"]
+  expect tab.texts(css(".time strong")) == ["8:00–17:00", "Pick the days"]
   tab.click("Adult 10, hours 2: Friday")
   tab.type("Adult 10, hours 2: from", "900")
   tab.click("Remove Adult 10, hours 1")
@@ -62,7 +71,7 @@ test "a drag that begins on the slider's track is one step to undo" {
   tab.pointer_down()
   tab.point_at(thumb, 120.0, 8.0)
   tab.pointer_up()
-  expect saved_family(tab).adults[0].free[0].from > 11 * 60
+  expect saved_family(tab).adults[0].free[0].from > 8 * 60
 
   tab.click("Undo the last change")
   expect saved_family(tab).adults == [adult(10, [1])]

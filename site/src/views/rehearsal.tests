@@ -37,7 +37,7 @@ test "a rehearsal stops at the end of the day, and then starts again from the mo
   wait(3s)
   expect tab.texts(css(".clock")) == ["16:15"] and story(tab)[0] == "Mia isn’t at the club."
   tab.click("Rehearse")
-  expect tab.texts(css(".clock")) == ["9:00"] and tab.is_visible("Pause")
+  expect tab.texts(css(".clock")) == ["8:00"] and tab.is_visible("Pause")
 }
 
 test "moving the slider, or going to another day, stops a rehearsal" {

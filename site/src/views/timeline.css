@@ -13,7 +13,7 @@
 .has-later::after { right: 0; background: linear-gradient(to left, var(--shade), transparent) }
 
 .scroller { overflow-x: auto }
-.chart { position: relative; min-width: 46rem }
+.chart { position: relative; min-width: 50rem }
 .lane { display: grid; grid-template-columns: var(--names) 1fr }
 .child + .adult { margin-top: .4rem; border-top: 1px solid var(--border); padding-top: .4rem }
 .name { position: sticky; left: 0; z-index: 2; display: flex; align-items: center; gap: .5rem; padding-inline-end: .5rem; background: var(--panel); font-size: .9rem; font-weight: 600 }
@@ -21,7 +21,7 @@
 
 .axis { position: relative; height: 1.4rem; color: var(--muted-foreground); font-size: .75rem }
 .axis > * { position: absolute; padding-inline-start: .3rem; border-inline-start: 1px solid var(--border); height: 100% }
-.track { position: relative; min-height: 2.5rem; background: linear-gradient(90deg, var(--border) 1px, transparent 0) 0 / 12.5% }
+.track { position: relative; min-height: 2.5rem; background: linear-gradient(90deg, var(--border) 1px, transparent 0) 0 / calc(100% / 9) }
 .track > * { position: absolute; top: .3rem; bottom: .3rem }
 
 .bar { display: flex; align-items: center; padding-inline: .6rem; border-radius: 8px; font-size: .82rem; font-weight: 600; white-space: nowrap }

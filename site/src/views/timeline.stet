@@ -4,13 +4,13 @@ import page
 import ../form
 import ../rules/agenda { leg_to, stops_of }
 import ../rules/calendar { clock, hours }
-import ../rules/family { Adult, Child }
+import ../rules/family { Adult, Child, earliest_free, latest_free }
 import ../rules/plan { Plan }
 import ../rules/sessions { Job }
 import ./people { Bib, color_of }
 
-pub const day_starts = 9 * 60
-const day_ends = 17 * 60
+pub const day_starts = earliest_free
+const day_ends = latest_free
 
 fn percent(minutes: Int) -> F64 { F64(minutes) * 100.0 / F64(day_ends - day_starts) }
 

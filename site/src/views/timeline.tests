@@ -5,12 +5,12 @@ import ./browsing { open_day, open_example, open_with }
 
 with test_tabs
 
-// Measures each of the things that match against the chart's axis, which runs from 9:00 to 17:00.
+// Measures each of the things that match against the chart's axis, which runs from 8:00 to 17:00.
 fn measured(tab: BrowserTab, selector: Str) -> List<Text> {
   axis = tab.bounding_box(css(".axis"))
   tab.bounding_boxes(css(selector)).map(box => {
     [from, to] = [box.x, box.x + box.width].map(
-      x => (540.0 + (x - axis.x) * 480.0 / axis.width).round().to_int_clamped(0, 1440)
+      x => (480.0 + (x - axis.x) * 540.0 / axis.width).round().to_int_clamped(0, 1440)
     ) else panic("two ends")
     hours(from, to)
   })
