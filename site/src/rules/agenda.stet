@@ -5,18 +5,21 @@ import ./plan { Plan, goes_straight_on }
 import ./registration { Registration }
 import ./resort { Place, walk }
 import ./rota { Duty, Rota, is_free_between }
-import ./sessions { Job, Session, longest_errand_gap }
+import ./sessions { Job, Round, Session, longest_errand_gap }
 
-pub type Errand = collect | collect_for_lunch | bring_back
+pub type Errand = bring | collect | collect_for_lunch | bring_back
 
-pub data Stop { time: Minute, place: Place, child: ChildId, errand: Errand, is_midday: Bool }
+pub data Stop { time: Minute, place: Place, child: ChildId, errand: Errand, round: Round }
 
 // The walk to a stop from the one before it.
 pub data Leg { from: Place, minutes: Int, leave_by: Int, spare: Int }
 
-spec fn is_collection(stop: Stop, job: Job) -> Bool {
+spec fn is_first_stop(stop: Stop, job: Job) -> Bool {
   (stop.child, stop.place, stop.time) == (job.slot.child, job.place, job.time)
-    and stop.errand == if job.back_at is none { Errand.collect } else { :collect_for_lunch }
+    and stop.errand == match job.kind {
+      :drop_off => Errand.bring
+      :pickup => if job.back_at is none { Errand.collect } else { :collect_for_lunch }
+    }
 }
 
 spec fn is_return(stop: Stop, job: Job) -> Bool {
@@ -25,7 +28,7 @@ spec fn is_return(stop: Stop, job: Job) -> Bool {
 }
 
 spec fn belongs_to(stop: Stop, job: Job) -> Bool {
-  is_collection(stop, job) or is_return(stop, job)
+  is_first_stop(stop, job) or is_return(stop, job)
 }
 
 spec fn is_for_a_duty(stop: Stop, rota: Rota, adult: AdultId) -> Bool {
@@ -33,21 +36,21 @@ spec fn is_for_a_duty(stop: Stop, rota: Rota, adult: AdultId) -> Bool {
 }
 
 spec fn is_listed(job: Job, stops: [Stop]) -> Bool {
-  (any stop in stops { is_collection(stop, job) })
+  (any stop in stops { is_first_stop(stop, job) })
     and (job.back_at is none or any stop in stops { is_return(stop, job) })
 }
 
 fn stops_for(job: Job) -> List<Stop> {
   claim result.size == if job.back_at is none { 1 } else { 2 }
-  claim is_collection(result[0], job)
+  claim is_first_stop(result[0], job)
   claim if job.back_at is not none { is_return(result[1], job) }
 
   stop = Stop {
     time: job.time,
     place: job.place,
     child: job.slot.child,
-    errand: :collect,
-    is_midday: job.is_midday(),
+    errand: if job.kind == :drop_off { :bring } else { :collect },
+    round: job.round(),
   }
 
   back = job.back_at else return [stop]
@@ -195,7 +198,7 @@ pub proof fn every_handover_is_on_a_list(registration: Registration, day: Day, s
   claim any adult in registration.family.adults {
     any stop in stops_of(plan, adult.id) {
       (stop.child, stop.place, stop.time) == (session.slot.child, session.place, session.end)
-        and stop.errand != :bring_back
+        and stop.errand is :collect | :collect_for_lunch
     }
   }
 

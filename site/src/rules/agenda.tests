@@ -10,17 +10,17 @@ test "a lunch is two stops, and other pickups fall between them" {
   expect leg_to(stops, 0) is none and leg_to(stops, 2) is none
 }
 
-test "each covered pickup is on just one list, and no list is rushed" (sketch: Sketch, day: Day) {
+test "each covered job is on just one list, and no list is rushed" (sketch: Sketch, day: Day) {
   family = sketch.family()
   plan = plan_day(family, day)
-  var collections = 0
+  var first_stops = 0
   for it in family.adults {
     stops = stops_of(plan, it.id)
-    collections += stops.count(stop => stop.errand != :bring_back)
+    first_stops += stops.count(stop => stop.errand != :bring_back)
     for i in 1..stops.size {
       expect stops[i].time - stops[i - 1].time >= walk(stops[i - 1].place, stops[i].place)
     }
   }
 
-  expect collections == plan.pickups.size - plan.open().size
+  expect first_stops == plan.jobs().size - plan.open().size
 }

@@ -1,4 +1,4 @@
-// Everything that a parent enters. The groups, the pickups and the lists are all worked out from
+// Everything that a parent enters. The groups, the plans and the lists are all worked out from
 // it.
 import json { Json }
 import time { Date }
@@ -7,7 +7,7 @@ import ./groups { Age, Group, is_right_group, place_child }
 import ./names { is_nameless }
 import ./skills { Answer, Answers, Skill }
 
-// The search for a rota tries sets of pickups, and each further child doubles their number.
+// The search for a rota tries sets of jobs, and each further child multiplies their number.
 pub const max_children = 8
 
 pub type ChildId = distinct Int
@@ -19,6 +19,15 @@ pub table Part | label: Str         | euros: Int {
   afternoon    | "Afternoon lesson" | 38
 }
 
+// When a child is brought to their first session of each day.
+pub table DropOff | label: Str {
+  on_time         | "On time"
+  early           | "Early"
+  not_planned     | "Not planned"
+}
+
+pub const early_minutes = 15
+
 pub data Child {
   key id: ChildId,
   name: Text = "",
@@ -26,6 +35,8 @@ pub data Child {
   answers: Answers = Answers {},
   booked: Set<(Day, Part)> = Set(),
   notes: Text = "",
+  // The default is for forms that were saved before drop-offs were planned.
+  drop_off: DropOff = :not_planned,
 }
 
 pub fn Child.title(self) -> Text {
@@ -161,11 +172,14 @@ pub fn Adult.is_free(self, day: Day, from: Minute, to: Minute) -> Bool {
   true
 }
 
-// Names one session of the week, and the pickup that may follow it.
+// Names one session of the week.
 pub data Slot { child: ChildId, day: Day, part: Part }
 
-// The parent's own choice of who makes a pickup.
-pub data Request { slot: Slot, adult: AdultId }
+// A session may have a drop-off before it, and a pickup after it.
+pub type JobKind = drop_off | pickup
+
+// The parent's own choice of who does a job. Older forms only have choices for pickups.
+pub data Request { slot: Slot, kind: JobKind = :pickup, adult: AdultId }
 
 // The adults are in the order in which they're asked, and the newest request comes first.
 pub data Family {
@@ -249,16 +263,23 @@ pub fn Family.remove_adult(edit self, id: AdultId) {
   @requests.retain(request => request.adult != id)
 }
 
-pub fn Family.requested(self, slot: Slot) -> AdultId? {
-  @requests.first_where(request => request.slot == slot)?.adult
+pub fn Family.requested(self, slot: Slot, kind: JobKind) -> AdultId? {
+  @requests.first_where(request => request.slot == slot and request.kind == kind)?.adult
 }
 
 // With none, the choice goes back to the form.
-pub fn Family.request(edit self, slot: Slot, adult: AdultId?) {
+pub fn Family.request(edit self, slot: Slot, kind: JobKind, adult: AdultId?) {
   claim every other: Slot {
-    @requested(other) == if other == slot { adult } else { old @requested(other) }
+    every other_kind: JobKind {
+      @requested(other, other_kind)
+        == if other == slot and other_kind == kind {
+          adult
+        } else {
+          old @requested(other, other_kind)
+        }
+    }
   }
 
-  @requests.retain(request => request.slot != slot)
-  if adult is some(id) { @requests.insert(0, Request { slot, adult: id }) }
+  @requests.retain(request => request.slot != slot or request.kind != kind)
+  if adult is some(id) { @requests.insert(0, Request { slot, kind, adult: id }) }
 }

@@ -48,7 +48,7 @@ test "a child who is added after another is removed inherits no approvals" {
   adult = family.add_adult()
   first = family.add_child() else panic("there's room")
   family.change_adult(adult, it => it.approve(first, true))
-  family.request(Slot { child: first, day: :monday, part: :morning }, adult)
+  family.request(Slot { child: first, day: :monday, part: :morning }, :pickup, adult)
   family.remove_child(first)
 
   expect family.add_child() != first
@@ -83,14 +83,15 @@ test "removing someone forgets the parent's choices about them, and no others" {
   )
 
   slots = [1, 2, 3].map(id => Slot { child: ChildId(id), day: :monday, part: :morning })
-  for i, id in [10, 10, 11] { family.request(slots[i], AdultId(id)) }
+  for i, id in [10, 10, 11] { family.request(slots[i], :pickup, AdultId(id)) }
 
   family.remove_child(ChildId(1))
-  expect slots.map(slot => family.requested(slot)) == [none, some(AdultId(10)), some(AdultId(11))]
+  expect slots.map(slot => family.requested(slot, :pickup))
+    == [none, some(AdultId(10)), some(AdultId(11))]
   expect family.adults == [adult(10, [2, 3]), adult(11, [2, 3])]
 
   family.remove_adult(AdultId(11))
-  expect slots.map(slot => family.requested(slot)) == [none, some(AdultId(10)), none]
+  expect slots.map(slot => family.requested(slot, :pickup)) == [none, some(AdultId(10)), none]
   expect family.adults == [adult(10, [2, 3])]
 }
 
@@ -98,8 +99,19 @@ test "a new choice replaces the one for that pickup, and leaves the child's othe
   var family = new_family()
   monday = Slot { child: ChildId(1), day: :monday, part: :morning }
   slots = [monday, Slot { ..monday, day: :tuesday }, Slot { ..monday, part: :afternoon }]
-  for slot in slots { family.request(slot, AdultId(10)) }
-  family.request(monday, AdultId(11))
+  for slot in slots { family.request(slot, :pickup, AdultId(10)) }
+  family.request(monday, :pickup, AdultId(11))
   expect family.requests.map(it => (it.slot, Int(it.adult)))
     == [(monday, 11), (slots[2], 10), (slots[1], 10)]
+}
+
+test "the choice for a drop-off is separate from the one for that session's pickup" {
+  var family = new_family()
+  slot = Slot { child: ChildId(1), day: :monday, part: :morning }
+  family.request(slot, :pickup, AdultId(10))
+  family.request(slot, :drop_off, AdultId(11))
+  expect JobKind.all.map(kind => family.requested(slot, kind))
+    == [some(AdultId(11)), some(AdultId(10))]
+  family.request(slot, :drop_off, none)
+  expect JobKind.all.map(kind => family.requested(slot, kind)) == [none, some(AdultId(10))]
 }

@@ -80,8 +80,11 @@ fn candidates(family: Family, plan: Plan, job: Job) -> List<Fix> {
 
 fn ideas_for(family: Family, plan: Plan, job: Job) -> List<Fix> {
   var ideas = List<Fix>()
-  if job.slot.part == :morning { ideas.push(:stay_for(Slot { ..job.slot, part: :lunch })) }
-  if job.is_midday() and job.back_at is none {
+  if job.kind == :pickup and job.slot.part == :morning {
+    ideas.push(:stay_for(Slot { ..job.slot, part: :lunch }))
+  }
+
+  if job.kind == :pickup and job.round() == :midday and job.back_at is none {
     ideas.push(:stay_for(Slot { ..job.slot, part: :afternoon }))
   }
 

@@ -20,7 +20,7 @@ test "an approval is only offered for an adult who could then come" {
 test "a parent's own choice is pointed out when it's what is in the way" {
   children = [child(1, :otters, [:morning]), child(2, :foxes, [:morning])]
   var family = family_of(children, [adult(10, [1, 2]), adult(11, [1])])
-  family.request(slot(1, :morning), AdultId(10))
+  family.request(slot(1, :morning), :pickup, AdultId(10))
   expect offered(family)[0] == :forget_requests(:monday)
 }
 
@@ -32,7 +32,7 @@ fn try_each_fix(family: Family, day: Day) {
       fix.apply(edit once)
       left = plan_day(once, day).open()
       expect left.size < plan.open().size
-      expect left.all(it => it.slot != job.slot)
+      expect left.all(it => it.id() != job.id())
       for any_day in Day.all {
         expect plan_day(once, any_day).open().all(it => plan_day(family, any_day).open().has(it))
       }
@@ -129,7 +129,7 @@ test "an approval isn't offered for Monday if it would leave a child with nobody
 
   // This choice is passed over for now. The approval would bring it back, and only that adult may
   // collect the other child.
-  family.request(Slot { ..slot(1, :morning), day: :tuesday }, AdultId(11))
+  family.request(Slot { ..slot(1, :morning), day: :tuesday }, :pickup, AdultId(11))
   expect plan_day(family, :tuesday).open().is_empty()
   expect not offered(family).has(approval)
 }

@@ -1,7 +1,8 @@
 import time { Date }
 import ./calendar { Day }
 import ./family {
-  Adult, AdultId, Child, ChildId, Family, FreeTime, Part, Slot, earliest_free, latest_free,
+  Adult, AdultId, Child, ChildId, DropOff, Family, FreeTime, JobKind, Part, Slot, earliest_free,
+  latest_free,
 }
 import ./groups { Group }
 import ./skills { Answer, Answers, Skill }
@@ -23,7 +24,8 @@ pub fn answers(letters: Str) -> Answers {
   given
 }
 
-// Makes a child who belongs in this group, and books the parts on the Monday.
+// Makes a child who belongs in this group, and books the parts on the Monday. Their drop-offs
+// aren't planned.
 pub fn child(id: Int, group: Group, parts: [Part]) -> Child {
   Child {
     id: ChildId(id),
@@ -33,6 +35,12 @@ pub fn child(id: Int, group: Group, parts: [Part]) -> Child {
     booked: Set.of(parts.map(part => (Day.monday, part))),
   }
 }
+
+pub fn on_time(given: Child) -> Child { Child { ..given, drop_off: :on_time } }
+
+pub fn early(given: Child) -> Child { Child { ..given, drop_off: :early } }
+
+pub const all_day: List<Part> = [:morning, :lunch, :afternoon]
 
 // Makes an adult who is free all week.
 pub fn adult(id: Int, approved_for: [Int]) -> Adult {
@@ -76,7 +84,7 @@ pub fn leo(group: Group, parts: [Part]) -> Child { Child { ..child(2, group, par
 type Quarter = Int where 0 <= it <= 12
 type LateQuarter = Int where 0 <= it <= 24
 
-pub data ChildSketch { group: Group, skips: [[Bool; 3]; 5] }
+pub data ChildSketch { group: Group, skips: [[Bool; 3]; 5], drop_off: DropOff }
 
 // An adult has two spans of free time, one on each side of a break. If the break has no length they
 // touch, and if its length is negative they overlap.
@@ -94,10 +102,10 @@ type BreakLength = Int where -1 <= it <= 2
 type Position = Int where 0 <= it <= 7
 
 // The parent's choice of an adult, which they make on every day that it doesn't skip.
-data ChoiceSketch { child: Position, part: Part, adult: Position, skips: [Bool; 5] }
+data ChoiceSketch { child: Position, part: Part, kind: JobKind, adult: Position, skips: [Bool; 5] }
 
 // A family of four children and three adults, for tests to generate. Its plainest values give a
-// busy week, in which the pickups are likely to compete.
+// busy week, in which the jobs are likely to compete.
 pub data Sketch {
   children: [ChildSketch; 4],
   adults: [AdultSketch; 3],
@@ -125,7 +133,7 @@ fn sketched(children: [ChildSketch], adults: [AdultSketch], choices: [ChoiceSket
     child_id = ChildId(1 + choice.child % children.size)
     adult_id = AdultId(10 + choice.adult % adults.size)
     for day in Day.all.filter(it => not choice.skips[Int(it)]) {
-      family.request(Slot { child: child_id, day, part: choice.part }, adult_id)
+      family.request(Slot { child: child_id, day, part: choice.part }, choice.kind, adult_id)
     }
   }
 
@@ -133,7 +141,7 @@ fn sketched(children: [ChildSketch], adults: [AdultSketch], choices: [ChoiceSket
 }
 
 fn ChildSketch.child(self, id: Int) -> Child {
-  var made = child(id, @group, [])
+  var made = Child { ..child(id, @group, []), drop_off: @drop_off }
   for day in Day.all {
     for part in Part.all { made.book(day, part, not @skips[Int(day)][Int(part)]) }
   }
@@ -158,8 +166,20 @@ fn AdultSketch.adult(self, id: Int, children: Int) -> Adult {
 fn all_but(day_off: Day?) -> Set<Day> { Set.of(Day.all.filter(day => day != day_off)) }
 
 // A Sketch's break seldom falls between two stops. Here each adult is free all week, but for up to
-// three quarters of an hour a day, which begin just as some session ends.
-pub data BusySketch { sketch: Sketch, appointments: [[[SessionEnd?; 3]; 5]; 3] }
+// three quarters of an hour a day that begin just as some session ends, and two that are shortly
+// before one starts.
+pub data BusySketch {
+  sketch: Sketch,
+  appointments: [[[SessionEnd?; 3]; 5]; 3],
+  errands: [[[SessionStart?; 2]; 5]; 3],
+}
+
+data SessionStart { group: Group, part: Part, is_sooner: Bool }
+
+fn SessionStart.time(self) -> Int {
+  times = @group.timetable()
+  [times.opens, times.noon, times.resumes][Int(@part)] - (if @is_sooner { 30 } else { 15 })
+}
 
 data SessionEnd { group: Group, part: Part }
 
@@ -173,12 +193,21 @@ pub fn BusySketch.family(self) -> Family {
   for position, week in @appointments {
     var free = List<FreeTime>()
     for from in earliest_free..latest_free by 15 {
-      days = Day.all.filter(day => not week[Int(day)].any(it => it?.time() == from))
+      days = Day.all
+        .filter(day => not week[Int(day)].any(it => it?.time() == from))
+        .filter(day => not @errands[position][Int(day)].any(it => it?.time() == from))
       free.push(FreeTime { days: Set.of(days), from, to: from + 15 })
     }
 
     family.adults[position].free = free
   }
 
+  family
+}
+
+// Returns the family as it would have been saved before drop-offs were planned.
+pub fn without_drop_offs(take family: Family) -> Family {
+  for edit it in family.children { it.drop_off = :not_planned }
+  family.requests.retain(request => request.kind == :pickup)
   family
 }

@@ -1,15 +1,17 @@
-// One day of a family's week: its sessions, the pickups after them, and who makes each.
+// One day of a family's week: its sessions, the drop-offs and pickups, and who makes each.
 import ./calendar { Day }
 import ./family { Family }
 import ./rota { Duty, Rota }
 import ./search
 import ./sessions {
-  Job, Session, follow_one_timetable, lasts_until_next_session, pickups_after, sessions_on,
+  Job, Session, drop_offs_before, follow_one_timetable, lasts_until_next_session, pickups_after,
+  sessions_on,
 }
 
 pub type Plan {
   pub readonly day: Day,
   pub readonly sessions: List<Session>,
+  pub readonly drop_offs: List<Job>,
   pub readonly pickups: List<Job>,
   pub readonly rota: Rota,
 }
@@ -23,11 +25,11 @@ pub type Plan {
       and (any session in @sessions { pickup.ends(session) })
       and bridges_the_gap(pickup, @sessions)
   }
-  // Each duty is one of those pickups, and no two adults are sent for the end of one session.
-  claim every duty in @rota.duties { @pickups.has(duty.job) }
+  // Each duty is one of those jobs, and no two adults are sent for the same end of one session.
+  claim every duty in @rota.duties { @drop_offs.has(duty.job) or @pickups.has(duty.job) }
   claim every later in 0..@rota.duties.size {
     every earlier in 0..later {
-      @rota.duties[earlier].job.slot != @rota.duties[later].job.slot
+      @rota.duties[earlier].job.id() != @rota.duties[later].job.id()
     }
   }
 
@@ -58,10 +60,12 @@ pub fn plan_day(family: Family, day: Day) -> Plan {
   claim every duty in result.rota.duties { family.adults.has(duty.adult) }
 
   sessions = sessions_on(family, day)
+  drop_offs = drop_offs_before(sessions, family.children)
   pickups = pickups_after(sessions)
+  jobs = drop_offs + pickups
   var rota = Rota()
-  assign_all(edit rota, family, requested_duties(family, pickups))
-  assign_all(edit rota, family, search.propose(rota, family.adults, pickups))
+  assign_all(edit rota, family, requested_duties(family, jobs))
+  assign_all(edit rota, family, search.propose(rota, family.adults, jobs))
 
   // A pickup only knows when the next session begins. That it meets in the same place comes from
   // the timetable.
@@ -80,7 +84,7 @@ pub fn plan_day(family: Family, day: Day) -> Plan {
     every b in pickups { a.slot != b.slot or a == b }
   }
 
-  Plan { day, sessions, pickups, rota }
+  Plan { day, sessions, drop_offs, pickups, rota }
 }
 
 proof fn returns_to_the_same_place(pickup: Job, session: Session, sessions: [Session]) {
@@ -108,17 +112,21 @@ fn requested_duties(family: Family, jobs: [Job]) -> List<Duty> {
   claim every duty in result { jobs.has(duty.job) }
 
   family.requests.filter_map(request => {
-    job = try jobs.first_where(it => it.slot == request.slot)
+    job = try jobs.first_where(it => it.id() == (request.slot, request.kind))
     Duty { adult: try family.adult(request.adult), job }
   })
 }
 
-// Returns the pickups that nobody is making.
+// Returns the drop-offs and the pickups together, with the earliest first.
+pub fn Plan.jobs(self) -> List<Job> { (@drop_offs + @pickups).sorted_by(job => job.time) }
+
+// Returns the jobs that nobody is doing.
 pub fn Plan.open(self) -> List<Job> {
-  claim every pickup: Job {
-    result.has(pickup)
-      == (@pickups.has(pickup) and every duty in @rota.duties { duty.job != pickup })
+  claim every job: Job {
+    result.has(job)
+      == ((@drop_offs.has(job) or @pickups.has(job))
+        and every duty in @rota.duties { duty.job != job })
   }
 
-  @pickups.filter(pickup => not @rota.covers(pickup))
+  @jobs().filter(job => not @rota.covers(job))
 }

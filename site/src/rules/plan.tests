@@ -1,6 +1,8 @@
-import ./family { Adult, AdultId, ChildId, FreeTime, Part, Slot }
+import ./family { Adult, AdultId, ChildId, FreeTime, JobKind, Part, Slot }
 import ./groups { Group }
-import ./helpers { BusySketch, FullSketch, Sketch, adult, child, family_of }
+import ./helpers {
+  BusySketch, FullSketch, Sketch, adult, child, family_of, on_time, without_drop_offs,
+}
 import ./resort { walk }
 
 // Lists each of Monday's pickups as the child's number and the adult's, which is 0 for nobody.
@@ -40,24 +42,41 @@ test "the first adult is asked for all that they can do" {
 
 test "a request is honored, and the newer of two that clash wins" {
   var family = clashing_pair([adult(10, [1, 2]), adult(11, [1, 2])])
-  family.request(morning(1), AdultId(11))
+  family.request(morning(1), :pickup, AdultId(11))
   expect collectors(family) == [(1, 11), (2, 10)]
-  family.request(morning(2), AdultId(11))
+  family.request(morning(2), :pickup, AdultId(11))
   expect collectors(family) == [(1, 10), (2, 11)]
 }
 
 test "a request stands even if it leaves a pickup open, but only on its own day" {
   var family = clashing_pair([adult(10, [1, 2]), adult(11, [1])])
-  family.request(Slot { ..morning(1), day: :tuesday }, AdultId(10))
+  family.request(Slot { ..morning(1), day: :tuesday }, :pickup, AdultId(10))
   expect collectors(family) == [(1, 11), (2, 10)]
-  family.request(morning(1), AdultId(10))
+  family.request(morning(1), :pickup, AdultId(10))
   expect collectors(family) == [(1, 10), (2, 0)]
 }
 
 test "a request doesn't outlast the adult's approval" {
   var family = clashing_pair([adult(10, [1, 2]), adult(11, [2])])
-  family.request(morning(1), AdultId(11))
+  family.request(morning(1), :pickup, AdultId(11))
   expect collectors(family) == [(1, 10), (2, 11)]
+}
+
+test "one pickup comes before any number of drop-offs, unless the parent chooses otherwise" {
+  lunch_out = child(1, :otters, [:morning, :afternoon])
+  others = [2, 3, 4].map(id => on_time(child(id, :foxes, [:afternoon])))
+  var family = family_of([lunch_out] + others, [adult(10, [1, 2, 3, 4])])
+  expect plan_day(family, :monday).open().map(it => it.kind) == List.filled(3, JobKind.drop_off)
+
+  family.request(Slot { ..morning(2), part: :afternoon }, :drop_off, AdultId(10))
+  expect plan_day(family, :monday).open().map(it => it.id()) == [(morning(1), JobKind.pickup)]
+}
+
+test "eight children in lunch club go to the first adult, but for the one who is barred" {
+  children = List.filled_by(8, i => on_time(child(i + 1, :chicks, [:lunch])))
+  adults = List.filled_by(5, i => adult(10 + i, [1, 2, 3, 4, 5, 6, 7, 8].filter(it => it != i + 1)))
+  rota = plan_day(family_of(children, adults), :monday).rota
+  expect adults.map(it => rota.jobs_of(it.id).size) == [14, 2, 0, 0, 0]
 }
 
 // A slow model, which knows nothing of the search or the rota. This is an adult's position in the
@@ -68,7 +87,7 @@ type Given = (Int, Job)
 fn granted_choices(family: Family, jobs: [Job]) -> List<Given> {
   var granted = List<Given>()
   for request in family.requests {
-    job = jobs.first_where(it => it.slot == request.slot) else continue
+    job = jobs.first_where(it => it.slot == request.slot and it.kind == request.kind) else continue
     position = family.adults.find_where(it => it.id == request.adult) else continue
     if can_add(family.adults, (position, job), granted) { granted.push((position, job)) }
   }
@@ -76,14 +95,15 @@ fn granted_choices(family: Family, jobs: [Job]) -> List<Given> {
   granted
 }
 
-// Counts the pickups that are open, then those of the last adult, and so on up to the first. Of two
-// plans, the one with the lower cost is the better.
+// Counts the pickups that are open, then the drop-offs, then the jobs of the last adult, and so on
+// up to the first. Of two plans, the one with the lower cost is the better.
 fn cost(adults: [Adult], jobs: [Job], given: [Given]) -> List<Int> {
   loads = List.filled_by(adults.size, position => given.count(one => one.0 == position))
-  [jobs.size - given.size] + loads.reversed()
+  open = jobs.filter(job => not given.any(one => one.1 == job))
+  [open.count(it => it.kind == :pickup), open.count(it => it.kind == :drop_off)] + loads.reversed()
 }
 
-// Tries every adult, and nobody, for each pickup from `next` on.
+// Tries every adult, and nobody, for each job from `next` on.
 fn lowest_cost(adults: [Adult], jobs: [Job], next: Int, given: List<Given>) -> List<Int> {
   job = jobs.get(next) else return cost(adults, jobs, given)
   var lowest = lowest_cost(adults, jobs, next + 1, given)
@@ -105,8 +125,12 @@ fn can_add(adults: [Adult], one: Given, given: [Given]) -> Bool {
 }
 
 fn can_do(candidate: Adult, job: Job) -> Bool {
-  candidate.approved_for.has(job.slot.child)
-    and not is_ever_busy(candidate, job.slot.day, job.time, job.back_at else (job.time + 15))
+  (from, to) = match job.kind {
+    :drop_off => (job.time - 15, job.time)
+    :pickup => (job.time, job.back_at else (job.time + 15))
+  }
+
+  candidate.approved_for.has(job.slot.child) and not is_ever_busy(candidate, job.slot.day, from, to)
 }
 
 fn is_ever_busy(candidate: Adult, day: Day, from: Int, to: Int) -> Bool {
@@ -137,13 +161,20 @@ fn given_in(plan: Plan, family: Family) -> List<Given> {
   })
 }
 
+// A whole day has too many plans to try, so each stretch of it is tried alone. That can only make
+// the model's task easier, so a plan that matches it in every stretch is the best for the day.
+const stretches: List<(Int, Int)> = [(0, 11 * 60), (11 * 60, 15 * 60), (15 * 60, 24 * 60)]
+
 fn compare_with_the_model(family: Family) {
   for day in Day.all {
     plan = plan_day(family, day)
-    (given, granted) = (given_in(plan, family), granted_choices(family, plan.pickups))
+    (given, granted) = (given_in(plan, family), granted_choices(family, plan.jobs()))
     expect granted.all(one => given.has(one))
-    expect cost(family.adults, plan.pickups, given)
-      == lowest_cost(family.adults, plan.pickups, 0, granted)
+    for (from, to) in stretches {
+      jobs = plan.jobs().filter(job => from <= job.time < to)
+      expect cost(family.adults, jobs, given.filter(one => jobs.has(one.1)))
+        == lowest_cost(family.adults, jobs, 0, granted.filter(one => jobs.has(one.1)))
+    }
   }
 }
 
@@ -159,18 +190,29 @@ test "the plan is still the best when the adults have appointments between picku
   compare_with_the_model(sketch.family())
 }
 
-test "on a full form, nobody could take an open pickup, or one that went to a later adult" (
+test "on a full form, nobody could take an open job, or one that went to a later adult" (
   sketch: FullSketch,
 ) {
   family = sketch.family()
   for day in Day.all {
     plan = plan_day(family, day)
-    (given, granted) = (given_in(plan, family), granted_choices(family, plan.pickups))
+    (given, granted) = (given_in(plan, family), granted_choices(family, plan.jobs()))
     expect granted.all(one => given.has(one))
-    for job in plan.pickups.filter(it => not granted.any(one => one.1 == it)) {
+    for job in plan.jobs().filter(it => not granted.any(one => one.1 == it)) {
       given_to = given.first_where(one => one.1 == job)?.0 else family.adults.size
       for earlier in 0..given_to { expect not can_add(family.adults, (earlier, job), given) }
     }
+  }
+}
+
+test "on a full form, drop-offs whose adults weren't chosen never leave more pickups open" (
+  sketch: FullSketch,
+) {
+  var family = sketch.family()
+  family.requests.retain(request => request.kind == :pickup)
+  for day in Day.all {
+    expect plan_day(family, day).open().count(it => it.kind == :pickup)
+      == plan_day(without_drop_offs(family), day).open().size
   }
 }
 

@@ -22,11 +22,14 @@ spec fn is_handed_over(session: Session, family: Family, plan: Plan) -> Bool {
 }
 
 spec fn is_shared_out(plan: Plan, family: Family) -> Bool {
-  (every pickup in plan.pickups {
-    any duty in plan.rota.duties { duty.job == pickup }
+  (every drop_off in plan.drop_offs {
+    any duty in plan.rota.duties { duty.job == drop_off }
   })
+    and (every pickup in plan.pickups {
+      any duty in plan.rota.duties { duty.job == pickup }
+    })
     and every duty in plan.rota.duties {
-      plan.pickups.has(duty.job) and family.adults.has(duty.adult)
+      (plan.drop_offs.has(duty.job) or plan.pickups.has(duty.job)) and family.adults.has(duty.adult)
     }
 }
 
@@ -41,8 +44,8 @@ pub type Registration { pub readonly family: Family, pub readonly plans: List<Pl
   claim every plan in @plans {
     every session in plan.sessions { is_handed_over(session, @family, plan) }
   }
-  // The duties are just the day's pickups, and each goes to one of the family's adults. Plan's own
-  // claims then say that it lasts until the child's next session.
+  // The duties are just the day's jobs, and each goes to one of the family's adults. Plan's own
+  // claims then say that a pickup lasts until the child's next session.
   claim every plan in @plans { is_shared_out(plan, @family) }
   // No phone number is too short to ring.
   claim every adult in @family.adults { adult.phone.chars.list().count(unicode.is_digit) >= 6 }
@@ -59,7 +62,7 @@ fn complete_plan(family: Family, day: Day) -> Plan? {
   }
 
   plan = plan_day(family, day)
-  if not plan.pickups.all(pickup => plan.rota.covers(pickup)) { return none }
+  if not plan.open().is_empty() { return none }
 
   // A session that doesn't run on has a pickup, and the rota only gives that to an approved adult.
   prove every session in plan.sessions { is_handed_over(session, family, plan) }
@@ -132,7 +135,7 @@ pub proof fn no_child_is_left_alone(
 }
 
 proof fn adult_is_free_at(minute: Int, duty: Duty, rota: Rota) {
-  require rota.duties.has(duty) and duty.job.time <= minute < duty.job.done_at()
+  require rota.duties.has(duty) and duty.job.starts_at() <= minute < duty.job.done_at()
   claim any free in duty.adult.free {
     free.days.has(duty.job.slot.day) and free.from <= minute < free.to
   }

@@ -8,10 +8,10 @@ import ./sessions { Job }
 pub data Duty { adult: Adult, job: Job }
 
 pub type Rota { pub readonly duties: List<Duty> }
-  // Each child goes to an adult who is approved for them, and who is free for the whole job.
+  // Each job goes to an adult who is approved for that child, and who is free for all of it.
   claim every duty in @duties { duty.adult.approved_for.has(duty.job.slot.child) }
   claim every duty in @duties {
-    every minute in duty.job.time..duty.job.done_at() {
+    every minute in duty.job.starts_at()..duty.job.done_at() {
       any free in duty.adult.free {
         free.days.has(duty.job.slot.day) and free.from <= minute < free.to
       }
@@ -53,7 +53,7 @@ pub fn Rota.new() -> Rota { Rota { duties: [] } }
 pub fn is_approved_for(adult: Adult, job: Job) -> Bool { adult.approved_for.has(job.slot.child) }
 
 pub fn is_free_for(adult: Adult, job: Job) -> Bool {
-  adult.is_free(job.slot.day, job.time, job.done_at())
+  adult.is_free(job.slot.day, job.starts_at(), job.done_at())
 }
 
 pub fn is_free_to_walk(adult: Adult, job: Job, other: Job) -> Bool {

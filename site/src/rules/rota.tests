@@ -4,6 +4,7 @@ import ./resort { Place }
 
 fn pickup(child: Int, place: Place, time: Int) -> Job {
   Job {
+    kind: :pickup,
     slot: Slot { child: ChildId(child), day: :monday, part: :morning },
     place,
     time,

@@ -1,8 +1,9 @@
-// Looks for the way of sharing out a day's jobs that leaves the fewest open. It only proposes,
-// and the rota has the last word, so a mistake here can't send the wrong adult.
+// Looks for the way of sharing out a day's jobs that leaves the fewest pickups open, and then the
+// fewest drop-offs. It only proposes, and the rota has the last word, so a mistake here can't send
+// the wrong adult.
 import ./family { Adult }
 import ./rota { Duty, Rota, is_free_to_walk }
-import ./sessions { Job }
+import ./sessions { Job, Round }
 
 // A set of jobs, with a bit for each position in their list.
 type Picks = u32
@@ -18,11 +19,9 @@ pub fn propose(rota: Rota, adults: [Adult], jobs: [Job]) -> List<Duty> {
   open =
     jobs.filter(job => not rota.covers(job) and adults.any(it => rota.obstacle(it, job) is none))
 
-  // Lunch is over long before the first afternoon lesson ends, so the two are searched separately.
-  // That leaves at most one pickup for each child in a search.
-  midday = open.filter(job => job.is_midday())
-  closing = open.filter(job => not job.is_midday())
-  share_out(rota, adults, midday) + share_out(rota, adults, closing)
+  // The rounds can't clash, so they're searched separately. That leaves at most two jobs for each
+  // child in a search.
+  Round.all.flat_map(round => share_out(rota, adults, open.filter(job => job.round() == round)))
 }
 
 fn share_out(rota: Rota, adults: [Adult], jobs: [Job]) -> List<Duty> {
@@ -36,8 +35,15 @@ fn share_out(rota: Rota, adults: [Adult], jobs: [Job]) -> List<Duty> {
     ways = with_another_adult(ways, fullest_shares(rota, adult, jobs))
   }
 
+  var pickups: Picks = 0
+  for position, job in jobs {
+    if job.kind == :pickup { pickups |= only(position) }
+  }
+
+  // The sort is stable, so of the sets with the most pickups, the largest stays first.
+  best = fullest(ways.keys()).sorted_by(covered => -(covered & pickups).count_ones())[0]
   var duties = List<Duty>()
-  for at, share in ways[fullest(ways.keys())[0]] {
+  for at, share in ways[best] {
     for position, job in jobs {
       if (share & only(position)) != 0 { duties.push(Duty { adult: adults[at], job }) }
     }

@@ -2,7 +2,7 @@
 // is the search that gave it, which tries every set of pickups for every adult.
 import ./calendar { Day }
 import ./family { Family }
-import ./helpers { BusySketch, FullSketch }
+import ./helpers { BusySketch, FullSketch, without_drop_offs }
 import ./plan { plan_day }
 
 fn exhaustive_search(rota: Rota, adults: [Adult], pickups: [Job]) -> List<Duty> {
@@ -69,10 +69,12 @@ fn expect_the_same_plans(family: Family) {
   }
 }
 
-test "a full form has the plan that trying every set gives, ties and all" (sketch: FullSketch) {
-  expect_the_same_plans(sketch.family())
+test "a full form with no drop-offs has the plan that trying every set gives, ties and all" (
+  sketch: FullSketch,
+) {
+  expect_the_same_plans(without_drop_offs(sketch.family()))
 }
 
 test "so does one whose adults have appointments between pickups" (sketch: BusySketch) {
-  expect_the_same_plans(sketch.family())
+  expect_the_same_plans(without_drop_offs(sketch.family()))
 }

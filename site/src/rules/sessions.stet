@@ -1,7 +1,7 @@
-// Turns a day's bookings into sessions, and finds those that have to end with an adult.
+// Turns a day's bookings into sessions, and finds those that have to begin or end with an adult.
 import time { Date }
 import ./calendar { Day, Minute }
-import ./family { Child, Family, Part, Slot }
+import ./family { Child, ChildId, Family, JobKind, Part, Slot, early_minutes }
 import ./groups { Group }
 import ./resort { Place, walk }
 
@@ -91,27 +91,52 @@ pub fn Session.runs_on(self, sessions: [Session]) -> Bool {
   sessions.any(other => other.slot.child == @slot.child and other.start == @end)
 }
 
-// An adult's job at the end of a session. If the child has another lesson later, the adult keeps
-// them over lunch and has them at the same meeting point again by `back_at`.
-pub data Job { slot: Slot, place: Place, time: Minute, back_at: Minute? }
+// What an adult has to do before a child's first session, or at the end of a session. If the child
+// has another lesson after a pickup, the adult keeps them over lunch and has them at the same
+// meeting point again by `back_at`.
+pub data Job { kind: JobKind, slot: Slot, place: Place, time: Minute, back_at: Minute? }
+  where kind == :pickup or back_at is none
+
+// A job is still the same one when its time changes, as when a child is made early.
+pub fn Job.id(self) -> (Slot, JobKind) { (@slot, @kind) }
 
 // The claims about handovers all rest on this, so it has one of its own.
 pub fn Job.ends(self, session: Session) -> Bool {
-  claim result == ((@slot, @place, @time) == (session.slot, session.place, session.end))
+  claim result
+    == (@kind == :pickup and (@slot, @place, @time) == (session.slot, session.place, session.end))
 
-  @slot == session.slot and @place == session.place and @time == session.end
+  @kind == :pickup and @slot == session.slot and @place == session.place and @time == session.end
 }
 
-// Whether it's at lunchtime, and not at the end of the day.
-pub fn Job.is_midday(self) -> Bool { @slot.part != :afternoon }
+// A day's jobs come in three rounds, which are so far apart that no walk joins one to the next.
+pub type Round = opening | midday | closing
 
-// Collecting a child takes a few minutes, so it's no use being free only until the lesson ends.
+pub fn Job.round(self) -> Round {
+  match (@kind, @slot.part) {
+    (:drop_off, :morning) => :opening
+    (:pickup, :afternoon) => :closing
+    else => :midday
+  }
+}
+
+// Bringing or collecting a child takes a few minutes, so it's no use being free only from when the
+// lesson starts, or until it ends.
 pub const handover_minutes = 15
 
-// The adult has to be free from `time` until then.
-pub fn Job.done_at(self) -> Minute {
-  claim if @back_at is some(back) { result == back } else { result == min(@time + 15, 1440) }
+// The adult has to be free from then until `done_at`.
+pub fn Job.starts_at(self) -> Minute {
+  claim result == if @kind == :drop_off { max(@time - 15, 0) } else { @time }
 
+  if @kind == :drop_off { max(@time - handover_minutes, 0) } else { @time }
+}
+
+pub fn Job.done_at(self) -> Minute {
+  claim if @kind == :drop_off { result == @time }
+  claim if @kind == :pickup {
+    if @back_at is some(back) { result == back } else { result == min(@time + 15, 1440) }
+  }
+
+  if @kind == :drop_off { return @time }
   @back_at else min(@time + handover_minutes, 1440)
 }
 
@@ -164,6 +189,7 @@ fn pickup_after(session: Session, sessions: [Session]) -> Job {
   claim result.ends(session) and lasts_until_next_session(result, sessions)
 
   Job {
+    kind: :pickup,
     slot: session.slot,
     place: session.place,
     time: session.end,
@@ -190,4 +216,24 @@ pub fn pickups_after(sessions: [Session]) -> List<Job> {
     .filter(session => not session.runs_on(sessions))
     .map(session => pickup_after(session, sessions))
     .sorted_by(pickup => pickup.time)
+}
+
+pub fn first_session(child: ChildId, sessions: [Session]) -> Session? {
+  sessions.filter(session => session.slot.child == child).min_by(session => session.start)
+}
+
+// Returns none if the child has no session that day, or the family arranges their drop-offs.
+fn drop_off_for(child: Child, sessions: [Session]) -> Job? {
+  first = try first_session(child.id, sessions)
+  time = match child.drop_off {
+    :on_time => first.start
+    :early => first.start - early_minutes
+    :not_planned => return none
+  }
+
+  Job { kind: :drop_off, slot: first.slot, place: first.place, time, back_at: none }
+}
+
+pub fn drop_offs_before(sessions: [Session], children: [Child]) -> List<Job> {
+  children.filter_map(child => drop_off_for(child, sessions))
 }

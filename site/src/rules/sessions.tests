@@ -1,5 +1,5 @@
 import ./calendar { clock }
-import ./family { ChildId, earliest_free, latest_free }
+import ./family { ChildId, DropOff, earliest_free, latest_free }
 import ./helpers { child, family_of }
 
 fn pickups_for(group: Group, parts: [Part]) -> List<Job> {
@@ -25,6 +25,25 @@ test "each way of booking a day leaves its own pickups" {
     == ["12:00 Larch Chair, back at 13:30", "16:00 Larch Chair"]
 }
 
+fn drop_offs_for(group: Group, parts: [Part], drop_off: DropOff) -> List<Job> {
+  family = family_of([Child { ..child(1, group, parts), drop_off }], [])
+  drop_offs_before(sessions_on(family, :monday), family.children)
+}
+
+fn brought(parts: [Part], drop_off: DropOff) -> List<Text> {
+  drop_offs_for(:foxes, parts, drop_off).map(it => "{clock(it.time)} {it.place.label}")
+}
+
+test "a child is dropped off once a day, where and when their first session meets" {
+  expect brought([], :on_time).is_empty()
+  expect brought([:afternoon, :morning], :on_time) == ["9:00 Larch Chair"]
+  expect brought([:lunch, :afternoon], :on_time) == ["12:00 Clubhouse"]
+  expect brought([:afternoon], :on_time) == ["13:30 Larch Chair"]
+  expect brought([:morning], :early) == ["8:45 Larch Chair"]
+  expect brought([:lunch], :early) == ["11:45 Clubhouse"]
+  expect brought([:morning], :not_planned).is_empty()
+}
+
 test "a brother's lunch club doesn't take over from his sister's lesson" {
   family = family_of([child(1, :foxes, [:morning]), child(2, :foxes, [:lunch])], [])
   pickups = pickups_after(sessions_on(family, :monday))
@@ -45,8 +64,12 @@ test "a return after lunch can clash with another child's pickup" {
   expect not lunch_out.fits_with(pickups_for(:foxes, [:lunch])[0])
 }
 
-test "the free times that can be entered reach every pickup" (group: Group, parts: List<Part>) {
-  for pickup in pickups_for(group, parts) {
-    expect earliest_free <= pickup.time < pickup.done_at() <= latest_free
+test "the free times that can be entered reach every job" (
+  group: Group,
+  parts: List<Part>,
+  drop_off: DropOff,
+) {
+  for job in drop_offs_for(group, parts, drop_off) + pickups_for(group, parts) {
+    expect earliest_free <= job.starts_at() < job.done_at() <= latest_free
   }
 }

@@ -4,7 +4,7 @@ import ./agenda { stops_of }
 import ./family { AdultId, ChildId }
 import ./plan { Plan }
 import ./resort { Place, route, walk }
-import ./sessions { Session, handover_minutes }
+import ./sessions { Round, Session, handover_minutes }
 
 // A share runs from 0 at the start of a footpath, or the top of a run, to 1 at its end.
 pub type Spot =
@@ -32,10 +32,10 @@ fn walking(from: Place, to: Place, leaves: Int, now: F64) -> Spot {
   :at(to)
 }
 
-// An outing is an adult's stops at lunchtime, or those at the end of the day. They're in the
-// village from a little before its first stop until a little after its last.
-fn spot_on_outing(plan: Plan, adult: AdultId, is_midday: Bool, now: F64) -> Spot? {
-  stops = stops_of(plan, adult).filter(stop => stop.is_midday == is_midday)
+// An outing is an adult's stops in one round. They're in the village from a little before its first
+// stop until a little after its last.
+fn spot_on_outing(plan: Plan, adult: AdultId, round: Round, now: F64) -> Spot? {
+  stops = stops_of(plan, adult).filter(stop => stop.round == round)
   (first, last) = (try stops.first(), try stops.last())
   if not (F64(first.time - handover_minutes) <= now < F64(last.time + handover_minutes)) {
     return none
@@ -48,8 +48,11 @@ fn spot_on_outing(plan: Plan, adult: AdultId, is_midday: Bool, now: F64) -> Spot
 
 // Returns none while the adult has nothing to do.
 pub fn adult_spot(plan: Plan, adult: AdultId, now: F64) -> Spot? {
-  if spot_on_outing(plan, adult, true, now) is some(spot) { return spot }
-  spot_on_outing(plan, adult, false, now)
+  for round in Round.all {
+    if spot_on_outing(plan, adult, round, now) is some(spot) { return spot }
+  }
+
+  none
 }
 
 // Returns none before the child's first session, and once they've gone home.
@@ -63,7 +66,7 @@ pub fn child_spot(plan: Plan, child: ChildId, now: F64) -> (Spot, Company)? {
 
   pickup = try plan.pickups.first_where(it => it.ends(session))
   adult = plan.rota.adult_for(pickup) else return (:at(pickup.place), :nobody)
-  (try spot_on_outing(plan, adult.id, pickup.is_midday(), now), :adult(adult.id))
+  (try spot_on_outing(plan, adult.id, pickup.round(), now), :adult(adult.id))
 }
 
 // A group goes up and comes down three times, and so ends at its meeting point.

@@ -68,6 +68,7 @@ view DaySection(family: Family, plan: Plan, adult: Adult) {
 fn errand_wording(stop: Stop, family: Family) -> Text {
   (name, place) = (family.child_name(stop.child), stop.place.label)
   match stop.errand {
+    :bring => "Bring {name} to the {place}"
     :collect => "Collect {name} at the {place}"
     :collect_for_lunch => "Collect {name} at the {place}, and keep them for lunch"
     :bring_back => "Bring {name} back to the {place}"

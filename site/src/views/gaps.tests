@@ -61,7 +61,11 @@ test "the next adult is asked when the first is busy for the walk" {
 test "of two choices with busy time between them, the older is passed over" {
   var family = afternoons([busy_ana(), ben(["11:00–17:00"])])
   for id in [1, 2] {
-    family.request(Slot { child: ChildId(id), day: :monday, part: :afternoon }, AdultId(10))
+    family.request(
+      Slot { child: ChildId(id), day: :monday, part: :afternoon },
+      :pickup,
+      AdultId(10),
+    )
   }
 
   tab = open_with(family, address: step)

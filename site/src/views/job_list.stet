@@ -3,7 +3,7 @@ import icons { Icon }
 import widgets/menus
 import ../form
 import ../rules/calendar { clock }
-import ../rules/family { Adult, AdultId, Slot }
+import ../rules/family { Adult, AdultId }
 import ../rules/plan { Plan }
 import ../rules/sessions { Job }
 import ./gaps { explain }
@@ -23,7 +23,7 @@ pub view JobList(plan: Plan) {
 
 view JobRow(plan: Plan, job: Job) {
   live adult = plan.rota.adult_for(job)
-  live requested = form.family.requested(job.slot)
+  live requested = form.family.requested(job.slot, job.kind)
 
   <li class="pickup">
     <strong class="time">{clock(job.time)}</strong>
@@ -42,7 +42,7 @@ view JobRow(plan: Plan, job: Job) {
   </li>
 }
 
-fn request(slot: Slot, adult: AdultId?) { form.change(it => it.request(slot, adult)) }
+fn request(job: Job, adult: AdultId?) { form.change(it => it.request(job.slot, job.kind, adult)) }
 
 view Chooser(plan: Plan, job: Job, adult: Adult?, requested: AdultId?) {
   live name = adult?.title() else "Nobody"
@@ -53,7 +53,7 @@ view Chooser(plan: Plan, job: Job, adult: Adult?, requested: AdultId?) {
         if requested is not none and requested == adult?.id { <Icon name={icons.pin}/> }
         {@name}
       }
-      <menus.Option selected={requested is none} on.click={request(job.slot, none)}>
+      <menus.Option selected={requested is none} on.click={request(job, none)}>
         "Let the form choose"
       </menus.Option>
       for candidate in form.family.adults {
@@ -63,7 +63,7 @@ view Chooser(plan: Plan, job: Job, adult: Adult?, requested: AdultId?) {
         <menus.Option
           selected={requested == candidate.id}
           disabled={obstacle is some(:not_approved | :not_free)}
-          on.click={request(job.slot, candidate.id)}
+          on.click={request(job, candidate.id)}
         >
           <span class="option">
             {candidate.title()}

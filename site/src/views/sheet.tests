@@ -2,7 +2,7 @@
 // club and the adults have only the paper to go by.
 import test_tabs { BrowserTab, css }
 import ../rules/calendar { Day, clock }
-import ../rules/family { Adult }
+import ../rules/family { Adult, JobKind }
 import ../rules/groups { Group }
 import ../rules/helpers { Sketch, adult }
 import ../rules/plan { plan_day }
@@ -32,6 +32,16 @@ fn expected(plan: Plan, child: Child, group: Group) -> Printed {
     Part.all.map(part => child.has_booked(plan.day, part)) else panic("a day has three parts")
 
   var row: List<Text> = [plan.day.label, "–", "–", "–"], lines = List<(Text, Text)>()
+  if Part.all.first_where(it => child.has_booked(plan.day, it)) is some(first)
+      and child.drop_off != :not_planned {
+    starts = [times.opens, times.noon, times.resumes][Int(first)]
+    time = clock(if child.drop_off == :early { starts - 15 } else { starts })
+    bringer = adult_for(plan, child, first, :drop_off)
+    lines.push(
+      (bringer, "{time} Bring {name} to the {if first == :lunch { "Clubhouse" } else { place }}")
+    )
+  }
+
   if morning {
     next: Text = if lunch { "lunch club" } else { collector(plan, child, :morning) }
     row[1] = "{clock(times.opens)}–{clock(times.noon)} → {next}"
@@ -62,10 +72,12 @@ fn expected(plan: Plan, child: Child, group: Group) -> Printed {
   Printed { row, lines }
 }
 
-fn collector(plan: Plan, child: Child, part: Part) -> Text {
+fn collector(plan: Plan, child: Child, part: Part) -> Text { adult_for(plan, child, part, :pickup) }
+
+fn adult_for(plan: Plan, child: Child, part: Part, kind: JobKind) -> Text {
   slot = Slot { child: child.id, day: plan.day, part }
-  plan.rota.duties.first_where(it => it.job.slot == slot)?.adult.name
-    else panic("the spare adults can make any pickup")
+  plan.rota.duties.first_where(it => it.job.id() == (slot, kind))?.adult.name
+    else panic("the spare adults can do any job")
 }
 
 // Sorts the stops that share a time, since either may come first, and leaves the rest as they are.
@@ -104,8 +116,9 @@ test "the registration and the daily lists tell the same story as the bookings" 
     for day in Day.all {
       list.push("{day.label} {8 + Int(day)}")
 
-      // Every stop is between 11:00 and 17:00, so the times sort as text does.
-      list.extend(lines[Int(day)].filter(line => line.0 == it.name).map(line => line.1).sorted())
+      // Times whose hours have as many digits sort as text does.
+      own = lines[Int(day)].filter(line => line.0 == it.name).map(line => line.1)
+      list.extend(own.sorted().sorted_by(line => line.cut(':').0.size))
     }
 
     shown = tab.texts(css("[aria-label='{it.name}’s daily list'] :is(h4, .stop)"))

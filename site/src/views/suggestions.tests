@@ -54,7 +54,7 @@ test "canceling a lesson is offered by name, and takes only that lesson" {
 test "a choice that's in the way can be handed back to the form" {
   children = [child(1, :otters, [:morning]), child(2, :foxes, [:morning])]
   var family = family_of(children, [adult(10, [1, 2]), adult(11, [1])])
-  family.request(Slot { child: ChildId(1), day: :monday, part: :morning }, AdultId(10))
+  family.request(Slot { child: ChildId(1), day: :monday, part: :morning }, :pickup, AdultId(10))
   tab = open_with(family, address: "/?step=pickups")
   expect tab.count(css(".passed-over")) == 0
   expect tab.is_visible("Not yet. The week has 2 pickups, with nobody for 1.")
