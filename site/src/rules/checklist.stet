@@ -15,7 +15,7 @@ pub type Todo =
   | add_a_child
   | child(ChildId, ChildGap)
   | adult(AdultId, AdultGap)
-  | cover(Day, count: Int)
+  | cover(Day, drop_offs: Int, pickups: Int)
 
 spec fn is_child_complete(child: Child, family: Family) -> Bool {
   not is_nameless(child.name)
@@ -53,8 +53,9 @@ pub fn todos(family: Family, plans: [Plan]) -> List<Todo> {
   }
 
   for plan in plans {
-    open = plan.open().size
-    if open > 0 { found.push(:cover(plan.day, open)) }
+    open = plan.open()
+    drop_offs = open.count(job => job.kind == :drop_off)
+    if not open.is_empty() { found.push(:cover(plan.day, drop_offs, open.size - drop_offs)) }
   }
 
   found

@@ -48,7 +48,7 @@ test "an open pickup on Friday holds up the week" {
   var family = ready()
   family.children[0].book(:friday, :morning, true)
   family.adults[0].free[0].days.swap_remove(:friday)
-  expect left_to_do(family) == [Todo.cover(:friday, 1)]
+  expect left_to_do(family) == [Todo.cover(:friday, 0, 1)]
 }
 
 test "a child is never alone between their first session and their last" (

@@ -26,7 +26,9 @@ pub fn open_day(tab: BrowserTab, number: Int) {
   tab.click(css(".days [role=tab]:nth-child({number})"))
 }
 
-pub fn collectors(tab: BrowserTab) -> List<Text> { tab.texts(css(".chooser > button")) }
+pub fn collectors(tab: BrowserTab) -> List<Text> { tab.texts(css(".pickup .chooser > button")) }
+
+pub fn bringers(tab: BrowserTab) -> List<Text> { tab.texts(css(".drop-off .chooser > button")) }
 
 // Goes to the last step to find out.
 pub fn does_print(tab: BrowserTab) -> Bool {

@@ -1,7 +1,7 @@
 import test_tabs { css }
-import ../rules/family { Adult, AdultId, ChildId, Slot }
-import ../rules/helpers { ana, ben, family_of, leo, mia }
-import ./browsing { collectors, does_print, open_with, saved_family }
+import ../rules/family { Adult, AdultId, Child, ChildId, Slot }
+import ../rules/helpers { all_day, ana, ben, child, family_of, leo, mia, on_time }
+import ./browsing { bringers, collectors, does_print, open_with, saved_family }
 
 with test_tabs
 
@@ -109,4 +109,52 @@ test "an adult may be busy between stops that are hours apart, or at one place" 
   tab = open_with(each(far_apart, at_the_clubhouse), address: step)
   expect collectors(tab) == ["Ana", "Ana"]
   expect does_print(tab)
+}
+
+// The drop-offs are at the Larch Chair at 9:00, and at the Snow Garden at 9:30.
+fn mornings(free: [Str]) -> Family {
+  family_of([on_time(mia(:chicks, all_day)), on_time(leo(:foxes, all_day))], [ana(free)])
+}
+
+test "an open drop-off counts on its day's tab and in the checklist, and stops the printing" {
+  tab = open_with(mornings(["9:00–17:00"]), address: step)
+  expect tab.texts(css(".gap :is(.kind, h3, li)")) == [
+    "Uncovered drop-off",
+    "Nobody brings Leo to the Larch Chair at 9:00",
+    "Ana isn’t free for all of 8:45–9:00.",
+  ]
+  expect tab.texts(css(".state"))[0] == "1 open"
+  expect not does_print(tab)
+  expect tab.texts(css(".todos li")) == ["Cover 1 drop-off on Monday"]
+
+  alone = open_with(mornings(["15:30–15:45"]), address: "/?step=print")
+  expect alone.texts(css(".todos li")) == ["Cover 2 drop-offs and 1 pickup on Monday"]
+}
+
+test "busy time between two drop-offs is a clash" {
+  tab = open_with(mornings(["8:45–9:00", "9:15–17:00"]), address: step)
+  expect tab.texts(css(".gap :is(.kind, h3, li)")) == [
+    "Clashing drop-offs",
+    "Nobody brings Leo to the Larch Chair at 9:00",
+    "Ana brings Mia to the Snow Garden at 9:30, and isn’t free 9:00–9:15 to walk between the two.",
+  ]
+}
+
+test "a lunch hour comes before two drop-offs, unless the parent chooses its adult for one" {
+  sam = Child { ..child(3, :foxes, [:afternoon]), name: "Sam" }
+  children = [mia(:otters, [:morning, :afternoon]), leo(:foxes, [:afternoon]), sam].map(on_time)
+  var family = family_of(children, [ana(["8:00–17:00"])])
+  family.adults[0].approve(sam.id, true)
+  tab = open_with(family, address: step)
+  expect bringers(tab) == ["Ana", "Nobody", "Nobody"] and collectors(tab)[0] == "Ana"
+  expect tab.texts(css(".gap:first-child :is(.kind, h3, li)")) == [
+    "Clashing drop-off and pickup",
+    "Nobody brings Leo to the Larch Chair at 13:30",
+    "Ana brings Mia back to the Meadow Lift at 13:30, which leaves no time for a walk of 11 minutes.",
+  ]
+
+  tab.click("Who brings Leo at 13:30")
+  tab.click(css("[role=option]", showing: "Ana"))
+  expect bringers(tab) == ["Ana", "Ana", "Ana"]
+  expect tab.texts(css(".gap h3")) == ["Nobody has Mia from 12:00 to 13:30, at the Meadow Lift"]
 }

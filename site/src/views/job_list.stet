@@ -1,4 +1,5 @@
-// A day's pickups in order, each with a menu from which the parent can choose the adult.
+// A day's drop-offs and pickups in order, each with a menu from which the parent can choose the
+// adult.
 import icons { Icon }
 import widgets/menus
 import ../form
@@ -11,12 +12,20 @@ import ./people { Bib }
 
 pub view JobList(plan: Plan) {
   <section class="panel">
-    <header><h3>"{plan.day.label}’s pickups"</h3></header>
+    <header><h3>"{plan.day.label}’s drop-offs and pickups"</h3></header>
     <ol>
-      for job in plan.pickups key job.slot { <JobRow plan={plan} job={job}/> }
+      for job in plan.jobs() key job.id() { <JobRow plan={plan} job={job}/> }
     </ol>
+    for child in form.family.children if child.drop_off == :not_planned {
+      if plan.sessions.any(session => session.slot.child == child.id) {
+        <p class="unplanned">
+          <Bib child={child.id}/>
+          "{child.title()}’s drop-off isn’t planned. Your family arranges it."
+        </p>
+      }
+    }
     <p class="note">
-      "Choose an adult yourself, and we’ll fit the other pickups around them. We don’t plan the first drop-off of a child’s day, which anyone may do."
+      "Choose an adult yourself, and we’ll fit the rest around them. A child’s drop-offs are set on the Sessions step."
     </p>
   </section>
 }
@@ -25,11 +34,12 @@ view JobRow(plan: Plan, job: Job) {
   live adult = plan.rota.adult_for(job)
   live requested = form.family.requested(job.slot, job.kind)
 
-  <li class="pickup">
+  <li class={if job.kind == :drop_off { "drop-off" } else { "pickup" }}>
     <strong class="time">{clock(job.time)}</strong>
     <Bib child={job.slot.child}/>
     <p class="who">
       <strong>{form.family.child_name(job.slot.child)}</strong>
+      <KindBadge job={job}/>
       <small>
         {job.place.label}
         if job.back_at is some(back) { " · lunch, then back by {clock(back)}" }
@@ -42,13 +52,27 @@ view JobRow(plan: Plan, job: Job) {
   </li>
 }
 
+view KindBadge(job: Job) {
+  live is_early = form.family.child(job.slot.child)?.drop_off == :early
+
+  if job.kind == :drop_off {
+    <span class="badge primary">
+      <Icon name={icons.log_in}/>
+      if @is_early { "Early drop-off" } else { "Drop-off" }
+    </span>
+  } else {
+    <span class="badge"><Icon name={icons.log_out}/>"Pickup"</span>
+  }
+}
+
 fn request(job: Job, adult: AdultId?) { form.change(it => it.request(job.slot, job.kind, adult)) }
 
 view Chooser(plan: Plan, job: Job, adult: Adult?, requested: AdultId?) {
   live name = adult?.title() else "Nobody"
+  live verb = if job.kind == :drop_off { "brings" } else { "collects" }
 
   <div class="chooser" class.open={adult is none}>
-    <menus.Select aria-label="Who collects {form.family.child_name(job.slot.child)} at {clock(job.time)}">
+    <menus.Select aria-label="Who {@verb} {form.family.child_name(job.slot.child)} at {clock(job.time)}">
       view label() {
         if requested is not none and requested == adult?.id { <Icon name={icons.pin}/> }
         {@name}
@@ -59,7 +83,7 @@ view Chooser(plan: Plan, job: Job, adult: Adult?, requested: AdultId?) {
       for candidate in form.family.adults {
         obstacle = plan.rota.obstacle(candidate, job)
 
-        // A clash doesn't rule an adult out, since their other pickup is then shared out afresh.
+        // A clash doesn't rule an adult out, since their other job is then shared out afresh.
         <menus.Option
           selected={requested == candidate.id}
           disabled={obstacle is some(:not_approved | :not_free)}

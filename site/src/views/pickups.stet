@@ -1,4 +1,4 @@
-// The fourth step, which goes through the week's pickups a day at a time.
+// The fourth step, which goes through the week's drop-offs and pickups a day at a time.
 import icons { Icon }
 import widgets/tabs
 import ../form
@@ -20,7 +20,9 @@ pub view Pickups() {
   live plan = form.plans[Int(@day)]
 
   <div class="step">
-    <StepTitle title="Can someone make every pickup?">{verdict(form.family, form.plans)}</StepTitle>
+    <StepTitle title="Can someone make every drop-off and pickup?">
+      {verdict(form.family, form.plans)}
+    </StepTitle>
     <Unplaced/>
     <tabs.Tabs
       id="days"
@@ -42,11 +44,18 @@ pub view Pickups() {
   </div>
 }
 
+pub fn counted(drop_offs: Int, pickups: Int) -> Text {
+  var counts = List<Text>()
+  if drop_offs > 0 { counts.push(drop_offs.with_noun("drop-off", "drop-offs")) }
+  if pickups > 0 { counts.push(pickups.with_noun("pickup", "pickups")) }
+  counts.join(" and ")
+}
+
 fn verdict(family: Family, plans: [Plan]) -> Text {
-  total = plans.sum(plan => plan.pickups.size)
+  total = counted(plans.sum(plan => plan.drop_offs.size), plans.sum(plan => plan.pickups.size))
   open = plans.sum(plan => plan.open().size)
-  if total == 0 {
-    return "Once a child has a group and a session, their pickups will be here."
+  if total.is_empty() {
+    return "Once a child has a group and a session, their drop-offs and pickups will be here."
   }
 
   if open == 0 and family.children.any(child => child.group(family.week) is none) {
@@ -54,16 +63,16 @@ fn verdict(family: Family, plans: [Plan]) -> Text {
   }
 
   if open == 0 {
-    return "Yes. The week has {total.with_noun("pickup", "pickups")}, and each has an approved adult with time to get there."
+    return "Yes. The week has {total}, and each has an approved adult with time to get there."
   }
 
-  "Not yet. The week has {total.with_noun("pickup", "pickups")}, with nobody for {open}."
+  "Not yet. The week has {total}, with nobody for {open}."
 }
 
 view Unplaced() {
   for child in form.family.children if child.group(form.family.week) is none {
     <p class="alert warning">
-      "{child.title()} has no group yet, so their pickups haven’t been checked."
+      "{child.title()} has no group yet, so their drop-offs and pickups haven’t been checked."
     </p>
   }
 }
@@ -72,8 +81,8 @@ view DayLabel(plan: Plan) {
   live open = plan.open().size
 
   <strong>"{plan.day.short} {form.family.date_of(plan.day).day}"</strong>
-  if plan.pickups.is_empty() {
-    <span class="state">"No pickups"</span>
+  if plan.sessions.is_empty() {
+    <span class="state">"No sessions"</span>
   } else if @open == 0 {
     <span class="state success"><Icon name={icons.circle_check}/>"Covered"</span>
   } else {
@@ -81,14 +90,14 @@ view DayLabel(plan: Plan) {
   }
 }
 
-// The map opens on the day's first open pickup, or else on its first.
+// The map opens on the day's first open job, or else on its first pickup.
 fn telling_moment(plan: Plan) -> F64 { F64((plan.open() + plan.pickups).first()?.time else 720) }
 
 view DayPlan(plan: Plan) {
   var now = telling_moment(plan)
 
   <div class="step" tabindex="-1">
-    for job in plan.open() key job.slot { <Gap plan={plan} job={job}/> }
+    for job in plan.open() key job.id() { <Gap plan={plan} job={job}/> }
     for adult in form.family.adults { <TightWalks plan={plan} adult={adult}/> }
     <div class="side-by-side">
       <JobList plan={plan}/>

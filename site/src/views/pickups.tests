@@ -96,6 +96,8 @@ test "an empty week, and a child with no group, each get a sentence" {
     family_of([child(1, :foxes, [:morning]), child(2, :foxes, [:morning])], [adult(10, [1])])
   family.children[1].born = none
   tab = open_with(family, address: step)
-  expect tab.is_visible("Child 2 has no group yet, so their pickups haven’t been checked.")
+  expect tab.is_visible(
+    "Child 2 has no group yet, so their drop-offs and pickups haven’t been checked."
+  )
   expect tab.is_visible("We can’t tell until every child has a group.")
 }

@@ -6,7 +6,7 @@ import ../rules/family { AdultId, Family }
 import ../rules/groups { oldest, youngest }
 import ../rules/registration { Registration, register }
 import ./daily_list { DailyList }
-import ./pickups { show_day }
+import ./pickups { counted, show_day }
 import ./sheet { RegistrationSheet }
 import ./steps { StepTitle }
 
@@ -90,10 +90,10 @@ view Checklist() {
 }
 
 fn go_to(todo: Todo) {
-  if todo is :cover(day, _) { show_day(day) }
+  if todo is :cover(day, _, _) { show_day(day) }
   steps.turn_to(steps.step_for(todo))
   match todo {
-    :child(_, :sessions) | :cover(_, _) | :add_a_child => {}
+    :child(_, :sessions) | :cover(_, _, _) | :add_a_child => {}
     :child(id, _) => Window.focus("name-{Int(id)}")
     :adult(id, _) => Window.focus("name-{Int(id)}")
   }
@@ -104,7 +104,7 @@ fn wording(todo: Todo, family: Family) -> Text {
     :add_a_child => "Add a child"
     :child(id, gap) => child_wording(gap, family.child_name(id))
     :adult(id, gap) => adult_wording(gap, family.adult_name(id))
-    :cover(day, count) => "Cover {count.with_noun("pickup", "pickups")} on {day.label}"
+    :cover(day, drop_offs, pickups) => "Cover {counted(drop_offs, pickups)} on {day.label}"
   }
 }
 

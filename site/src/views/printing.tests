@@ -16,7 +16,7 @@ test "there's nothing to print while a pickup is open, and the list leads to its
   expect tab.texts(css(".todos li"))
     == ["Cover 1 pickup on Wednesday", "Cover 1 pickup on Thursday"]
   tab.click("Cover 1 pickup on Thursday")
-  expect tab.is_visible("Thursday’s pickups")
+  expect tab.is_visible("Thursday’s drop-offs and pickups")
 }
 
 test "a half-filled form lists what's missing" {

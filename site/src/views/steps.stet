@@ -26,7 +26,7 @@ pub fn step_for(todo: Todo) -> Step {
   match todo {
     :child(_, :sessions) => :sessions
     :adult(_, _) => :adults
-    :cover(_, _) => :pickups
+    :cover(_, _, _) => :pickups
     :add_a_child | :child(_, _) => :children
   }
 }

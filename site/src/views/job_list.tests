@@ -1,0 +1,68 @@
+import test_tabs { BrowserTab, css, role }
+import ../rules/family { Child }
+import ../rules/helpers { all_day, ana, ben, early, family_of, leo, mia, on_time }
+import ./browsing { bringers, collectors, does_print, open_day, open_with }
+
+with test_tabs
+
+const step = "/?step=pickups"
+
+fn open_with_both(children: List<Child>) -> BrowserTab {
+  open_with(family_of(children, [ana(["8:00–17:00"]), ben(["8:00–17:00"])]), address: step)
+}
+
+fn rows(tab: BrowserTab) -> List<Text> {
+  tab.texts(css("ol :is(.time, .who > *)")).chunks(4).map(row => row.join(" | "))
+}
+
+test "drop-offs are listed among the pickups in order of time, and each says which it is" {
+  tab = open_with_both([early(mia(:chicks, [:afternoon])), on_time(leo(:otters, [:morning]))])
+  expect rows(tab) == [
+    "9:15 | Leo | Drop-off | Meadow Lift",
+    "12:00 | Leo | Pickup | Meadow Lift",
+    "13:00 | Mia | Early drop-off | Snow Garden",
+    "15:30 | Mia | Pickup | Snow Garden",
+  ]
+  expect tab.is_visible(
+    "Yes. The week has 2 drop-offs and 2 pickups, and each has an approved adult with time to get there."
+  )
+}
+
+test "a drop-off that isn't planned says so on the days that the child comes, and holds nothing up" {
+  children = [mia(:ibexes, [:morning]), on_time(leo(:foxes, all_day))]
+  var family = family_of(children, [ana(["8:00–17:00"])])
+  tab = open_with(family, address: step)
+  expect tab.texts(css(".drop-off .who strong")) == ["Leo"]
+  expect tab.texts(css(".unplanned")) == ["Mia’s drop-off isn’t planned. Your family arranges it."]
+  expect does_print(tab)
+
+  family.children[1].book(:tuesday, :morning, true)
+  tuesday = open_with(family, address: step)
+  open_day(tuesday, 2)
+  expect tuesday.count(css(".drop-off")) == 1 and tuesday.count(css(".unplanned")) == 0
+}
+
+test "the adult for a drop-off is chosen apart from the pickup's, while they're approved" {
+  tab = open_with_both([on_time(mia(:chicks, [:morning]))])
+  tab.click("Who brings Mia at 9:30")
+  tab.click(role(:option, "Ben"))
+  expect (bringers(tab), collectors(tab)) == (["Ben"], ["Ana"])
+  tab.reload()
+  expect (bringers(tab), collectors(tab)) == (["Ben"], ["Ana"])
+  expect tab.count(css(".passed-over")) == 0
+
+  tab.click(role(:tab, "Adults"))
+  tab.click("Ben may collect Mia")
+  tab.click("Next: Pickups")
+  expect (bringers(tab), collectors(tab)) == (["Ana"], ["Ana"])
+  expect tab.texts(css(".drop-off .passed-over")) == ["You chose Ben, who can’t make this one now."]
+  expect tab.count(css(".pickup .passed-over")) == 0
+}
+
+test "an adult who isn't free before a drop-off can't be chosen for it" {
+  adults = [ana(["9:15–17:00"]), ben(["9:30–17:00"])]
+  tab = open_with(family_of([on_time(mia(:chicks, [:morning]))], adults), address: step)
+  tab.click("Who brings Mia at 9:30")
+  expect tab.is_disabled(css("[role=option]", showing: "isn’t free for all of 9:15–9:30"))
+  expect not tab.is_disabled(role(:option, "Ana"))
+}
