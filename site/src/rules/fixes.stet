@@ -1,4 +1,4 @@
-// Small changes to the form that would cover an open pickup. Each is tried on a copy of the family
+// Small changes to the form that would cover an open job. Each is tried on a copy of the family
 // before it's offered, so none merely moves the problem to another child.
 import ./calendar { Day, Minute }
 import ./family { AdultId, ChildId, Family, FreeTime, Part, Slot }
@@ -15,6 +15,7 @@ pub type Fix =
   | free_up(AdultId, Day, from: Minute, to: Minute)
   | approve(AdultId, ChildId)
   | cancel(Slot)
+  | make_early(ChildId)
 
 // Returns the parts of the day from lunch up to the slot's, which the child hasn't booked yet.
 pub fn parts_to_stay_for(family: Family, slot: Slot) -> List<Part> {
@@ -36,6 +37,7 @@ pub fn Fix.apply(self, edit family: Family) {
     }
     :approve(adult, child) => family.change_adult(adult, it => it.approve(child, true))
     :cancel(slot) => family.change_child(slot.child, it => it.book(slot.day, slot.part, false))
+    :make_early(child) => family.change_child(child, it => it.drop_off = :early)
   }
 }
 
@@ -54,16 +56,16 @@ fn does_help(fix: Fix, family: Family, job: Job, already_open: [Job]) -> Bool {
   var changed = copy family
   fix.apply(edit changed)
 
-  // An approval is for the whole week, and can bring back a parent's choice on any day of it.
-  not plan_day(changed, job.slot.day).open().has(job)
-    and open_all_week(changed).all(open => already_open.has(open))
+  // An approval or an early drop-off is for the whole week, so it can upset any day of it.
+  not plan_day(changed, job.slot.day).open().any(open => open.id() == job.id())
+    and open_all_week(changed).all(open => already_open.any(it => it.id() == open.id()))
 }
 
 fn open_all_week(family: Family) -> List<Job> {
   Day.all.flat_map(day => plan_day(family, day).open())
 }
 
-// A clash can be mended from either end, so the other pickups in it get their turn too.
+// A clash can be mended from either end, so the other jobs in it get their turn too.
 fn candidates(family: Family, plan: Plan, job: Job) -> List<Fix> {
   var ideas: List<Fix> = [:forget_requests(plan.day)]
   ideas.append(ideas_for(family, plan, job))
@@ -80,6 +82,7 @@ fn candidates(family: Family, plan: Plan, job: Job) -> List<Fix> {
 
 fn ideas_for(family: Family, plan: Plan, job: Job) -> List<Fix> {
   var ideas = List<Fix>()
+  if job.kind == :drop_off { ideas.push(:make_early(job.slot.child)) }
   if job.kind == :pickup and job.slot.part == :morning {
     ideas.push(:stay_for(Slot { ..job.slot, part: :lunch }))
   }
@@ -93,11 +96,13 @@ fn ideas_for(family: Family, plan: Plan, job: Job) -> List<Fix> {
     busy_on_the_way = busy_hours(adult, job, plan.rota.jobs_of(adult.id))
     match obstacle {
       :not_free => {
-        ideas.push(:free_up(adult.id, plan.day, job.time, job.done_at()))
+        ideas.push(:free_up(adult.id, plan.day, job.starts_at(), job.done_at()))
 
-        // Being free for the pickup itself may still leave no way to get there.
+        // Being free for the job itself may still leave no way to get there.
         if busy_on_the_way is some((from, to)) {
-          ideas.push(:free_up(adult.id, plan.day, min(from, job.time), max(to, job.done_at())))
+          ideas.push(
+            :free_up(adult.id, plan.day, min(from, job.starts_at()), max(to, job.done_at()))
+          )
         }
       }
       :not_approved => ideas.push(:approve(adult.id, job.slot.child))

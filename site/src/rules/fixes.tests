@@ -1,4 +1,5 @@
-import ./helpers { BusySketch, Sketch, adult, child, family_of }
+import ./family { DropOff, JobKind }
+import ./helpers { BusySketch, Sketch, adult, child, family_of, on_time }
 
 fn offered(family: Family) -> List<Fix> {
   plan = plan_day(family, :monday)
@@ -34,7 +35,13 @@ fn try_each_fix(family: Family, day: Day) {
       expect left.size < plan.open().size
       expect left.all(it => it.id() != job.id())
       for any_day in Day.all {
-        expect plan_day(once, any_day).open().all(it => plan_day(family, any_day).open().has(it))
+        was_open = plan_day(family, any_day).open()
+
+        // A drop-off that was open may have moved to an earlier time.
+        expect plan_day(once, any_day).open().all(it => {
+          was_open.has(it)
+            or (it.kind == :drop_off and was_open.has(Job { ..it, time: it.time + 15 }))
+        })
       }
 
       var twice = copy once
@@ -44,7 +51,7 @@ fn try_each_fix(family: Family, day: Day) {
   }
 }
 
-test "every fix covers its pickup and opens no other all week, and doing it twice adds nothing" (
+test "every fix covers its job and opens no other all week, and doing it twice adds nothing" (
   sketch: Sketch,
   day: Day,
 ) {
@@ -58,16 +65,18 @@ test "the fixes work as well when the adults have appointments between pickups" 
   try_each_fix(sketch.family(), day)
 }
 
-// Each thing that a parent has said, which the pickups depend on.
+// Each thing that a parent has said, which the plans depend on.
 type Fact =
   | booked(Slot)
   | approved(AdultId, ChildId)
   | free(AdultId, Day, minute: Int)
-  | chosen(Slot, AdultId)
+  | chosen(Slot, JobKind, AdultId)
+  | dropped_off(ChildId, DropOff)
 
 fn facts(family: Family) -> Set<Fact> {
-  var found = Set.of(family.requests.map(it => Fact.chosen(it.slot, it.adult)))
+  var found = Set.of(family.requests.map(it => Fact.chosen(it.slot, it.kind, it.adult)))
   for it in family.children {
+    found.add(:dropped_off(it.id, it.drop_off))
     for (day, part) in it.booked { found.add(:booked(Slot { child: it.id, day, part })) }
   }
 
@@ -87,7 +96,7 @@ fn facts(family: Family) -> Set<Fact> {
 fn promised(fix: Fix, take known: Set<Fact>) -> Set<Fact> {
   match fix {
     :forget_requests(day) =>
-      known.retain(it => not (it is :chosen(chosen, _) and chosen.day == day))
+      known.retain(it => not (it is :chosen(chosen, _, _) and chosen.day == day))
     :stay_for(last) => {
       known.add(:booked(Slot { ..last, part: :lunch }))
       known.add(:booked(last))
@@ -97,6 +106,10 @@ fn promised(fix: Fix, take known: Set<Fact>) -> Set<Fact> {
     }
     :approve(id, child_id) => known.add(:approved(id, child_id))
     :cancel(lesson) => known.swap_remove(:booked(lesson))
+    :make_early(id) => {
+      known.swap_remove(:dropped_off(id, :on_time))
+      known.add(:dropped_off(id, :early))
+    }
   }
 
   known
@@ -132,4 +145,27 @@ test "an approval isn't offered for Monday if it would leave a child with nobody
   family.request(Slot { ..slot(1, :morning), day: :tuesday }, :pickup, AdultId(11))
   expect plan_day(family, :tuesday).open().is_empty()
   expect not offered(family).has(approval)
+}
+
+test "a child isn't made early if their drop-off would only be open at another time" {
+  var family = family_of([on_time(child(1, :foxes, [:morning]))], [adult(10, [1])])
+  family.adults[0].free[0].from = 9 * 60
+  expect offered(family) == [Fix.free_up(AdultId(10), :monday, 525, 540)]
+}
+
+test "a child isn't made early for Monday if that would open a drop-off on Tuesday" {
+  children = [child(1, :ibexes, [:morning]), child(2, :foxes, [:morning])].map(on_time)
+  var family = family_of(children, [adult(10, [1, 2])])
+  family.adults[0].free = [
+    FreeTime { days: Set.of([Day.monday]), from: 480, to: 1020 },
+    FreeTime { days: Set.of([Day.tuesday]), from: 525, to: 1020 },
+  ]
+  expect offered(family) == [Fix.make_early(ChildId(2)), :make_early(ChildId(1))]
+
+  family.children[1].book(:tuesday, :morning, true)
+  expect offered(family) == [Fix.make_early(ChildId(1))]
+
+  // Nobody is free on Wednesday, so that drop-off is open whenever it is.
+  family.children[0].book(:wednesday, :morning, true)
+  expect offered(family) == [Fix.make_early(ChildId(1))]
 }

@@ -1,4 +1,4 @@
-// The buttons that mend an open pickup.
+// The buttons that mend an open drop-off or pickup.
 import icons { Icon }
 import ../form
 import ../rules/calendar { hours }
@@ -26,6 +26,7 @@ fn wording(fix: Fix, family: Family) -> Text {
     :approve(adult, child) =>
       "Approve {family.adult_name(adult)} to collect {family.child_name(child)}, all week"
     :cancel(slot) => "Cancel {family.child_name(slot.child)}’s {slot.part.name} lesson"
+    :make_early(child) => "Make {family.child_name(child)}’s drop-off early, all week"
   }
 }
 

@@ -1,7 +1,7 @@
 import test_tabs { BrowserTab, css, role }
-import ../rules/family { AdultId, ChildId, Slot }
-import ../rules/helpers { adult, child, family_of }
-import ./browsing { open_day, open_example, open_with, saved_family }
+import ../rules/family { Adult, AdultId, Child, ChildId, Slot }
+import ../rules/helpers { adult, all_day, ana, ben, child, early, family_of, leo, mia, on_time }
+import ./browsing { bringers, does_print, open_day, open_example, open_with, saved_family }
 
 with test_tabs
 
@@ -70,4 +70,34 @@ test "with no adults, an open pickup says so, and offers nothing" {
     "We found no quick way to cover it",
   ]
   expect offered(tab).is_empty()
+}
+
+fn open_monday(children: List<Child>, adults: List<Adult>) -> BrowserTab {
+  open_with(family_of(children.map(on_time), adults), address: "/?step=pickups")
+}
+
+test "an adult can be marked free before a drop-off, or approved for it" {
+  stranger = Adult { ..ben(["8:00–17:00"]), approved_for: Set() }
+  tab = open_monday([mia(:chicks, all_day), leo(:foxes, all_day)], [ana(["9:00–17:00"]), stranger])
+  expect offered(tab) == ["Mark Ana as free 8:45–9:00", "Approve Ben to collect Leo, all week"]
+  tab.click("Mark Ana as free 8:45–9:00")
+  expect bringers(tab) == ["Ana", "Ana"] and does_print(tab)
+}
+
+test "an adult who is free for neither the drop-off nor the walk is offered both at once" {
+  children = [mia(:chicks, all_day), leo(:foxes, all_day)]
+  expect offered(open_monday(children, [ana(["8:45–9:00", "15:00–17:00"])]))
+    == ["Mark Ana as free 9:00–9:30"]
+  expect offered(open_monday(children, [ana(["9:15–17:00"])])) == ["Mark Ana as free 8:45–9:15"]
+}
+
+test "of two children who start at once, either can be made early" {
+  (first, second) = (mia(:ibexes, [:morning]), leo(:foxes, all_day))
+  tab = open_monday([first, second], [ana(["8:00–17:00"])])
+  expect bringers(tab) == ["Ana", "Nobody"]
+  expect offered(tab)
+    == ["Make Leo’s drop-off early, all week", "Make Mia’s drop-off early, all week"]
+  tab.click("Make Mia’s drop-off early, all week")
+  expect saved_family(tab).children == [early(first), on_time(second)]
+  expect bringers(tab) == ["Ana", "Ana"] and does_print(tab)
 }
