@@ -1,4 +1,5 @@
 import test_tabs { BrowserTab, css, open_tab, role, wait }
+import ./rules/calendar { Day }
 import ./rules/groups { Group }
 import ./rules/helpers { adult, child, date, family_of }
 import ./views/browsing { does_print, open_example, open_with, saved_family }
@@ -141,13 +142,17 @@ test "a family of one goes from an empty form to its printed sheets" {
   tab.type("Name, as on their ID", "Jo")
   tab.type("Mobile phone", "555 0100")
   tab.click("Next: Pickups")
-  expect tab.is_visible("Not yet. The week has 5 pickups, with nobody for 5.")
-  tab.click("Approve Jo to collect Ben, all week")
+  expect tab.is_visible("Not yet. The week has 5 drop-offs and 5 pickups, with nobody for 10.")
+  tab.click(css(".gap:first-child button", text: "Approve Jo to collect Ben, all week"))
   expect tab.is_visible(
-    "Yes. The week has 5 pickups, and each has an approved adult with time to get there."
+    "Yes. The week has 5 drop-offs and 5 pickups, and each has an approved adult with time to get there."
   )
   tab.click("Next: Print")
-  expect tab.texts(css(".stop")) == List.filled(5, "12:00 Collect Ben at the Meadow Lift")
+  each_day: List<Text> = [
+    "9:15 Bring Ben to the Meadow Lift",
+    "12:00 Collect Ben at the Meadow Lift",
+  ]
+  expect tab.texts(css(".stop")) == Day.all.flat_map(_ => copy each_day)
   expect tab.texts(css(".sum strong")) == ["€225"]
 }
 

@@ -225,7 +225,7 @@ pub fn Family.add_child(edit self) -> ChildId? {
 
   id = ChildId(@next_id)
   @next_id += 1
-  @children.push(Child { id })
+  @children.push(Child { id, drop_off: :on_time })
 
   // allow(slow-guard): A family has only a few ids to check.
   id

@@ -1,9 +1,10 @@
-// The second step, where each child's sessions are ticked for the week.
+// The second step, where each child's sessions are ticked for the week, and their drop-offs are
+// set.
 import icons { Icon }
 import locale
 import ../form
 import ../rules/calendar { Day, hours }
-import ../rules/family { Child, Part, Slot }
+import ../rules/family { Child, DropOff, Part, Slot }
 import ../rules/groups { Group }
 import ../rules/sessions { session_for }
 import ./clicks { is_first_click }
@@ -50,6 +51,7 @@ view WeekCard(child: Child) {
     </div>
     for part in Part.all { <PartRow child={child} group={@group} part={part}/> }
     <LunchNote child={child}/>
+    <DropOffSetting child={child}/>
   </article>
 }
 
@@ -111,4 +113,30 @@ view LunchNote(child: Child) {
       "An adult has {child.title()} for lunch on {locale.list(@days)}, and brings them back afterward."
     </p>
   }
+}
+
+table drop_off_hint(setting: DropOff) -> Str {
+  :on_time     => "An adult brings them as each day’s first session starts."
+  :early       => "An adult brings them a quarter of an hour sooner, and we mind them at no charge."
+  :not_planned => "Your family arranges it, so we assign nobody."
+}
+
+view DropOffSetting(child: Child) {
+  <div class="setting" role="radiogroup" aria-label="{child.title()}’s drop-off">
+    <p>"Drop-off, all week" <small>{drop_off_hint(child.drop_off)}</small></p>
+    <div class="row">
+      for setting in DropOff.all {
+        <label>
+          <input
+            type="radio"
+            name="drop-off-{Int(child.id)}"
+            aria-label="{child.title()}’s drop-off: {setting.label}"
+            checked={child.drop_off == setting}
+            on.change={form.change_child(child.id, it => it.drop_off = setting)}
+          />
+          {setting.label}
+        </label>
+      }
+    </div>
+  </div>
 }

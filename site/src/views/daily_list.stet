@@ -47,7 +47,7 @@ view DaySection(family: Family, plan: Plan, adult: Adult) {
   <section class="day">
     <h4>"{plan.day.label} {family.date_of(plan.day).day}"</h4>
     if @stops.is_empty() {
-      <p class="muted">"No pickups"</p>
+      <p class="muted">"No drop-offs or pickups"</p>
     } else {
       <ol>
         for position, stop in @stops key position {

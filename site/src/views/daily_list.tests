@@ -1,5 +1,5 @@
 import test_tabs { BrowserTab, css, open_tab }
-import ../rules/helpers { adult, child, family_of }
+import ../rules/helpers { adult, all_day, ana, ben, child, early, family_of, leo, mia, on_time }
 import ./browsing { open_finished_example, open_with }
 
 with test_tabs
@@ -20,7 +20,7 @@ test "an adult's list has their own stops, and when to set off for each" {
     "12:00 Collect Mia at the Meadow Lift, and keep them for lunch",
     "13:30 Bring Mia back to the Meadow Lift",
   ]
-  expect day(tab, 3) == ["Wednesday 10", "No pickups"]
+  expect day(tab, 3) == ["Wednesday 10", "No drop-offs or pickups"]
   expect day(tab, 5) == ["Friday 12", "13:15 Collect Theo at the Clubhouse"]
 }
 
@@ -57,4 +57,76 @@ test "paper gets the sheets, and none of the form's controls" {
   tab.set_printing(true)
   expect tab.count(css(".sheet")) == 4
   expect not tab.is_visible("Start over") and not tab.is_visible("Print these sheets")
+}
+
+fn open_sheets(children: List<Child>, adults: List<Adult>) -> BrowserTab {
+  open_with(family_of(children, adults), address: "/?step=print")
+}
+
+fn monday_of(tab: BrowserTab, name: Str) -> List<Text> {
+  tab.texts(css("[aria-label='{name}’s daily list'] .day:first-child li"))
+}
+
+// Reads Monday's drop-off for each child from the registration.
+fn registered_drop_offs(tab: BrowserTab) -> List<Text> {
+  tab.texts(css(".child tbody tr:first-child > :nth-child(2)"))
+}
+
+test "a list has the drop-offs before the pickups, with the walk between them" {
+  tab = open_sheets([mia(:chicks, all_day), leo(:foxes, all_day)].map(on_time), [
+    ana(["8:00–17:00"]),
+  ])
+  expect monday_of(tab, "Ana") == [
+    "9:00 Bring Leo to the Larch Chair",
+    "Leave by 9:12: it’s a walk of 18 min, with 12 min to spare",
+    "9:30 Bring Mia to the Snow Garden",
+    "15:30 Collect Mia at the Snow Garden",
+    "Leave by 15:42: it’s a walk of 18 min, with 12 min to spare",
+    "16:00 Collect Leo at the Larch Chair",
+  ]
+  expect registered_drop_offs(tab) == ["9:30 by Ana", "9:00 by Ana"]
+  expect not tab.is_visible(left_to_the_family)
+}
+
+test "an early drop-off is a quarter of an hour sooner, and the lesson and its price are the same" {
+  children = [early(mia(:ibexes, [:morning])), on_time(leo(:foxes, all_day))]
+  tab = open_sheets(children, [ana(["8:00–17:00"])])
+  expect monday_of(tab, "Ana")[..3] == [
+    "8:45 Bring Mia to the Gondola",
+    "Leave by 8:51: it’s a walk of 9 min, with 6 min to spare",
+    "9:00 Bring Leo to the Larch Chair",
+  ]
+  expect registered_drop_offs(tab) == ["8:45 (early) by Ana", "9:00 by Ana"]
+  expect tab.is_visible("9:00–12:15 → Ana") and tab.texts(css(".sum strong")) == ["€150"]
+}
+
+test "a second adult gets the one drop-off that the first can't make, and nothing else" {
+  children = [mia(:ibexes, [:morning]), leo(:foxes, all_day)].map(on_time)
+  tab = open_sheets(children, [ana(["8:00–17:00"]), ben(["8:00–17:00"])])
+  expect monday_of(tab, "Ben") == ["9:00 Bring Leo to the Larch Chair"]
+}
+
+const left_to_the_family = "Where a drop-off is not planned, the family arranges it."
+
+test "a drop-off that isn't planned is on no list, and the registration says so" {
+  children = [mia(:ibexes, [:morning]), on_time(leo(:foxes, all_day))]
+  tab = open_sheets(children, [ana(["8:00–17:00"])])
+  expect monday_of(tab, "Ana") == [
+    "9:00 Bring Leo to the Larch Chair",
+    "12:15 Collect Mia at the Gondola",
+    "16:00 Collect Leo at the Larch Chair",
+  ]
+  expect registered_drop_offs(tab) == ["Not planned", "9:00 by Ana"]
+  expect tab.is_visible(left_to_the_family)
+}
+
+test "a child who begins with lunch club is brought to the Clubhouse, on the way to a pickup" {
+  children = [mia(:chicks, [:lunch, :afternoon]), leo(:otters, [:morning])].map(on_time)
+  expect monday_of(open_sheets(children, [ana(["8:00–17:00"])]), "Ana") == [
+    "9:15 Bring Leo to the Meadow Lift",
+    "11:45 Bring Mia to the Clubhouse",
+    "Leave by 11:55: it’s a walk of 5 min, with 10 min to spare",
+    "12:00 Collect Leo at the Meadow Lift",
+    "15:30 Collect Mia at the Snow Garden",
+  ]
 }

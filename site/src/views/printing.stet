@@ -16,7 +16,7 @@ pub view Printing() {
   <div class="step">
     if @registration is some(registration) {
       <StepTitle title="Ready to print">
-        "Every session ends in a handover. Nothing has been sent to the club, so sign the registration and bring it to the Clubhouse."
+        "Every planned drop-off has an adult, and every session ends in a handover. Nothing has been sent to the club, so sign the registration and bring it to the Clubhouse."
       </StepTitle>
       <Unsettled/>
       <Sheets registration={registration}/>
@@ -32,7 +32,7 @@ pub view Printing() {
 view Unsettled() {
   for child in form.family.children if child.answers.conflict() is not none {
     <p class="alert warning unsettled">
-      "{child.title()}’s skill answers still conflict, so these sheets use the easier group. Settling them may change the pickups."
+      "{child.title()}’s skill answers still conflict, so these sheets use the easier group. Settling them may change the drop-offs and pickups."
     </p>
   }
 }

@@ -2,7 +2,7 @@
 import fields
 import locale
 import extra/data_table
-import ../rules/calendar { hours }
+import ../rules/calendar { clock, hours }
 import ../rules/family { Child, Family, Part, Slot }
 import ../rules/plan { Plan }
 import ../rules/registration { Registration }
@@ -37,6 +37,9 @@ pub view RegistrationSheet(registration: Registration) {
       <p>
         "An arrow shows who takes over when a session ends. The club may hand each child to the adults who are listed for them here, and to nobody else."
       </p>
+      if registration.family.children.any(child => child.drop_off == :not_planned) {
+        <p>"Where a drop-off is not planned, the family arranges it."</p>
+      }
       <div class="signing"><span>"Parent or guardian’s signature"</span><span>"Date"</span></div>
     </footer>
   </Sheet>
@@ -75,16 +78,24 @@ fn skiing(child: Child) -> Text {
   "Can {best.can}."
 }
 
-data DayRow { day: Text, morning: Text, lunch: Text, afternoon: Text }
+data DayRow { day: Text, drop_off: Text, morning: Text, lunch: Text, afternoon: Text }
 DayRow is fields.Fields
 
 fn day_row(plan: Plan, child: Child) -> DayRow {
   DayRow {
     day: plan.day.label,
+    drop_off: drop_off_cell(plan, child),
     morning: cell(plan, child, :morning),
     lunch: cell(plan, child, :lunch),
     afternoon: cell(plan, child, :afternoon),
   }
+}
+
+fn drop_off_cell(plan: Plan, child: Child) -> Text {
+  if not plan.sessions.any(it => it.slot.child == child.id) { return "–" }
+  job = plan.drop_offs.first_where(it => it.slot.child == child.id) else return "Not planned"
+  adult = plan.rota.adult_for(job) else panic("a registration has no open drop-offs")
+  "{clock(job.time)}{if child.drop_off == :early { " (early)" } else { "" }} by {adult.title()}"
 }
 
 fn cell(plan: Plan, child: Child, part: Part) -> Text {
@@ -110,9 +121,11 @@ fn taken_over_by(plan: Plan, session: Session) -> Text {
 }
 
 view WeekTable(child: Child, rows: List<DayRow>) {
-  live columns = [data_table.column("day", "Day", sortable: false)]
-    + Part.all.map(part => data_table.column(part.name, part.label, sortable: false))
+  live columns = [
+    data_table.column("day", "Day", sortable: false),
+    data_table.column("drop_off", "Drop-off", sortable: false),
+  ] + Part.all.map(part => data_table.column(part.name, part.label, sortable: false))
   live table = data_table.table(rows, row => row.day, @columns)
 
-  <data_table.Table table={@table} label="{child.title()}’s sessions and handovers"/>
+  <data_table.Table table={@table} label="{child.title()}’s drop-offs, sessions and handovers"/>
 }

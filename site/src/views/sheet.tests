@@ -31,12 +31,19 @@ fn expected(plan: Plan, child: Child, group: Group) -> Printed {
   [morning, lunch, afternoon] =
     Part.all.map(part => child.has_booked(plan.day, part)) else panic("a day has three parts")
 
-  var row: List<Text> = [plan.day.label, "–", "–", "–"], lines = List<(Text, Text)>()
+  var row: List<Text> = [plan.day.label, "–", "–", "–", "–"], lines = List<(Text, Text)>()
+  if morning or lunch or afternoon { row[1] = "Not planned" }
   if Part.all.first_where(it => child.has_booked(plan.day, it)) is some(first)
       and child.drop_off != :not_planned {
     starts = [times.opens, times.noon, times.resumes][Int(first)]
     time = clock(if child.drop_off == :early { starts - 15 } else { starts })
     bringer = adult_for(plan, child, first, :drop_off)
+    row[1] = if child.drop_off == :early {
+      "{time} (early) by {bringer}"
+    } else {
+      "{time} by {bringer}"
+    }
+
     lines.push(
       (bringer, "{time} Bring {name} to the {if first == :lunch { "Clubhouse" } else { place }}")
     )
@@ -44,10 +51,10 @@ fn expected(plan: Plan, child: Child, group: Group) -> Printed {
 
   if morning {
     next: Text = if lunch { "lunch club" } else { collector(plan, child, :morning) }
-    row[1] = "{clock(times.opens)}–{clock(times.noon)} → {next}"
+    row[2] = "{clock(times.opens)}–{clock(times.noon)} → {next}"
     collect = "{clock(times.noon)} Collect {name} at the {place}"
     if afternoon and not lunch {
-      row[2] = "Out with {next}"
+      row[3] = "Out with {next}"
       lines.push((next, "{collect}, and keep them for lunch"))
       lines.push((next, "{clock(times.resumes)} Bring {name} back to the {place}"))
     } else if not lunch {
@@ -57,7 +64,7 @@ fn expected(plan: Plan, child: Child, group: Group) -> Printed {
 
   if lunch {
     next: Text = if afternoon { "lesson" } else { collector(plan, child, :lunch) }
-    row[2] = "{clock(times.noon)}–{clock(times.resumes)} → {next}"
+    row[3] = "{clock(times.noon)}–{clock(times.resumes)} → {next}"
     if not afternoon {
       lines.push((next, "{clock(times.resumes)} Collect {name} at the Clubhouse"))
     }
@@ -65,7 +72,7 @@ fn expected(plan: Plan, child: Child, group: Group) -> Printed {
 
   if afternoon {
     next = collector(plan, child, :afternoon)
-    row[3] = "{clock(times.resumes)}–{clock(times.closes)} → {next}"
+    row[4] = "{clock(times.resumes)}–{clock(times.closes)} → {next}"
     lines.push((next, "{clock(times.closes)} Collect {name} at the {place}"))
   }
 
