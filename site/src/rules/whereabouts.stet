@@ -4,7 +4,7 @@ import ./agenda { stops_of }
 import ./family { AdultId, ChildId }
 import ./plan { Plan }
 import ./resort { Place, route, walk }
-import ./sessions { Round, Session, handover_minutes }
+import ./sessions { Job, Round, Session, first_session, handover_minutes }
 
 // A share runs from 0 at the start of a footpath, or the top of a run, to 1 at its end.
 pub type Spot =
@@ -12,7 +12,8 @@ pub type Spot =
   | on_path(from: Place, to: Place, share: F64, bound_for: Place)
   | on_run(Place, share: F64)
 
-pub type Company = instructor | lunch_club | adult(AdultId) | nobody
+// A child who is `awaited` has a drop-off that nobody is making.
+pub type Company = instructor | lunch_club | minder | adult(AdultId) | nobody | awaited
 
 // Follows someone who stays at `from` until `leaves`, and then walks to `to`.
 fn walking(from: Place, to: Place, leaves: Int, now: F64) -> Spot {
@@ -55,8 +56,13 @@ pub fn adult_spot(plan: Plan, adult: AdultId, now: F64) -> Spot? {
   none
 }
 
-// Returns none before the child's first session, and once they've gone home.
+// Returns none before the child has set out, and once they've gone home.
 pub fn child_spot(plan: Plan, child: ChildId, now: F64) -> (Spot, Company)? {
+  if plan.drop_offs.first_where(it => it.slot.child == child) is some(drop_off)
+      and arriving(plan, drop_off, now) is some(found) {
+    return found
+  }
+
   own = plan.sessions.filter(session => session.slot.child == child)
   session = try own.last_where(it => F64(it.start) <= now)
   if now < F64(session.end) {
@@ -67,6 +73,21 @@ pub fn child_spot(plan: Plan, child: ChildId, now: F64) -> (Spot, Company)? {
   pickup = try plan.pickups.first_where(it => it.ends(session))
   adult = plan.rota.adult_for(pickup) else return (:at(pickup.place), :nobody)
   (try spot_on_outing(plan, adult.id, pickup.round(), now), :adult(adult.id))
+}
+
+// Follows a child from the start of their adult's outing until their first session has them.
+fn arriving(plan: Plan, drop_off: Job, now: F64) -> (Spot, Company)? {
+  since = now - F64(drop_off.time)
+  adult = plan.rota.adult_for(drop_off) else {
+    return if 0.0 <= since < F64(handover_minutes) { (:at(drop_off.place), :awaited) } else { none }
+  }
+
+  if since < 0.0 {
+    return (try spot_on_outing(plan, adult.id, drop_off.round(), now), :adult(adult.id))
+  }
+
+  first = try first_session(drop_off.slot.child, plan.sessions)
+  if now < F64(first.start) { (:at(drop_off.place), :minder) } else { none }
 }
 
 // A group goes up and comes down three times, and so ends at its meeting point.

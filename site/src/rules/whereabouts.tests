@@ -1,5 +1,5 @@
 import ./calendar { Day }
-import ./helpers { Sketch, adult, child, family_of }
+import ./helpers { Sketch, adult, child, early, family_of, on_time }
 import ./plan { plan_day }
 
 test "an adult waits, and then takes the first child along to fetch the second" {
@@ -32,5 +32,37 @@ test "at each pickup the adult is there, or else the child is shown alone" (
   for pickup in plan.pickups {
     company = if plan.rota.adult_for(pickup) is some(it) { Company.adult(it.id) } else { :nobody }
     expect child_spot(plan, pickup.slot.child, F64(pickup.time)) == (Spot.at(pickup.place), company)
+  }
+}
+
+test "an adult takes both children to the first drop-off, and the club minds the early one" {
+  children = [early(child(1, :ibexes, [:morning])), on_time(child(2, :foxes, [:morning]))]
+  plan = plan_day(family_of(children, [adult(10, [1, 2])]), :monday)
+  with_adult = Company.adult(AdultId(10))
+  expect child_spot(plan, ChildId(1), 509.0) is none
+    and adult_spot(plan, AdultId(10), 509.0) is none
+  expect child_spot(plan, ChildId(each(1, 2)), 520.0) == (Spot.at(:gondola), with_adult)
+
+  // They leave at 8:51, on a walk of nine minutes.
+  expect child_spot(plan, ChildId(1), 535.5) == (Spot.at(:gondola), Company.minder)
+  expect child_spot(plan, ChildId(2), 535.5)
+    == (Spot.on_path(:gondola, :larch, 0.5, :larch), with_adult)
+  expect child_spot(plan, ChildId(each(1, 2)), 540.0)?.1 == :instructor
+  expect adult_spot(plan, AdultId(10), 600.0) is none
+}
+
+test "at each drop-off the adult arrives with the child, or else the child is shown as awaited" (
+  sketch: Sketch,
+  day: Day,
+) {
+  plan = plan_day(sketch.family(), day)
+  for drop_off in plan.drop_offs {
+    (id, time) = (drop_off.slot.child, F64(drop_off.time))
+    if plan.rota.adult_for(drop_off) is some(it) {
+      expect child_spot(plan, id, time - 1.0)?.1 == :adult(it.id)
+      expect adult_spot(plan, it.id, time) == :at(drop_off.place)
+    } else {
+      expect child_spot(plan, id, time) == (Spot.at(drop_off.place), Company.awaited)
+    }
   }
 }

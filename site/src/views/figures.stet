@@ -17,7 +17,7 @@ fn crowds(family: Family, plan: Plan, now: F64) -> List<(Spot, List<Figure>)> {
 
   for child in family.children {
     (spot, company) = child_spot(plan, child.id, now) else continue
-    placed.push((spot, :child(child.id, company == :nobody)))
+    placed.push((spot, :child(child.id, company is :nobody | :awaited)))
   }
 
   var found = List<(Spot, List<Figure>)>()
@@ -88,7 +88,9 @@ pub fn narration(family: Family, plan: Plan, child: ChildId, now: F64) -> Text {
   match company {
     :instructor => "{location}."
     :lunch_club => "{location} with the lunch club."
+    :minder => "{location}, where the club is minding them."
     :adult(id) => "{location} with {family.adult_name(id)}."
     :nobody => "{location}, and nobody has come."
+    :awaited => "is due at the club, and nobody has brought them."
   }
 }

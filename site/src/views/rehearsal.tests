@@ -1,5 +1,6 @@
 import test_tabs { BrowserTab, css, wait }
-import ./browsing { open_day, open_example }
+import ../rules/helpers { ana, early, family_of, leo, mia, on_time }
+import ./browsing { open_day, open_example, open_with }
 
 with test_tabs
 
@@ -51,4 +52,19 @@ test "moving the slider, or going to another day, stops a rehearsal" {
   open_day(tab, 5)
   wait(1s)
   expect tab.texts(css(".clock")) == ["13:15"] and tab.is_visible("Rehearse")
+}
+
+test "the map shows the drop-offs, and opens on one that's open" {
+  children = [early(mia(:ibexes, [:morning])), on_time(leo(:foxes, [:afternoon]))]
+  tab = open_with(
+    family_of(children, [ana(["8:00–13:00", "15:00–17:00"])]),
+    address: "/?step=pickups",
+  )
+  expect tab.texts(css(".clock")) == ["13:30"] and tab.count(css(".alarm")) == 1
+  expect story(tab)[1] == "Leo is due at the club, and nobody has brought them."
+  tab.type("Time of day", "520")
+  expect story(tab) == ["Mia is at the Gondola with Ana.", "Leo isn’t at the club."]
+  expect tab.texts(css(".crowd text")) == ["A", "M"]
+  tab.type("Time of day", "530")
+  expect story(tab)[0] == "Mia is at the Gondola, where the club is minding them."
 }

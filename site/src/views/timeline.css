@@ -1,8 +1,10 @@
 .panel > header { flex-wrap: wrap; margin-bottom: .5rem }
-.legend { display: flex; gap: 1rem; padding: 0; color: var(--muted-foreground); font-size: .8rem; list-style: none }
+.legend { display: flex; flex-wrap: wrap; gap: .2rem 1rem; padding: 0; color: var(--muted-foreground); font-size: .8rem; list-style: none }
 .legend li { display: flex; align-items: center; gap: .35rem }
 .legend i { width: 1.3rem; height: .8rem; border-radius: 3px }
 .legend .walk { height: 4px }
+.legend :is(.dropped, .collected) { width: .8rem; background: var(--muted-foreground) }
+.legend .dropped, .dropped > :global(.bib) { border-radius: 50% }
 
 .more { display: flex; justify-content: space-between; margin-bottom: .5rem }
 
@@ -31,13 +33,17 @@
 .handover { border: 2px dashed var(--kid); background: var(--panel) }
 .brief { padding-inline: .35rem 0; border: 0; background: none }
 .brief::before { content: "→"; margin-inline-end: .25rem }
+.arrival { justify-content: end; padding-inline: .15rem .25rem }
+.arrival::after { content: "→"; margin-inline-start: .15rem }
+.minded { border-radius: 8px; background: var(--kid); opacity: .35 }
 .alone { border-color: var(--destructive); color: var(--destructive); background: repeating-linear-gradient(135deg, var(--destructive-soft) 0 6px, var(--panel) 6px 10px); box-shadow: inset 0 0 0 1px var(--destructive) }
 
 .free { border-radius: 8px; background: rgb(46 180 100 / 20%) }
 .walk { background: var(--foreground) }
 .track .walk { top: calc(50% - 2px); bottom: auto; height: 4px; border-radius: 2px }
 .stop { display: flex; align-items: center; font-size: .62rem }
-.stop > :global(*) { margin-inline-end: -.45rem; box-shadow: 0 0 0 1.5px var(--panel) }
+.stop > span { display: flex; margin-inline-end: -.45rem }
+.stop :global(.bib) { box-shadow: 0 0 0 1.5px var(--panel) }
 
 .playhead-area { position: absolute; inset: 1.4rem 0 0 var(--names); pointer-events: none }
 .playhead { position: absolute; height: 100%; border-inline-start: 2px solid var(--primary); opacity: .6 }

@@ -6,7 +6,7 @@ import ../rules/agenda { leg_to, stops_of }
 import ../rules/calendar { clock, hours }
 import ../rules/family { Adult, Child, earliest_free, latest_free }
 import ../rules/plan { Plan }
-import ../rules/sessions { Job }
+import ../rules/sessions { Job, first_session }
 import ./people { Bib, color_of }
 
 pub const day_starts = earliest_free
@@ -27,6 +27,8 @@ pub view Timeline(plan: Plan, now: F64) {
       <h3>"{plan.day.label} at a glance"</h3>
       <ul class="legend end" aria-hidden="true">
         <li><i class="free"></i>"Free"</li>
+        <li><i class="dropped"></i>"Drop-off"</li>
+        <li><i class="collected"></i>"Pickup or return"</li>
         <li><i class="walk"></i>"Walking"</li>
         <li><i class="alone"></i>"Nobody"</li>
       </ul>
@@ -123,11 +125,38 @@ view ChildLane(plan: Plan, child: Child) {
           if session.slot.part == :lunch { "Lunch club" } else { {session.place.label} }
         </Span>
       }
+      for drop_off in plan.drop_offs if drop_off.slot.child == child.id key drop_off.slot {
+        <Arrival plan={plan} drop_off={drop_off}/>
+      }
       for pickup in plan.pickups if pickup.slot.child == child.id key pickup.slot {
         <Handover pickup={pickup} adult={plan.rota.adult_for(pickup)}/>
       }
     </div>
   </div>
+}
+
+view Arrival(plan: Plan, drop_off: Job) {
+  adult = plan.rota.adult_for(drop_off)
+  first = first_session(drop_off.slot.child, plan.sessions) else return
+
+  // It's drawn up to an hour long, to leave room for the name.
+  <Span
+    from={max(drop_off.time - 60, day_starts)}
+    to={drop_off.time}
+    class="bar arrival"
+    class.alone={adult is none}
+    data-tip="Drop-off at {clock(drop_off.time)}: {adult?.title() else "Nobody"}"
+  >
+    <span>{adult?.title() else "Nobody"}</span>
+  </Span>
+  if drop_off.time < first.start {
+    <Span
+      from={drop_off.time}
+      to={first.start}
+      class="minded"
+      data-tip="Minded by the club {hours(drop_off.time, first.start)}"
+    ></Span>
+  }
 }
 
 view Handover(pickup: Job, adult: Adult?) {
@@ -169,7 +198,9 @@ view AdultLane(plan: Plan, adult: Adult) {
       }
       for minute in Set.of(@stops.map(stop => stop.time)) {
         <Span from={minute} to={minute} class="stop">
-          for stop in @stops if stop.time == minute key stop.child { <Bib child={stop.child}/> }
+          for stop in @stops if stop.time == minute key stop.child {
+            <span class.dropped={stop.errand == :bring}><Bib child={stop.child}/></span>
+          }
         </Span>
       }
     </div>

@@ -1,6 +1,6 @@
 import test_tabs { BrowserTab, css, wait }
 import ../rules/family { Part }
-import ../rules/helpers { ana, family_of, mia }
+import ../rules/helpers { ana, early, family_of, leo, mia, on_time }
 import ./browsing { open_day, open_example, open_with }
 
 with test_tabs
@@ -90,4 +90,15 @@ test "a wide window hides nothing, until it's made narrow" {
   expect is_in_sight(tab, ".kid-1 .handover") and hidden_sides(tab) == ["Earlier", "Later"]
   tab.resize(1280, 800)
   expect is_in_sight(tab, ".axis") and tab.count(css(".more")) == 0
+}
+
+test "a drop-off ends at its own time, and a phone still opens on the first pickup" {
+  children = [early(mia(:ibexes, [:morning])), on_time(leo(:foxes, [:afternoon]))]
+  tab = on_a_phone(open_with(family_of(children, [ana(["8:00–13:00", "15:00–17:00"])])))
+  expect tab.texts(css(".arrival")) == ["Ana", "Nobody"]
+  expect measured(tab, ".arrival") == ["8:00–8:45", "12:30–13:30"]
+  expect measured(tab, ".track .alone") == ["12:30–13:30"]
+  expect measured(tab, ".minded") == ["8:45–9:00"]
+  expect measured(tab, ".stop .dropped").map(span => span.first_bytes(4)) == ["8:45"]
+  expect is_in_sight(tab, ".kid-0 .handover") and not is_in_sight(tab, ".kid-0 .arrival")
 }
