@@ -145,6 +145,17 @@ pub fn tight_walk_to(stops: [Stop], position: Int) -> TightWalk? {
   TightWalk { from: stops[position - 1], to: stops[position], spare }
 }
 
+pub fn has_tight_walk(stops: [Stop]) -> Bool {
+  claim result
+    == any position in 0..stops.size { leg_to(stops, position) is some(leg) and leg.spare < 5 }
+
+  for position in 0..stops.size {
+    if tight_walk_to(stops, position) is not none { return true }
+  }
+
+  false
+}
+
 // Whatever is on an adult's list, it's for a child whom that adult may collect.
 pub proof fn lists_only_have_approved_children(registration: Registration, day: Day, adult: Adult) {
   require registration.family.adults.has(adult)

@@ -3,6 +3,7 @@
 
 .days :global([role=tab]) {
   display: grid;
+  align-content: start;
   justify-items: center;
   gap: .15rem;
   height: auto;
@@ -17,7 +18,9 @@
 
 .days :global([role=tab][aria-selected=true]) { border-color: var(--primary); box-shadow: 0 0 0 2px var(--primary), var(--lift) }
 strong { font-size: 1.1rem }
-.state { display: flex; align-items: center; gap: .3rem; font-size: .85rem }
+.state, .tight { display: flex; align-items: center; gap: .3rem; font-size: .85rem }
+.tight { color: var(--muted-foreground); font-weight: 400; white-space: normal }
+.tight > :global(svg) { color: var(--warning) }
 .side-by-side { display: grid; grid-template-columns: minmax(0, 5fr) minmax(0, 6fr); gap: 1.25rem }
 
 @media (max-width: 58rem) {
@@ -27,5 +30,5 @@ strong { font-size: 1.1rem }
 @media (max-width: 44rem) {
   .days { gap: .3rem }
   strong { font-size: .9rem }
-  .state { flex-direction: column; gap: 0; font-size: .75rem }
+  .state, .tight { flex-direction: column; gap: 0; font-size: .75rem }
 }

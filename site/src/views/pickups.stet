@@ -2,6 +2,7 @@
 import icons { Icon }
 import widgets/tabs
 import ../form
+import ../rules/agenda { has_tight_walk, stops_of }
 import ../rules/calendar { Day }
 import ../rules/family { Family }
 import ../rules/plan { Plan }
@@ -79,6 +80,7 @@ view Unplaced() {
 
 view DayLabel(plan: Plan) {
   live open = plan.open().size
+  live is_tight = form.family.adults.any(adult => has_tight_walk(stops_of(plan, adult.id)))
 
   <strong>"{plan.day.short} {form.family.date_of(plan.day).day}"</strong>
   if plan.sessions.is_empty() {
@@ -88,6 +90,7 @@ view DayLabel(plan: Plan) {
   } else {
     <span class="state danger"><Icon name={icons.triangle_alert}/>"{@open} open"</span>
   }
+  if @is_tight { <span class="tight"><Icon name={icons.footprints}/>"Tight walk"</span> }
 }
 
 // The map opens on the day's first open job, or else on its first pickup.

@@ -1,6 +1,6 @@
 import test_tabs { BrowserTab, css, role }
 import ../rules/family { Child }
-import ../rules/helpers { ana, ben, child, family_of, leo, mia }
+import ../rules/helpers { ana, ben, child, early, family_of, leo, mia, on_time }
 import ./browsing { collectors, does_print, open_day, open_example, open_with }
 
 with test_tabs
@@ -38,7 +38,7 @@ test "four minutes to spare get a warning" {
 
 test "five minutes to spare get none" {
   tab = open_with_ana([mia(:otters, [:morning, :lunch]), leo(:ibexes, [:morning, :afternoon])])
-  expect warnings(tab).is_empty()
+  expect warnings(tab).is_empty() and tab.count(css(".tight")) == 0
   expect does_print(tab)
   expect tab.texts(css(".leg")) == ["Leave by 13:35: it’s a walk of 10 min, with 5 min to spare"]
 }
@@ -50,7 +50,7 @@ test "each tight walk is warned of, returns too, while another pickup is open" {
     child(3, :foxes, [:morning]),
   ])
 
-  expect tab.count(css(".gap")) == 1
+  expect tab.count(css(".gap")) == 1 and tab.count(css(".tight")) == 1
   expect warnings(tab) == [
     meadow_to_gondola,
     "Ana has no time to spare on the walk from the Meadow Lift at 13:30 to the Gondola at 13:45.",
@@ -65,4 +65,19 @@ test "a later adult's walk is warned of, on its own day" {
   ]
   open_day(tab, 4)
   expect warnings(tab).is_empty()
+}
+
+test "a tight walk from a drop-off to a return is warned of, and shows on that day's tab alone" {
+  boys = [leo(:foxes, [:afternoon]), Child { ..child(3, :foxes, [:afternoon]), name: "Sam" }]
+  children = [on_time(mia(:otters, [:morning, :afternoon]))] + boys.map(early)
+  var family = family_of(children, [ana(["8:00–17:00"])])
+  family.adults[0].approve(boys[1].id, true)
+  tab = open_with(family, address: step)
+  expect tab.texts(css(".state"))[..2] == ["Covered", "No sessions"]
+  expect warnings(tab) == [
+    "Ana has 4 minutes to spare on the walk from the Larch Chair at 13:15 to the Meadow Lift at 13:30.",
+    "Ana has 4 minutes to spare on the walk from the Meadow Lift at 15:45 to the Larch Chair at 16:00.",
+  ]
+  expect tab.texts(css(".days [role=tab]:first-child .tight")) == ["Tight walk"]
+  expect tab.count(css(".tight")) == 1
 }
