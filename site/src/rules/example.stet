@@ -26,6 +26,7 @@ fn children(week: Date) -> List<Child> {
       born: week.plus_months(-(7 * 12 + 5)),
       answers: yes_to([:glide, :stop, :turn]),
       booked: booking([lunch_out, all_day, lunch_out, all_day, all_day]),
+      drop_off: :on_time,
     },
     Child {
       id: theo,
@@ -33,6 +34,7 @@ fn children(week: Date) -> List<Child> {
       born: week.plus_months(-(4 * 12 + 7)),
       answers: yes_to([:glide, :stop]),
       booked: booking([morning, lunch_out, morning, morning, with_lunch]),
+      drop_off: :on_time,
       notes: "Allergic to nuts",
     },
     Child {
@@ -41,6 +43,7 @@ fn children(week: Date) -> List<Child> {
       born: week.plus_months(-(11 * 12 + 4)),
       answers: yes_to([:glide, :stop, :turn, :parallel]),
       booked: booking([all_day, lunch_out, all_day, morning, all_day]),
+      drop_off: :on_time,
     },
   ]
 }
@@ -59,7 +62,7 @@ fn adults() -> List<Adult> {
       name: "Tom Keller",
       phone: "07700 900105",
       approved_for: Set.of([mia, theo, juno]),
-      free: [free(Day.all, 15, 17)],
+      free: [free(Day.all, 8, 10), free(Day.all, 15, 17)],
     },
     Adult {
       id: AdultId(6),

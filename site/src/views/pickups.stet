@@ -90,7 +90,9 @@ view DayLabel(plan: Plan) {
   } else {
     <span class="state danger"><Icon name={icons.triangle_alert}/>"{@open} open"</span>
   }
-  if @is_tight { <span class="tight"><Icon name={icons.footprints}/>"Tight walk"</span> }
+  if @is_tight {
+    <span class="tight"><Icon name={icons.footprints}/>"Tight walk"</span>
+  }
 }
 
 // The map opens on the day's first open job, or else on its first pickup.

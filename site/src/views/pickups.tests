@@ -1,6 +1,6 @@
 import test_tabs { css, open_tab, role }
 import ../rules/helpers { adult, child, family_of }
-import ./browsing { collectors, open_day, open_example, open_with }
+import ./browsing { bringers, collectors, open_day, open_example, open_with }
 
 with test_tabs
 
@@ -8,16 +8,29 @@ const step = "/?step=pickups"
 
 test "the example's week has a gap on Wednesday and on Thursday" {
   tab = open_example(address: step)
-  expect tab.is_visible("Not yet. The week has 19 pickups, with nobody for 2.")
+  expect tab.is_visible("Not yet. The week has 15 drop-offs and 19 pickups, with nobody for 2.")
   expect tab.texts(css(".state")) == ["Covered", "Covered", "1 open", "1 open", "Covered"]
+}
+
+test "Tom brings all three children on every day, and the first walk is tight" {
+  tab = open_example(address: step)
+  for day in 1..=5 {
+    open_day(tab, day)
+    expect tab.texts(css(".drop-off :is(.time, .who strong)"))
+      == ["9:00", "Juno", "9:15", "Mia", "9:30", "Theo"]
+    expect bringers(tab) == ["Tom Keller", "Tom Keller", "Tom Keller"]
+    expect tab.is_visible(
+      "Tom Keller has 4 minutes to spare on the walk from the Larch Chair at 9:00 to the Meadow Lift at 9:15."
+    )
+  }
 }
 
 test "a day lists its pickups in order, with who makes each" {
   tab = open_example(address: step)
   open_day(tab, 2)
   expect tab.texts(css(".pickup .time")) == ["11:45", "12:00", "15:30", "15:45", "16:00"]
-  expect tab.texts(css(".who strong")) == ["Theo", "Juno", "Theo", "Mia", "Juno"]
-  expect tab.texts(css(".who small"))[1..3]
+  expect tab.texts(css(".pickup .who strong")) == ["Theo", "Juno", "Theo", "Mia", "Juno"]
+  expect tab.texts(css(".pickup .who small"))[1..3]
     == ["Larch Chair · lunch, then back by 13:30", "Snow Garden"]
   expect collectors(tab) == ["Rosa Marín", "Ana Keller", "Tom Keller", "Tom Keller", "Tom Keller"]
 }

@@ -60,11 +60,13 @@ test "each tight walk is warned of, returns too, while another pickup is open" {
 
 test "a later adult's walk is warned of, on its own day" {
   tab = open_example(address: step)
+  every_morning = "Tom Keller has 4 minutes to spare on the walk from the Larch Chair at 9:00 to the Meadow Lift at 9:15."
   expect warnings(tab) == [
+    every_morning,
     "Tom Keller has 4 minutes to spare on the walk from the Meadow Lift at 15:45 to the Larch Chair at 16:00.",
   ]
   open_day(tab, 4)
-  expect warnings(tab).is_empty()
+  expect warnings(tab) == [every_morning]
 }
 
 test "a tight walk from a drop-off to a return is warned of, and shows on that day's tab alone" {

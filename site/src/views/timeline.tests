@@ -20,15 +20,16 @@ test "the bars are drawn at their own times" {
   tab = open_example(address: "/?step=pickups")
   open_day(tab, 3)
   expect tab.texts(css(".lane.kid-0 .bar"))
-    == ["Meadow Lift", "Meadow Lift", "Nobody", "Tom Keller"]
-  expect measured(tab, ".lane.kid-2 .bar:not(.handover)")
+    == ["Meadow Lift", "Meadow Lift", "Tom Keller", "Nobody", "Tom Keller"]
+  expect measured(tab, ".lane.kid-2 .bar:not(.handover, .arrival)")
     == ["9:00–12:00", "12:00–13:30", "13:30–16:00"]
   expect measured(tab, ".track .alone") == ["12:00–13:30"]
 
   // Ana isn't free on Wednesdays, which leaves Tom and Rosa.
-  expect measured(tab, ".track .free") == ["15:00–17:00", "11:00–14:00"]
-  expect measured(tab, ".track .walk") == ["15:49–16:00"]
-  expect measured(tab, ".stop .bib").map(span => span.first_bytes(5)) == ["15:45", "16:00", "11:45"]
+  expect measured(tab, ".track .free") == ["8:00–10:00", "15:00–17:00", "11:00–14:00"]
+  expect measured(tab, ".track .walk") == ["9:04–9:15", "9:23–9:30", "15:49–16:00"]
+  expect measured(tab, ".stop .bib").map(span => "{span.cut_text("–").0}")
+    == ["9:00", "9:15", "9:30", "15:45", "16:00", "11:45"]
 }
 
 test "the line across the chart is at the rehearsal's time" {
