@@ -37,9 +37,9 @@ test "a notice's Undo brings back who was removed, after a tick that was taken o
   tab = open_example(address: "/?step=adults")
   before = saved_family(tab)
   tab.click("Remove Ana Keller")
-  for _ in 0..2 { tab.click("Rosa Marín may collect Mia") }
+  for _ in 0..2 { tab.click("Rosa Marín may bring and collect Mia") }
   tab.click("Undo")
-  expect not tab.is_checked("Rosa Marín may collect Mia")
+  expect not tab.is_checked("Rosa Marín may bring and collect Mia")
   expect saved_family(tab) == before
 }
 
@@ -143,7 +143,7 @@ test "a family of one goes from an empty form to its printed sheets" {
   tab.type("Mobile phone", "555 0100")
   tab.click("Next: Pickups")
   expect tab.is_visible("Not yet. The week has 5 drop-offs and 5 pickups, with nobody for 10.")
-  tab.click(css(".gap:first-child button", text: "Approve Jo to collect Ben, all week"))
+  tab.click(css(".gap:first-child button", text: "Approve Jo to bring and collect Ben, all week"))
   expect tab.is_visible(
     "Yes. The week has 5 drop-offs and 5 pickups, and each has an approved adult with time to get there."
   )

@@ -15,7 +15,7 @@ fn open_step(step: Str) -> BrowserTab {
 table Announced | step: Str  | button: Str {
   child_removed | "children" | "Remove Child 1"
   adult_removed | "adults"   | "Remove Adult 10"
-  suggestion    | "pickups"  | "Approve Adult 10 to collect Child 1, all week"
+  suggestion    | "pickups"  | "Approve Adult 10 to bring and collect Child 1, all week"
   cleared       | "sessions" | "Start over"
 }
 
@@ -52,7 +52,7 @@ test "a notice's Undo takes back its own change, or says why not and changes not
 // A tab that's frozen, or in the back/forward cache, doesn't hear what the others save.
 test "nothing that takes a change back erases another tab's work, whether or not it was heard" {
   tab = open_step("adults")
-  tab.click("Adult 10 may collect Child 1")
+  tab.click("Adult 10 may bring and collect Child 1")
   tab.click("Add an adult")
   tab.click("Remove Adult 10")
   button = each("Undo the last change", "Redo", "Undo")

@@ -1,4 +1,5 @@
-// The third step, where a parent names the adults, and says whom each may collect and when.
+// The third step, where a parent names the adults, and says whom each may bring and collect, and
+// when.
 import avatar { Avatar }
 import icons { Icon }
 import extra/sortable { Sortable }
@@ -21,8 +22,8 @@ fn remove(adult: Adult) {
 
 pub view Adults() {
   <div class="step" tabindex="-1">
-    <StepTitle title="Who may collect them?">
-      "We only hand a child to an adult you’ve approved for that child. Tell us when each is free, and we’ll share out the pickups."
+    <StepTitle title="Who may bring and collect them?">
+      "We only hand a child to an adult you’ve approved for that child. Tell us when each is free, and we’ll share out the drop-offs and pickups."
     </StepTitle>
     for adult in form.family.adults { <AdultCard adult={adult}/> }
     <button class="add" on.click={add_adult()}><Icon name={icons.plus}/>"Add an adult"</button>
@@ -82,14 +83,14 @@ view Contact(adult: Adult) {
 }
 
 view Approvals(adult: Adult) {
-  <div role="group" aria-label="Children whom {adult.title()} may collect">
-    <h4>"May collect"</h4>
+  <div role="group" aria-label="Children whom {adult.title()} may bring and collect">
+    <h4>"May bring and collect"</h4>
     <div class="row">
       for child in form.family.children {
         <label class="approval kid-{color_of(child.id)}">
           <input
             type="checkbox"
-            aria-label="{adult.title()} may collect {child.title()}"
+            aria-label="{adult.title()} may bring and collect {child.title()}"
             checked={adult.approved_for.has(child.id)}
             on.change={form.change_adult(adult.id, it => it.approve(child.id, checked))}
           />
@@ -101,7 +102,7 @@ view Approvals(adult: Adult) {
     if form.family.children.is_empty() {
       <p class="hint">"Add a child first."</p>
     } else if adult.approved_for.is_empty() {
-      <p class="hint">"Until you tick a child, {adult.title()} can’t collect anyone."</p>
+      <p class="hint">"Until you tick a child, {adult.title()} can’t bring or collect anyone."</p>
     }
   </div>
 }
@@ -110,7 +111,9 @@ view AskingOrder() {
   <section class="panel order">
     <hgroup>
       <h3>"Who should we ask first?"</h3>
-      <p>"Drag to reorder. Each adult only gets the pickups that those before them can’t make."</p>
+      <p>
+        "Drag to reorder. Each adult only gets the drop-offs and pickups that those before them can’t make."
+      </p>
     </hgroup>
     <Sortable
       items={form.family.adults}

@@ -15,10 +15,10 @@ test "a new adult may collect nobody, and then only the child who is ticked" {
   tab = open_adults([])
   tab.click("Add an adult")
   tab.type("Name, as on their ID", "Ana")
-  expect tab.is_visible("Until you tick a child, Ana can’t collect anyone.")
-  tab.click("Ana may collect Child 2")
+  expect tab.is_visible("Until you tick a child, Ana can’t bring or collect anyone.")
+  tab.click("Ana may bring and collect Child 2")
   expect saved_family(tab).adults[0].approved_for == Set.of([ChildId(2)])
-  tab.click("Ana may collect Child 2")
+  tab.click("Ana may bring and collect Child 2")
   expect saved_family(tab).adults[0].approved_for.is_empty()
 }
 
@@ -53,7 +53,7 @@ test "removing the first hours leaves the second, slider and all" {
   expect tab.value("Adult 10, hours 1: from") == "900"
 
   tab.click("Remove Adult 10, hours 1")
-  expect tab.is_visible("Never free, so we’ll give them no pickups.")
+  expect tab.is_visible("Never free, so we’ll give them no drop-offs or pickups.")
 }
 
 test "the adults can be put in another order" {

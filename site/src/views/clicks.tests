@@ -38,7 +38,7 @@ test "a double click or tap on Next doesn't move the slider that comes in its pl
     }
   }
 
-  expect tab.is_visible("Who may collect them?")
+  expect tab.is_visible("Who may bring and collect them?")
   expect saved_family(tab) == before
 }
 

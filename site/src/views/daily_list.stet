@@ -33,7 +33,7 @@ view ChildNote(family: Family, child: Child, reader: Adult) {
   <p>
     <strong>"{child.title()}, {group.label}. "</strong>
     if others.is_empty() {
-      "Only you may collect them."
+      "Only you may {if child.drop_off == :not_planned { "collect" } else { "bring or collect" }} them."
     } else {
       "If you’re held up, call {others.map(it => it.contact()).join(" or ")}."
     }

@@ -118,6 +118,10 @@ test "a drop-off that isn't planned is on no list, and the registration says so"
   ]
   expect registered_drop_offs(tab) == ["Not planned", "9:00 by Ana"]
   expect tab.is_visible(left_to_the_family)
+  expect tab.texts(css("[aria-label='Ana’s daily list'] footer p")) == [
+    "Mia, Ibexes. Only you may collect them.",
+    "Leo, Foxes. Only you may bring or collect them.",
+  ]
 }
 
 test "a child who begins with lunch club is brought to the Clubhouse, on the way to a pickup" {

@@ -37,7 +37,7 @@ pub view FreeTimes(adult: Adult) {
       <TimeRow adult={adult} position={position} time={time}/>
     }
     if adult.free.is_empty() {
-      <p class="muted">"Never free, so we’ll give them no pickups."</p>
+      <p class="muted">"Never free, so we’ll give them no drop-offs or pickups."</p>
     }
     <button
       class="ghost small"

@@ -52,7 +52,7 @@ test "the adult for a drop-off is chosen apart from the pickup's, while they're 
   expect tab.count(css(".passed-over")) == 0
 
   tab.click(role(:tab, "Adults"))
-  tab.click("Ben may collect Mia")
+  tab.click("Ben may bring and collect Mia")
   tab.click("Next: Pickups")
   expect (bringers(tab), collectors(tab)) == (["Ana"], ["Ana"])
   expect tab.texts(css(".drop-off .passed-over")) == ["You chose Ben, who can’t make this one now."]

@@ -78,7 +78,7 @@ test "a parent can choose the adult, but only one who is approved and free" {
   expect collectors(tab)[..2] == ["Rosa Marín", "Ana Keller"]
 
   tab.click(role(:tab, "Adults"))
-  tab.click("Rosa Marín may collect Theo")
+  tab.click("Rosa Marín may bring and collect Theo")
   tab.click("Next: Pickups")
   expect collectors(tab)[0] == "Ana Keller"
   expect tab.is_visible("You chose Rosa Marín, who can’t make this one now.")

@@ -24,7 +24,7 @@ fn wording(fix: Fix, family: Family) -> Text {
     }
     :free_up(adult, _, from, to) => "Mark {family.adult_name(adult)} as free {hours(from, to)}"
     :approve(adult, child) =>
-      "Approve {family.adult_name(adult)} to collect {family.child_name(child)}, all week"
+      "Approve {family.adult_name(adult)} to bring and collect {family.child_name(child)}, all week"
     :cancel(slot) => "Cancel {family.child_name(slot.child)}’s {slot.part.name} lesson"
     :make_early(child) => "Make {family.child_name(child)}’s drop-off early, all week"
   }

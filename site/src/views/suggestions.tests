@@ -18,7 +18,7 @@ test "Wednesday's lunch can be covered in four ways" {
     "Book lunch club for Mia (+€22)",
     "Mark Ana Keller as free 12:00–13:30",
     "Mark Tom Keller as free 12:00–13:30",
-    "Approve Rosa Marín to collect Mia, all week",
+    "Approve Rosa Marín to bring and collect Mia, all week",
   ]
 }
 
@@ -79,7 +79,8 @@ fn open_monday(children: List<Child>, adults: List<Adult>) -> BrowserTab {
 test "an adult can be marked free before a drop-off, or approved for it" {
   stranger = Adult { ..ben(["8:00–17:00"]), approved_for: Set() }
   tab = open_monday([mia(:chicks, all_day), leo(:foxes, all_day)], [ana(["9:00–17:00"]), stranger])
-  expect offered(tab) == ["Mark Ana as free 8:45–9:00", "Approve Ben to collect Leo, all week"]
+  expect offered(tab)
+    == ["Mark Ana as free 8:45–9:00", "Approve Ben to bring and collect Leo, all week"]
   tab.click("Mark Ana as free 8:45–9:00")
   expect bringers(tab) == ["Ana", "Ana"] and does_print(tab)
 }

@@ -14,15 +14,15 @@ const skiers: List<(Group, F64)> = [
 pub view Welcome() {
   <section class="panel welcome">
     <div class="pitch">
-      <h2 id="step-title" tabindex="-1">"Book their week. Know who’s at every pickup."</h2>
+      <h2 id="step-title" tabindex="-1">"Book their week. Know who’s at every drop-off and pickup."</h2>
       <p>
-        "One form for all your children. Lessons end at different times, at different ends of the village, so we check the walks for you."
+        "One form for all your children. Lessons start and end at different times, at different ends of the village, so we check the walks for you."
       </p>
       <ul>
         <li><Icon name={icons.mountain_snow}/>"Six plain questions find each child’s group."</li>
         <li>
           <Icon name={icons.footprints}/>
-          "Uncovered lunches and clashing pickups show up now, and not on the day."
+          "Uncovered lunches and clashing drop-offs or pickups show up now, and not on the day."
         </li>
         <li>
           <Icon name={icons.printer}/>"Print the registration, and a daily list for each adult."
