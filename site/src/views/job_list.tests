@@ -1,6 +1,7 @@
 import test_tabs { BrowserTab, css, role }
-import ../rules/family { Child }
-import ../rules/helpers { all_day, ana, ben, early, family_of, leo, mia, on_time }
+import ../rules/calendar { Day }
+import ../rules/family { Child, Part }
+import ../rules/helpers { adult, all_day, ana, ben, child, early, family_of, leo, mia, on_time }
 import ./browsing { bringers, collectors, does_print, open_day, open_with }
 
 with test_tabs
@@ -65,4 +66,21 @@ test "an adult who isn't free before a drop-off can't be chosen for it" {
   tab.click("Who brings Mia at 9:30")
   expect tab.is_disabled(css("[role=option]", showing: "isn’t free for all of 9:15–9:30"))
   expect not tab.is_disabled(role(:option, "Ana"))
+}
+
+test "eight children in lunch club all week go to the first adult, but for the one who is barred" {
+  set_time_limit(120s)
+
+  ids: List<Int> = [1, 2, 3, 4, 5, 6, 7, 8]
+  booked = Set.of(Day.all.map(day => (day, Part.lunch)))
+  children = ids.map(id => Child { ..on_time(child(id, :chicks, [])), booked })
+  adults = ids[..5].map(barred => adult(9 + barred, ids.filter(id => id != barred)))
+  tab = open_with(family_of(children, adults), address: step)
+  shares: List<Text> = ids.map(id => if id == 1 { "Adult 11" } else { "Adult 10" })
+  for day in 1..=5 {
+    open_day(tab, day)
+    expect (bringers(tab), collectors(tab)) == (shares, shares)
+    expect tab.texts(css(".drop-off .time")) == List.filled(8, "11:45")
+    expect tab.texts(css(".pickup .time")) == List.filled(8, "13:15")
+  }
 }
