@@ -1,7 +1,7 @@
 import test_tabs { BrowserTab, css, open_tab, role, wait }
 import ./rules/calendar { Day }
 import ./rules/groups { Group }
-import ./rules/helpers { adult, child, date, family_of }
+import ./rules/helpers { adult, child, date, early, family_of }
 import ./views/browsing { does_print, open_example, open_with, saved_family }
 
 with test_tabs
@@ -160,11 +160,12 @@ test "every step fits a small phone, with a full form and long names" {
   set_time_limit(120s)
 
   var family = family_of(
-    List.filled_by(8, i => child(i + 1, Group.all[i], [:morning, :afternoon])),
+    List.filled_by(8, i => early(child(i + 1, Group.all[i], [:morning, :afternoon]))),
     List.filled_by(4, i => adult(10 + i, [1, 2, 3, 4, 5, 6, 7, 8])),
   )
   family.children[0].name = "Maximiliane-Friederike von Hohenzollern"
   family.adults[0].name = "Wolfeschlegelsteinhausenbergerdorff"
+  family.children[1].drop_off = :not_planned
   tab = open_with(family)
   tab.resize(360, 740)
   for step in steps.Step.all {

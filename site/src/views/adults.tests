@@ -30,6 +30,14 @@ test "a new adult is free from 8:00, which is as early as the hours go" {
   expect tab.attribute("Unnamed adult, hours 1: from", "min") == "480"
 }
 
+test "a phone's slider names only the hours that it has room for" {
+  tab = open_adults([adult(10, [1])])
+  expect tab.texts(css(".scale span")).size == 10
+  tab.resize(360, 740)
+  expect not tab.overflows_horizontally(css("html"))
+  expect tab.texts(css(".scale span")) == ["8:00", "11:00", "14:00", "17:00"]
+}
+
 test "the days and hours that are picked are the ones that count" {
   tab = open_adults([adult(10, [1])])
   tab.click("Adult 10, hours 1: Tuesday")

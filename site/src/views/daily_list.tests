@@ -84,7 +84,7 @@ test "a list has the drop-offs before the pickups, with the walk between them" {
     "Leave by 15:42: it’s a walk of 18 min, with 12 min to spare",
     "16:00 Collect Leo at the Larch Chair",
   ]
-  expect registered_drop_offs(tab) == ["9:30 by Ana", "9:00 by Ana"]
+  expect registered_drop_offs(tab) == ["9:30, brought by Ana", "9:00, brought by Ana"]
   expect not tab.is_visible(left_to_the_family)
 }
 
@@ -96,7 +96,7 @@ test "an early drop-off is a quarter of an hour sooner, and the lesson and its p
     "Leave by 8:51: it’s a walk of 9 min, with 6 min to spare",
     "9:00 Bring Leo to the Larch Chair",
   ]
-  expect registered_drop_offs(tab) == ["8:45 (early) by Ana", "9:00 by Ana"]
+  expect registered_drop_offs(tab) == ["8:45 (early), brought by Ana", "9:00, brought by Ana"]
   expect tab.is_visible("9:00–12:15 → Ana") and tab.texts(css(".sum strong")) == ["€150"]
 }
 
@@ -116,7 +116,7 @@ test "a drop-off that isn't planned is on no list, and the registration says so"
     "12:15 Collect Mia at the Gondola",
     "16:00 Collect Leo at the Larch Chair",
   ]
-  expect registered_drop_offs(tab) == ["Not planned", "9:00 by Ana"]
+  expect registered_drop_offs(tab) == ["Drop-off not planned", "9:00, brought by Ana"]
   expect tab.is_visible(left_to_the_family)
   expect tab.texts(css("[aria-label='Ana’s daily list'] footer p")) == [
     "Mia, Ibexes. Only you may collect them.",

@@ -27,3 +27,10 @@ strong { font-variant-numeric: tabular-nums }
 /* The margin is one thumb wide, which lines the hours up with the slider. */
 .scale { display: flex; justify-content: space-between; margin-inline: 16px; color: var(--muted-foreground); font-size: .72rem }
 .scale span { display: flex; justify-content: center; width: 0 }
+
+/* A narrow slider only has room for every third hour. */
+.time { container-type: inline-size }
+
+@container (max-width: 23rem) {
+  .scale span:not(:nth-child(3n + 1)) { visibility: hidden }
+}

@@ -41,14 +41,14 @@ test "the registration shows who takes over from each session" {
   tab = open_finished_example()
   expect tab.is_visible("Print these sheets")
   expect rows_of(tab, 2) == [
-    "Monday | 9:30 by Tom Keller | 9:30–11:45 → Ana Keller | – | –",
-    "Tuesday | 9:30 by Tom Keller | 9:30–11:45 → Rosa Marín | Out with Rosa Marín | 13:15–15:30 → Tom Keller",
-    "Wednesday | 9:30 by Tom Keller | 9:30–11:45 → Rosa Marín | – | –",
-    "Thursday | 9:30 by Tom Keller | 9:30–11:45 → Ana Keller | – | –",
-    "Friday | 9:30 by Tom Keller | 9:30–11:45 → lunch club | 11:45–13:15 → Ana Keller | –",
+    "Monday | 9:30, brought by Tom Keller | 9:30–11:45 → Ana Keller | – | –",
+    "Tuesday | 9:30, brought by Tom Keller | 9:30–11:45 → Rosa Marín | Out with Rosa Marín | 13:15–15:30 → Tom Keller",
+    "Wednesday | 9:30, brought by Tom Keller | 9:30–11:45 → Rosa Marín | – | –",
+    "Thursday | 9:30, brought by Tom Keller | 9:30–11:45 → Ana Keller | – | –",
+    "Friday | 9:30, brought by Tom Keller | 9:30–11:45 → lunch club | 11:45–13:15 → Ana Keller | –",
   ]
   expect rows_of(tab, 1)[2]
-    == "Wednesday | 9:15 by Tom Keller | 9:15–12:00 → lunch club | 12:00–13:30 → lesson | 13:30–15:45 → Tom Keller"
+    == "Wednesday | 9:15, brought by Tom Keller | 9:15–12:00 → lunch club | 12:00–13:30 → lesson | 13:30–15:45 → Tom Keller"
   expect tab.texts(css(".sum strong")) == ["€1,231"]
 }
 

@@ -9,8 +9,8 @@ dl { display: grid; grid-template-columns: max-content minmax(0, 1fr); gap: .1re
 dt, dd { margin: 0; font-size: .93rem; font-weight: 400; overflow-wrap: anywhere }
 dt { color: var(--muted-foreground) }
 .child :global(table) { table-layout: fixed }
-.child :global(th:first-child) { width: 7rem }
-.child :global(:is(td, th)) { height: auto; padding-block: .3rem; font-size: .9rem; white-space: normal }
+.child :global(th:first-child) { width: 5.5rem }
+.child :global(:is(td, th)) { height: auto; padding: .3rem .35rem; font-size: .85rem; white-space: normal }
 footer { display: grid; gap: .5rem; break-inside: avoid }
 .sum { font-size: 1.2rem }
 .signing { display: grid; grid-template-columns: 2fr 1fr; gap: 2rem; margin-top: 2.5rem }

@@ -91,11 +91,12 @@ fn day_row(plan: Plan, child: Child) -> DayRow {
   }
 }
 
+// It has to make sense alone, since on a phone the table has no headings.
 fn drop_off_cell(plan: Plan, child: Child) -> Text {
   if not plan.sessions.any(it => it.slot.child == child.id) { return "–" }
-  job = plan.drop_offs.first_where(it => it.slot.child == child.id) else return "Not planned"
+  job = plan.drop_offs.first_where(it => it.slot.child == child.id) else return "Drop-off not planned"
   adult = plan.rota.adult_for(job) else panic("a registration has no open drop-offs")
-  "{clock(job.time)}{if child.drop_off == :early { " (early)" } else { "" }} by {adult.title()}"
+  "{clock(job.time)}{if child.drop_off == :early { " (early)" } else { "" }}, brought by {adult.title()}"
 }
 
 fn cell(plan: Plan, child: Child, part: Part) -> Text {

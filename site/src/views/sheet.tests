@@ -32,16 +32,16 @@ fn expected(plan: Plan, child: Child, group: Group) -> Printed {
     Part.all.map(part => child.has_booked(plan.day, part)) else panic("a day has three parts")
 
   var row: List<Text> = [plan.day.label, "–", "–", "–", "–"], lines = List<(Text, Text)>()
-  if morning or lunch or afternoon { row[1] = "Not planned" }
+  if morning or lunch or afternoon { row[1] = "Drop-off not planned" }
   if Part.all.first_where(it => child.has_booked(plan.day, it)) is some(first)
       and child.drop_off != :not_planned {
     starts = [times.opens, times.noon, times.resumes][Int(first)]
     time = clock(if child.drop_off == :early { starts - 15 } else { starts })
     bringer = adult_for(plan, child, first, :drop_off)
     row[1] = if child.drop_off == :early {
-      "{time} (early) by {bringer}"
+      "{time} (early), brought by {bringer}"
     } else {
-      "{time} by {bringer}"
+      "{time}, brought by {bringer}"
     }
 
     lines.push(
