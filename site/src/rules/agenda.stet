@@ -1,8 +1,8 @@
 // One adult's day, as a list of the stops that they make.
 import ./calendar { Day, Minute }
-import ./family { Adult, AdultId, ChildId, one_adult_to_an_id }
+import ./family { Adult, AdultId, Child, ChildId, one_adult_to_an_id }
 import ./plan { Plan, goes_straight_on }
-import ./registration { Registration }
+import ./registration { Registration, brings }
 import ./resort { Place, walk }
 import ./rota { Duty, Rota, is_free_between }
 import ./sessions { Job, Round, Session, longest_errand_gap }
@@ -156,11 +156,16 @@ pub fn has_tight_walk(stops: [Stop]) -> Bool {
   false
 }
 
-// Whatever is on an adult's list, it's for a child whom that adult may collect.
+// Whatever is on an adult's list, it's for a child whom that adult is approved for.
 pub proof fn lists_only_have_approved_children(registration: Registration, day: Day, adult: Adult) {
   require registration.family.adults.has(adult)
   claim every stop in stops_of(registration.plans[Int(day)], adult.id) {
     adult.approved_for.has(stop.child)
+  }
+
+  spec plan = registration.plans[Int(day)]
+  prove every duty in plan.rota.duties { duty.adult.id != adult.id or duty.adult == adult } by {
+    one_adult_to_an_id(registration.family, duty.adult, adult)
   }
 }
 
@@ -216,5 +221,22 @@ pub proof fn every_handover_is_on_a_list(registration: Registration, day: Day, s
   if plan.rota.duties.first_where(it => it.job.ends(session)) is some(duty) {
     prove registration.family.adults.has(duty.adult)
     prove is_listed(duty.job, stops_of(plan, duty.adult.id))
+  }
+}
+
+// Whoever brings a child has that on their list, with its place and time.
+pub proof fn every_drop_off_is_on_its_adults_list(
+  registration: Registration,
+  day: Day,
+  child: Child,
+  duty: Duty,
+) {
+  spec plan = registration.plans[Int(day)]
+
+  require plan.rota.duties.has(duty) and brings(duty, child, registration.family, plan)
+
+  claim any stop in stops_of(plan, duty.adult.id) {
+    (stop.errand, stop.child, stop.place, stop.time)
+      == (Errand.bring, child.id, duty.job.place, duty.job.time)
   }
 }

@@ -55,7 +55,9 @@ pub fn todos(family: Family, plans: [Plan]) -> List<Todo> {
   for plan in plans {
     open = plan.open()
     drop_offs = open.count(job => job.kind == :drop_off)
-    if not open.is_empty() { found.push(:cover(plan.day, drop_offs, open.size - drop_offs)) }
+    if not open.is_empty() {
+      found.push(:cover(plan.day, drop_offs, open.size - drop_offs))
+    }
   }
 
   found

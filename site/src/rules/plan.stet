@@ -4,8 +4,8 @@ import ./family { Family }
 import ./rota { Duty, Rota }
 import ./search
 import ./sessions {
-  Job, Session, drop_offs_before, follow_one_timetable, lasts_until_next_session, pickups_after,
-  sessions_on,
+  Job, Session, are_the_drop_offs, drop_offs_before, follow_one_timetable, lasts_until_next_session,
+  pickups_after, sessions_on,
 }
 
 pub type Plan {
@@ -24,6 +24,11 @@ pub type Plan {
     pickup.slot.day == @day
       and (any session in @sessions { pickup.ends(session) })
       and bridges_the_gap(pickup, @sessions)
+  }
+  // The drop-offs are this day's too, and no child has two.
+  claim every drop_off in @drop_offs { drop_off.kind == :drop_off and drop_off.slot.day == @day }
+  claim every a in @drop_offs {
+    every b in @drop_offs { a.slot.child != b.slot.child or a == b }
   }
   // Each duty is one of those jobs, and no two adults are sent for the same end of one session.
   claim every duty in @rota.duties { @drop_offs.has(duty.job) or @pickups.has(duty.job) }
@@ -56,11 +61,12 @@ pub spec fn bridges_the_gap(pickup: Job, sessions: [Session]) -> Bool {
 
 pub fn plan_day(family: Family, day: Day) -> Plan {
   claim result.day == day and result.sessions == sessions_on(family, day)
+  claim are_the_drop_offs(result.drop_offs, family, result.sessions)
   claim result.pickups == pickups_after(result.sessions)
   claim every duty in result.rota.duties { family.adults.has(duty.adult) }
 
   sessions = sessions_on(family, day)
-  drop_offs = drop_offs_before(sessions, family.children)
+  drop_offs = drop_offs_before(sessions, family)
   pickups = pickups_after(sessions)
   jobs = drop_offs + pickups
   var rota = Rota()
@@ -79,9 +85,13 @@ pub fn plan_day(family: Family, day: Day) -> Plan {
     }
   }
 
-  // The rota never has the same pickup twice, and a session has only one.
+  // The rota never has the same job twice, and a session has only one of each kind.
   prove every a in pickups {
     every b in pickups { a.slot != b.slot or a == b }
+  }
+
+  prove every a in jobs {
+    every b in jobs { a.id() != b.id() or a == b }
   }
 
   Plan { day, sessions, drop_offs, pickups, rota }

@@ -3,10 +3,10 @@
 import unicode
 import ./calendar { Day, Minute }
 import ./checklist { is_filled_in, todos }
-import ./family { ChildId, Family }
+import ./family { Child, ChildId, Family, one_child_to_an_id }
 import ./plan { Plan, bridges_the_gap, goes_straight_on, plan_day }
 import ./rota { Duty, Rota }
-import ./sessions { Session, sessions_on }
+import ./sessions { Session, are_the_drop_offs, is_drop_off_for, needs_drop_off, sessions_on }
 
 // Either the child's next session begins as this one ends, or one of the family's adults, who is
 // approved for that child, is there at that time.
@@ -40,6 +40,8 @@ pub type Registration { pub readonly family: Family, pub readonly plans: List<Pl
   claim every day: Day {
     @plans[Int(day)].day == day and @plans[Int(day)].sessions == sessions_on(@family, day)
   }
+  // The drop-offs are the ones that the children's settings call for.
+  claim every plan in @plans { are_the_drop_offs(plan.drop_offs, @family, plan.sessions) }
   // Every session ends in a handover.
   claim every plan in @plans {
     every session in plan.sessions { is_handed_over(session, @family, plan) }
@@ -57,12 +59,16 @@ fn complete_plan(family: Family, day: Day) -> Plan? {
   claim if result is some(plan) {
     plan.day == day
       and plan.sessions == sessions_on(family, day)
+      and are_the_drop_offs(plan.drop_offs, family, plan.sessions)
       and is_shared_out(plan, family)
       and every session in plan.sessions { is_handed_over(session, family, plan) }
   }
 
   plan = plan_day(family, day)
-  if not plan.open().is_empty() { return none }
+  if not (plan.drop_offs.all(it => plan.rota.covers(it))
+      and plan.pickups.all(it => plan.rota.covers(it))) {
+    return none
+  }
 
   // A session that doesn't run on has a pickup, and the rota only gives that to an approved adult.
   prove every session in plan.sessions { is_handed_over(session, family, plan) }
@@ -138,5 +144,65 @@ proof fn adult_is_free_at(minute: Int, duty: Duty, rota: Rota) {
   require rota.duties.has(duty) and duty.job.starts_at() <= minute < duty.job.done_at()
   claim any free in duty.adult.free {
     free.days.has(duty.job.slot.day) and free.from <= minute < free.to
+  }
+}
+
+// Whether it's this child's drop-off, made by one of the family's adults who is approved for them
+// and is free for the quarter of an hour before it.
+pub spec fn brings(duty: Duty, child: Child, family: Family, plan: Plan) -> Bool {
+  is_drop_off_for(duty.job, child, plan.sessions)
+    and family.adults.has(duty.adult)
+    and duty.adult.approved_for.has(child.id)
+    and every minute in max(duty.job.time - 15, 0)..duty.job.time {
+      any free in duty.adult.free { free.days.has(plan.day) and free.from <= minute < free.to }
+    }
+}
+
+spec fn drops_off(duty: Duty, child: Child) -> Bool {
+  duty.job.kind == :drop_off and duty.job.slot.child == child.id
+}
+
+pub proof fn one_adult_makes_each_planned_drop_off(
+  registration: Registration,
+  day: Day,
+  child: Child,
+) {
+  spec plan = registration.plans[Int(day)]
+  spec duties = plan.rota.duties
+
+  require registration.family.children.has(child)
+
+  claim if needs_drop_off(child, plan.sessions) {
+    any duty in duties { brings(duty, child, registration.family, plan) }
+  }
+
+  // Nobody else is sent too, and nobody at all for a drop-off that isn't planned.
+  claim every later in 0..duties.size {
+    every earlier in 0..later {
+      not (drops_off(duties[earlier], child) and drops_off(duties[later], child))
+    }
+  }
+
+  claim if child.drop_off == :not_planned {
+    every duty in duties { not drops_off(duty, child) }
+  }
+
+  prove every other in registration.family.children { other.id != child.id or other == child } by {
+    one_child_to_an_id(registration.family, other, child)
+  }
+
+  prove are_the_drop_offs(plan.drop_offs, registration.family, plan.sessions)
+  prove is_shared_out(plan, registration.family)
+  if plan.drop_offs.first_where(it => it.slot.child == child.id) is some(drop_off) {
+    prove is_drop_off_for(drop_off, child, plan.sessions)
+    if duties.first_where(it => it.job == drop_off) is some(duty) {
+      prove every minute in duty.job.starts_at()..duty.job.done_at() {
+        any free in duty.adult.free { free.days.has(plan.day) and free.from <= minute < free.to }
+      } by {
+        adult_is_free_at(minute, duty, plan.rota)
+      }
+
+      prove brings(duty, child, registration.family, plan)
+    }
   }
 }

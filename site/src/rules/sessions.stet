@@ -1,7 +1,7 @@
 // Turns a day's bookings into sessions, and finds those that have to begin or end with an adult.
 import time { Date }
 import ./calendar { Day, Minute }
-import ./family { Child, ChildId, Family, JobKind, Part, Slot, early_minutes }
+import ./family { Child, ChildId, Family, JobKind, Part, Slot, early_minutes, one_child_to_an_id }
 import ./groups { Group }
 import ./resort { Place, walk }
 
@@ -222,8 +222,40 @@ pub fn first_session(child: ChildId, sessions: [Session]) -> Session? {
   sessions.filter(session => session.slot.child == child).min_by(session => session.start)
 }
 
+// The child is brought to where their first session meets, either as it starts or, if they're
+// early, a quarter of an hour sooner.
+pub spec fn is_drop_off_for(job: Job, child: Child, sessions: [Session]) -> Bool {
+  child.drop_off != :not_planned
+    and job.kind == :drop_off
+    and job.slot.child == child.id
+    and any first in sessions {
+      (first.slot, first.place) == (job.slot, job.place)
+        and first.start == job.time + (if child.drop_off == :early { 15 } else { 0 })
+        and every other in sessions { other.slot.child != child.id or first.start <= other.start }
+    }
+}
+
+pub spec fn needs_drop_off(child: Child, sessions: [Session]) -> Bool {
+  child.drop_off != :not_planned and any session in sessions { session.slot.child == child.id }
+}
+
+// Each child who needs a drop-off has one, and there are no others.
+pub spec fn are_the_drop_offs(jobs: [Job], family: Family, sessions: [Session]) -> Bool {
+  (every child in family.children {
+    if needs_drop_off(child, sessions) {
+      any job in jobs { is_drop_off_for(job, child, sessions) }
+    }
+  })
+    and every job in jobs {
+      any child in family.children { is_drop_off_for(job, child, sessions) }
+    }
+}
+
 // Returns none if the child has no session that day, or the family arranges their drop-offs.
 fn drop_off_for(child: Child, sessions: [Session]) -> Job? {
+  claim (result is not none) == needs_drop_off(child, sessions)
+  claim if result is some(job) { is_drop_off_for(job, child, sessions) }
+
   first = try first_session(child.id, sessions)
   time = match child.drop_off {
     :on_time => first.start
@@ -234,6 +266,17 @@ fn drop_off_for(child: Child, sessions: [Session]) -> Job? {
   Job { kind: :drop_off, slot: first.slot, place: first.place, time, back_at: none }
 }
 
-pub fn drop_offs_before(sessions: [Session], children: [Child]) -> List<Job> {
-  children.filter_map(child => drop_off_for(child, sessions))
+pub fn drop_offs_before(sessions: [Session], family: Family) -> List<Job> {
+  claim are_the_drop_offs(result, family, sessions)
+  claim every a in result {
+    every b in result { a.slot.child != b.slot.child or a == b }
+  }
+
+  prove every a in family.children {
+    every b in family.children { a.id != b.id or a == b }
+  } by {
+    one_child_to_an_id(family, a, b)
+  }
+
+  family.children.filter_map(child => drop_off_for(child, sessions))
 }

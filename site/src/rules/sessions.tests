@@ -27,7 +27,7 @@ test "each way of booking a day leaves its own pickups" {
 
 fn drop_offs_for(group: Group, parts: [Part], drop_off: DropOff) -> List<Job> {
   family = family_of([Child { ..child(1, group, parts), drop_off }], [])
-  drop_offs_before(sessions_on(family, :monday), family.children)
+  drop_offs_before(sessions_on(family, :monday), family)
 }
 
 fn brought(parts: [Part], drop_off: DropOff) -> List<Text> {

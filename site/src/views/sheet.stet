@@ -94,7 +94,8 @@ fn day_row(plan: Plan, child: Child) -> DayRow {
 // It has to make sense alone, since on a phone the table has no headings.
 fn drop_off_cell(plan: Plan, child: Child) -> Text {
   if not plan.sessions.any(it => it.slot.child == child.id) { return "–" }
-  job = plan.drop_offs.first_where(it => it.slot.child == child.id) else return "Drop-off not planned"
+  job = plan.drop_offs.first_where(it => it.slot.child == child.id)
+    else return "Drop-off not planned"
   adult = plan.rota.adult_for(job) else panic("a registration has no open drop-offs")
   "{clock(job.time)}{if child.drop_off == :early { " (early)" } else { "" }}, brought by {adult.title()}"
 }

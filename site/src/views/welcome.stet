@@ -14,7 +14,9 @@ const skiers: List<(Group, F64)> = [
 pub view Welcome() {
   <section class="panel welcome">
     <div class="pitch">
-      <h2 id="step-title" tabindex="-1">"Book their week. Know who’s at every drop-off and pickup."</h2>
+      <h2 id="step-title" tabindex="-1">
+        "Book their week. Know who’s at every drop-off and pickup."
+      </h2>
       <p>
         "One form for all your children. Lessons start and end at different times, at different ends of the village, so we check the walks for you."
       </p>
