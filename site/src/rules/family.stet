@@ -205,11 +205,6 @@ pub proof fn one_adult_to_an_id(family: Family, a: Adult, b: Adult) {
   claim a.id != b.id or a == b
 }
 
-pub proof fn one_child_to_an_id(family: Family, a: Child, b: Child) {
-  require family.children.has(a) and family.children.has(b)
-  claim a.id != b.id or a == b
-}
-
 pub fn Family.is_empty(self) -> Bool { @children.is_empty() and @adults.is_empty() }
 
 pub fn Family.date_of(self, day: Day) -> Date { @week.plus_days(Int(day)) else @week }

@@ -3,7 +3,7 @@
 import unicode
 import ./calendar { Day, Minute }
 import ./checklist { is_filled_in, todos }
-import ./family { Child, ChildId, Family, one_child_to_an_id }
+import ./family { Child, ChildId, Family }
 import ./plan { Plan, bridges_the_gap, goes_straight_on, plan_day }
 import ./rota { Duty, Rota }
 import ./sessions { Session, are_the_drop_offs, is_drop_off_for, needs_drop_off, sessions_on }
@@ -187,14 +187,11 @@ pub proof fn one_adult_makes_each_planned_drop_off(
     every duty in duties { not drops_off(duty, child) }
   }
 
-  prove every other in registration.family.children { other.id != child.id or other == child } by {
-    one_child_to_an_id(registration.family, other, child)
-  }
+  prove every other in registration.family.children { other.id != child.id or other == child }
 
   prove are_the_drop_offs(plan.drop_offs, registration.family, plan.sessions)
   prove is_shared_out(plan, registration.family)
   if plan.drop_offs.first_where(it => it.slot.child == child.id) is some(drop_off) {
-    prove is_drop_off_for(drop_off, child, plan.sessions)
     if duties.first_where(it => it.job == drop_off) is some(duty) {
       prove every minute in duty.job.starts_at()..duty.job.done_at() {
         any free in duty.adult.free { free.days.has(plan.day) and free.from <= minute < free.to }

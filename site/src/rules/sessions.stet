@@ -1,7 +1,7 @@
 // Turns a day's bookings into sessions, and finds those that have to begin or end with an adult.
 import time { Date }
 import ./calendar { Day, Minute }
-import ./family { Child, ChildId, Family, JobKind, Part, Slot, early_minutes, one_child_to_an_id }
+import ./family { Child, ChildId, Family, JobKind, Part, Slot, early_minutes }
 import ./groups { Group }
 import ./resort { Place, walk }
 
@@ -274,8 +274,6 @@ pub fn drop_offs_before(sessions: [Session], family: Family) -> List<Job> {
 
   prove every a in family.children {
     every b in family.children { a.id != b.id or a == b }
-  } by {
-    one_child_to_an_id(family, a, b)
   }
 
   family.children.filter_map(child => drop_off_for(child, sessions))
