@@ -20,7 +20,7 @@ pub type Todo =
 spec fn is_child_complete(child: Child, family: Family) -> Bool {
   not is_nameless(child.name)
     and not is_shared(child.name, family.children.map(it => it.name))
-    and child.group(family.week) is not none
+    and family.group_of(child) is not none
     and (every skill: Skill { child.answers.to(skill) is not none })
     and not child.booked.is_empty()
 }
@@ -70,7 +70,7 @@ fn child_gaps(child: Child, family: Family) -> List<ChildGap> {
     :name => is_nameless(child.name)
     :shared_name => is_shared(child.name, family.children.map(it => it.name))
     :birth_date => child.born is none
-    :club_age => child.born is not none and child.group(family.week) is none
+    :club_age => child.born is not none and family.group_of(child) is none
     :answers => child.answers.unanswered() > 0
     :sessions => child.booked.is_empty()
   })

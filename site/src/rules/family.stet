@@ -3,7 +3,7 @@
 import json { Json }
 import time { Date }
 import ./calendar { Day, Minute, age_on, has_turned }
-import ./groups { Age, Group, is_right_group, place_child }
+import ./groups { Age, Group, is_right_group, place_child, qualifies_for }
 import ./names { is_nameless }
 import ./skills { Answer, Answers, Skill }
 
@@ -37,6 +37,8 @@ pub data Child {
   notes: Text = "",
   // The default is for forms that were saved before drop-offs were planned.
   drop_off: DropOff = :not_planned,
+  // Whom they wish to ski with, whether or not the club can grant it.
+  companion: ChildId? = none,
 }
 
 pub fn Child.title(self) -> Text {
@@ -53,51 +55,27 @@ pub fn Child.age(self, week: Date) -> Int? {
   age_on(week, try @born)
 }
 
-// Returns none if the child has no date of birth, or is too young or too old for the club.
-pub fn Child.group(self, week: Date) -> Group? {
+// The group that the child's own age and answers give. It's private, so that everything else has
+// to go by `Family.group_of`, which takes their wish into account.
+fn Child.own_group(self, week: Date) -> Group? {
   claim (result is not none) == (@age(week) is some(3..=14))
   claim if result is some(group) and @age(week) is some(age) {
     is_right_group(group, age, @answers)
   }
 
-  // Whatever else was answered, a child who might not be able to stop stays with the beginners.
-  claim if result is some(group) and @answers.to(:stop) != :yes { group.stage == :first }
-
-  // Nor does anyone leave the green runs without turning and riding a lift, or go on red ones
-  // without a yes to those. The skills are named here so that a slip in `needs` can't get through.
-  claim if result is some(group) and group.stage is :blue | :red {
-    @answers.to(:turn) == :yes and @answers.to(:lift) == :yes
-  }
-
-  claim if result is some(group) and group.stage == :red { @answers.to(:red) == :yes }
-
   place_child(try Age.of(try @age(week)), @answers)
 }
 
-spec fn differs_only_in(changed: Child, child: Child, skill: Skill, answer: Answer) -> Bool {
-  changed.born == child.born and every other: Skill {
-    changed.answers.to(other) == if other == skill { some(answer) } else { child.answers.to(other) }
-  }
-}
+// Why the club can't grant a wish.
+pub type Refusal = no_group | companion_has_no_group | other_age | too_hard
 
-// A conflict can be settled upward, with a yes to the easier skill, or downward, with a no to the
-// harder one. Until then the child is where the downward answer would put them, which is never
-// harder than where the upward one would. That goes for every conflict, asked about yet or not.
-pub proof fn conflicts_get_the_easier_group(
-  child: Child,
-  week: Date,
-  easier: Skill,
-  harder: Skill,
-  up: Child,
-  down: Child,
-) {
-  require Int(easier) < Int(harder)
-  require child.answers.to(easier) is some(:no | :unsure) and child.answers.to(harder) == :yes
-  require differs_only_in(up, child, easier, :yes) and differs_only_in(down, child, harder, :no)
-  claim child.group(week) == down.group(week)
-  claim if child.group(week) is some(group) {
-    up.group(week) is some(upper) and group.stage.needs <= upper.stage.needs
-  }
+// Returns none if the child can join the companion's group.
+pub fn Child.refusal(self, companion: Child, week: Date) -> Refusal? {
+  own = @own_group(week) else return :no_group
+  wished = companion.own_group(week) else return :companion_has_no_group
+  if wished.band != own.band { return :other_age }
+  if wished.stage.needs > own.stage.needs { return :too_hard }
+  none
 }
 
 pub fn Child.has_booked(self, day: Day, part: Part) -> Bool { @booked.has((day, part)) }
@@ -192,12 +170,21 @@ pub data Family {
   where children.size <= max_children
     and are_distinct_and_below(children.map(child => Int(child.id)), next_id)
     and are_distinct_and_below(adults.map(adult => Int(adult.id)), next_id)
+    and has_no_chains(children)
 
 pub Family is Json
 
 // No id is used twice, so an approval can't pass from one child to another.
 fn are_distinct_and_below(ids: [Int], limit: Int) -> Bool {
   Set.of(ids).size == ids.size and ids.all(id => id < limit)
+}
+
+// Each companion is on the form, and has no wish of their own. So nobody is their own companion.
+fn has_no_chains(children: [Child]) -> Bool {
+  children.all(child => {
+    child.companion is none
+      or children.any(other => child.companion == other.id and other.companion is none)
+  })
 }
 
 pub proof fn one_adult_to_an_id(family: Family, a: Adult, b: Adult) {
@@ -218,6 +205,85 @@ pub fn Family.adult(self, id: AdultId) -> read Adult? { @adults.first_where(it =
 pub fn Family.child_name(self, id: ChildId) -> Text { @child(id)?.title() else "A child" }
 
 pub fn Family.adult_name(self, id: AdultId) -> Text { @adult(id)?.title() else "An adult" }
+
+// Returns the child whom this one has chosen, whether or not the wish is granted.
+pub fn Family.companion_of(self, child: Child) -> read Child? { @child(try child.companion) }
+
+// Returns the companion, but only while the wish is granted.
+pub fn Family.skis_with(self, child: Child) -> read Child? {
+  companion = try @companion_of(child)
+  if child.refusal(companion, @week) is none { companion } else { none }
+}
+
+// Returns none if the child has no date of birth, or is too young or too old for the club.
+pub fn Family.group_of(self, child: Child) -> Group? {
+  claim (result is not none) == (child.age(@week) is some(3..=14))
+
+  // A wish never takes a child out of their age, or beyond their answers.
+  claim if result is some(group) and child.age(@week) is some(age) {
+    qualifies_for(group, age, child.answers)
+  }
+
+  claim if @skis_with(child) is none and result is some(group) and child.age(@week) is some(age) {
+    is_right_group(group, age, child.answers)
+  }
+
+  // Whatever else was answered or wished, a child who might not be able to stop stays with the
+  // beginners.
+  claim if result is some(group) and child.answers.to(:stop) != :yes { group.stage == :first }
+
+  // Nor does anyone leave the green runs without turning and riding a lift, or go on red ones
+  // without a yes to those. The skills are named here so that a slip in `needs` can't get through.
+  claim if result is some(group) and group.stage is :blue | :red {
+    child.answers.to(:turn) == :yes and child.answers.to(:lift) == :yes
+  }
+
+  claim if result is some(group) and group.stage == :red { child.answers.to(:red) == :yes }
+
+  if @skis_with(child) is some(companion) { return companion.own_group(@week) }
+  child.own_group(@week)
+}
+
+spec fn differs_only_in(changed: Child, child: Child, skill: Skill, answer: Answer) -> Bool {
+  changed.born == child.born and changed.companion == child.companion and every other: Skill {
+    changed.answers.to(other) == if other == skill { some(answer) } else { child.answers.to(other) }
+  }
+}
+
+// A conflict can be settled upward, with a yes to the easier skill, or downward, with a no to the
+// harder one. Until then the child is where the downward answer would put them, which is never
+// harder than where the upward one would. That goes for every conflict, asked about yet or not.
+pub proof fn conflicts_get_the_easier_group(
+  family: Family,
+  child: Child,
+  easier: Skill,
+  harder: Skill,
+  up: Child,
+  down: Child,
+) {
+  require Int(easier) < Int(harder)
+  require child.answers.to(easier) is some(:no | :unsure) and child.answers.to(harder) == :yes
+  require differs_only_in(up, child, easier, :yes) and differs_only_in(down, child, harder, :no)
+  claim family.group_of(child) == family.group_of(down)
+  claim if family.group_of(child) is some(group) {
+    family.group_of(up) is some(upper) and group.stage.needs <= upper.stage.needs
+  }
+}
+
+pub fn Family.is_chosen(self, id: ChildId) -> Bool { @children.any(it => it.companion == id) }
+
+pub fn Family.can_choose(self, id: ChildId, companion: ChildId) -> Bool {
+  id != companion
+    and not @is_chosen(id)
+    and @children.any(it => it.id == companion and it.companion is none)
+}
+
+// With none, the wish ends. Does nothing if the companion can't be chosen, as when another tab has
+// just removed them or given them a wish.
+pub fn Family.choose_companion(edit self, id: ChildId, companion: ChildId?) {
+  if companion is some(chosen) and not @can_choose(id, chosen) { return }
+  @change_child(id, it => it.companion = companion)
+}
 
 // Returns none if the form is full.
 pub fn Family.add_child(edit self) -> ChildId? {
@@ -251,6 +317,10 @@ pub fn Family.change_adult(edit self, id: AdultId, change: fn(edit Adult)) {
 }
 
 pub fn Family.remove_child(edit self, id: ChildId) {
+  for edit child in @children {
+    if child.companion == id { child.companion = none }
+  }
+
   @children.retain(child => child.id != id)
   @requests.retain(request => request.slot.child != id)
   for edit adult in @adults { adult.approve(id, false) }

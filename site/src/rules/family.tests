@@ -1,19 +1,19 @@
 import json
-import ./helpers { adult, answers, child, date, family_of }
+import ./helpers { FullSketch, adult, answers, child, date, family_of, leaders, wishing }
+import ./plan { plan_day }
 
 fn new_family() -> Family { Family { week: date("2027-02-08") } }
 
 test "a child is placed by their age on the Monday, if it's from 3 to 14" {
   births = ["2024-02-09", "2024-02-08", "2021-02-09", "2012-02-09", "2012-02-08", "2030-01-01"]
-  groups = births.map(born => Child { id: ChildId(1), born: date(born) }.group(date("2027-02-08")))
+  groups = births.map(born => new_family().group_of(Child { id: ChildId(1), born: date(born) }))
   expect groups == [none, some(Group.chicks), some(:chicks), some(:bears), none, none]
 }
 
 test "a conflict holds a child back, whether it's with a no or a doubt" {
   groups = ["ynyyyy", "yuyyyy", "yyynyy", "yyyyuy", "yyyyyy"].map(letters => {
-    Child { id: ChildId(1), born: date("2019-06-01"), answers: answers(letters) }.group(
-      date("2027-02-08")
-    )
+    new_family()
+      .group_of(Child { id: ChildId(1), born: date("2019-06-01"), answers: answers(letters) })
   })
 
   expect groups
@@ -114,4 +114,98 @@ test "the choice for a drop-off is separate from the one for that session's pick
     == [some(AdultId(11)), some(AdultId(10))]
   family.request(slot, :drop_off, none)
   expect JobKind.all.map(kind => family.requested(slot, kind)) == [none, some(AdultId(10))]
+}
+
+fn groups_in(family: Family) -> List<Group?> { family.children.map(it => family.group_of(it)) }
+
+test "a wish is granted for the child's own group or an easier one, and only at their age" {
+  granted = Group.all.filter(wished => {
+    family = family_of([wishing(child(1, :foxes, []), 2), child(2, wished, [])], [])
+    is_granted = family.skis_with(family.children[0]) is not none
+    expect groups_in(family) == [some(if is_granted { wished } else { :foxes }), some(wished)]
+    is_granted
+  })
+
+  expect granted == [Group.squirrels, :otters, :foxes]
+}
+
+test "a wish doesn't lift a child whose answers conflict, until they're settled" {
+  doubtful = Child { ..wishing(child(1, :foxes, []), 2), answers: answers("yuyyyy") }
+  var family = family_of([doubtful, child(2, :otters, [])], [])
+  expect groups_in(family) == [some(Group.squirrels), some(:otters)]
+  family.children[0].answers.set(:stop, :yes)
+  expect groups_in(family) == [some(Group.otters), some(:otters)]
+}
+
+test "a wish neither gives a child a group nor takes theirs away" {
+  var family = family_of([wishing(child(1, :foxes, []), 2), child(2, :otters, [])], [])
+  unplaced = each(0, 1)
+  family.children[unplaced].born = each(none, some(date("2025-01-01")), some(date("2012-02-08")))
+  expect groups_in(family)
+    == if unplaced == 0 { [none, some(Group.otters)] } else { [some(Group.foxes), none] }
+}
+
+test "a form has the groups and plans that it would if the answers gave what was granted" (
+  sketch: FullSketch,
+) {
+  var placed = copy sketch
+  for i, leader in leaders(sketch.children) {
+    placed.children[i].group = sketch.children[leader].group
+    placed.children[i].companion = none
+  }
+
+  (family, plain) = (sketch.family(), placed.family())
+  expect groups_in(family) == placed.children.map(it => some(it.group))
+  expect family.euros() == plain.euros()
+  for day in Day.all { expect plan_day(family, day) == plan_day(plain, day) }
+}
+
+type Number = Int where 1 <= it <= 5
+type Move = choose(Number, Number?) | remove(Number) | add
+
+test "no order of choices and removals makes a chain, or loses a wish that should stay" (
+  moves: List<Move>,
+) {
+  var family = new_family(), wishes = Map<Int, Int>()
+  for _ in 0..4 { _ = family.add_child() }
+  for move in moves {
+    ids = family.children.map(it => Int(it.id))
+    match move {
+      :choose(id, chosen) => {
+        family.choose_companion(ChildId(id), chosen.map(it => ChildId(it)))
+        if chosen is some(other) {
+          makes_a_chain = other == id or wishes.has(other) or wishes.values().has(id)
+          if ids.has(id) and ids.has(other) and not makes_a_chain { wishes[id] = other }
+        } else {
+          _ = wishes.swap_remove(id)
+        }
+      }
+      :remove(id) => {
+        family.remove_child(ChildId(id))
+        wishes.retain((chooser, chosen) => chooser != id and chosen != id)
+      }
+      :add => { _ = family.add_child() }
+    }
+
+    for it in family.children {
+      expect it.companion.map(id => Int(id)) == wishes.get(Int(it.id))
+    }
+  }
+}
+
+test "wishes read back as they were saved, unless they make a chain or name nobody" {
+  family = family_of(
+    [
+      wishing(child(1, :foxes, []), 3),
+      wishing(child(2, :foxes, []), 4),
+      child(3, :otters, []),
+      child(4, :otters, []),
+    ],
+    [],
+  )
+
+  saved = json.encode(family)
+  expect json.try_decode<Family>(saved) == family
+  damaged = saved.replace(`"companion":3`, "\"companion\":{each(1, 2, 9)}")
+  expect json.try_decode<Family>(damaged) is none
 }

@@ -62,7 +62,7 @@ spec fn has_every_skill_for(answers: Answers, group: Group) -> Bool {
   }
 }
 
-spec fn qualifies_for(group: Group, age: Int, answers: Answers) -> Bool {
+pub spec fn qualifies_for(group: Group, age: Int, answers: Answers) -> Bool {
   group.band.from <= age <= group.band.to and has_every_skill_for(answers, group)
 }
 

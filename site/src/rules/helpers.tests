@@ -40,6 +40,10 @@ pub fn on_time(given: Child) -> Child { Child { ..given, drop_off: :on_time } }
 
 pub fn early(given: Child) -> Child { Child { ..given, drop_off: :early } }
 
+pub fn wishing(given: Child, companion: Int) -> Child {
+  Child { ..given, companion: ChildId(companion) }
+}
+
 pub const all_day: List<Part> = [:morning, :lunch, :afternoon]
 
 // Makes an adult who is free all week.
@@ -84,7 +88,12 @@ pub fn leo(group: Group, parts: [Part]) -> Child { Child { ..child(2, group, par
 type Quarter = Int where 0 <= it <= 12
 type LateQuarter = Int where 0 <= it <= 24
 
-pub data ChildSketch { group: Group, skips: [[Bool; 3]; 5], drop_off: DropOff }
+pub data ChildSketch {
+  group: Group,
+  skips: [[Bool; 3]; 5],
+  drop_off: DropOff,
+  companion: Position?,
+}
 
 // An adult has two spans of free time, one on each side of a break. If the break has no length they
 // touch, and if its length is negative they overlap.
@@ -123,11 +132,46 @@ pub fn Sketch.family(self) -> Family { sketched(@children, @adults, @choices) }
 
 pub fn FullSketch.family(self) -> Family { sketched(@children, @adults, @choices) }
 
+// A model of the wishes, which returns the position of the child whose group each one is in.
+pub fn leaders(children: [ChildSketch]) -> List<Int> {
+  var wishes = Map<Int, Int>()
+  for i, it in children {
+    chosen = (it.companion else continue) % children.size
+    if chosen != i and not wishes.has(chosen) and not wishes.values().has(i) { wishes[i] = chosen }
+  }
+
+  List.filled_by(children.size, i => {
+    chosen = wishes.get(i) else i
+    is_open_to =
+      within_reach.any(it => it.0 == children[i].group and it.1.has(children[chosen].group))
+    if is_open_to { chosen } else { i }
+  })
+}
+
+// Each group that a child's answers can give, and those that they may then ask for.
+const within_reach: List<(Group, List<Group>)> = [
+  (:chicks, [:chicks]),
+  (:penguins, [:chicks, :penguins]),
+  (:hares, [:chicks, :penguins, :hares]),
+  (:squirrels, [:squirrels]),
+  (:otters, [:squirrels, :otters]),
+  (:foxes, [:squirrels, :otters, :foxes]),
+  (:ibexes, [:squirrels, :otters, :foxes, :ibexes]),
+  (:bears, [:bears]),
+  (:owls, [:bears, :owls]),
+  (:wolves, [:bears, :owls, :wolves]),
+  (:eagles, [:bears, :owls, :wolves, :eagles]),
+]
+
 fn sketched(children: [ChildSketch], adults: [AdultSketch], choices: [ChoiceSketch]) -> Family {
   var family = family_of(
     List.filled_by(children.size, i => children[i].child(i + 1)),
     List.filled_by(adults.size, i => adults[i].adult(10 + i, children.size)),
   )
+
+  for i, it in children {
+    family.choose_companion(ChildId(i + 1), it.companion.map(at => ChildId(1 + at % children.size)))
+  }
 
   for choice in choices {
     child_id = ChildId(1 + choice.child % children.size)

@@ -35,7 +35,7 @@ spec fn is_shared_out(plan: Plan, family: Family) -> Bool {
 
 pub type Registration { pub readonly family: Family, pub readonly plans: List<Plan> }
   // Every child has a group, so every booking is among its day's sessions.
-  claim every child in @family.children { child.group(@family.week) is not none }
+  claim every child in @family.children { @family.group_of(child) is not none }
   claim @plans.size == 5
   claim every day: Day {
     @plans[Int(day)].day == day and @plans[Int(day)].sessions == sessions_on(@family, day)
@@ -82,7 +82,7 @@ pub fn register(family: Family) -> Registration? {
   claim (result is not none)
     == (is_filled_in(family) and every day: Day { plan_day(family, day).open().is_empty() })
 
-  if family.children.any(child => child.group(family.week) is none) { return none }
+  if family.children.any(child => family.group_of(child) is none) { return none }
 
   var plans = List<Plan>()
   for day in Day.all { plans.push(try complete_plan(family, day)) }

@@ -1,5 +1,4 @@
 // Turns a day's bookings into sessions, and finds those that have to begin or end with an adult.
-import time { Date }
 import ./calendar { Day, Minute }
 import ./family { Child, ChildId, Family, JobKind, Part, Slot, early_minutes }
 import ./groups { Group }
@@ -27,23 +26,23 @@ pub fn session_for(slot: Slot, group: Group) -> Session {
 }
 
 // Whether the child has booked this session, and it has the place and times of their group.
-pub spec fn is_booked_by(session: Session, child: Child, week: Date, day: Day) -> Bool {
+pub spec fn is_booked_by(session: Session, child: Child, family: Family, day: Day) -> Bool {
   child.booked.has((day, session.slot.part))
-    and child.group(week) is some(group)
+    and family.group_of(child) is some(group)
     and session == session_for(Slot { child: child.id, day, part: session.slot.part }, group)
 }
 
 // A child who has no group yet has no times, and so no sessions.
-fn sessions_of(child: Child, week: Date, day: Day) -> List<Session> {
+fn sessions_of(child: Child, family: Family, day: Day) -> List<Session> {
   claim every part: Part {
-    if child.booked.has((day, part)) and child.group(week) is some(group) {
+    if child.booked.has((day, part)) and family.group_of(child) is some(group) {
       result.has(session_for(Slot { child: child.id, day, part }, group))
     }
   }
 
-  claim every session in result { is_booked_by(session, child, week, day) }
+  claim every session in result { is_booked_by(session, child, family, day) }
 
-  group = child.group(week) else return []
+  group = family.group_of(child) else return []
   Part.all
     .filter(part => child.has_booked(day, part))
     .map(part => session_for(Slot { child: child.id, day, part }, group))
@@ -62,21 +61,21 @@ pub spec fn follow_one_timetable(a: Session, b: Session) -> Bool {
 pub fn sessions_on(family: Family, day: Day) -> List<Session> {
   claim every child in family.children {
     every part: Part {
-      if child.booked.has((day, part)) and child.group(family.week) is some(group) {
+      if child.booked.has((day, part)) and family.group_of(child) is some(group) {
         result.has(session_for(Slot { child: child.id, day, part }, group))
       }
     }
   }
 
   claim every session in result {
-    any child in family.children { is_booked_by(session, child, family.week, day) }
+    any child in family.children { is_booked_by(session, child, family, day) }
   }
 
   claim every a in result {
     every b in result { follow_one_timetable(a, b) }
   }
 
-  family.children.flat_map(child => sessions_of(child, family.week, day))
+  family.children.flat_map(child => sessions_of(child, family, day))
 }
 
 // Returns the child's next session after this one, whether or not there's a gap before it.

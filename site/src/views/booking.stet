@@ -28,7 +28,7 @@ pub view Booking() {
 }
 
 view WeekCard(child: Child) {
-  live group = child.group(form.family.week)
+  live group = form.family.group_of(child)
 
   <article class="panel kid-{color_of(child.id)}" aria-label={child.title()}>
     <header>

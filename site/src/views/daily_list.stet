@@ -27,7 +27,7 @@ pub view DailyList(registration: Registration, adult: Adult) {
 
 // Only those who are approved for this child are named as someone to call.
 view ChildNote(family: Family, child: Child, reader: Adult) {
-  group = child.group(family.week) else return
+  group = family.group_of(child) else return
   others = family.adults.filter(it => it.id != reader.id and it.approved_for.has(child.id))
 
   <p>

@@ -8,7 +8,7 @@ pub view Pass(child: Child) {
   live age = child.age(form.family.week)
 
   <aside class="pass" aria-label="Group for {child.title()}">
-    if child.group(form.family.week) is some(group) and @age is some(age) {
+    if form.family.group_of(child) is some(group) and @age is some(age) {
       <Placed child={child} group={group} age={age}/>
     } else {
       <div class="face blank">

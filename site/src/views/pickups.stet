@@ -59,7 +59,7 @@ fn verdict(family: Family, plans: [Plan]) -> Text {
     return "Once a child has a group and a session, their drop-offs and pickups will be here."
   }
 
-  if open == 0 and family.children.any(child => child.group(family.week) is none) {
+  if open == 0 and family.children.any(child => family.group_of(child) is none) {
     return "We can’t tell until every child has a group."
   }
 
@@ -71,7 +71,7 @@ fn verdict(family: Family, plans: [Plan]) -> Text {
 }
 
 view Unplaced() {
-  for child in form.family.children if child.group(form.family.week) is none {
+  for child in form.family.children if form.family.group_of(child) is none {
     <p class="alert warning">
       "{child.title()} has no group yet, so their drop-offs and pickups haven’t been checked."
     </p>

@@ -47,7 +47,7 @@ pub view RegistrationSheet(registration: Registration) {
 
 view ChildSection(registration: Registration, child: Child) {
   family = registration.family
-  group = child.group(family.week) else return
+  group = family.group_of(child) else return
   born = child.born else return
   approved = family.adults.filter(adult => adult.approved_for.has(child.id))
 

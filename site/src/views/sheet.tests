@@ -4,7 +4,7 @@ import test_tabs { BrowserTab, css }
 import ../rules/calendar { Day, clock }
 import ../rules/family { Adult, JobKind }
 import ../rules/groups { Group }
-import ../rules/helpers { Sketch, adult }
+import ../rules/helpers { Sketch, adult, leaders }
 import ../rules/plan { plan_day }
 import ./browsing { open_with }
 
@@ -100,7 +100,7 @@ test "the registration and the daily lists tell the same story as the bookings" 
   plans = Day.all.map(day => plan_day(family, day))
   var lines = List.filled(Day.all.size, List<(Text, Text)>())
   for i, child in family.children {
-    group = sketch.children[i].group
+    group = sketch.children[leaders(sketch.children)[i]].group
     approved = family.adults.filter(it => it.approved_for.has(child.id))
     var section: List<Text> = [
       child.name,
