@@ -7,6 +7,7 @@ import ./pass { Pass }
 import ./people { Bib, color_of }
 import ./questions { Questions }
 import ./steps { StepTitle }
+import ./wishes { SkiWith }
 
 pub fn add_child() {
   form.change(it => { _ = it.add_child() })
@@ -52,6 +53,7 @@ view ChildCard(child: Child) {
       <div class="fields">
         <Details child={child}/>
         <Questions child={child}/>
+        if form.family.children.size > 1 { <SkiWith child={child}/> }
       </div>
       <Pass child={child}/>
     </div>

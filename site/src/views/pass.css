@@ -43,6 +43,7 @@ h4 { font-size: 1.6rem; font-weight: 800; letter-spacing: -.02em }
   line-height: 1;
 }
 
+.companion { font-weight: 700; overflow-wrap: anywhere }
 .stamp { margin-top: .6rem; padding: .2rem .7rem; border-radius: 1rem; background: #ffe6a3; color: #513700; font-size: .8rem }
 
 dl { display: grid; gap: .4rem; margin: 0; padding: 1rem }

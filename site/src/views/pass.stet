@@ -33,6 +33,9 @@ view Placed(child: Child, group: Group, age: Int) {
     <span class="mascot" key={group} aria-hidden="true">{group.mascot}</span>
     <h4>{group.label}</h4>
     <p>"{group.stage.label} · Age {age}"</p>
+    if form.family.skis_with(child) is some(companion) {
+      <p class="companion">"Skis with {companion.title()}"</p>
+    }
     if child.answers.conflict() is not none {
       <strong class="stamp">"Easier group until settled"</strong>
     } else if child.answers.unanswered() > 0 {
