@@ -5,6 +5,7 @@ hgroup p { font-size: .75rem; font-weight: 600; letter-spacing: .1em; text-trans
 .child { display: grid; grid-template-columns: minmax(0, 1fr); gap: .6rem; break-inside: avoid }
 .child > header { display: flex; flex-wrap: wrap; align-items: center; gap: .6rem }
 h4 { font-size: 1.25rem; overflow-wrap: anywhere }
+.companion { overflow-wrap: anywhere }
 dl { display: grid; grid-template-columns: max-content minmax(0, 1fr); gap: .1rem 1.25rem }
 dt, dd { margin: 0; font-size: .93rem; font-weight: 400; overflow-wrap: anywhere }
 dt { color: var(--muted-foreground) }

@@ -55,6 +55,9 @@ view ChildSection(registration: Registration, child: Child) {
     <header>
       <Bib child={child.id}/>
       <h4>{child.title()}</h4>
+      if family.skis_with(child) is some(companion) {
+        <p class="companion">"Skis with {companion.title()}"</p>
+      }
       <strong class="end">"{group.mascot} {group.label}, at the {group.place.label}"</strong>
     </header>
     <dl>

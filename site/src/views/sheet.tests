@@ -100,7 +100,8 @@ test "the registration and the daily lists tell the same story as the bookings" 
   plans = Day.all.map(day => plan_day(family, day))
   var lines = List.filled(Day.all.size, List<(Text, Text)>())
   for i, child in family.children {
-    group = sketch.children[leaders(sketch.children)[i]].group
+    leader = leaders(sketch.children)[i]
+    group = sketch.children[leader].group
     approved = family.adults.filter(it => it.approved_for.has(child.id))
     var section: List<Text> = [
       child.name,
@@ -108,17 +109,27 @@ test "the registration and the daily lists tell the same story as the bookings" 
       approved.map(it => "{it.name} ({it.phone})").join(", "),
     ]
 
+    if leader != i { section.insert(1, "Skis with Child {leader + 1}") }
     for plan in plans {
       printed = expected(plan, child, group)
       section.extend(printed.row)
       lines[Int(plan.day)].extend(printed.lines)
     }
 
-    parts = "h4, .end, dd:nth-of-type(3), tbody th, tbody td"
+    parts = "h4, .companion, .end, dd:nth-of-type(3), tbody th, tbody td"
     expect tab.texts(css(".child:nth-of-type({i + 1}) :is({parts})")) == section
   }
 
   for it in family.adults {
+    var notes = List<Text>()
+    for i, leader in leaders(sketch.children) {
+      if it.approved_for.has(family.children[i].id) {
+        notes.push("Child {i + 1}, {sketch.children[leader].group.label}.")
+      }
+    }
+
+    expect tab.texts(css("[aria-label='{it.name}’s daily list'] footer strong")) == notes
+
     var list = List<Text>()
     for day in Day.all {
       list.push("{day.label} {8 + Int(day)}")

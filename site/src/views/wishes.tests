@@ -82,6 +82,12 @@ test "a child who chooses her brother joins his group, and one adult can then do
     "12:00 | Leo | Pickup | Meadow Lift | Ana",
   ]
   expect does_print(tab) and tab.texts(css(".sum strong")) == ["€90"]
+  expect tab.texts(css(".child :is(header > :not(.bib), dd:nth-of-type(2))")) == [
+    "Mia", "Skis with Leo", "🦦 Otters, at the Meadow Lift", "Can ride a drag lift alone.",
+    "Leo", "🦦 Otters, at the Meadow Lift", "Can stop when asked.",
+  ]
+  expect tab.texts(css(".sheet footer p > strong:first-child:not(.sum *)"))
+    == ["Mia, Otters.", "Leo, Otters."]
 }
 
 test "a wish is taken back by Undo, or by choosing nobody" {
