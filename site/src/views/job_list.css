@@ -4,7 +4,9 @@
 ol { margin: 0; padding: 0; list-style: none }
 li { display: flex; flex-wrap: wrap; align-items: center; gap: .3rem .7rem; padding-block: .65rem; border-top: 1px solid var(--border) }
 .time { width: 2.9rem; font-size: 1.05rem; font-variant-numeric: tabular-nums }
-.who { flex: 1 1 5rem; min-width: 0; overflow-wrap: anywhere }
+
+/* Where less than this would be left beside the menu, the menu goes below. */
+.who { flex: 1 1 min(11rem, 100% - 6.5rem); min-width: 0; overflow-wrap: anywhere }
 .who > strong { margin-inline-end: .4rem }
 small { display: block; color: var(--muted-foreground) }
 .chooser { width: 9rem; margin-inline-start: auto }

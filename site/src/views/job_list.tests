@@ -1,6 +1,7 @@
 import test_tabs { BrowserTab, css, role }
 import ../rules/calendar { Day }
 import ../rules/family { Child, Part }
+import ../rules/groups { Group }
 import ../rules/helpers { adult, all_day, ana, ben, child, early, family_of, leo, mia, on_time }
 import ./browsing { bringers, collectors, does_print, open_day, open_with }
 
@@ -82,5 +83,22 @@ test "eight children in lunch club all week go to the first adult, but for the o
     expect (bringers(tab), collectors(tab)) == (shares, shares)
     expect tab.texts(css(".drop-off .time")) == List.filled(8, "11:45")
     expect tab.texts(css(".pickup .time")) == List.filled(8, "13:15")
+  }
+}
+
+test "a lunch pickup's place and return take two lines at most, on a screen of any width" {
+  set_time_limit(120s)
+
+  tab = open_with_both([mia(each(Group.otters, :chicks), [:morning, :afternoon])])
+  (lunch, last) = ("li.pickup:first-child", "li.pickup:last-child")
+  expect tab.has_text(css(lunch), "lunch, then back by")
+  for width in [320, 360, 375, 390, 414, 430, 480, 600, 940, 1024, 1280] {
+    tab.resize(width, 800)
+    line = tab.bounding_box(css("{last} .who small")).height
+    expect tab.bounding_box(css("{lunch} .who small")).height < 2.5 * line
+
+    // The name stays beside its time.
+    expect tab.bounding_box(css("{lunch} .who")).x > tab.bounding_box(css("{lunch} .bib")).x
+    expect not tab.overflows_horizontally(css("html"))
   }
 }
