@@ -1,6 +1,6 @@
 import test_tabs { BrowserTab, css, open_tab, role }
 import ../rules/family { Adult }
-import ../rules/helpers { ana, family_of, mia }
+import ../rules/helpers { ana, ben, family_of, leo, mia, on_time }
 import ./browsing { does_print, open_example, open_finished_example, open_with, saved_family }
 
 with test_tabs
@@ -110,4 +110,50 @@ test "a saved form with a short number opens whole, and prints once that's mende
 
 test "six digits of any script are enough, whatever is typed around them" {
   expect does_print(open_with(family_with_phone(each("312 345", "٣١٢٣٤٥", "+44 (0)7700 900104"))))
+}
+
+// Mia lunches out on Monday, and Leo comes for lunch club on his own. Neither has another day.
+fn open_short_week(width: Int) -> BrowserTab {
+  children = [on_time(mia(:otters, [:morning, :afternoon])), leo(:otters, [:lunch])]
+  adults = [ana(["8:00–17:00"]), ben(["8:00–17:00"])]
+  tab = open_with(family_of(children, adults), address: "/?step=print")
+  tab.resize(width, 800)
+  tab
+}
+
+fn lines_of(tab: BrowserTab, position: Int) -> List<Text> {
+  tab.texts(css(".child:nth-of-type({position}) tbody :is(th, td)"))
+}
+
+test "on a narrow screen, each line of a day has a label, and none is just a dash" {
+  tab = open_short_week(each(320, 390, 768))
+  rest: List<Text> = [
+    "Tuesday", "No sessions", "Wednesday", "No sessions", "Thursday", "No sessions", "Friday",
+    "No sessions",
+  ]
+  expect lines_of(tab, 1)
+    == [
+      "Monday",
+      "Drop-off 9:15, brought by Ana",
+      "Morning lesson 9:15–12:00 → Ana",
+      "Lunch club Out with Ana",
+      "Afternoon lesson 13:30–15:45 → Ana",
+    ] + rest
+  expect lines_of(tab, 2)
+    == ["Monday", "Drop-off Not planned", "Lunch club 12:00–13:30 → Ben"] + rest
+  expect not tab.overflows_horizontally(css("html"))
+}
+
+test "the days are a table on a wider screen, and on paper however narrow" {
+  (width, is_printing) = each((769, false), (390, true), (688, true))
+  tab = open_short_week(width)
+  tab.set_printing(is_printing)
+  expect tab.texts(css(".child:nth-of-type(2) thead th"))
+    == ["Day", "Drop-off", "Morning lesson", "Lunch club", "Afternoon lesson"]
+  expect rows_of(tab, 2)[..2]
+    == ["Monday | Drop-off not planned | – | 12:00–13:30 → Ben | –", "Tuesday | – | – | – | –"]
+
+  monday = ".child:nth-of-type(2) tbody tr:first-child"
+  expect tab.bounding_box(css("{monday} > :first-child")).y
+    == tab.bounding_box(css("{monday} > :last-child")).y
 }

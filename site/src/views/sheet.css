@@ -17,6 +17,13 @@ footer { display: grid; gap: .5rem; break-inside: avoid }
 .signing { display: grid; grid-template-columns: 2fr 1fr; gap: 2rem; margin-top: 2.5rem }
 .signing span { padding-top: .25rem; border-top: 1px solid; color: var(--muted-foreground); font-size: .8rem }
 
+/* This is the width at which the data table turns its rows into cards. */
+@media screen and (max-width: 48rem) {
+  .entry { display: grid; grid-template-columns: 6.75rem minmax(0, 1fr); gap: .5rem; overflow-wrap: anywhere }
+  .child :global(td) { padding-block: 0 }
+  .child :global(td:has(> .wide-only:only-child)) { display: none }
+}
+
 @media print {
   .sheet { display: block; padding: 0 8px; border: 0; box-shadow: none }
   .child :global(:is(td, th)) { padding-block: .15rem }

@@ -81,6 +81,9 @@ fn skiing(child: Child) -> Text {
   "Can {best.can}."
 }
 
+const unbooked = "–"
+const unplanned = "Drop-off not planned"
+
 data DayRow { day: Text, drop_off: Text, morning: Text, lunch: Text, afternoon: Text }
 DayRow is fields.Fields
 
@@ -94,11 +97,10 @@ fn day_row(plan: Plan, child: Child) -> DayRow {
   }
 }
 
-// It has to make sense alone, since on a phone the table has no headings.
 fn drop_off_cell(plan: Plan, child: Child) -> Text {
-  if not plan.sessions.any(it => it.slot.child == child.id) { return "–" }
+  if not plan.sessions.any(it => it.slot.child == child.id) { return unbooked }
   job = plan.drop_offs.first_where(it => it.slot.child == child.id)
-    else return "Drop-off not planned"
+    else return unplanned
   adult = plan.rota.adult_for(job) else panic("a registration has no open drop-offs")
   "{clock(job.time)}{if child.drop_off == :early { " (early)" } else { "" }}, brought by {adult.title()}"
 }
@@ -113,7 +115,7 @@ fn cell(plan: Plan, child: Child, part: Part) -> Text {
   if part == :lunch and morning is some(pickup) and pickup.back_at is not none {
     "Out with {plan.rota.adult_for(pickup)?.title() else panic("a registration has no open pickups")}"
   } else {
-    "–"
+    unbooked
   }
 }
 
@@ -132,5 +134,32 @@ view WeekTable(child: Child, rows: List<DayRow>) {
   ] + Part.all.map(part => data_table.column(part.name, part.label, sortable: false))
   live table = data_table.table(rows, row => row.day, @columns)
 
-  <data_table.Table table={@table} label="{child.title()}’s drop-offs, sessions and handovers"/>
+  <data_table.Table table={@table} label="{child.title()}’s drop-offs, sessions and handovers">
+    view cell(row, field) {
+      column = @table.column_for(field) else panic("every cell is in a column")
+      <DayCell column={column} text={@table.cell_text(row, field)}/>
+    }
+  </data_table.Table>
+}
+
+// On a narrow screen the table has no headings, so each cell is a line with its own label, and what
+// isn't booked is left out.
+view DayCell(column: data_table.Column, text: Str) {
+  if column.field == "day" {
+    {text}
+  } else if text != unbooked {
+    <div class="entry">
+      <span class="narrow-only muted">"{column.label} "</span>
+      if text == unplanned {
+        <span class="wide-only">{text}</span><span class="narrow-only">"Not planned"</span>
+      } else {
+        <span>{text}</span>
+      }
+    </div>
+  } else {
+    <span class="wide-only">{text}</span>
+
+    // Only a day without sessions has no drop-off.
+    if column.field == "drop_off" { <span class="narrow-only muted">"No sessions"</span> }
+  }
 }
