@@ -270,6 +270,30 @@ pub proof fn conflicts_get_the_easier_group(
   }
 }
 
+// A wish is granted just when the companion's group is for the child's age, and needs no skill
+// that they haven't had a yes to. The two are then in one group.
+pub proof fn a_granted_wish_shares_a_group(family: Family, child: Child, companion: Child) {
+  require family.children.has(child) and family.children.has(companion)
+  require child.companion == companion.id
+
+  claim (family.skis_with(child) is not none)
+    == (family.group_of(companion) is some(group)
+      and child.age(family.week) is some(age)
+      and qualifies_for(group, age, child.answers))
+
+  claim if family.skis_with(child) is some(found) {
+    found == companion and family.group_of(child) == family.group_of(companion)
+  }
+}
+
+pub proof fn no_wish_leaves_a_child_in_their_own_group(family: Family, child: Child) {
+  require child.companion is none
+  claim family.skis_with(child) is none
+  claim if family.group_of(child) is some(group) and child.age(family.week) is some(age) {
+    is_right_group(group, age, child.answers)
+  }
+}
+
 pub fn Family.is_chosen(self, id: ChildId) -> Bool { @children.any(it => it.companion == id) }
 
 pub fn Family.can_choose(self, id: ChildId, companion: ChildId) -> Bool {
@@ -281,6 +305,24 @@ pub fn Family.can_choose(self, id: ChildId, companion: ChildId) -> Bool {
 // With none, the wish ends. Does nothing if the companion can't be chosen, as when another tab has
 // just removed them or given them a wish.
 pub fn Family.choose_companion(edit self, id: ChildId, companion: ChildId?) {
+  spec is_allowed = if companion is some(chosen) {
+    chosen != id
+      and (every it in old @children { it.companion != id })
+      and any it in old @children { it.id == chosen and it.companion is none }
+  }
+
+  // Only that child's wish changes, so everyone keeps their answers and their bookings.
+  claim self == Family { ..old self, children: @children }
+  claim @children.size == old @children.size
+  claim every i, was in old @children {
+    @children[i] == if was.id == id and is_allowed { Child { ..was, companion } } else { was }
+  }
+
+  // A wish never changes another child's group.
+  claim every i, was in old @children {
+    if was.id != id { @group_of(@children[i]) == (old self).group_of(was) }
+  }
+
   if companion is some(chosen) and not @can_choose(id, chosen) { return }
   @change_child(id, it => it.companion = companion)
 }
@@ -317,6 +359,8 @@ pub fn Family.change_adult(edit self, id: AdultId, change: fn(edit Adult)) {
 }
 
 pub fn Family.remove_child(edit self, id: ChildId) {
+  claim every child in @children { child.id != id and child.companion != id }
+
   for edit child in @children {
     if child.companion == id { child.companion = none }
   }

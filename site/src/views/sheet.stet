@@ -99,8 +99,7 @@ fn day_row(plan: Plan, child: Child) -> DayRow {
 
 fn drop_off_cell(plan: Plan, child: Child) -> Text {
   if not plan.sessions.any(it => it.slot.child == child.id) { return unbooked }
-  job = plan.drop_offs.first_where(it => it.slot.child == child.id)
-    else return unplanned
+  job = plan.drop_offs.first_where(it => it.slot.child == child.id) else return unplanned
   adult = plan.rota.adult_for(job) else panic("a registration has no open drop-offs")
   "{clock(job.time)}{if child.drop_off == :early { " (early)" } else { "" }}, brought by {adult.title()}"
 }
