@@ -1,8 +1,10 @@
 import json
 import test_tabs { BrowserTab, css, open_tab, role }
-import ../rules/family { Adult, AdultId, Slot }
+import ../rules/calendar { Day }
+import ../rules/family { Adult, AdultId, Part, Slot }
+import ../rules/groups { Group }
 import ../rules/helpers {
-  all_day, ana, answers, ben, child, date, family_of, leo, mia, on_time, wishing,
+  adult, all_day, ana, answers, ben, child, date, family_of, leo, mia, on_time, wishing,
 }
 import ./browsing { bringers, collectors, does_print, open_example, open_with, saved_family }
 
@@ -14,9 +16,9 @@ fn siblings(others: List<Child> = []) -> Family {
     Child { ..mia(:foxes, [:morning]), born: date("2018-06-01") },
     leo(:otters, [:morning]),
   ] + others
-  var adult = ana(["8:00–17:00"])
-  for it in others { adult.approve(it.id, true) }
-  Family { ..family_of(children.map(on_time), [adult]), week: date("2027-03-08") }
+  var parent = ana(["8:00–17:00"])
+  for it in others { parent.approve(it.id, true) }
+  Family { ..family_of(children.map(on_time), [parent]), week: date("2027-03-08") }
 }
 
 fn sam() -> Child {
@@ -247,4 +249,28 @@ test "the example has no wishes, and an only child has no menu" {
   expect wishes(tab) == [nobody, nobody, nobody]
   expect tab.count(css("label", text: "Ski with")) == 3
   expect open_with(family_of([mia(:foxes, [])], [])).count(css(".wish")) == 0
+}
+
+test "seven children can choose one with a long name, and it all fits a small phone" {
+  set_time_limit(120s)
+
+  name = "Wolfeschlegelsteinhausenbergerdorff"
+  booked = Set.of(Day.all.flat_map(day => [(day, Part.morning), (day, Part.afternoon)]))
+  others = [Group.otters, :foxes, :ibexes, :foxes, :ibexes, :squirrels, :eagles]
+  children = [Child { ..child(1, :otters, []), name }]
+    + List.filled_by(7, i => wishing(child(i + 2, others[i], []), 1))
+  adults = List.filled_by(5, i => adult(10 + i, [1, 2, 3, 4, 5, 6, 7, 8]))
+  tab = open_with(family_of(children.map(it => on_time(Child { ..it, booked })), adults))
+  tab.resize(320, 740)
+  expect groups(tab) == List<Text>.filled(6, "Otters") + ["Squirrels", "Eagles"]
+  expect refusals(tab).size == 2 and not tab.overflows_horizontally(css("html"))
+
+  open_menu(tab, name)
+  menu = tab.bounding_box(css("[role=listbox]"))
+  expect menu.x >= 0.0 and menu.x + menu.width <= 320.0
+  expect not tab.overflows_horizontally(css("[role=listbox]"))
+  tab.press("escape")
+
+  expect does_print(tab) and not tab.overflows_horizontally(css("html"))
+  expect tab.texts(css(".sheet .companion")) == List.filled(5, "Skis with {name}")
 }
