@@ -66,3 +66,69 @@ README.md names each of these. I tried them, and each could hurt a family.
   an 18-minute walk and 15 free minutes before the drop-off. The form prints, and her list gives no
   walk.
 - **Any six digits pass as a phone number.** `room 214, 8:00-17:00` prints as the only contact.
+
+## 2027-01-09, a second look, at b5320cb
+
+The code is as it was for the review above, so its four bugs still stand. I looked where it didn't,
+and found five more. None is in the placing or the planning.
+
+**What I tried,** on the released page in Chromium, with touch and high contrast emulated:
+
+- 2,510 random presses at widths of 320 to 1280 pixels, with Undo and Redo among them. Nothing
+  panicked, and all 416 times that I compared the screen with a freshly opened one, they agreed.
+- Swiping to scroll, dragging the sliders and the adults' order, and using the sliders and the Ski
+  with menu by keyboard. Japanese input, pasting two lines, and correcting or clearing a date.
+- Going Back to the form after another tab changed it, with and without the browser's page cache.
+  Full storage, and a form saved before drop-offs. Nothing was lost without a notice.
+- Printing from a phone's screen in dark mode with notices showing, on A4 and A5. Six locales.
+- Days that begin or end with lunch club, the rehearsal's words, and names that look alike.
+
+### Bugs, worst first
+
+The family is the one above: Mia is a Fox with Monday morning, in the week of March 8, 2027.
+
+1. **Scrolling on a phone can change when an adult is free, and the sheets then send them.**
+   - Input: Ana is free 8:00–11:00, and Ben, who is asked second, all day. Both are approved, so Ben
+     collects Mia at 12:00. On the Adults step at 390 pixels, swipe straight up to scroll, with the
+     finger coming down on the line of Ana's slider, near its right end and well clear of a thumb.
+   - Right answer: the page scrolls, and nothing that was entered changes. The slider spans the
+     card, so an ordinary swipe can begin on it.
+   - What it did: it saved Ana as free 8:00–15:45, and the same swipe scrolled her hours out of
+     sight. There was no notice. It said "Ready to print", with the 12:00 pickup on Ana's list, when
+     she's busy, and none on Ben's. Undo mends it, if the parent notices.
+2. **The registration gives only the wrong place for a day that begins with lunch club,** if the
+   drop-off isn't planned. Every form that was saved before drop-offs has that setting.
+   - Input: Mia has Monday's lunch club and afternoon lesson, and her drop-off is Not planned.
+   - Right answer: a sheet says that she's due at the Clubhouse at 12:00, since the family has to
+     get her there. With a planned drop-off, the daily list does say so.
+   - What it did: it printed "Foxes, at the Larch Chair" and "12:00–13:30 → lesson". That's a
+     16-minute walk from the Clubhouse, which no sheet names. Nor does her pass or the Sessions step
+     say where lunch club meets. It shows only in the rehearsal, once that's moved to lunchtime.
+3. **In high contrast mode, the chosen answers and an adult's free days can't be seen.**
+   - Input: turn on forced colors, as a Windows contrast theme does. Answer Mia's questions, and
+     make Ana free on Monday and Friday only.
+   - Right answer: what's chosen looks different, as it does for approvals and sessions.
+   - What it did: Yes, No and Not sure are drawn alike in all six rows, and so are Mon to Fri. Each
+     press on a day turns it on or off unseen, and the plan goes by it.
+4. **Two adults can have the same name,** which README.md rules out "whatever its capitals and
+   spacing".
+   - Input: `Ana O’Brien`, with the curly apostrophe that many phones type, is approved for Mia.
+     `Ana O'Brien`, with a straight one, isn't. Or `Ayşe Yılmaz` and `AYŞE YILMAZ`, which is that
+     name in capitals, or `Νίκος` and `ΝΙΚΟΣ`, or `山田 花子` and `山田花子`.
+   - Right answer: the printing is held up, as it is for `Weiß` and `WEISS`. The staff go by the
+     name, and only one of the two may have the child.
+   - What it did: it said "Ready to print" for each pair.
+5. **A button that settles a conflict runs off a small phone's screen.**
+   - Input: at 320 pixels, press Try an example family, and scroll to Juno's query.
+   - Right answer: its words wrap inside the box.
+   - What it did: "Can’t ski a blue run with parallel skis yet" sticks out of the card and is cut
+     off, and the page scrolls 20 pixels sideways. It can still be pressed.
+
+### For the owner to decide
+
+- **The rehearsal shows children with an adult who is busy.** Take the case above in which Ana is
+  busy 12:00–13:15. At 12:30 it says of both children that they're "at the Snow Garden with Ana".
+  README.md leaves that time to the family, but a parent could read this as its being covered.
+- **A daily list's later pages don't say whose they are.** With three children out for lunch all
+  week, Ana's list takes three A4 pages, and only the first has her name or the week. Everyone's
+  lists print as one stack, so a page could go to the wrong adult.
