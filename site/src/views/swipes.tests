@@ -1,0 +1,81 @@
+import json
+import test_tabs { BrowserTab, css, open_blank_tab, wait }
+import ../rules/family { Family }
+import ../rules/helpers { ana, ben, date, family_of, mia, on_time }
+import ./browsing { bringers, collectors, saved_family }
+
+with test_tabs
+
+fn open_on_phone(family: Family, step: Str) -> BrowserTab {
+  tab = open_blank_tab()
+  tab.add_touch_screen()
+  tab.resize(390, 900)
+  tab.store(:local, "family", json.encode(family))
+  tab.visit("/?step={step}")
+
+  // A new slider takes no touches at first.
+  wait(1s)
+  tab
+}
+
+fn family_with(anas_hours: Str) -> Family {
+  Family {
+    ..family_of([on_time(mia(:foxes, [:morning]))], [ana([anas_hours]), ben(["8:00–17:00"])]),
+    week: date("2027-03-08"),
+  }
+}
+
+fn anas_slider() -> Text { css("#adult-10 .range-slider") }
+
+// How far along Ana's slider the middle of the right thumb is, when it's at this hour.
+fn x_of(tab: BrowserTab, hour: F64) -> F64 {
+  24.0 + (tab.bounding_box(anas_slider()).width - 32.0) * (hour - 8.0) / 9.0
+}
+
+// Ana's hours in words, and then the minutes at which her thumbs are.
+fn shown_hours(tab: BrowserTab) -> List<Text> {
+  tab.texts(css("#adult-10 .time strong"))
+    + ["from", "until"].map(thumb => tab.value("Ana, hours 1: {thumb}"))
+}
+
+test "a swipe up from a slider's line or thumb scrolls the page, and leaves the hours alone" {
+  family = family_with("8:00–11:00")
+  tab = open_on_phone(family, "adults")
+  (hour, drift) = each((15.75, 0.0), (10.0, 0.0), (11.15, 6.0))
+  tab.finger_down(anas_slider(), x_of(tab, hour), 12.0)
+  top = tab.bounding_box(anas_slider()).y
+  tab.finger_move(anas_slider(), x_of(tab, hour) + drift, -200.0)
+  tab.finger_up()
+  expect tab.bounding_box(anas_slider()).y < top - 100.0
+  expect shown_hours(tab) == ["8:00–11:00", "480", "660"]
+  expect tab.is_disabled("Undo the last change")
+
+  tab.reload()
+  expect saved_family(tab) == family
+  tab.visit("/?step=pickups")
+  expect bringers(tab) == ["Ana"] and collectors(tab) == ["Ben"]
+}
+
+test "a finger drags a thumb sideways, and that's one step to undo" {
+  tab = open_on_phone(family_with("8:00–11:00"), "adults")
+  tab.finger_down(anas_slider(), x_of(tab, 11.0), 12.0)
+  tab.finger_move(anas_slider(), x_of(tab, 13.0), 16.0)
+  expect shown_hours(tab) == ["8:00–13:00", "480", "780"]
+  tab.finger_up()
+  expect shown_hours(tab) == ["8:00–13:00", "480", "780"]
+  expect saved_family(tab) == family_with("8:00–13:00")
+
+  tab.click("Next: Pickups")
+  expect collectors(tab) == ["Ana"]
+  tab.click("Undo the last change")
+  expect saved_family(tab) == family_with("8:00–11:00")
+  expect tab.is_disabled("Undo the last change")
+}
+
+test "a tap on a slider's line brings the thumb there" {
+  tab = open_on_phone(family_with("8:00–11:00"), "adults")
+  tab.finger_down(anas_slider(), x_of(tab, 15.0), 12.0)
+  tab.finger_up()
+  expect shown_hours(tab) == ["8:00–15:00", "480", "900"]
+  expect saved_family(tab) == family_with("8:00–15:00")
+}
