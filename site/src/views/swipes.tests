@@ -3,6 +3,7 @@ import test_tabs { BrowserTab, css, open_blank_tab, wait }
 import ../rules/family { Family }
 import ../rules/helpers { ana, ben, date, family_of, mia, on_time }
 import ./browsing { bringers, collectors, saved_family }
+import ./steps { Step }
 
 with test_tabs
 
@@ -78,4 +79,46 @@ test "a tap on a slider's line brings the thumb there" {
   tab.finger_up()
   expect shown_hours(tab) == ["8:00–15:00", "480", "900"]
   expect saved_family(tab) == family_with("8:00–15:00")
+}
+
+// All that a swipe has to leave as it was, which includes whether there's anything to undo.
+fn state(tab: BrowserTab) -> (Family, Text) { (saved_family(tab), tab.screen()) }
+
+// A handle in the adults' order is left out, since a finger that's on one never scrolls.
+const kinds_of_control: List<Text> = [
+  "[type=range]:first-of-type",
+  "[type=range] + [type=range]",
+  "[type=radio]",
+  "[type=checkbox]",
+  "input:not([type=range], [type=radio], [type=checkbox])",
+  "button[aria-haspopup]",
+  "button:not([aria-haspopup], .sortable-handle)",
+  ".sortable-row",
+]
+
+// How far along the control each swipe begins, and how far it then goes to the right and down.
+const swipes: List<(F64, F64, F64)> = [(0.5, 5.0, 60.0), (0.7, 0.0, -60.0), (0.9, -40.0, 40.0)]
+
+test "a swipe that scrolls changes nothing, on whatever kind of control it begins" {
+  set_time_limit(120s)
+
+  tab = open_on_phone(family_with("9:00–11:00"), each(Step.all).name)
+
+  // In a window this low, the page can scroll both ways from any control.
+  tab.resize(390, 300)
+  (before, page) = (state(tab), css("body"))
+  for kind in kinds_of_control {
+    control = css("[role=tabpanel] {kind}")
+    if tab.count(control) == 0 { continue }
+    for (along, dx, dy) in swipes {
+      tab.scroll_by(css(".toolbar"), 0.0, tab.bounding_boxes(control)[0].y - 200.0)
+      (box, top) = (tab.bounding_boxes(control)[0], tab.bounding_box(page).y)
+      (x, y) = (box.x + along * box.width, box.y + box.height / 2.0 - top)
+      tab.finger_down(page, x, y)
+      tab.finger_move(page, x + dx, y + dy)
+      tab.finger_up()
+      expect tab.bounding_box(page).y != top
+      expect state(tab) == before
+    }
+  }
 }
