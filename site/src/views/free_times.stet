@@ -5,6 +5,7 @@ import ../form
 import ../rules/calendar { Day, clock, hours }
 import ../rules/family { Adult, AdultId, FreeTime, earliest_free, latest_free }
 import ./clicks { is_first_click }
+import ./swipes { SwipeGuard }
 
 const step_minutes = 15
 
@@ -50,19 +51,33 @@ pub view FreeTimes(adult: Adult) {
 }
 
 view TimeRow(adult: Adult, position: Int, time: FreeTime) {
+  // These are the hours that are shown. Under a finger, they aren't saved yet.
+  var range = Range { low: time.from, high: time.to }
+  var is_touched = false
   live label = "{adult.title()}, hours {position + 1}"
 
   fn set_day(day: Day, is_free: Bool) {
     change_time(adult.id, position, it => it.set_day(day, is_free))
   }
 
-  fn set_hours(range: Range) {
-    change_time(
-      adult.id,
-      position,
-      it => it = FreeTime { ..it, from: range.low, to: range.high },
-      field: "hours {position}",
-    )
+  fn save_hours() {
+    (from, to) = (@range.low, @range.high)
+    change_time(adult.id, position, it => it = FreeTime { ..it, from, to }, field: "hours {position}")
+  }
+
+  // A finger doesn't bring the focus, so nothing else would make each touch a step to undo.
+  fn save_touch() {
+    form.begin_entry()
+    save_hours()
+  }
+
+  fn show_saved_hours() { @range = Range { low: time.from, high: time.to } }
+
+  // The saved hours can also change without the slider, as when an earlier row is removed.
+  task follow_saved_hours {
+    restart on time.from, time.to
+
+    show_saved_hours()
   }
 
   <div class="time" role="group" aria-label={@label}>
@@ -81,7 +96,7 @@ view TimeRow(adult: Adult, position: Int, time: FreeTime) {
         }
       </div>
       <strong class="end">
-        if time.days.is_empty() { "Pick the days" } else { {hours(time.from, time.to)} }
+        if time.days.is_empty() { "Pick the days" } else { {hours(@range.low, @range.high)} }
       </strong>
       <button
         class="ghost icon small"
@@ -91,25 +106,19 @@ view TimeRow(adult: Adult, position: Int, time: FreeTime) {
         <Icon name={icons.x}/>
       </button>
     </header>
-    <HoursSlider label={@label} time={time} on.change={set_hours(value)}/>
+    <SwipeGuard is_touched={edit @is_touched} on.keep={save_touch()} on.revert={show_saved_hours()}>
+      <HoursSlider label={@label} range={edit @range} on.change={if not @is_touched { save_hours() }}/>
+    </SwipeGuard>
   </div>
 }
 
-view HoursSlider(label: Str, time: FreeTime, on.change: Range) {
-  var range = Range { low: time.from, high: time.to }
+view HoursSlider(label: Str, edit range: Range, on.change) {
   var is_new = true
 
   // A touch has no count of clicks, so a slider that has just appeared lets a second tap go by.
   task outlast_a_double_tap {
     await sleep(500ms)
     @is_new = false
-  }
-
-  // The saved hours can also change without the slider, as when an earlier row is removed.
-  task follow_saved_hours {
-    restart on time.from, time.to
-
-    @range = Range { low: time.from, high: time.to }
   }
 
   // A press moves the thumb before it brings the focus, which mustn't split the drag into two steps
@@ -123,7 +132,7 @@ view HoursSlider(label: Str, time: FreeTime, on.change: Range) {
     max={latest_free}
     step={step_minutes}
     value={edit @range}
-    on.input={on.change(@range)}
+    on.input={on.change()}
     on.focusin={event.stop_propagation()}
     on.mousedown={if not is_first_click(event) { event.prevent_default() }}
   />

@@ -5,6 +5,7 @@ import ../rules/calendar { clock }
 import ../rules/plan { Plan }
 import ./figures { Figures, narration }
 import ./resort_map { ResortMap }
+import ./swipes { SwipeGuard }
 import ./timeline { day_starts }
 
 const rehearsal_ends = 16.0 * 60.0 + 15.0
@@ -17,6 +18,10 @@ fn minutes_a_second(plan: Plan, now: F64) -> F64 {
 
 pub view Rehearsal(plan: Plan, edit now: F64) {
   var is_playing = false
+  var is_touched = false
+
+  // The time, and whether it was playing, before a finger moved the slider.
+  var before_touch: (F64, Bool)? = none
   live minute = @now.floor().to_int_clamped(0, 1440)
 
   task play {
@@ -40,7 +45,12 @@ pub view Rehearsal(plan: Plan, edit now: F64) {
     @is_playing = not @is_playing
   }
 
-  fn scrub(to: Int) { (@now, @is_playing) = (F64(to), false) }
+  fn scrub(to: Int) {
+    if @is_touched and @before_touch is none { @before_touch = (@now, @is_playing) }
+    (@now, @is_playing) = (F64(to), false)
+  }
+
+  fn revert() { (@now, @is_playing) = @before_touch.take() else return }
 
   <section class="panel rehearsal" aria-label="Rehearsal">
     <ResortMap><Figures plan={plan} now={@now}/></ResortMap>
@@ -49,15 +59,17 @@ pub view Rehearsal(plan: Plan, edit now: F64) {
         <Icon name={if @is_playing { icons.pause } else { icons.play }}/>
         if @is_playing { "Pause" } else { "Rehearse" }
       </button>
-      <input
-        type="range"
-        aria-label="Time of day"
-        aria-valuetext={clock(@minute)}
-        min={day_starts}
-        max={rehearsal_ends}
-        value={@minute}
-        on.input={scrub(value)}
-      />
+      <SwipeGuard is_touched={edit @is_touched} on.keep={@before_touch = none} on.revert={revert()}>
+        <input
+          type="range"
+          aria-label="Time of day"
+          aria-valuetext={clock(@minute)}
+          min={day_starts}
+          max={rehearsal_ends}
+          value={@minute}
+          on.input={scrub(value)}
+        />
+      </SwipeGuard>
       <strong class="clock">{clock(@minute)}</strong>
     </div>
     <ul class="narration">

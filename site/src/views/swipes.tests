@@ -73,12 +73,79 @@ test "a finger drags a thumb sideways, and that's one step to undo" {
   expect tab.is_disabled("Undo the last change")
 }
 
-test "a tap on a slider's line brings the thumb there" {
+test "a tap on a slider's line brings the thumb there, once the page is at rest" {
   tab = open_on_phone(family_with("8:00–11:00"), "adults")
+  tab.scroll_by(css(".toolbar"), 0.0, 100.0)
+  wait(200ms)
   tab.finger_down(anas_slider(), x_of(tab, 15.0), 12.0)
   tab.finger_up()
   expect shown_hours(tab) == ["8:00–15:00", "480", "900"]
   expect saved_family(tab) == family_with("8:00–15:00")
+}
+
+test "a finger that lands on a slider to stop the page leaves the hours alone" {
+  family = family_with("8:00–11:00")
+  tab = open_on_phone(family, "adults")
+  tab.scroll_by(css(".toolbar"), 0.0, 100.0)
+  tab.finger_down(anas_slider(), x_of(tab, 15.0), 12.0)
+  tab.finger_up()
+  expect shown_hours(tab) == ["8:00–11:00", "480", "660"] and saved_family(tab) == family
+}
+
+test "a swipe with two fingers leaves the hours alone" {
+  family = family_with("8:00–11:00")
+  tab = open_on_phone(family, "adults")
+  fingers = [(1, x_of(tab, 15.0), 12.0), (2, x_of(tab, 13.0), 12.0)]
+  for (finger, x, y) in fingers { tab.finger_down(anas_slider(), x, y, finger: finger) }
+  for (finger, x, y) in fingers { tab.finger_move(anas_slider(), x, y - 60.0, finger: finger) }
+  for (finger, _, _) in fingers { tab.finger_up(finger: finger) }
+  expect shown_hours(tab) == ["8:00–11:00", "480", "660"] and saved_family(tab) == family
+}
+
+test "each drag of a finger is a step of its own to undo" {
+  tab = open_on_phone(family_with("8:00–17:00"), "adults")
+  for (from, to) in [(17.0, 11.0), (11.0, 13.0)] {
+    tab.finger_down(anas_slider(), x_of(tab, from), 12.0)
+    tab.finger_move(anas_slider(), x_of(tab, to), 12.0)
+    tab.finger_up()
+  }
+
+  tab.click("Undo the last change")
+  expect shown_hours(tab) == ["8:00–11:00", "480", "660"]
+}
+
+test "the mouse and the keys work after a swipe, and after a touch that was interrupted" {
+  tab = open_on_phone(family_with("8:00–11:00"), "adults")
+  tab.finger_down(anas_slider(), x_of(tab, 15.0), 12.0)
+  if each(true, false) {
+    tab.finger_move(anas_slider(), x_of(tab, 15.0), -100.0)
+    tab.finger_up()
+  } else {
+    tab.cancel_touch()
+  }
+
+  tab.press_in("Ana, hours 1: until", "right")
+  expect saved_family(tab) == family_with("8:00–11:15")
+  tab.point_at(anas_slider(), x_of(tab, 11.25), 12.0)
+  tab.pointer_down()
+  tab.point_at(anas_slider(), x_of(tab, 13.0), 12.0)
+  tab.pointer_up()
+  expect saved_family(tab) == family_with("8:00–13:00")
+}
+
+test "a rehearsal plays on through a swipe, and stops where a finger drags it" {
+  tab = open_on_phone(family_with("8:00–11:00"), "pickups")
+  slider = "Time of day"
+  tab.click("Rehearse")
+  tab.finger_down(slider, 80.0, 12.0)
+  tab.finger_move(slider, 80.0, -60.0)
+  tab.finger_up()
+  expect tab.is_visible("Pause")
+
+  tab.finger_down(slider, 80.0, 12.0)
+  tab.finger_move(slider, 0.0, 12.0)
+  tab.finger_up()
+  expect tab.is_visible("Rehearse") and tab.texts(css(".clock")) == ["8:00"]
 }
 
 // All that a swipe has to leave as it was, which includes whether there's anything to undo.
@@ -97,7 +164,7 @@ const kinds_of_control: List<Text> = [
 ]
 
 // How far along the control each swipe begins, and how far it then goes to the right and down.
-const swipes: List<(F64, F64, F64)> = [(0.5, 5.0, 60.0), (0.7, 0.0, -60.0), (0.9, -40.0, 40.0)]
+const swipes: List<(F64, F64, F64)> = [(0.7, 5.0, 60.0), (0.8, 0.0, -60.0), (0.9, -40.0, 40.0)]
 
 test "a swipe that scrolls changes nothing, on whatever kind of control it begins" {
   set_time_limit(120s)
