@@ -1,0 +1,58 @@
+#!/usr/bin/env node
+// Checks where each character of a phone number is drawn. The page's text has them in the right
+// order even when the browser draws them backwards.
+import { check, withTab } from "./support/chromium.mjs";
+import { adult, child, familyOf } from "./support/family.mjs";
+
+// Runs in the page. Returns the letters, digits and plus signs of each match as they're drawn, from
+// left to right and line by line.
+function readAsDrawn(selector) {
+  return [...document.querySelectorAll(selector)].map(element => {
+    const drawn = [];
+    const nodes = document.createTreeWalker(element, NodeFilter.SHOW_TEXT);
+    while (nodes.nextNode()) {
+      for (const found of nodes.currentNode.data.matchAll(/[\p{L}\p{Nd}+]/gu)) {
+        const range = new Range();
+        range.setStart(nodes.currentNode, found.index);
+        range.setEnd(nodes.currentNode, found.index + found[0].length);
+        const box = range.getBoundingClientRect();
+        drawn.push({ character: found[0], x: box.x + box.width / 2, y: box.y + box.height / 2 });
+      }
+    }
+
+    drawn.sort((a, b) => Math.abs(a.y - b.y) > 8 ? a.y - b.y : a.x - b.x);
+    return drawn.map(it => it.character).join("");
+  });
+}
+
+const dialed = phone => phone.replace(/[^\p{Nd}+]/gu, "");
+
+// A Hebrew or Arabic name has its first letter on the right.
+function fromTheLeft(name) {
+  const letters = name.match(/\p{L}/gu);
+  return (/\p{sc=Hebrew}|\p{sc=Arabic}/u.test(name) ? letters.reverse() : letters).join("");
+}
+
+async function checkSheets(tab, contacts) {
+  const adults = contacts.map(([name, phone], i) => adult(10 + i, name, { phone }));
+  await tab.open("print", familyOf([child(1, "Mia")], adults));
+
+  const each = contacts.map(([name, phone]) => fromTheLeft(name) + dialed(phone));
+  const calls = each.map((_, i) => `MiaFoxesIfyoureheldupcall${each.toSpliced(i, 1).join("or")}`);
+  for (const [media, width] of [["screen", 1280], ["screen", 320], ["print", 688]]) {
+    await tab.emulate({ media });
+    await tab.resize(width, 800);
+    const drawn = await tab.run(readAsDrawn, "dd:nth-of-type(3), [aria-label$=list] footer p");
+    for (const [i, right] of [each.join(""), ...calls].entries()) {
+      check(drawn[i] === right, `${media} at ${width}: sheet ${i + 1} reads ${drawn[i]}`);
+    }
+  }
+}
+
+await withTab(async tab => {
+  await checkSheets(tab, [
+    ["דנה כהן", "+972 50 123 4567"],
+    ["أحمد حسن", "07700 900105"],
+    ["Ana", "٠٥٠ ١٢٣ ٤٥٦٧"],
+  ]);
+});
