@@ -49,10 +49,61 @@ async function checkSheets(tab, contacts) {
   }
 }
 
+// Some have the marks of direction that come with text that's pasted, and not always in pairs.
+const names = ["Ana", "דנה כהן", "أحمد حسن", "山田 花子", "\u202bרות", "\u2069\u202eגיל", "\u2067ليلى"];
+const phones = [
+  "+972 50 123 4567",
+  "(077) 00-900.105",
+  "+٩٧١ ٥٠-١٢٣ ٤٥٦٧",
+  "۰۹۱۲ ۳۴۵ ۶۷۸۹",
+  "߀߁߂ ߃߄߅",
+  "\u202a٠٥٠ ١٢٣ ٤٥٦٧\u202c",
+  "\u200f\u202b+972 50 765 4321",
+  "\u2067050 246 8135",
+];
+
+// A number can also be typed among words, in its own field or in a child's notes.
+async function checkAmongWords(tab, phone, words) {
+  const typed = `${words} ${phone} ${words}`;
+  const adults = [adult(10, "Ana", { phone: typed }), adult(11, "Ben")];
+  await tab.open("print", familyOf([child(1, "Mia", { notes: typed })], adults));
+  const drawn = (await tab.run(readAsDrawn, ".sheet :is(dd, footer p)")).join("|");
+
+  // The note is on all three sheets, and Ana's number is on two.
+  const right = fromTheLeft(words) + dialed(phone) + fromTheLeft(words);
+  check(drawn.split(right).length - 1 === 5, `"${typed}" is out of order on a sheet`);
+}
+
+// A field's characters can't be measured, so it's compared with one that marks each group as
+// coming to the right of the last.
+async function checkField(tab, phone) {
+  const pictures = [];
+  for (const typed of [phone, phone.replaceAll(" ", "\u200e ")]) {
+    await tab.open("adults", familyOf([], [adult(10, "Ana", { phone: typed })]));
+    pictures.push((await tab.send("Page.captureScreenshot")).data);
+  }
+
+  check(pictures[0] === pictures[1], `"${phone}" is out of order in its field`);
+}
+
 await withTab(async tab => {
   await checkSheets(tab, [
     ["דנה כהן", "+972 50 123 4567"],
     ["أحمد حسن", "07700 900105"],
     ["Ana", "٠٥٠ ١٢٣ ٤٥٦٧"],
   ]);
+
+  // Each name comes before each number, and after it.
+  for (const turn of phones.keys()) {
+    await checkSheets(tab, names.map((name, i) => [name, phones[(i + turn) % phones.length]]));
+  }
+
+  await tab.emulate({ media: "print" });
+  await tab.resize(1600, 800);
+  for (const phone of phones) {
+    for (const words of ["at home", "רק בערב", "هاتف العمل"]) await checkAmongWords(tab, phone, words);
+  }
+
+  await tab.emulate({ media: "screen" });
+  for (const phone of ["+972 50 123 4567", "٠٥٠ ١٢٣ ٤٥٦٧"]) await checkField(tab, phone);
 });
