@@ -96,9 +96,7 @@ export function check(isRight, fault) {
 export async function withTab(steps) {
   const profile = mkdtempSync(join(tmpdir(), "ski-club-"));
   const flags = ["--headless", "--hide-scrollbars", "--remote-debugging-pipe"];
-
-  // Chromium has no sandbox for root. It opens nothing here but this site.
-  if (process.getuid?.() === 0) flags.push("--no-sandbox");
+  if (process.env.STET_NO_BROWSER_SANDBOX === "1") flags.push("--no-sandbox");
   const browser = spawn(findChromium(), [...flags, `--user-data-dir=${profile}`], {
     stdio: ["ignore", "ignore", "ignore", "pipe", "pipe"],
   });
