@@ -124,8 +124,6 @@ pub fn Adult.title(self) -> Text {
   if is_nameless(@name) { "Unnamed adult" } else { @name.trim() }
 }
 
-pub fn Adult.contact(self) -> Text { "{@title()} ({@phone.trim()})" }
-
 pub fn Adult.approve(edit self, child: ChildId, is_approved: Bool) {
   claim every other: ChildId {
     @approved_for.has(other)

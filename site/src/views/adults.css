@@ -4,6 +4,9 @@ h4 { margin-bottom: .4rem; font-size: 1rem; font-weight: 500 }
 .hint { margin-top: .5rem; color: var(--warning) }
 .contact .hint { grid-column: 1 / -1; margin-top: 0 }
 
+/* Otherwise groups of Arabic digits would run from right to left. */
+[type=tel] { direction: ltr; unicode-bidi: bidi-override }
+
 .approval {
   display: flex;
   align-items: center;

@@ -5,6 +5,7 @@ import ../rules/calendar { clock }
 import ../rules/family { Adult, Child, Family }
 import ../rules/plan { Plan }
 import ../rules/registration { Registration }
+import ./contacts { NameAndPhone, Notes }
 import ./people { Bib }
 import ./sheet { Sheet }
 
@@ -35,9 +36,16 @@ view ChildNote(family: Family, child: Child, reader: Adult) {
     if others.is_empty() {
       "Only you may {if child.drop_off == :not_planned { "collect" } else { "bring or collect" }} them."
     } else {
-      "If you’re held up, call {others.map(it => it.contact()).join(" or ")}."
+      "If you’re held up, call "
+      for position, other in others {
+        if position > 0 { " or " }
+        <NameAndPhone
+          adult={other}
+          punctuation={if position < others.size - 1 { "" } else { "." }}
+        />
+      }
     }
-    if not child.notes.is_blank() { <strong>" Note: {child.notes}"</strong> }
+    if not child.notes.is_blank() { <strong>" Note: " <Notes text={child.notes}/></strong> }
   </p>
 }
 

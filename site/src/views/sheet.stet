@@ -10,6 +10,7 @@ import ../rules/sessions { Session }
 import ../rules/skills { Skill }
 import ./banner { week_title }
 import ./booking { euros }
+import ./contacts { NameAndPhone, Notes }
 import ./people { Bib }
 
 pub view Sheet(title: Str, family: Family, children: view()) {
@@ -63,9 +64,16 @@ view ChildSection(registration: Registration, child: Child) {
     <dl>
       <dt>"Born"</dt><dd>{locale.date(born, :long)}</dd>
       <dt>"Skiing"</dt><dd>{skiing(child)}</dd>
-      if not child.notes.is_blank() { <dt>"Notes"</dt><dd><strong>{child.notes}</strong></dd> }
+      if not child.notes.is_blank() {
+        <dt>"Notes"</dt><dd><strong><Notes text={child.notes}/></strong></dd>
+      }
       <dt>"May go with"</dt>
-      <dd>{approved.map(adult => adult.contact()).join(", ")}</dd>
+      <dd>
+        for position, adult in approved {
+          if position > 0 { " " }
+          <NameAndPhone adult={adult} punctuation={if position < approved.size - 1 { "," } else { "" }}/>
+        }
+      </dd>
       <dt>"Fees"</dt><dd>{euros(child.euros())}</dd>
     </dl>
     <WeekTable child={child} rows={registration.plans.map(plan => day_row(plan, child))}/>
