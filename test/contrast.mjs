@@ -22,7 +22,7 @@ async function matches(tab, selector) {
 
 async function checkChoices(tab, theme, choices) {
   const chosen = ":has(:checked), [aria-selected=true], [aria-pressed=true]";
-  const page = background(await pictureOf(tab, "#step-title"));
+  const page = theme === "light" ? 1 : 0;
   for (const isChosen of [true, false]) {
     const selector = `:is(${choices}):${isChosen ? "is" : "not"}(${chosen})`;
     for (const [position, name] of await matches(tab, selector)) {
@@ -72,15 +72,77 @@ async function checkMarks(tab, theme, selector) {
   }
 }
 
+async function checkReasons(tab, theme) {
+  const reasons = "[role=option] small";
+  for (const [position, name] of await matches(tab, reasons)) {
+    const picture = await pictureOf(tab, reasons, { position });
+    check(isLegible(picture), `${theme}: "${name}" is too faint`);
+  }
+}
+
+async function checkMenus(tab, theme, isForced) {
+  const menus = [["children", "#companion-3"], ["pickups", "[aria-label^='Who collects Zoe']"]];
+  for (const [step, button] of menus) {
+    await tab.open(step, busyFamily);
+    await tab.run(selector => document.querySelector(selector).focus(), button);
+    await tab.press("ArrowDown");
+    await checkReasons(tab, theme);
+    if (isForced) await checkChoices(tab, theme, "[role=option]");
+
+    // In Zoe's menu this brings the focus to Ana, who has a clash.
+    await tab.press("ArrowDown");
+    await checkReasons(tab, theme);
+  }
+}
+
+const monday = (...parts) => parts.map(part => ["monday", part]);
+
+// Its Monday has each kind of mark that the timeline draws. Nobody may have Theo.
+const busyFamily = familyOf(
+  [
+    child(1, "Mia", { booked: monday("morning", "lunch", "afternoon"), drop_off: "early" }),
+    child(2, "Leo", { booked: monday("morning", "afternoon"), born: "2022-06-01" }),
+    child(3, "Theo"),
+    child(4, "Zoe", { companion: 1 }),
+  ],
+  [
+    adult(10, "Ana", { approved_for: [1, 2, 4] }),
+    adult(11, "Ben", { approved_for: [4] }),
+    adult(12, "Cy", { approved_for: [] }),
+  ],
+);
+
+const steps = [
+  ["children", ".answers label"],
+  ["sessions", ".cell"],
+  ["adults", ".days label"],
+  ["pickups", ".days [role=tab]"],
+  ["print", ".segmented button"],
+];
+
 await withTab(async tab => {
-  await tab.resize(1280, 900);
+  await tab.resize(900, 600);
   for (const theme of ["light", "dark"]) {
     await tab.emulate({ theme, isForced: true });
-    await tab.open("children", miaAndAna(8, 17));
-    await checkChoices(tab, theme, ".answers label");
-    await checkSlider(tab, theme, 8, 17);
-    await checkChoices(tab, theme, ".days label");
-    await tab.open("pickups", miaAndAna(8, 17));
-    await checkMarks(tab, theme, ".part-morning, .free");
+    for (const [step, choices] of steps) {
+      await tab.open(step, miaAndAna(8, 17));
+      await checkChoices(tab, theme, `.steps [role=tab], ${choices}`);
+    }
+
+    for (const [from, to] of [[8, 17], [8, 11], [10, 14], [16, 17]]) {
+      await checkSlider(tab, theme, from, to);
+    }
+
+    for (const family of [miaAndAna(8, 17), busyFamily]) {
+      await tab.open("pickups", family);
+
+      // A drop-off or a last pickup that has its adult is only a name.
+      await checkMarks(tab, theme, ".track > :is(.alone, :not(.arrival, .brief, .stop))");
+      await checkMarks(tab, theme, ".legend i, .stop .bib");
+    }
+
+    await checkMenus(tab, theme, true);
+    await tab.emulate({ theme });
+    await checkMenus(tab, `ordinary ${theme}`, false);
   }
 });

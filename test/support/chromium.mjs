@@ -71,6 +71,14 @@ class Tab {
     await this.send("Page.removeScriptToEvaluateOnNewDocument", script);
   }
 
+  async press(key) {
+    for (const type of ["rawKeyDown", "keyUp"]) {
+      await this.send("Input.dispatchKeyEvent", { type, key, code: key });
+    }
+
+    await this.run(() => new Promise(requestAnimationFrame));
+  }
+
   resize(width, height) {
     const metrics = { width, height, deviceScaleFactor: 1, mobile: false };
     return this.send("Emulation.setDeviceMetricsOverride", metrics);

@@ -3,12 +3,11 @@
 export const contrast = (a, b) => (Math.max(a, b) + 0.05) / (Math.min(a, b) + 0.05);
 
 // Runs in the page, which can decode a PNG.
-async function decode(base64) {
+async function decode(base64, { x, y, width, height }) {
   const bytes = Uint8Array.from(atob(base64), letter => letter.charCodeAt(0));
   const bitmap = await createImageBitmap(new Blob([bytes]));
-  const { width, height } = bitmap;
   const pen = new OffscreenCanvas(width, height).getContext("2d");
-  pen.drawImage(bitmap, 0, 0);
+  pen.drawImage(bitmap, -x, -y);
   const linear = Array.from(pen.getImageData(0, 0, width, height).data, level =>
     level <= 10 ? level / 255 / 12.92 : ((level / 255 + 0.055) / 1.055) ** 2.4);
   const pixels = Array.from({ length: width * height }, (_, i) =>
@@ -16,23 +15,23 @@ async function decode(base64) {
   return { width, height, pixels };
 }
 
-// Runs in the page.
-function bringIntoSight(selector, position, margin) {
-  const element = document.querySelectorAll(selector)[position];
-  element.scrollIntoView({ block: "nearest" });
+// Runs in the page. Of a tall element, such as a whole step, the top is enough.
+async function bringIntoSight(selector, position, margin) {
+  const element = document.querySelectorAll(selector)[position], mostHeight = 100;
+  element.scrollIntoView({ block: element.offsetHeight > mostHeight ? "start" : "nearest" });
+  await Promise.allSettled(document.getAnimations().map(it => it.finished));
   const box = element.getBoundingClientRect();
   return {
-    x: Math.round(box.x + scrollX) - margin,
-    y: Math.round(box.y + scrollY) - margin,
+    x: Math.round(box.x) - margin,
+    y: Math.round(box.y) - margin,
     width: Math.round(box.width) + 2 * margin,
-    height: Math.round(box.height) + 2 * margin,
-    scale: 1,
+    height: Math.min(Math.round(box.height), mostHeight) + 2 * margin,
   };
 }
 
 export async function pictureAt(tab, clip) {
-  const { data } = await tab.send("Page.captureScreenshot", { clip });
-  return { clip, ...await tab.run(decode, data) };
+  const { data } = await tab.send("Page.captureScreenshot", { optimizeForSpeed: true });
+  return { clip, ...await tab.run(decode, data, clip) };
 }
 
 export async function pictureOf(tab, selector, { position = 0, margin = 0 } = {}) {
