@@ -62,6 +62,24 @@ button.add {
 
 button.add:hover { background: var(--selected) }
 
+/* The look fades the whole of an option that can't be chosen, but its reason has to be read. */
+[role=option]:disabled { color: color-mix(in srgb, var(--foreground) 45%, transparent); opacity: 1 }
+[role=option]:disabled .bib { opacity: .45 }
+
+@media (forced-colors: active) {
+  /* These keep their own backgrounds when they're chosen, so they need the colors of the theme. */
+  [role=tab], [role=option], label:has(:checked) {
+    --secondary: Canvas;
+    --foreground: CanvasText;
+    --muted-foreground: currentColor;
+    --ring: CanvasText;
+    --primary: Highlight;
+    --primary-foreground: HighlightText;
+  }
+
+  [role=option]:disabled { color: GrayText }
+}
+
 @page { margin: 14mm }
 
 @media print {

@@ -67,7 +67,7 @@ async function checkMarks(tab, theme, selector) {
     await tab.run(setOpacity, selector, position, "");
     const extent = Math.max(...columns) - Math.min(...columns) + 1;
 
-    // A stop's mark can cover the end of a walk.
+    // Round ends are faint.
     check(extent >= Math.max(1, shown.width - 4), `${theme}: the timeline loses "${name}"`);
   }
 }
@@ -135,10 +135,13 @@ await withTab(async tab => {
 
     for (const family of [miaAndAna(8, 17), busyFamily]) {
       await tab.open("pickups", family);
+      await checkMarks(tab, theme, ".legend i, .stop .bib");
+
+      // A stop's mark can cover the start of a walk.
+      await tab.run(() => document.querySelectorAll(".stop").forEach(it => it.style.opacity = 0));
 
       // A drop-off or a last pickup that has its adult is only a name.
       await checkMarks(tab, theme, ".track > :is(.alone, :not(.arrival, .brief, .stop))");
-      await checkMarks(tab, theme, ".legend i, .stop .bib");
     }
 
     await checkMenus(tab, theme, true);

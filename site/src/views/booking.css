@@ -40,3 +40,7 @@ hgroup { min-width: 0; overflow-wrap: anywhere }
   .line button { grid-area: 1 / 5; justify-self: end }
   .days > :first-child { display: none }
 }
+
+@media (forced-colors: active) {
+  .cell:has(:checked) { border-color: Highlight; background: Highlight; color: HighlightText; forced-color-adjust: none }
+}

@@ -34,3 +34,22 @@ strong { font-variant-numeric: tabular-nums }
 @container (max-width: 23rem) {
   .scale span:not(:nth-child(3n + 1)) { visibility: hidden }
 }
+
+@media (forced-colors: active) {
+  .days label { border: 1px solid }
+  .days label:has(:checked) { background: Highlight; color: HighlightText; forced-color-adjust: none }
+
+  /* It's two of the browser's sliders, which would each be filled from their own left end. So their
+     lines are hidden, and one is drawn behind them that's thick between the thumbs. */
+  .hours {
+    --ring: CanvasText;
+    background:
+      linear-gradient(to right, transparent var(--from), Highlight 0 var(--to), transparent 0) center / calc(100% - 32px) 8px no-repeat,
+      linear-gradient(CanvasText, CanvasText) center / 100% 2px no-repeat;
+    forced-color-adjust: none;
+  }
+
+  .hours :global(input) { appearance: none; background: none }
+  .hours :global(input)::-webkit-slider-thumb { appearance: none; width: 16px; height: 16px; border-radius: 50%; background: CanvasText }
+  .hours :global(input)::-moz-range-thumb { width: 16px; height: 16px; border: 0; border-radius: 50%; background: CanvasText }
+}

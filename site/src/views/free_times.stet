@@ -62,7 +62,12 @@ view TimeRow(adult: Adult, position: Int, time: FreeTime) {
 
   fn save_hours() {
     (from, to) = (@range.low, @range.high)
-    change_time(adult.id, position, it => it = FreeTime { ..it, from, to }, field: "hours {position}")
+    change_time(
+      adult.id,
+      position,
+      it => it = FreeTime { ..it, from, to },
+      field: "hours {position}",
+    )
   }
 
   // A finger doesn't bring the focus, so nothing else would make each touch a step to undo.
@@ -107,9 +112,17 @@ view TimeRow(adult: Adult, position: Int, time: FreeTime) {
       </button>
     </header>
     <SwipeGuard is_touched={edit @is_touched} on.keep={save_touch()} on.revert={show_saved_hours()}>
-      <HoursSlider label={@label} range={edit @range} on.change={if not @is_touched { save_hours() }}/>
+      <HoursSlider
+        label={@label}
+        range={edit @range}
+        on.change={if not @is_touched { save_hours() }}
+      />
     </SwipeGuard>
   </div>
+}
+
+fn percent_along(minute: Int) -> F64 {
+  F64(minute - earliest_free) * 100.0 / F64(latest_free - earliest_free)
 }
 
 view HoursSlider(label: Str, edit range: Range, on.change) {
@@ -127,7 +140,10 @@ view HoursSlider(label: Str, edit range: Range, on.change) {
     aria-label="{label}: times"
     low_label="{label}: from"
     high_label="{label}: until"
+    class="hours"
     class.new={@is_new}
+    style.--from="{percent_along(@range.low)}%"
+    style.--to="{percent_along(@range.high)}%"
     min={earliest_free}
     max={latest_free}
     step={step_minutes}

@@ -13,3 +13,7 @@
 }
 
 .bib::before { content: attr(data-initial); text-transform: uppercase }
+
+@media (forced-colors: active) {
+  .bib { background: CanvasText; color: Canvas; forced-color-adjust: none }
+}

@@ -32,3 +32,9 @@ strong { font-size: 1.1rem }
   strong { font-size: .9rem }
   .state, .tight { flex-direction: column; gap: 0; font-size: .75rem }
 }
+
+@media (forced-colors: active) {
+  .days :global([role=tab][aria-selected=true]) { background: Highlight; color: HighlightText }
+  .state, .tight > :global(svg) { color: inherit }
+  .days :global([role=tab]) { outline-offset: 3px }
+}

@@ -46,3 +46,9 @@ header button { flex: none }
 
 .query h4 { display: flex; align-items: center; gap: .5rem; color: var(--warning) }
 .query button { height: auto; border: 1px solid var(--warning-mark); background: var(--panel); white-space: normal }
+
+@media (forced-colors: active) {
+  .answers label { border: 1px solid }
+  .answers label:has(:checked) { background: Highlight; color: HighlightText; forced-color-adjust: none }
+  .queried { border-inline-start: 3px solid }
+}

@@ -71,7 +71,10 @@ view ChildSection(registration: Registration, child: Child) {
       <dd>
         for position, adult in approved {
           if position > 0 { " " }
-          <NameAndPhone adult={adult} punctuation={if position < approved.size - 1 { "," } else { "" }}/>
+          <NameAndPhone
+            adult={adult}
+            punctuation={if position < approved.size - 1 { "," } else { "" }}
+          />
         }
       </dd>
       <dt>"Fees"</dt><dd>{euros(child.euros())}</dd>

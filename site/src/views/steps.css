@@ -9,6 +9,7 @@
   border-radius: 2rem;
   box-shadow: none;
   font-weight: 600;
+  outline-offset: 2px;
 }
 
 .steps :global([role=tab][aria-selected=true]) { background: var(--primary); color: var(--primary-foreground) }

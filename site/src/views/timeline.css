@@ -47,3 +47,22 @@
 
 .playhead-area { position: absolute; inset: 1.4rem 0 0 var(--names); pointer-events: none }
 .playhead { position: absolute; height: 100%; border-inline-start: 2px solid var(--primary); opacity: .6 }
+
+/* High contrast mode would drop the backgrounds. They're kept, in the colors of the theme. */
+@media (forced-colors: active) {
+  .legend i, .track {
+    --kid: CanvasText;
+    --foreground: CanvasText;
+    --muted-foreground: CanvasText;
+    --destructive: CanvasText;
+    --border: color-mix(in srgb, CanvasText 25%, Canvas);
+    --destructive-soft: var(--border);
+    --panel: Canvas;
+    color: CanvasText;
+    forced-color-adjust: none;
+  }
+
+  .part-morning, .part-afternoon { color: Canvas }
+  .minded { border: 2px dotted; background: Canvas; opacity: 1 }
+  .free { border: 2px solid Highlight; background: none }
+}
