@@ -1,6 +1,6 @@
 import test_tabs { BrowserTab, css, open_tab, role }
 import ../rules/family { Adult }
-import ../rules/helpers { ana, ben, family_of, leo, mia, on_time }
+import ../rules/helpers { adult, ana, ben, family_of, leo, mia, on_time }
 import ./browsing { does_print, open_example, open_finished_example, open_with, saved_family }
 
 with test_tabs
@@ -156,4 +156,37 @@ test "the days are a table on a wider screen, and on paper however narrow" {
   monday = ".child:nth-of-type(2) tbody tr:first-child"
   expect tab.bounding_box(css("{monday} > :first-child")).y
     == tab.bounding_box(css("{monday} > :last-child")).y
+}
+
+// Returns each of a child's details on the registration, after its label.
+fn details_of(tab: BrowserTab, position: Int) -> List<Text> {
+  tab.texts(css(".child:nth-of-type({position}) :is(dt, dd)")).chunks(2).map(it => it.join(": "))
+}
+
+test "where a drop-off isn't planned, the registration says when and where the child is due" {
+  var family = family_of([mia(:foxes, [:lunch, :afternoon])], [adult(10, [1])])
+  family.children[0].book(:tuesday, :morning, true)
+  family.children[0].book(:wednesday, :afternoon, true)
+  tab = open_with(family, address: "/?step=print")
+  tab.resize(390, 800)
+  (is_printing, unplanned) = each((true, "Drop-off not planned"), (false, "Drop-off Not planned"))
+  tab.set_printing(is_printing)
+  expect tab.texts(css(".child tbody tr > :nth-child(2)"))[..3] == [
+    "{unplanned}. Due at the Clubhouse at 12:00",
+    "{unplanned}. Due at the Larch Chair at 9:00",
+    "{unplanned}. Due at the Larch Chair at 13:30",
+  ]
+  expect details_of(tab, 1).has("Lunch club: At the Clubhouse")
+  expect tab.texts(css(".stop"))
+    == ["16:00", "12:00", "16:00"].map(time => "{time} Collect Mia at the Larch Chair")
+  expect tab.texts(css(".sum strong")) == ["€143"]
+}
+
+test "the Sessions step and the registration say where lunch club is" {
+  family = family_of([on_time(mia(:foxes, [:morning, :lunch]))], [ana(["8:00–17:00"])])
+  tab = open_with(family, address: "/?step=sessions")
+  expect tab.has_text(css("main"), "Lunch club is at the Clubhouse")
+  expect does_print(tab) and details_of(tab, 1).has("Lunch club: At the Clubhouse")
+  expect tab.texts(css(".stop"))
+    == ["9:00 Bring Mia to the Larch Chair", "13:30 Collect Mia at the Clubhouse"]
 }
