@@ -32,21 +32,24 @@ fn expected(plan: Plan, child: Child, group: Group) -> Printed {
     Part.all.map(part => child.has_booked(plan.day, part)) else panic("a day has three parts")
 
   var row: List<Text> = [plan.day.label, "–", "–", "–", "–"], lines = List<(Text, Text)>()
-  if morning or lunch or afternoon { row[1] = "Drop-off not planned" }
-  if Part.all.first_where(it => child.has_booked(plan.day, it)) is some(first)
-      and child.drop_off != :not_planned {
+
+  // Whoever brings the child, one of the sheets has to give the time and the place.
+  if Part.all.first_where(it => child.has_booked(plan.day, it)) is some(first) {
     starts = [times.opens, times.noon, times.resumes][Int(first)]
     time = clock(if child.drop_off == :early { starts - 15 } else { starts })
-    bringer = adult_for(plan, child, first, :drop_off)
-    row[1] = if child.drop_off == :early {
-      "{time} (early), brought by {bringer}"
+    due_at = if first == :lunch { "Clubhouse" } else { place }
+    if child.drop_off == :not_planned {
+      row[1] = "Drop-off not planned. Due at the {due_at} at {time}"
     } else {
-      "{time}, brought by {bringer}"
-    }
+      bringer = adult_for(plan, child, first, :drop_off)
+      row[1] = if child.drop_off == :early {
+        "{time} (early), brought by {bringer}"
+      } else {
+        "{time}, brought by {bringer}"
+      }
 
-    lines.push(
-      (bringer, "{time} Bring {name} to the {if first == :lunch { "Clubhouse" } else { place }}")
-    )
+      lines.push((bringer, "{time} Bring {name} to the {due_at}"))
+    }
   }
 
   if morning {
@@ -110,13 +113,14 @@ test "the registration and the daily lists tell the same story as the bookings" 
     ]
 
     if leader != i { section.insert(1, "Skis with Child {leader + 1}") }
+    if child.booked.any(it => it.1 == :lunch) { section.extend(["Lunch club", "At the Clubhouse"]) }
     for plan in plans {
       printed = expected(plan, child, group)
       section.extend(printed.row)
       lines[Int(plan.day)].extend(printed.lines)
     }
 
-    parts = "h4, .companion, .end, dd:nth-of-type(3), tbody th, tbody td"
+    parts = "h4, .companion, .end, dd:nth-of-type(3), dl > :nth-of-type(5), tbody th, tbody td"
     expect tab.texts(css(".child:nth-of-type({i + 1}) :is({parts})")) == section
   }
 
