@@ -6,6 +6,8 @@ import ./resort { Place, walk }
 
 pub data Session { slot: Slot, place: Place, start: Minute, end: Minute } where start < end
 
+pub const lunch_place = Place.clubhouse
+
 // Lunch club lasts from one lesson to the next, since it includes the staff's walks with the child.
 pub fn session_for(slot: Slot, group: Group) -> Session {
   // Both lessons meet where the child's pass says, at the times that it gives.
@@ -20,7 +22,7 @@ pub fn session_for(slot: Slot, group: Group) -> Session {
   times = group.timetable()
   match slot.part {
     :morning => Session { slot, place: group.place, start: times.opens, end: times.noon }
-    :lunch => Session { slot, place: :clubhouse, start: times.noon, end: times.resumes }
+    :lunch => Session { slot, place: lunch_place, start: times.noon, end: times.resumes }
     :afternoon => Session { slot, place: group.place, start: times.resumes, end: times.closes }
   }
 }

@@ -6,7 +6,7 @@ import ../form
 import ../rules/calendar { Day, hours }
 import ../rules/family { Child, DropOff, Part, Slot }
 import ../rules/groups { Group }
-import ../rules/sessions { session_for }
+import ../rules/sessions { lunch_place, session_for }
 import ./clicks { is_first_click }
 import ./people { Bib, color_of }
 import ./steps { StepTitle }
@@ -16,7 +16,7 @@ pub fn euros(amount: Int) -> Text { "€{amount.with_commas()}" }
 pub view Booking() {
   <div class="step">
     <StepTitle title="Which sessions?">
-      "Lunch club takes a child straight from one lesson to the next. Without it, an adult collects them at midday."
+      "Lunch club is at the {lunch_place.label}, and takes a child straight from one lesson to the next. Without it, an adult collects them at midday."
     </StepTitle>
     for child in form.family.children { <WeekCard child={child}/> }
     if form.family.children.is_empty() {

@@ -116,7 +116,8 @@ test "a drop-off that isn't planned is on no list, and the registration says so"
     "12:15 Collect Mia at the Gondola",
     "16:00 Collect Leo at the Larch Chair",
   ]
-  expect registered_drop_offs(tab) == ["Drop-off not planned", "9:00, brought by Ana"]
+  expect registered_drop_offs(tab)
+    == ["Drop-off not planned. Due at the Gondola at 9:00", "9:00, brought by Ana"]
   expect tab.is_visible(left_to_the_family)
   expect tab.texts(css("[aria-label='Ana’s daily list'] footer p")) == [
     "Mia, Ibexes. Only you may collect them.",

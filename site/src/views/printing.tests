@@ -56,7 +56,7 @@ test "each child's details name only the adults who are approved for them" {
   tab = open_finished_example()
   parents = "Ana Keller (07700 900104), Tom Keller (07700 900105)"
   expect tab.texts(css(".child:nth-of-type(1) dd"))
-    == ["October 8, 2019", "Can link left and right turns.", parents, "€503"]
+    == ["October 8, 2019", "Can link left and right turns.", parents, "€503", "At the Clubhouse"]
   expect tab.texts(css(".child:nth-of-type(2) dd"))[2..4]
     == ["Allergic to nuts", "{parents}, Rosa Marín (07700 900106)"]
   expect tab.has_text(css(".child:nth-of-type(3)"), "Owls, at the Larch Chair")
@@ -140,7 +140,11 @@ test "on a narrow screen, each line of a day has a label, and none is just a das
       "Afternoon lesson 13:30–15:45 → Ana",
     ] + rest
   expect lines_of(tab, 2)
-    == ["Monday", "Drop-off Not planned", "Lunch club 12:00–13:30 → Ben"] + rest
+    == [
+      "Monday",
+      "Drop-off Not planned. Due at the Clubhouse at 12:00",
+      "Lunch club 12:00–13:30 → Ben",
+    ] + rest
   expect not tab.overflows_horizontally(css("html"))
 }
 
@@ -150,8 +154,10 @@ test "the days are a table on a wider screen, and on paper however narrow" {
   tab.set_printing(is_printing)
   expect tab.texts(css(".child:nth-of-type(2) thead th"))
     == ["Day", "Drop-off", "Morning lesson", "Lunch club", "Afternoon lesson"]
-  expect rows_of(tab, 2)[..2]
-    == ["Monday | Drop-off not planned | – | 12:00–13:30 → Ben | –", "Tuesday | – | – | – | –"]
+  expect rows_of(tab, 2)[..2] == [
+    "Monday | Drop-off not planned. Due at the Clubhouse at 12:00 | – | 12:00–13:30 → Ben | –",
+    "Tuesday | – | – | – | –",
+  ]
 
   monday = ".child:nth-of-type(2) tbody tr:first-child"
   expect tab.bounding_box(css("{monday} > :first-child")).y

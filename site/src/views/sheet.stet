@@ -6,7 +6,7 @@ import ../rules/calendar { clock, hours }
 import ../rules/family { Child, Family, Part, Slot }
 import ../rules/plan { Plan }
 import ../rules/registration { Registration }
-import ../rules/sessions { Session }
+import ../rules/sessions { Session, first_session, lunch_place }
 import ../rules/skills { Skill }
 import ./banner { week_title }
 import ./booking { euros }
@@ -78,6 +78,9 @@ view ChildSection(registration: Registration, child: Child) {
         }
       </dd>
       <dt>"Fees"</dt><dd>{euros(child.euros())}</dd>
+      if child.days_booked(:lunch) > 0 {
+        <dt>"Lunch club"</dt><dd>"At the {lunch_place.label}"</dd>
+      }
     </dl>
     <WeekTable child={child} rows={registration.plans.map(plan => day_row(plan, child))}/>
   </section>
@@ -109,8 +112,9 @@ fn day_row(plan: Plan, child: Child) -> DayRow {
 }
 
 fn drop_off_cell(plan: Plan, child: Child) -> Text {
-  if not plan.sessions.any(it => it.slot.child == child.id) { return unbooked }
-  job = plan.drop_offs.first_where(it => it.slot.child == child.id) else return unplanned
+  first = first_session(child.id, plan.sessions) else return unbooked
+  job = plan.drop_offs.first_where(it => it.slot.child == child.id)
+    else return "{unplanned}. Due at the {first.place.label} at {clock(first.start)}"
   adult = plan.rota.adult_for(job) else panic("a registration has no open drop-offs")
   "{clock(job.time)}{if child.drop_off == :early { " (early)" } else { "" }}, brought by {adult.title()}"
 }
@@ -160,8 +164,8 @@ view DayCell(column: data_table.Column, text: Str) {
   } else if text != unbooked {
     <div class="entry">
       <span class="narrow-only muted">"{column.label} "</span>
-      if text == unplanned {
-        <span class="wide-only">{text}</span><span class="narrow-only">"Not planned"</span>
+      if text.strip_prefix(unplanned) is some(rest) {
+        <span class="wide-only">{text}</span><span class="narrow-only">"Not planned{rest}"</span>
       } else {
         <span>{text}</span>
       }
