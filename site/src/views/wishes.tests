@@ -223,6 +223,64 @@ test "a wish waits while either child has no group" {
   expect refusals(tab) == ["{family.children[unplaced].name} has no group yet. {kept}"]
 }
 
+// What's said of Mia's skill by her pass, the Print step's warning and the registration.
+fn skill_remarks(tab: BrowserTab) -> List<Text> {
+  stamps = tab.texts(css("#child-1 .stamp"))
+  tab.click(role(:tab, "Print"))
+  printed = tab.texts(css(".unsettled, .child:first-of-type dd:nth-of-type(2)"))
+  tab.click(role(:tab, "Children"))
+  stamps + printed
+}
+
+fn conflict_only(said: Str) -> List<Text> {
+  [
+    "Skill answers conflict",
+    "Mia’s skill answers still conflict, and the registration says so.",
+    "The answers conflict: {said}.",
+  ]
+}
+
+fn held_back(said: Str) -> List<Text> {
+  [
+    "Easier group until settled",
+    "Mia’s skill answers still conflict, so these sheets use the easier group. Settling them may change the drop-offs and pickups.",
+    "In the easier group until the answers are settled: {said}.",
+  ]
+}
+
+// There's an adult for each child, so that the form prints whatever their groups are.
+fn with_three_adults(family: Family) -> Family {
+  Family { ..family, adults: [10, 11, 12].map(id => adult(id, [1, 2, 3])) }
+}
+
+fn conflicted() -> Family {
+  var family = with_three_adults(siblings(others: [theo()]))
+  family.children[0].answers = answers("yyyyny")
+  family
+}
+
+const red_without_parallel =
+  "said to ski a red run in control, but perhaps not to ski a blue run with parallel skis"
+
+test "with a granted wish, a conflict is mentioned, but not as the reason for the group" {
+  tab = open_wished(conflicted())
+  expect pass(tab, "Mia")[..2] == ["Otters", "Skis with Leo"]
+  expect skill_remarks(tab) == conflict_only(red_without_parallel)
+
+  (answer, skill) = each(
+    ("Can ski a blue run with parallel skis", "Can ski a red run in control."),
+    ("Can’t ski a red run in control yet", "Can ride a drag lift alone."),
+  )
+  tab.click(answer)
+  expect pass(tab, "Mia")[..2] == ["Otters", "Skis with Leo"] and skill_remarks(tab) == [skill]
+}
+
+test "without a granted wish, a conflict is the reason for the easier group" {
+  tab = open_wished(conflicted())
+  pick(tab, "Mia", each(nobody, "Theo"))
+  expect groups(tab)[0] == "Foxes" and skill_remarks(tab) == held_back(red_without_parallel)
+}
+
 // The page wrote this before it took wishes, and showed the plan that's below.
 const older_form = `{"week":"2027-03-08","children":[{"id":1,"name":"Mia","born":"2021-01-01","answers":{"given":["yes","yes","yes","yes","no","no"]},"booked":[["monday","morning"]],"notes":"","drop_off":"on_time"},{"id":2,"name":"Leo","born":"2021-01-01","answers":{"given":["yes","yes","no","no","no","no"]},"booked":[["monday","morning"]],"notes":"","drop_off":"on_time"}],"adults":[{"id":10,"name":"Ana","phone":"555 0110","approved_for":[1,2],"free":[{"days":["monday"],"from":480,"to":1020}]},{"id":11,"name":"Ben","phone":"555 0111","approved_for":[1,2],"free":[{"days":["monday"],"from":480,"to":1020}]}],"requests":[{"slot":{"child":1,"day":"monday","part":"morning"},"kind":"drop_off","adult":11}],"next_id":100}`
 
