@@ -266,6 +266,9 @@ pub proof fn conflicts_get_the_easier_group(
   claim if family.group_of(child) is some(group) {
     family.group_of(up) is some(upper) and group.stage.needs <= upper.stage.needs
   }
+
+  // With a granted wish, it makes no difference which way it's settled.
+  claim if family.skis_with(child) is not none { family.group_of(up) == family.group_of(child) }
 }
 
 // A wish is granted just when the companion's group is for the child's age, and needs no skill

@@ -6,6 +6,7 @@ import ../rules/groups { Group }
 import ../rules/helpers {
   adult, all_day, ana, answers, ben, child, date, family_of, leo, mia, on_time, wishing,
 }
+import ../rules/skills { Answer, Skill }
 import ./browsing { bringers, collectors, does_print, open_example, open_with, saved_family }
 
 with test_tabs
@@ -279,6 +280,29 @@ test "without a granted wish, a conflict is the reason for the easier group" {
   tab = open_wished(conflicted())
   pick(tab, "Mia", each(nobody, "Theo"))
   expect groups(tab)[0] == "Foxes" and skill_remarks(tab) == held_back(red_without_parallel)
+}
+
+test "a conflict is always mentioned, and explains the group just when no wish does" (
+  given: [Answer?; 6],
+  leos_group: Group,
+  has_no_wish: Bool,
+) {
+  set_time_limit(120s)
+
+  var wisher = mia(:foxes, [:morning])
+  for skill in Skill.all { wisher.answers.set(skill, given[Int(skill)] else :yes) }
+  children = [if has_no_wish { wisher } else { wishing(wisher, 2) }, leo(leos_group, [:morning])]
+  remarks = skill_remarks(open_with(with_three_adults(family_of(children, []))))
+
+  is_granted = not has_no_wish
+    and leos_group.band == :juniors
+    and Skill.all[..leos_group.stage.needs].all(skill => wisher.answers.has(skill))
+  if wisher.answers.conflict() is some(conflict) {
+    said = "said to {conflict.harder.can}, but perhaps not to {conflict.easier.can}"
+    expect remarks == if is_granted { conflict_only(said) } else { held_back(said) }
+  } else {
+    expect remarks.size == 1 and not remarks[0].contains("answers")
+  }
 }
 
 // The page wrote this before it took wishes, and showed the plan that's below.
