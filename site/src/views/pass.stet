@@ -37,7 +37,13 @@ view Placed(child: Child, group: Group, age: Int) {
       <p class="companion">"Skis with {companion.title()}"</p>
     }
     if child.answers.conflict() is not none {
-      <strong class="stamp">"Easier group until settled"</strong>
+      <strong class="stamp">
+        if form.family.skis_with(child) is none {
+          "Easier group until settled"
+        } else {
+          "Skill answers conflict"
+        }
+      </strong>
     } else if child.answers.unanswered() > 0 {
       <strong class="stamp">
         "{child.answers.unanswered().with_noun("question", "questions")} to go"

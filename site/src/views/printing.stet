@@ -32,7 +32,11 @@ pub view Printing() {
 view Unsettled() {
   for child in form.family.children if child.answers.conflict() is not none {
     <p class="alert warning unsettled">
-      "{child.title()}’s skill answers still conflict, so these sheets use the easier group. Settling them may change the drop-offs and pickups."
+      if form.family.skis_with(child) is none {
+        "{child.title()}’s skill answers still conflict, so these sheets use the easier group. Settling them may change the drop-offs and pickups."
+      } else {
+        "{child.title()}’s skill answers still conflict, and the registration says so."
+      }
     </p>
   }
 }

@@ -63,7 +63,7 @@ view ChildSection(registration: Registration, child: Child) {
     </header>
     <dl>
       <dt>"Born"</dt><dd>{locale.date(born, :long)}</dd>
-      <dt>"Skiing"</dt><dd>{skiing(child)}</dd>
+      <dt>"Skiing"</dt><dd>{skiing(child, family)}</dd>
       if not child.notes.is_blank() {
         <dt>"Notes"</dt><dd><strong><Notes text={child.notes}/></strong></dd>
       }
@@ -86,9 +86,15 @@ view ChildSection(registration: Registration, child: Child) {
   </section>
 }
 
-fn skiing(child: Child) -> Text {
+fn skiing(child: Child, family: Family) -> Text {
   if child.answers.conflict() is some(conflict) {
-    return "In the easier group until the answers are settled: said to {conflict.harder.can}, but perhaps not to {conflict.easier.can}."
+    lead = if family.skis_with(child) is none {
+      "In the easier group until the answers are settled"
+    } else {
+      "The answers conflict"
+    }
+
+    return "{lead}: said to {conflict.harder.can}, but perhaps not to {conflict.easier.can}."
   }
 
   best = Skill.all.get(child.answers.level() - 1) else return "Beginner."
