@@ -1,5 +1,7 @@
 # Reviews
 
+Bugs 1 and 3 of the first review, and 1, 2 and 3 of the second, have been fixed. The rest stand.
+
 ## 2027-01-09, at f42e608
 
 I found four bugs, all in what's printed, and no break of the spec's three rules or the ticket's two.
