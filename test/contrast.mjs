@@ -47,7 +47,8 @@ async function checkSlider(tab, theme, from, to) {
   const thumb = 16, page = background(picture), free = [], busy = [0];
   for (let hour = 8.5; hour < 17; hour++) {
     const x = Math.round(thumb + (picture.width - 2 * thumb) * (hour - 8) / 9);
-    const ink = picture.pixels.filter((it, i) => i % picture.width === x && contrast(it, page) >= 3);
+    const column = picture.pixels.filter((_, i) => i % picture.width === x);
+    const ink = column.filter(pixel => contrast(pixel, page) >= 3);
     (from < hour && hour < to ? free : busy).push(ink.length);
   }
 

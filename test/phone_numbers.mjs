@@ -101,7 +101,9 @@ await withTab(async tab => {
   await tab.emulate({ media: "print" });
   await tab.resize(1600, 800);
   for (const phone of phones) {
-    for (const words of ["at home", "רק בערב", "هاتف العمل"]) await checkAmongWords(tab, phone, words);
+    for (const words of ["at home", "רק בערב", "هاتف العمل"]) {
+      await checkAmongWords(tab, phone, words);
+    }
   }
 
   await tab.emulate({ media: "screen" });
