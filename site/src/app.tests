@@ -1,7 +1,7 @@
 import test_tabs { BrowserTab, css, open_tab, role, wait }
+import ./rules/builders { adult, child, date, early, family_of }
 import ./rules/calendar { Day }
 import ./rules/groups { Group }
-import ./rules/helpers { adult, child, date, early, family_of }
 import ./views/browsing { does_print, open_example, open_with, saved_family }
 
 with test_tabs

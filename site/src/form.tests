@@ -1,7 +1,7 @@
 // Undo and Redo, in any order with the changes that they take back.
 import json
 import test_tabs { BrowserTab, css, role }
-import ./rules/helpers { adult, child, date, family_of }
+import ./rules/builders { adult, child, date, family_of }
 import ./views/browsing { open_with, saved_family }
 
 with test_tabs

@@ -1,5 +1,6 @@
-import ./helpers { Sketch, adult, child, family_of }
+import ./builders { adult, child, family_of }
 import ./plan { plan_day }
+import ./sketches { Sketch }
 
 test "a lunch is two stops, and other pickups fall between them" {
   children = [child(1, :chicks, [:morning, :afternoon]), child(2, :otters, [:morning])]

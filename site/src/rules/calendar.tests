@@ -1,4 +1,4 @@
-import ./helpers { date }
+import ./builders { date }
 
 expect clock(545) == "9:05"
 expect hours(705, 810) == "11:45–13:30"

@@ -1,6 +1,8 @@
 import json
-import ./helpers { FullSketch, adult, answers, child, date, family_of, leaders, wishing }
+import ./builders { adult, answers, child, date, family_of, wishing }
 import ./plan { plan_day }
+import ./sketches { FullSketch }
+import ./wish_model { leaders }
 
 fn new_family() -> Family { Family { week: date("2027-02-08") } }
 

@@ -1,5 +1,6 @@
+import ./builders { adult, child, family_of, on_time }
 import ./family { DropOff, JobKind }
-import ./helpers { BusySketch, Sketch, adult, child, family_of, on_time }
+import ./sketches { BusySketch, Sketch }
 
 fn offered(family: Family) -> List<Fix> {
   plan = plan_day(family, :monday)

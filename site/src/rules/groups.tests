@@ -1,5 +1,5 @@
+import ./builders { answers }
 import ./calendar { hours }
-import ./helpers { answers }
 
 test "age picks the band, at both ends of each" {
   ages: List<Age> = [3, 5, 6, 9, 10, 14]

@@ -1,9 +1,8 @@
+import ./builders { adult, child, family_of, on_time, without_drop_offs }
 import ./family { Adult, AdultId, ChildId, FreeTime, JobKind, Part, Slot }
 import ./groups { Group }
-import ./helpers {
-  BusySketch, FullSketch, Sketch, adult, child, family_of, on_time, without_drop_offs,
-}
 import ./resort { walk }
+import ./sketches { BusySketch, FullSketch, Sketch }
 
 // Lists each of Monday's pickups as the child's number and the adult's, which is 0 for nobody.
 fn collectors(family: Family) -> List<(Int, Int)> {

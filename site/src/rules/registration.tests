@@ -1,6 +1,7 @@
+import ./builders { adult, answers, child, date, family_of }
 import ./checklist { Todo }
 import ./family { Adult, AdultId, Child, ChildId }
-import ./helpers { Sketch, adult, answers, child, date, family_of }
+import ./sketches { Sketch }
 
 fn left_to_do(family: Family) -> List<Todo> {
   found = todos(family, Day.all.map(day => plan_day(family, day)))

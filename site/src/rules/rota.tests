@@ -1,5 +1,5 @@
+import ./builders { adult }
 import ./family { ChildId, Slot }
-import ./helpers { adult }
 import ./resort { Place }
 
 fn pickup(child: Int, place: Place, time: Int) -> Job {

@@ -1,9 +1,10 @@
 // Where several plans are as good as each other, a saved form has to keep the one that it had. This
 // is the search that gave it, which tries every set of pickups for every adult.
+import ./builders { without_drop_offs }
 import ./calendar { Day }
 import ./family { Family }
-import ./helpers { BusySketch, FullSketch, without_drop_offs }
 import ./plan { plan_day }
+import ./sketches { BusySketch, FullSketch }
 
 fn exhaustive_search(rota: Rota, adults: [Adult], pickups: [Job]) -> List<Duty> {
   var ways = Map<Int, List<Int>>()

@@ -1,6 +1,6 @@
+import ./builders { child, family_of }
 import ./calendar { clock }
 import ./family { ChildId, DropOff, earliest_free, latest_free }
-import ./helpers { child, family_of }
 
 fn pickups_for(group: Group, parts: [Part]) -> List<Job> {
   pickups_after(sessions_on(family_of([child(1, group, parts)], []), :monday))

@@ -1,4 +1,4 @@
-import ./helpers { answers }
+import ./builders { answers }
 
 test "the level stops at the first skill that didn't get a yes" {
   expect answers("").level() == 0

@@ -1,6 +1,7 @@
+import ./builders { adult, child, early, family_of, on_time }
 import ./calendar { Day }
-import ./helpers { Sketch, adult, child, early, family_of, on_time }
 import ./plan { plan_day }
+import ./sketches { Sketch }
 
 test "an adult waits, and then takes the first child along to fetch the second" {
   children = [child(1, :otters, [:morning]), child(2, :ibexes, [:morning])]

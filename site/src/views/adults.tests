@@ -1,8 +1,8 @@
 import test_tabs { BrowserTab, css, wait }
-import ../rules/family { AdultId, ChildId }
-import ../rules/helpers { adult, child, family_of }
-import ./browsing { open_with, saved_family }
+import ../rules/builders { adult, child, family_of }
 import ../rules/calendar
+import ../rules/family { AdultId, ChildId }
+import ./browsing { open_with, saved_family }
 
 with test_tabs
 

@@ -1,6 +1,6 @@
 import test_tabs { css, open_tab, role }
+import ../rules/builders { ana, ben, child, early, family_of, leo, mia, on_time }
 import ../rules/family { AdultId, ChildId }
-import ../rules/helpers { ana, ben, child, early, family_of, leo, mia, on_time }
 import ./browsing { collectors, does_print, open_with, saved_family }
 
 with test_tabs

@@ -1,6 +1,6 @@
 import json
 import test_tabs { BrowserTab, css, role }
-import ../rules/helpers { adult, child, family_of }
+import ../rules/builders { adult, child, family_of }
 import ./browsing { open_example, open_with, saved_family }
 import ./steps { Step }
 

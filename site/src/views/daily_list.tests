@@ -1,5 +1,5 @@
 import test_tabs { BrowserTab, css, open_tab }
-import ../rules/helpers { adult, all_day, ana, ben, child, early, family_of, leo, mia, on_time }
+import ../rules/builders { adult, all_day, ana, ben, child, early, family_of, leo, mia, on_time }
 import ./browsing { open_finished_example, open_with }
 
 with test_tabs

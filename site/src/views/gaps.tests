@@ -1,6 +1,6 @@
 import test_tabs { css }
+import ../rules/builders { all_day, ana, ben, child, family_of, leo, mia, on_time }
 import ../rules/family { Adult, AdultId, Child, ChildId, Slot }
-import ../rules/helpers { all_day, ana, ben, child, family_of, leo, mia, on_time }
 import ./browsing { bringers, collectors, does_print, open_with, saved_family }
 
 with test_tabs

@@ -1,8 +1,8 @@
 import test_tabs { BrowserTab, css, role }
+import ../rules/builders { adult, all_day, ana, ben, child, early, family_of, leo, mia, on_time }
 import ../rules/calendar { Day }
 import ../rules/family { Child, Part }
 import ../rules/groups { Group }
-import ../rules/helpers { adult, all_day, ana, ben, child, early, family_of, leo, mia, on_time }
 import ./browsing { bringers, collectors, does_print, open_day, open_with }
 
 with test_tabs

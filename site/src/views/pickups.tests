@@ -1,5 +1,5 @@
 import test_tabs { css, open_tab, role }
-import ../rules/helpers { adult, child, family_of }
+import ../rules/builders { adult, child, family_of }
 import ./browsing { bringers, collectors, open_day, open_example, open_with }
 
 with test_tabs

@@ -1,6 +1,6 @@
 import test_tabs { BrowserTab, css, open_tab, role }
+import ../rules/builders { adult, ana, ben, family_of, leo, mia, on_time }
 import ../rules/family { Adult }
-import ../rules/helpers { adult, ana, ben, family_of, leo, mia, on_time }
 import ./browsing { does_print, open_example, open_finished_example, open_with, saved_family }
 
 with test_tabs

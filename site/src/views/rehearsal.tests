@@ -1,5 +1,5 @@
 import test_tabs { BrowserTab, css, wait }
-import ../rules/helpers { ana, early, family_of, leo, mia, on_time }
+import ../rules/builders { ana, early, family_of, leo, mia, on_time }
 import ./browsing { open_day, open_example, open_with }
 
 with test_tabs

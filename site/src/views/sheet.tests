@@ -1,11 +1,13 @@
 // Reads back what's printed for generated families. No claim covers what a view draws, and the
 // club and the adults have only the paper to go by.
 import test_tabs { BrowserTab, css }
+import ../rules/builders { adult }
 import ../rules/calendar { Day, clock }
 import ../rules/family { Adult, JobKind }
 import ../rules/groups { Group }
-import ../rules/helpers { Sketch, adult, leaders }
 import ../rules/plan { plan_day }
+import ../rules/sketches { Sketch }
+import ../rules/wish_model { leaders }
 import ./browsing { open_with }
 
 with test_tabs

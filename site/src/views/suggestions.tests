@@ -1,6 +1,6 @@
 import test_tabs { BrowserTab, css, role }
+import ../rules/builders { adult, all_day, ana, ben, child, early, family_of, leo, mia, on_time }
 import ../rules/family { Adult, AdultId, Child, ChildId, Slot }
-import ../rules/helpers { adult, all_day, ana, ben, child, early, family_of, leo, mia, on_time }
 import ./browsing { bringers, does_print, open_day, open_example, open_with, saved_family }
 
 with test_tabs

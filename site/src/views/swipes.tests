@@ -1,7 +1,7 @@
 import json
 import test_tabs { BrowserTab, css, open_blank_tab, wait }
+import ../rules/builders { ana, ben, date, family_of, mia, on_time }
 import ../rules/family { Family }
-import ../rules/helpers { ana, ben, date, family_of, mia, on_time }
 import ./browsing { bringers, collectors, saved_family }
 import ./steps { Step }
 

@@ -1,6 +1,6 @@
 import test_tabs { BrowserTab, css, role }
+import ../rules/builders { ana, ben, child, early, family_of, leo, mia, on_time }
 import ../rules/family { Child }
-import ../rules/helpers { ana, ben, child, early, family_of, leo, mia, on_time }
 import ./browsing { collectors, does_print, open_day, open_example, open_with }
 
 with test_tabs

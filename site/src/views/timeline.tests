@@ -1,6 +1,6 @@
 import test_tabs { BrowserTab, css, wait }
+import ../rules/builders { ana, early, family_of, leo, mia, on_time }
 import ../rules/family { Part }
-import ../rules/helpers { ana, early, family_of, leo, mia, on_time }
 import ./browsing { open_day, open_example, open_with }
 
 with test_tabs

@@ -1,11 +1,11 @@
 import json
 import test_tabs { BrowserTab, css, open_tab, role }
+import ../rules/builders {
+  adult, all_day, ana, answers, ben, child, date, family_of, leo, mia, on_time, wishing,
+}
 import ../rules/calendar { Day }
 import ../rules/family { Adult, AdultId, Part, Slot }
 import ../rules/groups { Group }
-import ../rules/helpers {
-  adult, all_day, ana, answers, ben, child, date, family_of, leo, mia, on_time, wishing,
-}
 import ../rules/skills { Answer, Skill }
 import ./browsing { bringers, collectors, does_print, open_example, open_with, saved_family }
 

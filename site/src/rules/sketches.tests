@@ -1,89 +1,11 @@
-import time { Date }
+// The families that tests generate. A test takes a sketch as a parameter, and asks for its family.
+import ./builders { adult, child, family_of }
 import ./calendar { Day }
 import ./family {
   Adult, AdultId, Child, ChildId, DropOff, Family, FreeTime, JobKind, Part, Slot, earliest_free,
   latest_free,
 }
 import ./groups { Group }
-import ./skills { Answer, Answers, Skill }
-
-pub fn date(text: Str) -> Date { Date.parse(text) else panic("not a date") }
-
-// Reads a letter for each skill, from the easiest: y for yes, n for no, u for unsure, or a space.
-pub fn answers(letters: Str) -> Answers {
-  var given = Answers {}
-  for i, letter in letters.bytes {
-    given.set(Skill.all[i], match letter {
-      'y' => Answer.yes
-      'n' => :no
-      'u' => :unsure
-      else => continue
-    })
-  }
-
-  given
-}
-
-// Makes a child who belongs in this group, and books the parts on the Monday. Their drop-offs
-// aren't planned.
-pub fn child(id: Int, group: Group, parts: [Part]) -> Child {
-  Child {
-    id: ChildId(id),
-    name: "Child {id}",
-    born: date("{2027 - group.band.from}-01-01"),
-    answers: answers("y".repeat(group.stage.needs).pad_end(6, fill: 'n')),
-    booked: Set.of(parts.map(part => (Day.monday, part))),
-  }
-}
-
-pub fn on_time(given: Child) -> Child { Child { ..given, drop_off: :on_time } }
-
-pub fn early(given: Child) -> Child { Child { ..given, drop_off: :early } }
-
-pub fn wishing(given: Child, companion: Int) -> Child {
-  Child { ..given, companion: ChildId(companion) }
-}
-
-pub const all_day: List<Part> = [:morning, :lunch, :afternoon]
-
-// Makes an adult who is free all week.
-pub fn adult(id: Int, approved_for: [Int]) -> Adult {
-  Adult {
-    id: AdultId(id),
-    name: "Adult {id}",
-    phone: "555 01{id}",
-    approved_for: Set.of(approved_for.map(number => ChildId(number))),
-    free: [FreeTime.all_week()],
-  }
-}
-
-pub fn family_of(children: List<Child>, adults: List<Adult>) -> Family {
-  Family { week: date("2027-02-08"), children, adults, next_id: 100 }
-}
-
-// Makes an adult who may collect Mia and Leo, and is free on Monday for hours such as
-// "11:00–15:45".
-fn adult_free(id: Int, name: Str, spans: [Str]) -> Adult {
-  free = spans.map(span => {
-    (from, some(to)) = span.cut_text("–") else panic("not a span")
-    FreeTime { days: Set.of([Day.monday]), from: minute_at(from), to: minute_at(to) }
-  })
-
-  Adult { ..adult(id, [1, 2]), name, free }
-}
-
-fn minute_at(time: Str) -> Int {
-  [hour, minute] = time.split(':').list().filter_map(it => it.to_int()) else panic("not a time")
-  hour * 60 + minute
-}
-
-pub fn ana(spans: [Str]) -> Adult { adult_free(10, "Ana", spans) }
-
-pub fn ben(spans: [Str]) -> Adult { adult_free(11, "Ben", spans) }
-
-pub fn mia(group: Group, parts: [Part]) -> Child { Child { ..child(1, group, parts), name: "Mia" } }
-
-pub fn leo(group: Group, parts: [Part]) -> Child { Child { ..child(2, group, parts), name: "Leo" } }
 
 type Quarter = Int where 0 <= it <= 12
 type LateQuarter = Int where 0 <= it <= 24
@@ -131,37 +53,6 @@ pub data FullSketch {
 pub fn Sketch.family(self) -> Family { sketched(@children, @adults, @choices) }
 
 pub fn FullSketch.family(self) -> Family { sketched(@children, @adults, @choices) }
-
-// A model of the wishes, which returns the position of the child whose group each one is in.
-pub fn leaders(children: [ChildSketch]) -> List<Int> {
-  var wishes = Map<Int, Int>()
-  for i, it in children {
-    chosen = (it.companion else continue) % children.size
-    if chosen != i and not wishes.has(chosen) and not wishes.values().has(i) { wishes[i] = chosen }
-  }
-
-  List.filled_by(children.size, i => {
-    chosen = wishes.get(i) else i
-    is_open_to =
-      within_reach.any(it => it.0 == children[i].group and it.1.has(children[chosen].group))
-    if is_open_to { chosen } else { i }
-  })
-}
-
-// Each group that a child's answers can give, and those that they may then ask for.
-const within_reach: List<(Group, List<Group>)> = [
-  (:chicks, [:chicks]),
-  (:penguins, [:chicks, :penguins]),
-  (:hares, [:chicks, :penguins, :hares]),
-  (:squirrels, [:squirrels]),
-  (:otters, [:squirrels, :otters]),
-  (:foxes, [:squirrels, :otters, :foxes]),
-  (:ibexes, [:squirrels, :otters, :foxes, :ibexes]),
-  (:bears, [:bears]),
-  (:owls, [:bears, :owls]),
-  (:wolves, [:bears, :owls, :wolves]),
-  (:eagles, [:bears, :owls, :wolves, :eagles]),
-]
 
 fn sketched(children: [ChildSketch], adults: [AdultSketch], choices: [ChoiceSketch]) -> Family {
   var family = family_of(
@@ -246,12 +137,5 @@ pub fn BusySketch.family(self) -> Family {
     family.adults[position].free = free
   }
 
-  family
-}
-
-// Returns the family as it would have been saved before drop-offs were planned.
-pub fn without_drop_offs(take family: Family) -> Family {
-  for edit it in family.children { it.drop_off = :not_planned }
-  family.requests.retain(request => request.kind == :pickup)
   family
 }
