@@ -1,5 +1,5 @@
 import test_tabs { BrowserTab, css, open_tab, role, wait }
-import ./rules/builders { adult, child, date, early, family_of }
+import ./rules/builders { adult, child, date, early, every_child, family_of }
 import ./rules/calendar { Day }
 import ./rules/groups { Group }
 import ./views/browsing { does_print, open_example, open_with, saved_family }
@@ -161,7 +161,7 @@ test "every step fits a small phone, with a full form and long names" {
 
   var family = family_of(
     List.filled_by(8, i => early(child(i + 1, Group.all[i], [:morning, :afternoon]))),
-    List.filled_by(4, i => adult(10 + i, [1, 2, 3, 4, 5, 6, 7, 8])),
+    List.filled_by(4, i => adult(10 + i, every_child)),
   )
   family.children[0].name = "Maximiliane-Friederike von Hohenzollern"
   family.adults[0].name = "Wolfeschlegelsteinhausenbergerdorff"

@@ -44,6 +44,9 @@ pub fn wishing(given: Child, companion: Int) -> Child {
 
 pub const all_day: List<Part> = [:morning, :lunch, :afternoon]
 
+// The ids that tests give their children.
+pub const every_child: List<Int> = [1, 2, 3, 4, 5, 6, 7, 8]
+
 // Makes an adult who is free all week.
 pub fn adult(id: Int, approved_for: [Int]) -> Adult {
   Adult {
@@ -59,15 +62,14 @@ pub fn family_of(children: List<Child>, adults: List<Adult>) -> Family {
   Family { week: date("2027-02-08"), children, adults, next_id: 100 }
 }
 
-// Makes an adult who may collect Mia and Leo, and is free on Monday for hours such as
-// "11:00–15:45".
-fn adult_free(id: Int, name: Str, spans: [Str]) -> Adult {
+// Makes an adult who is free on Monday for hours such as "11:00–15:45".
+fn adult_free(id: Int, name: Str, spans: [Str], approved_for: [Int]) -> Adult {
   free = spans.map(span => {
     (from, some(to)) = span.cut_text("–") else panic("not a span")
     FreeTime { days: Set.of([Day.monday]), from: minute_at(from), to: minute_at(to) }
   })
 
-  Adult { ..adult(id, [1, 2]), name, free }
+  Adult { ..adult(id, approved_for), name, free }
 }
 
 fn minute_at(time: Str) -> Int {
@@ -75,13 +77,23 @@ fn minute_at(time: Str) -> Int {
   hour * 60 + minute
 }
 
-pub fn ana(spans: [Str]) -> Adult { adult_free(10, "Ana", spans) }
+pub fn ana(spans: [Str], approved_for: [Int] = every_child) -> Adult {
+  adult_free(10, "Ana", spans, approved_for)
+}
 
-pub fn ben(spans: [Str]) -> Adult { adult_free(11, "Ben", spans) }
+pub fn ben(spans: [Str], approved_for: [Int] = every_child) -> Adult {
+  adult_free(11, "Ben", spans, approved_for)
+}
 
 pub fn mia(group: Group, parts: [Part]) -> Child { Child { ..child(1, group, parts), name: "Mia" } }
 
 pub fn leo(group: Group, parts: [Part]) -> Child { Child { ..child(2, group, parts), name: "Leo" } }
+
+pub fn sam(group: Group, parts: [Part]) -> Child { Child { ..child(3, group, parts), name: "Sam" } }
+
+pub fn theo(group: Group, parts: [Part]) -> Child {
+  Child { ..child(4, group, parts), name: "Theo" }
+}
 
 // Returns the family as it would have been saved before drop-offs were planned.
 pub fn without_drop_offs(take family: Family) -> Family {

@@ -1,4 +1,4 @@
-import ./builders { adult, child, family_of, on_time, without_drop_offs }
+import ./builders { adult, child, every_child, family_of, on_time, without_drop_offs }
 import ./family { Adult, AdultId, ChildId, FreeTime, JobKind, Part, Slot }
 import ./groups { Group }
 import ./resort { walk }
@@ -73,7 +73,7 @@ test "one pickup comes before any number of drop-offs, unless the parent chooses
 
 test "eight children in lunch club go to the first adult, but for the one who is barred" {
   children = List.filled_by(8, i => on_time(child(i + 1, :chicks, [:lunch])))
-  adults = List.filled_by(5, i => adult(10 + i, [1, 2, 3, 4, 5, 6, 7, 8].filter(it => it != i + 1)))
+  adults = List.filled_by(5, i => adult(10 + i, every_child.filter(it => it != i + 1)))
   rota = plan_day(family_of(children, adults), :monday).rota
   expect adults.map(it => rota.jobs_of(it.id).size) == [14, 2, 0, 0, 0]
 }
@@ -218,7 +218,7 @@ test "on a full form, drop-offs whose adults weren't chosen never leave more pic
 test "eight children in four places take no more adults than they need" {
   groups = [Group.chicks, :otters, :foxes, :ibexes]
   children = List.filled_by(8, i => child(i + 1, groups[i % 4], [:morning, :afternoon]))
-  adults = List.filled_by(12, i => adult(10 + i, [1, 2, 3, 4, 5, 6, 7, 8]))
+  adults = List.filled_by(12, i => adult(10 + i, every_child))
   plan = plan_day(family_of(children, adults), :monday)
   expect plan.open().is_empty() and plan.pickups.size == 16
   expect Set.of(plan.rota.duties.map(duty => duty.adult.id)).size == 2

@@ -66,7 +66,8 @@ test "making one child early changes no times, no prices and no other child" {
 const older_form = `{"week":"2027-02-08","children":[{"id":1,"name":"Mia","born":"2024-01-01","answers":{"given":["no","no","no","no","no","no"]},"booked":[["monday","morning"]],"notes":""}],"adults":[{"id":10,"name":"Ana","phone":"555 0110","approved_for":[1,2],"free":[{"days":["monday"],"from":660,"to":1020}]},{"id":11,"name":"Ben","phone":"555 0111","approved_for":[1,2],"free":[{"days":["monday"],"from":660,"to":1020}]}],"requests":[{"slot":{"child":1,"day":"monday","part":"morning"},"adult":11}],"next_id":100}`
 
 test "an older form opens whole with nothing planned, and prints until a drop-off is open" {
-  var family = family_of([mia(:chicks, [:morning])], [ana(["11:00–17:00"]), ben(["11:00–17:00"])])
+  adults = [ana(["11:00–17:00"], approved_for: [1, 2]), ben(["11:00–17:00"], approved_for: [1, 2])]
+  var family = family_of([mia(:chicks, [:morning])], adults)
   family.request(Slot { child: ChildId(1), day: :monday, part: :morning }, :pickup, AdultId(11))
   tab = open_tab("/?step=pickups")
   tab.store(:local, "family", older_form)

@@ -1,5 +1,5 @@
 import test_tabs { css }
-import ../rules/builders { all_day, ana, ben, child, family_of, leo, mia, on_time }
+import ../rules/builders { all_day, ana, ben, child, family_of, leo, mia, on_time, sam }
 import ../rules/family { Adult, AdultId, Child, ChildId, Slot }
 import ./browsing { bringers, collectors, does_print, open_with, saved_family }
 
@@ -141,11 +141,9 @@ test "busy time between two drop-offs is a clash" {
 }
 
 test "a lunch hour comes before two drop-offs, unless the parent chooses its adult for one" {
-  sam = Child { ..child(3, :foxes, [:afternoon]), name: "Sam" }
-  children = [mia(:otters, [:morning, :afternoon]), leo(:foxes, [:afternoon]), sam].map(on_time)
-  var family = family_of(children, [ana(["8:00–17:00"])])
-  family.adults[0].approve(sam.id, true)
-  tab = open_with(family, address: step)
+  lunch_out = mia(:otters, [:morning, :afternoon])
+  children = [lunch_out, leo(:foxes, [:afternoon]), sam(:foxes, [:afternoon])].map(on_time)
+  tab = open_with(family_of(children, [ana(["8:00–17:00"])]), address: step)
   expect bringers(tab) == ["Ana", "Nobody", "Nobody"] and collectors(tab)[0] == "Ana"
   expect tab.texts(css(".gap:first-child :is(.kind, h3, li)")) == [
     "Clashing drop-off and pickup",

@@ -77,7 +77,7 @@ fn open_monday(children: List<Child>, adults: List<Adult>) -> BrowserTab {
 }
 
 test "an adult can be marked free before a drop-off, or approved for it" {
-  stranger = Adult { ..ben(["8:00–17:00"]), approved_for: Set() }
+  stranger = ben(["8:00–17:00"], approved_for: [])
   tab = open_monday([mia(:chicks, all_day), leo(:foxes, all_day)], [ana(["9:00–17:00"]), stranger])
   expect offered(tab)
     == ["Mark Ana as free 8:45–9:00", "Approve Ben to bring and collect Leo, all week"]

@@ -1,5 +1,5 @@
 import test_tabs { BrowserTab, css, role }
-import ../rules/builders { ana, ben, child, early, family_of, leo, mia, on_time }
+import ../rules/builders { ana, ben, child, early, family_of, leo, mia, on_time, sam }
 import ../rules/family { Child }
 import ./browsing { collectors, does_print, open_day, open_example, open_with }
 
@@ -44,12 +44,13 @@ test "five minutes to spare get none" {
 }
 
 test "each tight walk is warned of, returns too, while another pickup is open" {
-  tab = open_with_ana([
+  children = [
     mia(:otters, [:morning, :afternoon]),
     leo(:ibexes, [:morning, :afternoon]),
-    child(3, :foxes, [:morning]),
-  ])
+    sam(:foxes, [:morning]),
+  ]
 
+  tab = open_with(family_of(children, [ana(["11:00–17:00"], approved_for: [1, 2])]), address: step)
   expect tab.count(css(".gap")) == 1 and tab.count(css(".tight")) == 1
   expect warnings(tab) == [
     meadow_to_gondola,
@@ -70,11 +71,9 @@ test "a later adult's walk is warned of, on its own day" {
 }
 
 test "a tight walk from a drop-off to a return is warned of, and shows on that day's tab alone" {
-  boys = [leo(:foxes, [:afternoon]), Child { ..child(3, :foxes, [:afternoon]), name: "Sam" }]
+  boys = [leo(:foxes, [:afternoon]), sam(:foxes, [:afternoon])]
   children = [on_time(mia(:otters, [:morning, :afternoon]))] + boys.map(early)
-  var family = family_of(children, [ana(["8:00–17:00"])])
-  family.adults[0].approve(boys[1].id, true)
-  tab = open_with(family, address: step)
+  tab = open_with(family_of(children, [ana(["8:00–17:00"])]), address: step)
   expect tab.texts(css(".state"))[..2] == ["Covered", "No sessions"]
   expect warnings(tab) == [
     "Ana has 4 minutes to spare on the walk from the Larch Chair at 13:15 to the Meadow Lift at 13:30.",

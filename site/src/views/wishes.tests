@@ -1,7 +1,8 @@
 import json
 import test_tabs { BrowserTab, css, open_tab, role }
 import ../rules/builders {
-  adult, all_day, ana, answers, ben, child, date, family_of, leo, mia, on_time, wishing,
+  adult, all_day, ana, answers, ben, child, date, every_child, family_of, leo, mia, on_time, sam,
+  theo, wishing,
 }
 import ../rules/calendar { Day }
 import ../rules/family { Adult, AdultId, Part, Slot }
@@ -17,17 +18,11 @@ fn siblings(others: List<Child> = []) -> Family {
     Child { ..mia(:foxes, [:morning]), born: date("2018-06-01") },
     leo(:otters, [:morning]),
   ] + others
-  var parent = ana(["8:00–17:00"])
-  for it in others { parent.approve(it.id, true) }
-  Family { ..family_of(children.map(on_time), [parent]), week: date("2027-03-08") }
+  Family { ..family_of(children.map(on_time), [ana(["8:00–17:00"])]), week: date("2027-03-08") }
 }
 
-fn sam() -> Child {
-  Child { ..child(3, :ibexes, [:morning]), name: "Sam", born: date("2017-06-01") }
-}
-
-fn theo() -> Child {
-  Child { ..child(3, :chicks, [:morning]), name: "Theo", born: date("2022-06-01") }
+fn little_theo() -> Child {
+  Child { ..theo(:chicks, [:morning]), born: date("2022-06-01") }
 }
 
 fn open_menu(tab: BrowserTab, name: Str) {
@@ -145,7 +140,9 @@ fn options(tab: BrowserTab, name: Str) -> (List<Text>, List<Text>) {
 }
 
 test "several may choose one companion, but there are no chains" {
-  tab = open_with(siblings(others: [sam()]))
+  tab = open_with(siblings(others: [
+    Child { ..sam(:ibexes, [:morning]), born: date("2017-06-01") },
+  ]))
   expect options(tab, "Leo") == ([nobody, "Mia", "Sam"], [])
   pick(tab, "Mia", "Leo")
   expect options(tab, "Leo")
@@ -174,8 +171,8 @@ test "a tab that hasn't heard of another's change can't make a chain, or choose 
 }
 
 test "a wish for a group of another age has no effect, and holds nothing up" {
-  var family = siblings(others: [theo()])
-  family.adults.push(Adult { ..family.adults[0], id: ben([]).id, name: "Ben" })
+  var family = siblings(others: [little_theo()])
+  family.adults.push(ben(["8:00–17:00"]))
   tab = open_with(family)
   pick(tab, "Mia", "Theo")
   expect wishes(tab)[0] == "Theo"
@@ -251,11 +248,11 @@ fn held_back(said: Str) -> List<Text> {
 
 // There's an adult for each child, so that the form prints whatever their groups are.
 fn with_three_adults(family: Family) -> Family {
-  Family { ..family, adults: [10, 11, 12].map(id => adult(id, [1, 2, 3])) }
+  Family { ..family, adults: [10, 11, 12].map(id => adult(id, every_child)) }
 }
 
 fn conflicted() -> Family {
-  var family = with_three_adults(siblings(others: [theo()]))
+  var family = with_three_adults(siblings(others: [little_theo()]))
   family.children[0].answers = answers("yyyyny")
   family
 }
@@ -310,7 +307,8 @@ const older_form = `{"week":"2027-03-08","children":[{"id":1,"name":"Mia","born"
 
 test "an older form opens whole with no wishes, and has the groups and the plan that it had" {
   children = [mia(:foxes, [:morning]), leo(:otters, [:morning])].map(on_time)
-  var family = family_of(children, [ana(["8:00–17:00"]), ben(["8:00–17:00"])])
+  adults = [ana(["8:00–17:00"], approved_for: [1, 2]), ben(["8:00–17:00"], approved_for: [1, 2])]
+  var family = family_of(children, adults)
   family.week = date("2027-03-08")
   family.request(Slot { child: ChildId(1), day: :monday, part: :morning }, :drop_off, AdultId(11))
   tab = open_tab("/")
@@ -341,7 +339,7 @@ test "seven children can choose one with a long name, and it all fits a small ph
   others = [Group.otters, :foxes, :ibexes, :foxes, :ibexes, :squirrels, :eagles]
   children = [Child { ..child(1, :otters, []), name }]
     + List.filled_by(7, i => wishing(child(i + 2, others[i], []), 1))
-  adults = List.filled_by(5, i => adult(10 + i, [1, 2, 3, 4, 5, 6, 7, 8]))
+  adults = List.filled_by(5, i => adult(10 + i, every_child))
   tab = open_with(family_of(children.map(it => on_time(Child { ..it, booked })), adults))
   tab.resize(320, 740)
   expect groups(tab) == List<Text>.filled(6, "Otters") + ["Squirrels", "Eagles"]
