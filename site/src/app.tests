@@ -34,7 +34,7 @@ test "a notice's Undo doesn't take back a later change" {
 }
 
 test "a notice's Undo brings back who was removed, after a tick that was taken off again" {
-  tab = open_example(address: "/?step=adults")
+  tab = open_example(step: :adults)
   before = saved_family(tab)
   tab.click("Remove Ana Keller")
   for _ in 0..2 { tab.click("Rosa Marín may bring and collect Mia") }
@@ -177,7 +177,7 @@ test "every step fits a small phone, with a full form and long names" {
 test "clicking and typing at random never breaks the page" {
   set_time_limit(120s)
 
-  open_example(address: "/?step={each(steps.Step.all).name}").run_random_steps(25)
+  open_example(step: each(steps.Step.all)).run_random_steps(25)
 }
 
 test "a step opens at its top, however far down the last one was scrolled" {

@@ -3,20 +3,21 @@ import json
 import test_tabs { BrowserTab, css, role }
 import ./rules/builders { adult, child, date, family_of }
 import ./views/browsing { open_with, saved_family }
+import ./views/steps { Step }
 
 with test_tabs
 
-fn open_step(step: Str) -> BrowserTab {
+fn open_small_form(step: Step) -> BrowserTab {
   small = family_of([child(1, :foxes, [:morning])], [adult(10, [])])
-  open_with(Family { ..small, week: date("2027-03-08") }, address: "/?step={step}")
+  open_with(Family { ..small, week: date("2027-03-08") }, step: step)
 }
 
 // The buttons whose change is announced in a notice.
-table Announced | step: Str  | button: Str {
-  child_removed | "children" | "Remove Child 1"
-  adult_removed | "adults"   | "Remove Adult 10"
-  suggestion    | "pickups"  | "Approve Adult 10 to bring and collect Child 1, all week"
-  cleared       | "sessions" | "Start over"
+table Announced | step: Step | button: Str {
+  child_removed | :children  | "Remove Child 1"
+  adult_removed | :adults    | "Remove Adult 10"
+  suggestion    | :pickups   | "Approve Adult 10 to bring and collect Child 1, all week"
+  cleared       | :sessions  | "Start over"
 }
 
 // What a parent can do from any step. The form starts in the first of the two weeks.
@@ -37,7 +38,7 @@ test "a notice's Undo takes back its own change, or says why not and changes not
 ) {
   set_time_limit(120s)
 
-  tab = open_step(change.step)
+  tab = open_small_form(change.step)
   before = saved_family(tab)
   tab.click(change.button)
   announced = saved_family(tab)
@@ -51,7 +52,7 @@ test "a notice's Undo takes back its own change, or says why not and changes not
 
 // A tab that's frozen, or in the back/forward cache, doesn't hear what the others save.
 test "nothing that takes a change back erases another tab's work, whether or not it was heard" {
-  tab = open_step("adults")
+  tab = open_small_form(:adults)
   tab.click("Adult 10 may bring and collect Child 1")
   tab.click("Add an adult")
   tab.click("Remove Adult 10")
@@ -67,7 +68,7 @@ test "nothing that takes a change back erases another tab's work, whether or not
 }
 
 test "while nothing can be saved, Undo and Redo still go one change at a time" {
-  tab = open_step("children")
+  tab = open_small_form(:children)
   tab.set_storage_full(true)
   tab.type("Allergies or notes", "Asthma")
   tab.type("Child’s name", "Benjamin Keller")
@@ -79,7 +80,7 @@ test "while nothing can be saved, Undo and Redo still go one change at a time" {
 }
 
 test "Undo brings back a note that was typed over on a later visit" {
-  tab = open_step("children")
+  tab = open_small_form(:children)
   tab.type("Allergies or notes", "Allergic to nuts")
   tab.click("Next: Sessions")
   tab.click("Back")
@@ -103,7 +104,7 @@ test "Undo goes back through the form as it was each time that a field was left"
 ) {
   set_time_limit(120s)
 
-  tab = open_step("print")
+  tab = open_small_form(:print)
   var earlier_forms = List<Family>()
   for i, field in visits {
     before = saved_family(tab)

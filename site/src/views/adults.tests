@@ -1,14 +1,14 @@
 import test_tabs { BrowserTab, css, wait }
-import ../rules/builders { adult, child, family_of }
+import ../rules/builders { adult, child }
 import ../rules/calendar
 import ../rules/family { AdultId, ChildId }
-import ./browsing { open_with, saved_family }
+import ./browsing { open_step, saved_family }
 
 with test_tabs
 
 fn open_adults(adults: List<Adult>) -> BrowserTab {
   children = [child(1, :foxes, [:morning]), child(2, :otters, [:morning])]
-  open_with(family_of(children, adults), address: "/?step=adults")
+  open_step(:adults, children, adults)
 }
 
 test "a new adult may collect nobody, and then only the child who is ticked" {

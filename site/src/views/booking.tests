@@ -1,7 +1,7 @@
 import test_tabs { css, open_tab, role }
 import ../rules/builders { ana, ben, child, early, family_of, leo, mia, on_time }
 import ../rules/family { AdultId, ChildId }
-import ./browsing { collectors, does_print, open_with, saved_family }
+import ./browsing { collectors, does_print, open_step, open_with, saved_family }
 
 with test_tabs
 
@@ -20,7 +20,7 @@ test "the prices follow the sessions that are ticked" {
 }
 
 test "each row has the times of the child's own group, under the week's dates" {
-  tab = open_with(family_of([child(1, :wolves, [])], []), address: "/?step=sessions")
+  tab = open_step(:sessions, [child(1, :wolves, [])], [])
   expect tab.texts(css(".line small"))
     == ["9:00–12:15 · €45", "12:15–13:45 · €22", "13:45–16:00 · €38"]
   expect tab.texts(css(".days span:not(:empty)"))
@@ -29,7 +29,7 @@ test "each row has the times of the child's own group, under the week's dates" {
 
 test "a gap between two lessons is pointed out, until lunch club fills it" {
   family = family_of([child(1, :foxes, [:morning, :afternoon])], [])
-  tab = open_with(family, address: "/?step=sessions")
+  tab = open_with(family, step: :sessions)
   expect tab.has_text(css(".lunch-note"), "An adult has Child 1 for lunch on Monday,")
   tab.click("Child 1: Monday lunch")
   expect not tab.is_visible(css(".lunch-note"))
@@ -53,7 +53,7 @@ test "a new child is dropped off on time" {
 
 test "making one child early changes no times, no prices and no other child" {
   (first, second) = (mia(:ibexes, [:morning]), on_time(leo(:foxes, Part.all)))
-  tab = open_with(family_of([on_time(first), second], []), address: "/?step=sessions")
+  tab = open_step(:sessions, [on_time(first), second], [])
   tab.click("Mia’s drop-off: Early")
   expect saved_family(tab).children == [early(first), second]
   expect tab.texts(css(".line small"))[0] == "9:00–12:15 · €45"

@@ -1,19 +1,19 @@
 import json
 import test_tabs { BrowserTab, css, role }
 import ../rules/builders { adult, child, family_of }
-import ./browsing { open_example, open_with, saved_family }
+import ./browsing { address_of, open_example, open_with, saved_family }
 import ./steps { Step }
 
 with test_tabs
 
 test "a double click on All week books the week, and doesn't then clear it" {
-  tab = open_example(address: "/?step=sessions")
+  tab = open_example(step: :sessions)
   tab.double_click("All week: Mia, lunch")
   expect saved_family(tab).children[0].days_booked(:lunch) == 5
 }
 
 test "a double click or tap on Next doesn't move the slider that comes in its place" {
-  tab = open_example(address: "/?step=adults")
+  tab = open_example(step: :adults)
   before = saved_family(tab)
   slider = tab.bounding_box("Tom Keller, hours 1: until")
   tab.click(role(:tab, "Sessions"))
@@ -54,8 +54,8 @@ test "a double click on any button changes the form just as one click does" {
 
   var family = family_of([child(1, :foxes, [:morning, :afternoon])], [adult(10, [])])
   family.children[0].answers.set(:glide, :no)
-  address = "/?step={each(Step.all).name}"
-  tab = open_with(family, address: address)
+  step = each(Step.all)
+  tab = open_with(family, step: step)
 
   // Asking for this runs the test in Chromium, where the second click lands on what's there by
   // then.
@@ -66,7 +66,7 @@ test "a double click on any button changes the form just as one click does" {
   for name in names {
     outcomes = [false, true].map(is_double => {
       tab.store(:local, "family", json.encode(family))
-      tab.visit(address)
+      tab.visit(address_of(step))
       button = role(:button, name)
       if is_double { tab.double_click(button) } else { tab.click(button) }
       (name, saved_family(tab))

@@ -1,6 +1,6 @@
 import test_tabs { BrowserTab, css, open_tab }
 import ../rules/builders { adult, all_day, ana, ben, child, early, family_of, leo, mia, on_time }
-import ./browsing { open_finished_example, open_with }
+import ./browsing { open_finished_example, open_step, open_with }
 
 with test_tabs
 
@@ -39,13 +39,13 @@ test "a list has the notes on the children whom that adult may collect, and whom
 
 test "a walk that only just fits says so" {
   children = [child(1, :otters, [:morning]), child(2, :ibexes, [:morning])]
-  tab = open_with(family_of(children, [adult(10, [1, 2])]), address: "/?step=print")
+  tab = open_step(:print, children, [adult(10, [1, 2])])
   expect tab.texts(css(".leg")) == ["Leave by 12:00: it’s a walk of 15 min, with no time to spare"]
 }
 
 test "every sheet shows again if the chosen adult is removed" {
   family = family_of([child(1, :otters, [:morning])], [adult(10, [1]), adult(11, [1])])
-  tab = open_with(family, address: "/?step=print")
+  tab = open_with(family, step: :print)
   tab.click("Adult 11")
   open_tab("/?step=adults").click("Remove Adult 11")
   expect tab.texts(css(".sheet h3")) == ["Registration", "Adult 10’s daily list"]
@@ -59,10 +59,6 @@ test "paper gets the sheets, and none of the form's controls" {
   expect not tab.is_visible("Start over") and not tab.is_visible("Print these sheets")
 }
 
-fn open_sheets(children: List<Child>, adults: List<Adult>) -> BrowserTab {
-  open_with(family_of(children, adults), address: "/?step=print")
-}
-
 fn monday_of(tab: BrowserTab, name: Str) -> List<Text> {
   tab.texts(css("[aria-label='{name}’s daily list'] .day:first-child li"))
 }
@@ -73,9 +69,8 @@ fn registered_drop_offs(tab: BrowserTab) -> List<Text> {
 }
 
 test "a list has the drop-offs before the pickups, with the walk between them" {
-  tab = open_sheets([mia(:chicks, all_day), leo(:foxes, all_day)].map(on_time), [
-    ana(["8:00–17:00"]),
-  ])
+  children = [mia(:chicks, all_day), leo(:foxes, all_day)].map(on_time)
+  tab = open_step(:print, children, [ana(["8:00–17:00"])])
   expect monday_of(tab, "Ana") == [
     "9:00 Bring Leo to the Larch Chair",
     "Leave by 9:12: it’s a walk of 18 min, with 12 min to spare",
@@ -90,7 +85,7 @@ test "a list has the drop-offs before the pickups, with the walk between them" {
 
 test "an early drop-off is a quarter of an hour sooner, and the lesson and its price are the same" {
   children = [early(mia(:ibexes, [:morning])), on_time(leo(:foxes, all_day))]
-  tab = open_sheets(children, [ana(["8:00–17:00"])])
+  tab = open_step(:print, children, [ana(["8:00–17:00"])])
   expect monday_of(tab, "Ana")[..3] == [
     "8:45 Bring Mia to the Gondola",
     "Leave by 8:51: it’s a walk of 9 min, with 6 min to spare",
@@ -102,7 +97,7 @@ test "an early drop-off is a quarter of an hour sooner, and the lesson and its p
 
 test "a second adult gets the one drop-off that the first can't make, and nothing else" {
   children = [mia(:ibexes, [:morning]), leo(:foxes, all_day)].map(on_time)
-  tab = open_sheets(children, [ana(["8:00–17:00"]), ben(["8:00–17:00"])])
+  tab = open_step(:print, children, [ana(["8:00–17:00"]), ben(["8:00–17:00"])])
   expect monday_of(tab, "Ben") == ["9:00 Bring Leo to the Larch Chair"]
 }
 
@@ -110,7 +105,7 @@ const left_to_the_family = "Where a drop-off is not planned, the family arranges
 
 test "a drop-off that isn't planned is on no list, and the registration says so" {
   children = [mia(:ibexes, [:morning]), on_time(leo(:foxes, all_day))]
-  tab = open_sheets(children, [ana(["8:00–17:00"])])
+  tab = open_step(:print, children, [ana(["8:00–17:00"])])
   expect monday_of(tab, "Ana") == [
     "9:00 Bring Leo to the Larch Chair",
     "12:15 Collect Mia at the Gondola",
@@ -127,7 +122,7 @@ test "a drop-off that isn't planned is on no list, and the registration says so"
 
 test "a child who begins with lunch club is brought to the Clubhouse, on the way to a pickup" {
   children = [mia(:chicks, [:lunch, :afternoon]), leo(:otters, [:morning])].map(on_time)
-  expect monday_of(open_sheets(children, [ana(["8:00–17:00"])]), "Ana") == [
+  expect monday_of(open_step(:print, children, [ana(["8:00–17:00"])]), "Ana") == [
     "9:15 Bring Leo to the Meadow Lift",
     "11:45 Bring Mia to the Clubhouse",
     "Leave by 11:55: it’s a walk of 5 min, with 10 min to spare",

@@ -1,11 +1,9 @@
 import test_tabs { css }
 import ../rules/builders { all_day, ana, ben, child, family_of, leo, mia, on_time, sam }
-import ../rules/family { Adult, AdultId, Child, ChildId, Slot }
-import ./browsing { bringers, collectors, does_print, open_with, saved_family }
+import ../rules/family { Adult, AdultId, ChildId, Slot }
+import ./browsing { bringers, collectors, does_print, open_step, open_with, saved_family }
 
 with test_tabs
-
-const step = "/?step=pickups"
 
 // The pickups are at the Snow Garden at 15:30, and at the Larch Chair at 16:00.
 fn afternoons(adults: List<Adult>) -> Family {
@@ -15,7 +13,7 @@ fn afternoons(adults: List<Adult>) -> Family {
 fn busy_ana() -> Adult { ana(["11:00–15:45", "16:00–17:00"]) }
 
 test "an adult who is busy between two places gets only one of them" {
-  tab = open_with(afternoons([busy_ana()]), address: step)
+  tab = open_with(afternoons([busy_ana()]), step: :pickups)
   expect collectors(tab) == ["Ana", "Nobody"]
   expect tab.texts(css(".gap :is(.kind, h3, li)")) == [
     "Clashing pickups",
@@ -26,7 +24,7 @@ test "an adult who is busy between two places gets only one of them" {
 }
 
 test "a suggestion marks the adult free for the missing time, on that day alone" {
-  tab = open_with(afternoons([busy_ana()]), address: step)
+  tab = open_with(afternoons([busy_ana()]), step: :pickups)
   expect tab.texts(css(".fixes button:not(.link)")) == ["Mark Ana as free 15:45–16:00"]
   tab.click("Mark Ana as free 15:45–16:00")
   expect saved_family(tab).adults == [ana(["11:00–15:45", "16:00–17:00", "15:45–16:00"])]
@@ -36,24 +34,24 @@ test "a suggestion marks the adult free for the missing time, on that day alone"
 }
 
 test "an adult who is free for neither the pickup nor the walk is offered both at once" {
-  tab = open_with(afternoons([ana(["11:00–15:45"])]), address: step)
+  tab = open_with(afternoons([ana(["11:00–15:45"])]), step: :pickups)
   expect tab.texts(css(".gap li")) == ["Ana isn’t free at 16:00."]
   expect tab.texts(css(".fixes button:not(.link)")) == ["Mark Ana as free 15:45–16:15"]
 
-  late = open_with(afternoons([ana(["16:00–17:00"])]), address: step)
+  late = open_with(afternoons([ana(["16:00–17:00"])]), step: :pickups)
   expect late.texts(css(".fixes button:not(.link)")) == ["Mark Ana as free 15:30–16:00"]
 }
 
 test "hours that touch or overlap are one stretch to walk in" {
   tab = open_with(
     afternoons([ana(["11:00–15:45", each("15:45–17:00", "15:30–17:00")])]),
-    address: step,
+    step: :pickups,
   )
   expect collectors(tab) == ["Ana", "Ana"]
 }
 
 test "the next adult is asked when the first is busy for the walk" {
-  tab = open_with(afternoons([busy_ana(), ben(["11:00–17:00"])]), address: step)
+  tab = open_with(afternoons([busy_ana(), ben(["11:00–17:00"])]), step: :pickups)
   expect collectors(tab) == ["Ana", "Ben"]
   expect does_print(tab)
 }
@@ -68,14 +66,14 @@ test "of two choices with busy time between them, the older is passed over" {
     )
   }
 
-  tab = open_with(family, address: step)
+  tab = open_with(family, step: :pickups)
   expect collectors(tab) == ["Ben", "Ana"]
   expect tab.texts(css(".pickup:first-child .passed-over"))
     == ["You chose Ana, who can’t make this one now."]
 }
 
 test "an adult who is busy for the walk can still be chosen, and loses the other pickup" {
-  tab = open_with(afternoons([busy_ana()]), address: step)
+  tab = open_with(afternoons([busy_ana()]), step: :pickups)
   tab.click("Who collects Leo at 16:00")
   tab.click(css("[role=option]", showing: "isn’t free 15:45–16:00"))
   expect collectors(tab) == ["Nobody", "Ana"]
@@ -86,13 +84,13 @@ test "an adult who is busy for the walk can still be chosen, and loses the other
 
 test "the walk on from bringing a child back takes free time too" {
   children = [mia(:chicks, [:morning, :afternoon]), leo(:foxes, [:morning, :lunch])]
-  busy = open_with(family_of(children, [ana(["11:00–13:15", "13:30–17:00"])]), address: step)
+  busy = open_step(:pickups, children, [ana(["11:00–13:15", "13:30–17:00"])])
   expect collectors(busy) == ["Ana", "Nobody", "Ana"]
   expect busy.texts(css(".gap li")) == [
     "Ana brings Mia back to the Snow Garden at 13:15, and isn’t free 13:15–13:30 to walk between the two.",
   ]
 
-  free = open_with(family_of(children, [ana(["11:00–17:00"])]), address: step)
+  free = open_step(:pickups, children, [ana(["11:00–17:00"])])
   expect collectors(free) == ["Ana", "Ana", "Ana"]
 }
 
@@ -106,7 +104,7 @@ test "an adult may be busy between stops that are hours apart, or at one place" 
     [ana(["13:15–13:30", "13:45–14:00"])],
   )
 
-  tab = open_with(each(far_apart, at_the_clubhouse), address: step)
+  tab = open_with(each(far_apart, at_the_clubhouse), step: :pickups)
   expect collectors(tab) == ["Ana", "Ana"]
   expect does_print(tab)
 }
@@ -117,7 +115,7 @@ fn mornings(free: [Str]) -> Family {
 }
 
 test "an open drop-off counts on its day's tab and in the checklist, and stops the printing" {
-  tab = open_with(mornings(["9:00–17:00"]), address: step)
+  tab = open_with(mornings(["9:00–17:00"]), step: :pickups)
   expect tab.texts(css(".gap :is(.kind, h3, li)")) == [
     "Uncovered drop-off",
     "Nobody brings Leo to the Larch Chair at 9:00",
@@ -127,12 +125,12 @@ test "an open drop-off counts on its day's tab and in the checklist, and stops t
   expect not does_print(tab)
   expect tab.texts(css(".todos li")) == ["Cover 1 drop-off on Monday"]
 
-  alone = open_with(mornings(["15:30–15:45"]), address: "/?step=print")
+  alone = open_with(mornings(["15:30–15:45"]), step: :print)
   expect alone.texts(css(".todos li")) == ["Cover 2 drop-offs and 1 pickup on Monday"]
 }
 
 test "busy time between two drop-offs is a clash" {
-  tab = open_with(mornings(["8:45–9:00", "9:15–17:00"]), address: step)
+  tab = open_with(mornings(["8:45–9:00", "9:15–17:00"]), step: :pickups)
   expect tab.texts(css(".gap :is(.kind, h3, li)")) == [
     "Clashing drop-offs",
     "Nobody brings Leo to the Larch Chair at 9:00",
@@ -143,7 +141,7 @@ test "busy time between two drop-offs is a clash" {
 test "a lunch hour comes before two drop-offs, unless the parent chooses its adult for one" {
   lunch_out = mia(:otters, [:morning, :afternoon])
   children = [lunch_out, leo(:foxes, [:afternoon]), sam(:foxes, [:afternoon])].map(on_time)
-  tab = open_with(family_of(children, [ana(["8:00–17:00"])]), address: step)
+  tab = open_step(:pickups, children, [ana(["8:00–17:00"])])
   expect bringers(tab) == ["Ana", "Nobody", "Nobody"] and collectors(tab)[0] == "Ana"
   expect tab.texts(css(".gap:first-child :is(.kind, h3, li)")) == [
     "Clashing drop-off and pickup",

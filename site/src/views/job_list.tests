@@ -1,29 +1,20 @@
-import test_tabs { BrowserTab, css, role }
+import test_tabs { css, role }
 import ../rules/builders { adult, all_day, ana, ben, child, early, family_of, leo, mia, on_time }
 import ../rules/calendar { Day }
 import ../rules/family { Child, Part }
 import ../rules/groups { Group }
-import ./browsing { bringers, collectors, does_print, open_day, open_with }
+import ./browsing { bringers, collectors, does_print, job_rows, open_day, open_step, open_with }
 
 with test_tabs
 
-const step = "/?step=pickups"
-
-fn open_with_both(children: List<Child>) -> BrowserTab {
-  open_with(family_of(children, [ana(["8:00–17:00"]), ben(["8:00–17:00"])]), address: step)
-}
-
-fn rows(tab: BrowserTab) -> List<Text> {
-  tab.texts(css("ol :is(.time, .who > *)")).chunks(4).map(row => row.join(" | "))
-}
-
 test "drop-offs are listed among the pickups in order of time, and each says which it is" {
-  tab = open_with_both([early(mia(:chicks, [:afternoon])), on_time(leo(:otters, [:morning]))])
-  expect rows(tab) == [
-    "9:15 | Leo | Drop-off | Meadow Lift",
-    "12:00 | Leo | Pickup | Meadow Lift",
-    "13:00 | Mia | Early drop-off | Snow Garden",
-    "15:30 | Mia | Pickup | Snow Garden",
+  children = [early(mia(:chicks, [:afternoon])), on_time(leo(:otters, [:morning]))]
+  tab = open_step(:pickups, children, [ana(["8:00–17:00"]), ben(["8:00–17:00"])])
+  expect job_rows(tab) == [
+    "9:15 | Leo | Drop-off | Meadow Lift | Ana",
+    "12:00 | Leo | Pickup | Meadow Lift | Ana",
+    "13:00 | Mia | Early drop-off | Snow Garden | Ana",
+    "15:30 | Mia | Pickup | Snow Garden | Ana",
   ]
   expect tab.is_visible(
     "Yes. The week has 2 drop-offs and 2 pickups, and each has an approved adult with time to get there."
@@ -33,19 +24,20 @@ test "drop-offs are listed among the pickups in order of time, and each says whi
 test "a drop-off that isn't planned says so on the days that the child comes, and holds nothing up" {
   children = [mia(:ibexes, [:morning]), on_time(leo(:foxes, all_day))]
   var family = family_of(children, [ana(["8:00–17:00"])])
-  tab = open_with(family, address: step)
+  tab = open_with(family, step: :pickups)
   expect tab.texts(css(".drop-off .who strong")) == ["Leo"]
   expect tab.texts(css(".unplanned")) == ["Mia’s drop-off isn’t planned. Your family arranges it."]
   expect does_print(tab)
 
   family.children[1].book(:tuesday, :morning, true)
-  tuesday = open_with(family, address: step)
+  tuesday = open_with(family, step: :pickups)
   open_day(tuesday, 2)
   expect tuesday.count(css(".drop-off")) == 1 and tuesday.count(css(".unplanned")) == 0
 }
 
 test "the adult for a drop-off is chosen apart from the pickup's, while they're approved" {
-  tab = open_with_both([on_time(mia(:chicks, [:morning]))])
+  children = [on_time(mia(:chicks, [:morning]))]
+  tab = open_step(:pickups, children, [ana(["8:00–17:00"]), ben(["8:00–17:00"])])
   tab.click("Who brings Mia at 9:30")
   tab.click(role(:option, "Ben"))
   expect (bringers(tab), collectors(tab)) == (["Ben"], ["Ana"])
@@ -63,7 +55,7 @@ test "the adult for a drop-off is chosen apart from the pickup's, while they're 
 
 test "an adult who isn't free before a drop-off can't be chosen for it" {
   adults = [ana(["9:15–17:00"]), ben(["9:30–17:00"])]
-  tab = open_with(family_of([on_time(mia(:chicks, [:morning]))], adults), address: step)
+  tab = open_step(:pickups, [on_time(mia(:chicks, [:morning]))], adults)
   tab.click("Who brings Mia at 9:30")
   expect tab.is_disabled(css("[role=option]", showing: "isn’t free for all of 9:15–9:30"))
   expect not tab.is_disabled(role(:option, "Ana"))
@@ -76,7 +68,7 @@ test "eight children in lunch club all week go to the first adult, but for the o
   booked = Set.of(Day.all.map(day => (day, Part.lunch)))
   children = ids.map(id => Child { ..on_time(child(id, :chicks, [])), booked })
   adults = ids[..5].map(barred => adult(9 + barred, ids.filter(id => id != barred)))
-  tab = open_with(family_of(children, adults), address: step)
+  tab = open_step(:pickups, children, adults)
   shares: List<Text> = ids.map(id => if id == 1 { "Adult 11" } else { "Adult 10" })
   for day in 1..=5 {
     open_day(tab, day)
@@ -89,7 +81,8 @@ test "eight children in lunch club all week go to the first adult, but for the o
 test "a lunch pickup's place and return take two lines at most, on a screen of any width" {
   set_time_limit(120s)
 
-  tab = open_with_both([mia(each(Group.otters, :chicks), [:morning, :afternoon])])
+  children = [mia(each(Group.otters, :chicks), [:morning, :afternoon])]
+  tab = open_step(:pickups, children, [ana(["8:00–17:00"]), ben(["8:00–17:00"])])
   (lunch, last) = ("li.pickup:first-child", "li.pickup:last-child")
   expect tab.has_text(css(lunch), "lunch, then back by")
   for width in [320, 360, 375, 390, 414, 430, 480, 600, 940, 1024, 1280] {

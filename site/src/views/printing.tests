@@ -1,7 +1,9 @@
 import test_tabs { BrowserTab, css, open_tab, role }
 import ../rules/builders { adult, ana, ben, family_of, leo, mia, on_time }
 import ../rules/family { Adult }
-import ./browsing { does_print, open_example, open_finished_example, open_with, saved_family }
+import ./browsing {
+  does_print, open_example, open_finished_example, open_step, open_with, saved_family,
+}
 
 with test_tabs
 
@@ -11,7 +13,7 @@ fn rows_of(tab: BrowserTab, position: Int) -> List<Text> {
 }
 
 test "there's nothing to print while a pickup is open, and the list leads to its day" {
-  tab = open_example(address: "/?step=print")
+  tab = open_example(step: :print)
   expect tab.count(css(".sheet")) == 0 and not tab.is_visible("Print these sheets")
   expect tab.texts(css(".todos li"))
     == ["Cover 1 pickup on Wednesday", "Cover 1 pickup on Thursday"]
@@ -93,12 +95,12 @@ test "a phone number of fewer than six digits stops the printing" {
 }
 
 test "a phone number with no digits is missing" {
-  tab = open_with(family_with_phone(each("", "ask me")), address: "/?step=print")
+  tab = open_with(family_with_phone(each("", "ask me")), step: :print)
   expect tab.texts(css(".todos li")) == ["Ana needs a phone number"]
 }
 
 test "a saved form with a short number opens whole, and prints once that's mended" {
-  tab = open_with(family_with_phone("12 345"), address: "/?step=adults")
+  tab = open_with(family_with_phone("12 345"), step: :adults)
   expect tab.value("Mobile phone") == "12 345"
   expect tab.texts(css(".hint")) == ["This phone number is too short: it needs at least 6 digits."]
 
@@ -116,7 +118,7 @@ test "six digits of any script are enough, whatever is typed around them" {
 fn open_short_week(width: Int) -> BrowserTab {
   children = [on_time(mia(:otters, [:morning, :afternoon])), leo(:otters, [:lunch])]
   adults = [ana(["8:00–17:00"]), ben(["8:00–17:00"])]
-  tab = open_with(family_of(children, adults), address: "/?step=print")
+  tab = open_step(:print, children, adults)
   tab.resize(width, 800)
   tab
 }
@@ -173,7 +175,7 @@ test "where a drop-off isn't planned, the registration says when and where the c
   var family = family_of([mia(:foxes, [:lunch, :afternoon])], [adult(10, [1])])
   family.children[0].book(:tuesday, :morning, true)
   family.children[0].book(:wednesday, :afternoon, true)
-  tab = open_with(family, address: "/?step=print")
+  tab = open_with(family, step: :print)
   tab.resize(390, 800)
   (is_printing, unplanned) = each((true, "Drop-off not planned"), (false, "Drop-off Not planned"))
   tab.set_printing(is_printing)
@@ -190,7 +192,7 @@ test "where a drop-off isn't planned, the registration says when and where the c
 
 test "the Sessions step and the registration say where lunch club is" {
   family = family_of([on_time(mia(:foxes, [:morning, :lunch]))], [ana(["8:00–17:00"])])
-  tab = open_with(family, address: "/?step=sessions")
+  tab = open_with(family, step: :sessions)
   expect tab.has_text(css("main"), "Lunch club is at the Clubhouse")
   expect does_print(tab) and details_of(tab, 1).has("Lunch club: At the Clubhouse")
   expect tab.texts(css(".stop"))

@@ -1,13 +1,13 @@
 import test_tabs { BrowserTab, css, wait }
-import ../rules/builders { ana, early, family_of, leo, mia, on_time }
-import ./browsing { open_day, open_example, open_with }
+import ../rules/builders { ana, early, leo, mia, on_time }
+import ./browsing { open_day, open_example, open_step }
 
 with test_tabs
 
 fn story(tab: BrowserTab) -> List<Text> { tab.texts(css(".narration li")) }
 
 test "the map has everyone where the plan puts them" {
-  tab = open_example(address: "/?step=pickups")
+  tab = open_example(step: :pickups)
   tab.type("Time of day", "715")
   expect tab.texts(css(".clock")) == ["11:55"]
   expect story(tab) == [
@@ -21,7 +21,7 @@ test "the map has everyone where the plan puts them" {
 }
 
 test "a day with a gap opens on the child who is left waiting" {
-  tab = open_example(address: "/?step=pickups")
+  tab = open_example(step: :pickups)
   expect tab.count(css(".alarm")) == 0
   open_day(tab, 4)
   expect tab.texts(css(".clock")) == ["12:00"] and tab.count(css(".alarm")) == 1
@@ -31,7 +31,7 @@ test "a day with a gap opens on the child who is left waiting" {
 }
 
 test "a rehearsal stops at the end of the day, and then starts again from the morning" {
-  tab = open_example(address: "/?step=pickups")
+  tab = open_example(step: :pickups)
   tab.set_frame_rate(10)
   tab.type("Time of day", "960")
   tab.click("Rehearse")
@@ -42,7 +42,7 @@ test "a rehearsal stops at the end of the day, and then starts again from the mo
 }
 
 test "moving the slider, or going to another day, stops a rehearsal" {
-  tab = open_example(address: "/?step=pickups")
+  tab = open_example(step: :pickups)
   tab.click("Rehearse")
   tab.type("Time of day", "600")
   wait(1s)
@@ -56,10 +56,7 @@ test "moving the slider, or going to another day, stops a rehearsal" {
 
 test "the map shows the drop-offs, and opens on one that's open" {
   children = [early(mia(:ibexes, [:morning])), on_time(leo(:foxes, [:afternoon]))]
-  tab = open_with(
-    family_of(children, [ana(["8:00–13:00", "15:00–17:00"])]),
-    address: "/?step=pickups",
-  )
+  tab = open_step(:pickups, children, [ana(["8:00–13:00", "15:00–17:00"])])
   expect tab.texts(css(".clock")) == ["13:30"] and tab.count(css(".alarm")) == 1
   expect story(tab)[1] == "Leo is due at the club, and nobody has brought them."
   tab.type("Time of day", "520")

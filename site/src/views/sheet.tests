@@ -1,9 +1,9 @@
 // Reads back what's printed for generated families. No claim covers what a view draws, and the
 // club and the adults have only the paper to go by.
-import test_tabs { BrowserTab, css }
+import test_tabs { css }
 import ../rules/builders { adult }
 import ../rules/calendar { Day, clock }
-import ../rules/family { Adult, JobKind }
+import ../rules/family { JobKind }
 import ../rules/groups { Group }
 import ../rules/plan { plan_day }
 import ../rules/sketches { Sketch }
@@ -101,7 +101,7 @@ test "the registration and the daily lists tell the same story as the bookings" 
   set_time_limit(120s)
 
   family = finished(sketch)
-  tab = open_with(family, address: "/?step=print")
+  tab = open_with(family, step: :print)
   plans = Day.all.map(day => plan_day(family, day))
   var lines = List.filled(Day.all.size, List<(Text, Text)>())
   for i, child in family.children {

@@ -1,12 +1,14 @@
 import test_tabs { BrowserTab, css, role }
 import ../rules/builders { adult, all_day, ana, ben, child, early, family_of, leo, mia, on_time }
 import ../rules/family { Adult, AdultId, Child, ChildId, Slot }
-import ./browsing { bringers, does_print, open_day, open_example, open_with, saved_family }
+import ./browsing {
+  bringers, does_print, open_day, open_example, open_step, open_with, saved_family,
+}
 
 with test_tabs
 
 fn open_gap(day: Int) -> BrowserTab {
-  tab = open_example(address: "/?step=pickups")
+  tab = open_example(step: :pickups)
   open_day(tab, day)
   tab
 }
@@ -45,7 +47,7 @@ test "a suggestion costs what it says" {
 test "canceling a lesson is offered by name, and takes only that lesson" {
   var family = family_of([child(1, :foxes, [:morning, :afternoon])], [adult(10, [1])])
   family.adults[0].free[0].to = 750
-  tab = open_with(family, address: "/?step=pickups")
+  tab = open_with(family, step: :pickups)
   tab.click("Cancel Child 1’s afternoon lesson")
   expect saved_family(tab).children == [child(1, :foxes, [:morning])]
   expect tab.count(css(".gap")) == 0
@@ -55,7 +57,7 @@ test "a choice that's in the way can be handed back to the form" {
   children = [child(1, :otters, [:morning]), child(2, :foxes, [:morning])]
   var family = family_of(children, [adult(10, [1, 2]), adult(11, [1])])
   family.request(Slot { child: ChildId(1), day: :monday, part: :morning }, :pickup, AdultId(10))
-  tab = open_with(family, address: "/?step=pickups")
+  tab = open_with(family, step: :pickups)
   expect tab.count(css(".passed-over")) == 0
   expect tab.is_visible("Not yet. The week has 2 pickups, with nobody for 1.")
   tab.click("Let the form choose all of Monday’s adults")
@@ -63,7 +65,7 @@ test "a choice that's in the way can be handed back to the form" {
 }
 
 test "with no adults, an open pickup says so, and offers nothing" {
-  tab = open_with(family_of([child(1, :foxes, [:morning])], []), address: "/?step=pickups")
+  tab = open_step(:pickups, [child(1, :foxes, [:morning])], [])
   expect tab.texts(css(".gap :is(.kind, li, h4)")) == [
     "Uncovered pickup",
     "You haven’t named any adults yet.",
@@ -72,13 +74,10 @@ test "with no adults, an open pickup says so, and offers nothing" {
   expect offered(tab).is_empty()
 }
 
-fn open_monday(children: List<Child>, adults: List<Adult>) -> BrowserTab {
-  open_with(family_of(children.map(on_time), adults), address: "/?step=pickups")
-}
-
 test "an adult can be marked free before a drop-off, or approved for it" {
   stranger = ben(["8:00–17:00"], approved_for: [])
-  tab = open_monday([mia(:chicks, all_day), leo(:foxes, all_day)], [ana(["9:00–17:00"]), stranger])
+  children = [mia(:chicks, all_day), leo(:foxes, all_day)].map(on_time)
+  tab = open_step(:pickups, children, [ana(["9:00–17:00"]), stranger])
   expect offered(tab)
     == ["Mark Ana as free 8:45–9:00", "Approve Ben to bring and collect Leo, all week"]
   tab.click("Mark Ana as free 8:45–9:00")
@@ -86,15 +85,16 @@ test "an adult can be marked free before a drop-off, or approved for it" {
 }
 
 test "an adult who is free for neither the drop-off nor the walk is offered both at once" {
-  children = [mia(:chicks, all_day), leo(:foxes, all_day)]
-  expect offered(open_monday(children, [ana(["8:45–9:00", "15:00–17:00"])]))
+  children = [mia(:chicks, all_day), leo(:foxes, all_day)].map(on_time)
+  expect offered(open_step(:pickups, children, [ana(["8:45–9:00", "15:00–17:00"])]))
     == ["Mark Ana as free 9:00–9:30"]
-  expect offered(open_monday(children, [ana(["9:15–17:00"])])) == ["Mark Ana as free 8:45–9:15"]
+  expect offered(open_step(:pickups, children, [ana(["9:15–17:00"])]))
+    == ["Mark Ana as free 8:45–9:15"]
 }
 
 test "of two children who start at once, either can be made early" {
   (first, second) = (mia(:ibexes, [:morning]), leo(:foxes, all_day))
-  tab = open_monday([first, second], [ana(["8:00–17:00"])])
+  tab = open_step(:pickups, [first, second].map(on_time), [ana(["8:00–17:00"])])
   expect bringers(tab) == ["Ana", "Nobody"]
   expect offered(tab)
     == ["Make Leo’s drop-off early, all week", "Make Mia’s drop-off early, all week"]

@@ -2,17 +2,17 @@ import json
 import test_tabs { BrowserTab, css, open_blank_tab, wait }
 import ../rules/builders { ana, ben, date, family_of, mia, on_time }
 import ../rules/family { Family }
-import ./browsing { bringers, collectors, saved_family }
+import ./browsing { address_of, bringers, collectors, saved_family }
 import ./steps { Step }
 
 with test_tabs
 
-fn open_on_phone(family: Family, step: Str) -> BrowserTab {
+fn open_on_phone(family: Family, step: Step) -> BrowserTab {
   tab = open_blank_tab()
   tab.add_touch_screen()
   tab.resize(390, 900)
   tab.store(:local, "family", json.encode(family))
-  tab.visit("/?step={step}")
+  tab.visit(address_of(step))
 
   // A new slider takes no touches at first.
   wait(1s)
@@ -41,7 +41,7 @@ fn shown_hours(tab: BrowserTab) -> List<Text> {
 
 test "a swipe up from a slider's line or thumb scrolls the page, and leaves the hours alone" {
   family = family_with("8:00–11:00")
-  tab = open_on_phone(family, "adults")
+  tab = open_on_phone(family, :adults)
   (hour, drift) = each((15.75, 0.0), (10.0, 0.0), (11.15, 6.0))
   tab.finger_down(anas_slider(), x_of(tab, hour), 12.0)
   top = tab.bounding_box(anas_slider()).y
@@ -58,7 +58,7 @@ test "a swipe up from a slider's line or thumb scrolls the page, and leaves the 
 }
 
 test "a finger drags a thumb sideways, and that's one step to undo" {
-  tab = open_on_phone(family_with("8:00–11:00"), "adults")
+  tab = open_on_phone(family_with("8:00–11:00"), :adults)
   tab.finger_down(anas_slider(), x_of(tab, 11.0), 12.0)
   tab.finger_move(anas_slider(), x_of(tab, 13.0), 16.0)
   expect shown_hours(tab) == ["8:00–13:00", "480", "780"]
@@ -74,7 +74,7 @@ test "a finger drags a thumb sideways, and that's one step to undo" {
 }
 
 test "a tap on a slider's line brings the thumb there, once the page is at rest" {
-  tab = open_on_phone(family_with("8:00–11:00"), "adults")
+  tab = open_on_phone(family_with("8:00–11:00"), :adults)
   tab.scroll_by(css(".toolbar"), 0.0, 100.0)
   wait(200ms)
   tab.finger_down(anas_slider(), x_of(tab, 15.0), 12.0)
@@ -85,7 +85,7 @@ test "a tap on a slider's line brings the thumb there, once the page is at rest"
 
 test "a finger that lands on a slider to stop the page leaves the hours alone" {
   family = family_with("8:00–11:00")
-  tab = open_on_phone(family, "adults")
+  tab = open_on_phone(family, :adults)
   tab.scroll_by(css(".toolbar"), 0.0, 100.0)
   tab.finger_down(anas_slider(), x_of(tab, 15.0), 12.0)
   tab.finger_up()
@@ -94,7 +94,7 @@ test "a finger that lands on a slider to stop the page leaves the hours alone" {
 
 test "a swipe with two fingers leaves the hours alone" {
   family = family_with("8:00–11:00")
-  tab = open_on_phone(family, "adults")
+  tab = open_on_phone(family, :adults)
   fingers = [(1, x_of(tab, 15.0), 12.0), (2, x_of(tab, 13.0), 12.0)]
   for (finger, x, y) in fingers { tab.finger_down(anas_slider(), x, y, finger: finger) }
   for (finger, x, y) in fingers { tab.finger_move(anas_slider(), x, y - 60.0, finger: finger) }
@@ -103,7 +103,7 @@ test "a swipe with two fingers leaves the hours alone" {
 }
 
 test "each drag of a finger is a step of its own to undo" {
-  tab = open_on_phone(family_with("8:00–17:00"), "adults")
+  tab = open_on_phone(family_with("8:00–17:00"), :adults)
   for (from, to) in [(17.0, 11.0), (11.0, 13.0)] {
     tab.finger_down(anas_slider(), x_of(tab, from), 12.0)
     tab.finger_move(anas_slider(), x_of(tab, to), 12.0)
@@ -115,7 +115,7 @@ test "each drag of a finger is a step of its own to undo" {
 }
 
 test "the mouse and the keys work after a swipe, and after a touch that was interrupted" {
-  tab = open_on_phone(family_with("8:00–11:00"), "adults")
+  tab = open_on_phone(family_with("8:00–11:00"), :adults)
   tab.finger_down(anas_slider(), x_of(tab, 15.0), 12.0)
   if each(true, false) {
     tab.finger_move(anas_slider(), x_of(tab, 15.0), -100.0)
@@ -134,7 +134,7 @@ test "the mouse and the keys work after a swipe, and after a touch that was inte
 }
 
 test "a rehearsal plays on through a swipe, and stops where a finger drags it" {
-  tab = open_on_phone(family_with("8:00–11:00"), "pickups")
+  tab = open_on_phone(family_with("8:00–11:00"), :pickups)
   slider = "Time of day"
   tab.click("Rehearse")
   tab.finger_down(slider, 80.0, 12.0)
@@ -169,7 +169,7 @@ const swipes: List<(F64, F64, F64)> = [(0.7, 5.0, 60.0), (0.8, 0.0, -60.0), (0.9
 test "a swipe that scrolls changes nothing, on whatever kind of control it begins" {
   set_time_limit(120s)
 
-  tab = open_on_phone(family_with("9:00–11:00"), each(Step.all).name)
+  tab = open_on_phone(family_with("9:00–11:00"), each(Step.all))
 
   // In a window this low, the page can scroll both ways from any control.
   tab.resize(390, 300)

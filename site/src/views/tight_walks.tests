@@ -1,43 +1,38 @@
 import test_tabs { BrowserTab, css, role }
-import ../rules/builders { ana, ben, child, early, family_of, leo, mia, on_time, sam }
-import ../rules/family { Child }
-import ./browsing { collectors, does_print, open_day, open_example, open_with }
+import ../rules/builders { ana, ben, child, early, leo, mia, on_time, sam }
+import ./browsing { collectors, does_print, open_day, open_example, open_step }
 
 with test_tabs
-
-const step = "/?step=pickups"
 
 const meadow_to_gondola =
   "Ana has no time to spare on the walk from the Meadow Lift at 12:00 to the Gondola at 12:15."
 
 fn warnings(tab: BrowserTab) -> List<Text> { tab.texts(css(".tight-walk")) }
 
-fn open_with_ana(children: List<Child>) -> BrowserTab {
-  open_with(family_of(children, [ana(["11:00–17:00"])]), address: step)
-}
-
 test "a warning changes no plan and stops no printing, and goes when another adult is chosen" {
   children = [mia(:otters, [:morning]), leo(:ibexes, [:morning])]
-  tab = open_with(family_of(children, [ana(["11:00–17:00"]), ben(["11:00–17:00"])]), address: step)
+  tab = open_step(:pickups, children, [ana(["11:00–17:00"]), ben(["11:00–17:00"])])
   expect collectors(tab) == ["Ana", "Ana"]
   expect warnings(tab) == [meadow_to_gondola]
   expect does_print(tab)
 
-  tab.visit(step)
+  tab.visit("/?step=pickups")
   tab.click("Who collects Leo at 12:15")
   tab.click(role(:option, "Ben"))
   expect warnings(tab).is_empty()
 }
 
 test "four minutes to spare get a warning" {
-  tab = open_with_ana([mia(:otters, [:afternoon]), leo(:foxes, [:afternoon])])
+  children = [mia(:otters, [:afternoon]), leo(:foxes, [:afternoon])]
+  tab = open_step(:pickups, children, [ana(["11:00–17:00"])])
   expect warnings(tab) == [
     "Ana has 4 minutes to spare on the walk from the Meadow Lift at 15:45 to the Larch Chair at 16:00.",
   ]
 }
 
 test "five minutes to spare get none" {
-  tab = open_with_ana([mia(:otters, [:morning, :lunch]), leo(:ibexes, [:morning, :afternoon])])
+  children = [mia(:otters, [:morning, :lunch]), leo(:ibexes, [:morning, :afternoon])]
+  tab = open_step(:pickups, children, [ana(["11:00–17:00"])])
   expect warnings(tab).is_empty() and tab.count(css(".tight")) == 0
   expect does_print(tab)
   expect tab.texts(css(".leg")) == ["Leave by 13:35: it’s a walk of 10 min, with 5 min to spare"]
@@ -50,7 +45,7 @@ test "each tight walk is warned of, returns too, while another pickup is open" {
     sam(:foxes, [:morning]),
   ]
 
-  tab = open_with(family_of(children, [ana(["11:00–17:00"], approved_for: [1, 2])]), address: step)
+  tab = open_step(:pickups, children, [ana(["11:00–17:00"], approved_for: [1, 2])])
   expect tab.count(css(".gap")) == 1 and tab.count(css(".tight")) == 1
   expect warnings(tab) == [
     meadow_to_gondola,
@@ -60,7 +55,7 @@ test "each tight walk is warned of, returns too, while another pickup is open" {
 }
 
 test "a later adult's walk is warned of, on its own day" {
-  tab = open_example(address: step)
+  tab = open_example(step: :pickups)
   every_morning = "Tom Keller has 4 minutes to spare on the walk from the Larch Chair at 9:00 to the Meadow Lift at 9:15."
   expect warnings(tab) == [
     every_morning,
@@ -73,7 +68,7 @@ test "a later adult's walk is warned of, on its own day" {
 test "a tight walk from a drop-off to a return is warned of, and shows on that day's tab alone" {
   boys = [leo(:foxes, [:afternoon]), sam(:foxes, [:afternoon])]
   children = [on_time(mia(:otters, [:morning, :afternoon]))] + boys.map(early)
-  tab = open_with(family_of(children, [ana(["8:00–17:00"])]), address: step)
+  tab = open_step(:pickups, children, [ana(["8:00–17:00"])])
   expect tab.texts(css(".state"))[..2] == ["Covered", "No sessions"]
   expect warnings(tab) == [
     "Ana has 4 minutes to spare on the walk from the Larch Chair at 13:15 to the Meadow Lift at 13:30.",

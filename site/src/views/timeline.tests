@@ -17,7 +17,7 @@ fn measured(tab: BrowserTab, selector: Str) -> List<Text> {
 }
 
 test "the bars are drawn at their own times" {
-  tab = open_example(address: "/?step=pickups")
+  tab = open_example(step: :pickups)
   open_day(tab, 3)
   expect tab.texts(css(".lane.kid-0 .bar"))
     == ["Meadow Lift", "Meadow Lift", "Tom Keller", "Nobody", "Tom Keller"]
@@ -33,7 +33,7 @@ test "the bars are drawn at their own times" {
 }
 
 test "the line across the chart is at the rehearsal's time" {
-  tab = open_example(address: "/?step=pickups")
+  tab = open_example(step: :pickups)
   tab.type("Time of day", "870")
   expect measured(tab, ".playhead")[0].starts_with("14:30")
 }
@@ -85,7 +85,7 @@ test "the timeline follows the first pickup when a suggestion moves it" {
 }
 
 test "a wide window hides nothing, until it's made narrow" {
-  tab = open_example(address: "/?step=pickups")
+  tab = open_example(step: :pickups)
   expect is_in_sight(tab, ".axis") and tab.count(css(".more")) == 0
   tab.resize(390, 800)
   expect is_in_sight(tab, ".kid-1 .handover") and hidden_sides(tab) == ["Earlier", "Later"]

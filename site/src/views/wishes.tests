@@ -5,10 +5,10 @@ import ../rules/builders {
   theo, wishing,
 }
 import ../rules/calendar { Day }
-import ../rules/family { Adult, AdultId, Part, Slot }
+import ../rules/family { AdultId, Part, Slot }
 import ../rules/groups { Group }
 import ../rules/skills { Answer, Skill }
-import ./browsing { bringers, collectors, does_print, open_example, open_with, saved_family }
+import ./browsing { collectors, does_print, job_rows, open_example, open_with, saved_family }
 
 with test_tabs
 
@@ -51,16 +51,11 @@ fn wishes(tab: BrowserTab) -> List<Text> { tab.texts(css(".wish > button")) }
 
 fn refusals(tab: BrowserTab) -> List<Text> { tab.texts(css(".refusal")) }
 
-fn jobs(tab: BrowserTab) -> List<Text> {
-  tab.visit("/?step=pickups")
-  tab.texts(css("ol :is(.time, .who > *, .chooser > button)")).chunks(5).map(row => row.join(" | "))
-}
-
 const nobody = "Nobody in particular"
 const kept = "We’ll keep the wish until it can be granted."
 
 test "a child who chooses her brother joins his group, and one adult can then do it all" {
-  tab = open_with(siblings(), address: "/?step=pickups")
+  tab = open_with(siblings(), step: :pickups)
   expect collectors(tab) == ["Ana", "Nobody"] and not does_print(tab)
 
   tab.visit("/")
@@ -73,7 +68,8 @@ test "a child who chooses her brother joins his group, and one adult can then do
 
   tab.click("Next: Sessions")
   expect tab.texts(css("article hgroup p")) == List.filled(2, "Otters, at the Meadow Lift")
-  expect jobs(tab) == [
+  tab.visit("/?step=pickups")
+  expect job_rows(tab) == [
     "9:15 | Mia | Drop-off | Meadow Lift | Ana",
     "9:15 | Leo | Drop-off | Meadow Lift | Ana",
     "12:00 | Mia | Pickup | Meadow Lift | Ana",
@@ -112,7 +108,8 @@ test "a child stays in her companion's group after he has gone home" {
   tab.click("Next: Sessions")
   expect tab.texts(css("[aria-label='Mia'] .line small"))
     == ["9:15–12:00 · €45", "12:00–13:30 · €22", "13:30–15:45 · €38"]
-  expect jobs(tab)[2..]
+  tab.visit("/?step=pickups")
+  expect job_rows(tab)[2..]
     == ["12:00 | Leo | Pickup | Meadow Lift | Ana", "15:45 | Mia | Pickup | Meadow Lift | Ana"]
 }
 
@@ -183,7 +180,7 @@ test "a wish for a group of another age has no effect, and holds nothing up" {
 
   expect does_print(tab)
   sheets = tab.texts(css(".sheet"))
-  expect sheets == open_with(family, address: "/?step=print").texts(css(".sheet"))
+  expect sheets == open_with(family, step: :print).texts(css(".sheet"))
 }
 
 test "a birthday can put a wish out of reach for one week" {
@@ -316,7 +313,8 @@ test "an older form opens whole with no wishes, and has the groups and the plan 
   tab.reload()
   expect saved_family(tab) == family
   expect wishes(tab) == [nobody, nobody] and groups(tab) == ["Foxes", "Otters"]
-  expect jobs(tab) == [
+  tab.visit("/?step=pickups")
+  expect job_rows(tab) == [
     "9:00 | Mia | Drop-off | Larch Chair | Ben",
     "9:15 | Leo | Drop-off | Meadow Lift | Ana",
     "12:00 | Mia | Pickup | Larch Chair | Ana",
