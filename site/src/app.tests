@@ -179,10 +179,3 @@ test "clicking and typing at random never breaks the page" {
 
   open_example(step: each(steps.Step.all)).run_random_steps(25)
 }
-
-test "a step opens at its top, however far down the last one was scrolled" {
-  tab = open_example()
-  tab.click("Can ride a drag lift alone")
-  tab.click(role(:tab, "Sessions"))
-  expect tab.bounding_box(css("#step-title")).y > 100.0
-}

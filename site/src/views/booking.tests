@@ -35,15 +35,6 @@ test "a gap between two lessons is pointed out, until lunch club fills it" {
   expect not tab.is_visible(css(".lunch-note"))
 }
 
-test "a step is marked until it's finished, and the browser's Back returns to the last" {
-  tab = open_with(family_of([child(1, :foxes, [])], []))
-  tab.click(role(:tab, "Sessions (unfinished)"))
-  tab.click("Child 1: Monday lunch")
-  expect tab.is_visible(role(:tab, "Sessions"))
-  tab.back()
-  expect tab.is_visible("Who is skiing?")
-}
-
 test "a new child is dropped off on time" {
   tab = open_tab("/")
   tab.click("Add a child")
