@@ -7,7 +7,7 @@ import ../rules/groups { oldest, youngest }
 import ../rules/registration { Registration, register }
 import ./daily_list { DailyList }
 import ./pickups { counted, show_day }
-import ./sheet { RegistrationSheet }
+import ./registration_sheet { RegistrationSheet }
 import ./steps { StepTitle }
 
 pub view Printing() {

@@ -3,9 +3,9 @@
 import test_tabs { css }
 import ../rules/builders { adult }
 import ../rules/calendar { Day, clock }
-import ../rules/family { JobKind }
+import ../rules/family { Child, JobKind, Part, Slot }
 import ../rules/groups { Group }
-import ../rules/plan { plan_day }
+import ../rules/plan { Plan, plan_day }
 import ../rules/sketches { Sketch }
 import ../rules/wish_model { leaders }
 import ./browsing { open_with }

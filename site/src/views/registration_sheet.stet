@@ -1,0 +1,172 @@
+// The registration, as it's handed in at the club's desk.
+import fields
+import locale
+import extra/data_table
+import ../rules/calendar { clock, hours }
+import ../rules/family { Child, Family, Part, Slot }
+import ../rules/plan { Plan }
+import ../rules/registration { Registration }
+import ../rules/sessions { Session, first_session, lunch_place }
+import ../rules/skills { Skill }
+import ./booking { euros }
+import ./contacts { NameAndPhone, Notes }
+import ./people { Bib }
+import ./sheet { Sheet }
+
+pub view RegistrationSheet(registration: Registration) {
+  <Sheet title="Registration" family={registration.family}>
+    for child in registration.family.children {
+      <ChildSection registration={registration} child={child}/>
+    }
+    <footer>
+      <p class="sum">
+        "Total for the week: " <strong>{euros(registration.family.euros())}</strong>
+      </p>
+      <p>
+        "An arrow shows who takes over when a session ends. The club may hand each child to the adults who are listed for them here, and to nobody else."
+      </p>
+      if registration.family.children.any(child => child.drop_off == :not_planned) {
+        <p>"Where a drop-off is not planned, the family arranges it."</p>
+      }
+      <div class="signing"><span>"Parent or guardian’s signature"</span><span>"Date"</span></div>
+    </footer>
+  </Sheet>
+}
+
+view ChildSection(registration: Registration, child: Child) {
+  family = registration.family
+  group = family.group_of(child) else return
+  born = child.born else return
+  approved = family.adults.filter(adult => adult.approved_for.has(child.id))
+
+  <section class="child">
+    <header>
+      <Bib child={child.id}/>
+      <h4>{child.title()}</h4>
+      if family.skis_with(child) is some(companion) {
+        <p class="companion">"Skis with {companion.title()}"</p>
+      }
+      <strong class="end">"{group.mascot} {group.label}, at the {group.place.label}"</strong>
+    </header>
+    <dl>
+      <dt>"Born"</dt><dd>{locale.date(born, :long)}</dd>
+      <dt>"Skiing"</dt><dd>{skiing(child, family)}</dd>
+      if not child.notes.is_blank() {
+        <dt>"Notes"</dt><dd><strong><Notes text={child.notes}/></strong></dd>
+      }
+      <dt>"May go with"</dt>
+      <dd>
+        for position, adult in approved {
+          if position > 0 { " " }
+          <NameAndPhone
+            adult={adult}
+            punctuation={if position < approved.size - 1 { "," } else { "" }}
+          />
+        }
+      </dd>
+      <dt>"Fees"</dt><dd>{euros(child.euros())}</dd>
+      if child.days_booked(:lunch) > 0 {
+        <dt>"Lunch club"</dt><dd>"At the {lunch_place.label}"</dd>
+      }
+    </dl>
+    <WeekTable child={child} rows={registration.plans.map(plan => day_row(plan, child))}/>
+  </section>
+}
+
+fn skiing(child: Child, family: Family) -> Text {
+  if child.answers.conflict() is some(conflict) {
+    lead = if family.skis_with(child) is none {
+      "In the easier group until the answers are settled"
+    } else {
+      "The answers conflict"
+    }
+
+    return "{lead}: said to {conflict.harder.can}, but perhaps not to {conflict.easier.can}."
+  }
+
+  best = Skill.all.get(child.answers.level() - 1) else return "Beginner."
+  "Can {best.can}."
+}
+
+const unbooked = "–"
+const unplanned = "Drop-off not planned"
+
+data DayRow { day: Text, drop_off: Text, morning: Text, lunch: Text, afternoon: Text }
+DayRow is fields.Fields
+
+fn day_row(plan: Plan, child: Child) -> DayRow {
+  DayRow {
+    day: plan.day.label,
+    drop_off: drop_off_cell(plan, child),
+    morning: cell(plan, child, :morning),
+    lunch: cell(plan, child, :lunch),
+    afternoon: cell(plan, child, :afternoon),
+  }
+}
+
+fn drop_off_cell(plan: Plan, child: Child) -> Text {
+  first = first_session(child.id, plan.sessions) else return unbooked
+  job = plan.drop_offs.first_where(it => it.slot.child == child.id)
+    else return "{unplanned}. Due at the {first.place.label} at {clock(first.start)}"
+  adult = plan.rota.adult_for(job) else panic("a registration has no open drop-offs")
+  "{clock(job.time)}{if child.drop_off == :early { " (early)" } else { "" }}, brought by {adult.title()}"
+}
+
+fn cell(plan: Plan, child: Child, part: Part) -> Text {
+  slot = Slot { child: child.id, day: plan.day, part }
+  if plan.sessions.first_where(it => it.slot == slot) is some(session) {
+    return "{hours(session.start, session.end)} → {taken_over_by(plan, session)}"
+  }
+
+  morning = plan.pickups.first_where(it => it.slot == Slot { ..slot, part: :morning })
+  if part == :lunch and morning is some(pickup) and pickup.back_at is not none {
+    "Out with {plan.rota.adult_for(pickup)?.title() else panic("a registration has no open pickups")}"
+  } else {
+    unbooked
+  }
+}
+
+fn taken_over_by(plan: Plan, session: Session) -> Text {
+  if plan.rota.duties.first_where(it => it.job.ends(session)) is some(duty) {
+    return duty.adult.title()
+  }
+
+  if session.slot.part == :morning { "lunch club" } else { "lesson" }
+}
+
+view WeekTable(child: Child, rows: List<DayRow>) {
+  live columns = [
+    data_table.column("day", "Day", sortable: false),
+    data_table.column("drop_off", "Drop-off", sortable: false),
+  ] + Part.all.map(part => data_table.column(part.name, part.label, sortable: false))
+  live table = data_table.table(rows, row => row.day, @columns)
+
+  <data_table.Table table={@table} label="{child.title()}’s drop-offs, sessions and handovers">
+    view cell(row, field) {
+      column = @table.column_for(field) else panic("every cell is in a column")
+      <DayCell column={column} text={@table.cell_text(row, field)}/>
+    }
+  </data_table.Table>
+}
+
+// On a narrow screen the table has no headings, so each cell is a line with its own label, and what
+// isn't booked is left out.
+view DayCell(column: data_table.Column, text: Str) {
+  if column.field == "day" {
+    {text}
+  } else if text != unbooked {
+    <div class="entry">
+      <span class="narrow-only muted">"{column.label} "</span>
+      if text.strip_prefix(unplanned) is some(rest) {
+        <span class="wide-only">{text}</span><span class="narrow-only">"Not planned{rest}"</span>
+      } else {
+        <span>{text}</span>
+      }
+    </div>
+  } else {
+    <span class="wide-only">{text}</span>
+
+    // Only a day without sessions has no drop-off.
+    if column.field == "drop_off" { <span class="narrow-only muted">"No sessions"</span> }
+  }
+}
