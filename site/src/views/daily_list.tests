@@ -1,5 +1,7 @@
 import test_tabs { BrowserTab, css, open_tab }
-import ../rules/builders { adult, all_day, ana, ben, child, early, family_of, leo, mia, on_time }
+import ../rules/builders {
+  adult, adults_named, all_day, ana, ben, child, early, family_of, leo, mia, on_time, theo,
+}
 import ./browsing { open_finished_example, open_step, open_with }
 
 with test_tabs
@@ -129,4 +131,17 @@ test "a child who begins with lunch club is brought to the Clubhouse, on the way
     "12:00 Collect Leo at the Meadow Lift",
     "15:30 Collect Mia at the Snow Garden",
   ]
+}
+
+test "drop-offs that are just 45 minutes apart have a walk between them, which takes free time" {
+  children = [early(mia(:foxes, all_day)), on_time(theo(:chicks, all_day))]
+  expect monday_of(open_step(:print, children, adults_named(["Ana"])), "Ana")[..3] == [
+    "8:45 Bring Mia to the Larch Chair",
+    "Leave by 9:12: it’s a walk of 18 min, with 27 min to spare",
+    "9:30 Bring Theo to the Snow Garden",
+  ]
+
+  busy = open_step(:pickups, children, [ana(["8:00–9:00", "9:15–17:00"])])
+  expect busy.texts(css(".gap h3")) == ["Nobody brings Theo to the Snow Garden at 9:30"]
+  expect busy.texts(css(".fixes button:not(.link)")) == ["Mark Ana as free 9:00–9:15"]
 }

@@ -1,5 +1,7 @@
-import test_tabs { css, role }
-import ../rules/builders { adult, all_day, ana, ben, child, early, family_of, leo, mia, on_time }
+import test_tabs { BrowserTab, css, role }
+import ../rules/builders {
+  adult, adults_named, all_day, ana, ben, child, early, family_of, leo, mia, on_time,
+}
 import ../rules/calendar { Day }
 import ../rules/family { Child, Part }
 import ../rules/groups { Group }
@@ -94,4 +96,28 @@ test "a lunch pickup's place and return take two lines at most, on a screen of a
     expect tab.bounding_box(css("{lunch} .who")).x > tab.bounding_box(css("{lunch} .bib")).x
     expect not tab.overflows_horizontally(css("html"))
   }
+}
+
+// Presses some controls on the Sessions step, and then reads the day's first job.
+fn first_job_after(tab: BrowserTab, controls: [Str]) -> Text {
+  tab.visit("/?step=sessions")
+  for control in controls { tab.click(control) }
+  tab.visit("/?step=pickups")
+  expect tab.count(css(".passed-over")) == 0
+  job_rows(tab)[0]
+}
+
+test "the choice for a drop-off stays with its session, and lies unused while that has none" {
+  children = [on_time(mia(:foxes, [:morning, :afternoon]))]
+  tab = open_step(:pickups, children, adults_named(["Ana", "Ben"]))
+  tab.click("Who brings Mia at 9:00")
+  tab.click(role(:option, "Ben"))
+
+  early_with_ben = "8:45 | Mia | Early drop-off | Larch Chair | Ben"
+  expect first_job_after(tab, ["Mia’s drop-off: Early"]) == early_with_ben
+  expect first_job_after(tab, ["Mia: Monday morning"])
+    == "13:15 | Mia | Early drop-off | Larch Chair | Ana"
+  expect first_job_after(tab, ["Mia: Monday morning"]) == early_with_ben
+  expect first_job_after(tab, ["Mia’s drop-off: Not planned", "Mia’s drop-off: On time"])
+    == "9:00 | Mia | Drop-off | Larch Chair | Ben"
 }

@@ -1,5 +1,5 @@
 import test_tabs { BrowserTab, css }
-import ../rules/builders { adult, ana, ben, family_of, leo, mia, on_time }
+import ../rules/builders { adult, adults_named, ana, ben, early, family_of, leo, mia, on_time }
 import ./browsing { does_print, open_finished_example, open_step, open_with }
 
 with test_tabs
@@ -71,6 +71,30 @@ test "on a narrow screen, each line of a day has a label, and none is just a das
       "Lunch club 12:00–13:30 → Ben",
     ] + rest
   expect not tab.overflows_horizontally(css("html"))
+}
+
+test "on a narrow screen, a day has lines only for its drop-off and what's booked" {
+  var child = early(mia(:foxes, [:lunch, :afternoon]))
+  for part in [Part.morning, :lunch] { child.book(:tuesday, part, true) }
+  tab = open_step(:print, [child], adults_named(["Ana"]))
+  tab.resize(390, 800)
+  expect lines_of(tab, 1) == [
+    "Monday",
+    "Drop-off 11:45 (early), brought by Ana",
+    "Lunch club 12:00–13:30 → lesson",
+    "Afternoon lesson 13:30–16:00 → Ana",
+    "Tuesday",
+    "Drop-off 8:45 (early), brought by Ana",
+    "Morning lesson 9:00–12:00 → lunch club",
+    "Lunch club 12:00–13:30 → Ana",
+    "Wednesday",
+    "No sessions",
+    "Thursday",
+    "No sessions",
+    "Friday",
+    "No sessions",
+  ]
+  expect tab.texts(css(".sum strong")) == ["€127"]
 }
 
 test "the days are a table on a wider screen, and on paper however narrow" {

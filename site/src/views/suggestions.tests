@@ -1,5 +1,7 @@
 import test_tabs { BrowserTab, css, role }
-import ../rules/builders { adult, all_day, ana, ben, child, early, family_of, leo, mia, on_time }
+import ../rules/builders {
+  adult, adults_named, all_day, ana, ben, child, early, family_of, leo, mia, on_time,
+}
 import ../rules/family { Adult, AdultId, Child, ChildId, Slot }
 import ./browsing {
   bringers, does_print, open_day, open_example, open_step, open_with, saved_family,
@@ -101,4 +103,12 @@ test "of two children who start at once, either can be made early" {
   tab.click("Make Mia’s drop-off early, all week")
   expect saved_family(tab).children == [early(first), on_time(second)]
   expect bringers(tab) == ["Ana", "Ana"] and does_print(tab)
+}
+
+test "every adult's reason is given, but only the first four suggestions" {
+  names: List<Str> = ["Ana", "Ben", "Cy", "Di", "Eve"]
+  strangers = adults_named(names).map(it => Adult { ..it, approved_for: Set() })
+  tab = open_step(:pickups, [mia(:foxes, [:morning])], strangers)
+  expect tab.texts(css(".gap li")) == names.map(name => "{name} isn’t approved for Mia.")
+  expect offered(tab) == names[..4].map(name => "Approve {name} to bring and collect Mia, all week")
 }

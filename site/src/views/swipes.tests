@@ -148,6 +148,56 @@ test "a rehearsal plays on through a swipe, and stops where a finger drags it" {
   expect tab.is_visible("Rehearse") and tab.texts(css(".clock")) == ["8:00"]
 }
 
+test "a rehearsal waits under a finger, and a swipe leaves its clock as it was" {
+  tab = open_on_phone(family_with("8:00–17:00"), :pickups)
+  tab.type("Time of day", "870")
+  is_playing = each(true, false)
+  if is_playing { tab.click("Rehearse") }
+  tab.finger_down("Time of day", 1.0, 12.0)
+  wait(5s)
+  expect tab.is_visible("Rehearse") and tab.texts(css(".clock")) == ["8:00"]
+  expect tab.bounding_box(css(".playhead")).x < tab.bounding_box(css(".axis")).x + 2.0
+
+  tab.cancel_touch()
+  expect tab.is_visible("Pause") == is_playing
+  expect tab.texts(css(".clock"))[0].starts_with(if is_playing { "14:" } else { "14:30" })
+}
+
+test "hours that another tab saves while a finger is down are shown once it has gone" {
+  tab = open_on_phone(family_with("8:00–11:00"), :adults)
+  tab.finger_down(anas_slider(), x_of(tab, 15.0), 12.0)
+  tab.store(:local, "family", json.encode(family_with("9:00–12:00")))
+  if each(true, false) { tab.cancel_touch() } else { tab.finger_up() }
+  expect shown_hours(tab) == ["9:00–12:00", "540", "720"]
+  expect saved_family(tab) == family_with("9:00–12:00")
+}
+
+test "a tap on a rehearsal's slider stops it there, and adds nothing to undo" {
+  tab = open_on_phone(family_with("8:00–17:00"), :pickups)
+  tab.click("Rehearse")
+  wait(200ms)
+  tab.finger_down("Time of day", 1.0, 12.0)
+  tab.finger_up()
+  wait(1s)
+  expect tab.is_visible("Rehearse") and tab.texts(css(".clock")) == ["8:00"]
+  expect tab.is_disabled("Undo the last change")
+}
+
+test "a finger on a handle in the adults' order drags that adult, and that's one step to undo" {
+  tab = open_on_phone(family_with("8:00–17:00"), :adults)
+  tab.finger_down(css(".order li:first-child .sortable-handle"), 10.0, 10.0)
+  second = tab.bounding_box(css(".order li:last-child"))
+  order = tab.bounding_box(css(".order"))
+  tab.finger_move(css(".order"), second.x + second.width - order.x, second.y + 10.0 - order.y)
+  tab.finger_up()
+  expect saved_family(tab).adults.map(it => it.name) == ["Ben", "Ana"]
+
+  tab.click("Next: Pickups")
+  expect bringers(tab) == ["Ben"] and collectors(tab) == ["Ben"]
+  tab.click("Undo the last change")
+  expect bringers(tab) == ["Ana"] and collectors(tab) == ["Ana"]
+}
+
 // All that a swipe has to leave as it was, which includes whether there's anything to undo.
 fn state(tab: BrowserTab) -> (Family, Text) { (saved_family(tab), tab.screen()) }
 

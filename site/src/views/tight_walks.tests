@@ -1,5 +1,7 @@
 import test_tabs { BrowserTab, css, role }
-import ../rules/builders { ana, ben, child, early, leo, mia, on_time, sam }
+import ../rules/builders {
+  adults_named, all_day, ana, ben, child, early, leo, mia, on_time, sam, theo,
+}
 import ./browsing { collectors, does_print, open_day, open_example, open_step }
 
 with test_tabs
@@ -76,4 +78,14 @@ test "a tight walk from a drop-off to a return is warned of, and shows on that d
   ]
   expect tab.texts(css(".days [role=tab]:first-child .tight")) == ["Tight walk"]
   expect tab.count(css(".tight")) == 1
+}
+
+test "one minute to spare is in the singular, and the daily list gives the same walk" {
+  children = [on_time(mia(:ibexes, all_day)), early(theo(:chicks, all_day))]
+  tab = open_step(:pickups, children, adults_named(["Ana"]))
+  expect warnings(tab) == [
+    "Ana has 1 minute to spare on the walk from the Gondola at 9:00 to the Snow Garden at 9:15.",
+  ]
+  expect does_print(tab)
+  expect tab.texts(css(".leg"))[0] == "Leave by 9:01: it’s a walk of 14 min, with 1 min to spare"
 }

@@ -270,6 +270,21 @@ test "with a granted wish, a conflict is mentioned, but not as the reason for th
   expect pass(tab, "Mia")[..2] == ["Otters", "Skis with Leo"] and skill_remarks(tab) == [skill]
 }
 
+test "with a granted wish, the pass mentions a blank answer only once the conflict is settled" {
+  var family = siblings()
+  family.children[0].answers = answers("yyy ny")
+  tab = open_wished(family)
+  expect pass(tab, "Mia")[..2] == ["Otters", "Skis with Leo"]
+  expect tab.texts(css(".stamp")) == ["Skill answers conflict"]
+  expect tab.has_text(css(".query"), "Until that’s settled, we’ll go by the easier answer.")
+  expect not does_print(tab)
+  expect tab.texts(css(".todos li, .unsettled")) == ["Mia has skill questions left to answer"]
+
+  tab.visit("/")
+  tab.click("Can’t ski a red run in control yet")
+  expect tab.texts(css(".stamp")) == ["1 question to go"]
+}
+
 test "without a granted wish, a conflict is the reason for the easier group" {
   tab = open_wished(conflicted())
   pick(tab, "Mia", each(nobody, "Theo"))
