@@ -2,11 +2,12 @@
 import fields
 import locale
 import extra/data_table
-import ../rules/calendar { clock, hours }
+import ../rules/calendar { Minute, clock, hours }
 import ../rules/family { Child, Family, Part, Slot }
 import ../rules/plan { Plan }
 import ../rules/registration { Registration }
-import ../rules/sessions { Session, first_session, lunch_place }
+import ../rules/resort { Place }
+import ../rules/sessions { Job, Session, first_session, lunch_place }
 import ../rules/skills { Skill }
 import ./booking { euros }
 import ./contacts { NameAndPhone, Notes }
@@ -88,42 +89,51 @@ fn skiing(child: Child, family: Family) -> Text {
   "Can {best.can}."
 }
 
-const unbooked = "–"
-const unplanned = "Drop-off not planned"
+// What a cell of a child's week says. Its case decides how it's laid out.
+type Cell =
+  | no_sessions
+  | brought(time: Minute, is_early: Bool, adult: Text)
+  | unplanned(place: Place, due: Minute)
+  | session(start: Minute, end: Minute, taken_over_by: Text)
+  | lunch_out(adult: Text)
+  | unbooked
 
-data DayRow { day: Text, drop_off: Text, morning: Text, lunch: Text, afternoon: Text }
+data DayRow { day: Text, drop_off: Cell, morning: Cell, lunch: Cell, afternoon: Cell }
 DayRow is fields.Fields
 
 fn day_row(plan: Plan, child: Child) -> DayRow {
   DayRow {
     day: plan.day.label,
     drop_off: drop_off_cell(plan, child),
-    morning: cell(plan, child, :morning),
-    lunch: cell(plan, child, :lunch),
-    afternoon: cell(plan, child, :afternoon),
+    morning: part_cell(plan, child, :morning),
+    lunch: part_cell(plan, child, :lunch),
+    afternoon: part_cell(plan, child, :afternoon),
   }
 }
 
-fn drop_off_cell(plan: Plan, child: Child) -> Text {
-  first = first_session(child.id, plan.sessions) else return unbooked
+fn drop_off_cell(plan: Plan, child: Child) -> Cell {
+  first = first_session(child.id, plan.sessions) else return :no_sessions
   job = plan.drop_offs.first_where(it => it.slot.child == child.id)
-    else return "{unplanned}. Due at the {first.place.label} at {clock(first.start)}"
-  adult = plan.rota.adult_for(job) else panic("a registration has no open drop-offs")
-  "{clock(job.time)}{if child.drop_off == :early { " (early)" } else { "" }}, brought by {adult.title()}"
+    else return :unplanned(first.place, first.start)
+  :brought(job.time, child.drop_off == :early, adult_name(plan, job))
 }
 
-fn cell(plan: Plan, child: Child, part: Part) -> Text {
+fn part_cell(plan: Plan, child: Child, part: Part) -> Cell {
   slot = Slot { child: child.id, day: plan.day, part }
   if plan.sessions.first_where(it => it.slot == slot) is some(session) {
-    return "{hours(session.start, session.end)} → {taken_over_by(plan, session)}"
+    return :session(session.start, session.end, taken_over_by(plan, session))
   }
 
   morning = plan.pickups.first_where(it => it.slot == Slot { ..slot, part: :morning })
   if part == :lunch and morning is some(pickup) and pickup.back_at is not none {
-    "Out with {plan.rota.adult_for(pickup)?.title() else panic("a registration has no open pickups")}"
+    :lunch_out(adult_name(plan, pickup))
   } else {
-    unbooked
+    :unbooked
   }
+}
+
+fn adult_name(plan: Plan, job: Job) -> Text {
+  plan.rota.adult_for(job)?.title() else panic("a registration has no open jobs")
 }
 
 fn taken_over_by(plan: Plan, session: Session) -> Text {
@@ -144,29 +154,41 @@ view WeekTable(child: Child, rows: List<DayRow>) {
   <data_table.Table table={@table} label="{child.title()}’s drop-offs, sessions and handovers">
     view cell(row, field) {
       column = @table.column_for(field) else panic("every cell is in a column")
-      <DayCell column={column} text={@table.cell_text(row, field)}/>
+      match field {
+        "drop_off" => <DayCell label={column.label} cell={row.drop_off}/>
+        "morning" => <DayCell label={column.label} cell={row.morning}/>
+        "lunch" => <DayCell label={column.label} cell={row.lunch}/>
+        "afternoon" => <DayCell label={column.label} cell={row.afternoon}/>
+        else => "{row.day}"
+      }
     }
   </data_table.Table>
 }
 
-// On a narrow screen the table has no headings, so each cell is a line with its own label, and what
-// isn't booked is left out.
-view DayCell(column: data_table.Column, text: Str) {
-  if column.field == "day" {
-    {text}
-  } else if text != unbooked {
-    <div class="entry">
-      <span class="narrow-only muted">"{column.label} "</span>
-      if text.strip_prefix(unplanned) is some(rest) {
-        <span class="wide-only">{text}</span><span class="narrow-only">"Not planned{rest}"</span>
-      } else {
-        <span>{text}</span>
-      }
-    </div>
-  } else {
-    <span class="wide-only">{text}</span>
-
-    // Only a day without sessions has no drop-off.
-    if column.field == "drop_off" { <span class="narrow-only muted">"No sessions"</span> }
+// On a narrow screen, what isn't booked is left out.
+view DayCell(label: Str, cell: Cell) {
+  match cell {
+    :no_sessions => {
+      <span class="wide-only">"–"</span>
+      <span class="narrow-only muted">"No sessions"</span>
+    }
+    :brought(time, is_early, adult) => <Entry label={label}>
+      <span>"{clock(time)}{if is_early { " (early)" } else { "" }}, brought by {adult}"</span>
+    </Entry>
+    :unplanned(place, time) => <Entry label={label}>
+      due = "Due at the {place.label} at {clock(time)}"
+      <span class="wide-only">"Drop-off not planned. {due}"</span>
+      <span class="narrow-only">"Not planned. {due}"</span>
+    </Entry>
+    :session(start, end, next) => <Entry label={label}>
+      <span>"{hours(start, end)} → {next}"</span>
+    </Entry>
+    :lunch_out(adult) => <Entry label={label}><span>"Out with {adult}"</span></Entry>
+    :unbooked => <span class="wide-only">"–"</span>
   }
+}
+
+// A narrow screen has no headings, so each entry is a line with its own label.
+view Entry(label: Str, children: view()) {
+  <div class="entry"><span class="narrow-only muted">"{label} "</span>children()</div>
 }
