@@ -3,6 +3,7 @@ import unicode
 import ./calendar { Day }
 import ./family { Adult, AdultId, Child, ChildId, Family }
 import ./names { is_nameless, is_shared }
+import ./placement { group_of }
 import ./plan { Plan }
 import ./skills { Skill }
 
@@ -20,7 +21,7 @@ pub type Todo =
 spec fn is_child_complete(child: Child, family: Family) -> Bool {
   not is_nameless(child.name)
     and not is_shared(child.name, family.children.map(it => it.name))
-    and family.group_of(child) is not none
+    and group_of(family, child) is not none
     and (every skill: Skill { child.answers.to(skill) is not none })
     and not child.booked.is_empty()
 }
@@ -70,7 +71,7 @@ fn child_gaps(child: Child, family: Family) -> List<ChildGap> {
     :name => is_nameless(child.name)
     :shared_name => is_shared(child.name, family.children.map(it => it.name))
     :birth_date => child.born is none
-    :club_age => child.born is not none and family.group_of(child) is none
+    :club_age => child.born is not none and group_of(family, child) is none
     :answers => child.answers.unanswered() > 0
     :sessions => child.booked.is_empty()
   })

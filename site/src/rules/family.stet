@@ -3,9 +3,8 @@
 import json { Json }
 import time { Date }
 import ./calendar { Day, Minute, age_on, has_turned }
-import ./groups { Age, Group, is_right_group, place_child, qualifies_for }
 import ./names { is_nameless }
-import ./skills { Answer, Answers, Skill }
+import ./skills { Answers }
 
 // The search for a rota tries sets of jobs, and each further child multiplies their number.
 pub const max_children = 8
@@ -53,29 +52,6 @@ pub fn Child.age(self, week: Date) -> Int? {
   }
 
   age_on(week, try @born)
-}
-
-// The group that the child's own age and answers give. It's private, so that everything else has
-// to go by `Family.group_of`, which takes their wish into account.
-fn Child.own_group(self, week: Date) -> Group? {
-  claim (result is not none) == (@age(week) is some(3..=14))
-  claim if result is some(group) and @age(week) is some(age) {
-    is_right_group(group, age, @answers)
-  }
-
-  place_child(try Age.of(try @age(week)), @answers)
-}
-
-// Why the club can't grant a wish.
-pub type Refusal = no_group | companion_has_no_group | other_age | too_hard
-
-// Returns none if the child can join the companion's group.
-pub fn Child.refusal(self, companion: Child, week: Date) -> Refusal? {
-  own = @own_group(week) else return :no_group
-  wished = companion.own_group(week) else return :companion_has_no_group
-  if wished.band != own.band { return :other_age }
-  if wished.stage.needs > own.stage.needs { return :too_hard }
-  none
 }
 
 pub fn Child.has_booked(self, day: Day, part: Part) -> Bool { @booked.has((day, part)) }
@@ -207,94 +183,6 @@ pub fn Family.adult_name(self, id: AdultId) -> Text { @adult(id)?.title() else "
 // Returns the child whom this one has chosen, whether or not the wish is granted.
 pub fn Family.companion_of(self, child: Child) -> read Child? { @child(try child.companion) }
 
-// Returns the companion, but only while the wish is granted.
-pub fn Family.skis_with(self, child: Child) -> read Child? {
-  companion = try @companion_of(child)
-  if child.refusal(companion, @week) is none { companion } else { none }
-}
-
-// Returns none if the child has no date of birth, or is too young or too old for the club.
-pub fn Family.group_of(self, child: Child) -> Group? {
-  claim (result is not none) == (child.age(@week) is some(3..=14))
-
-  // A wish never takes a child out of their age, or beyond their answers.
-  claim if result is some(group) and child.age(@week) is some(age) {
-    qualifies_for(group, age, child.answers)
-  }
-
-  claim if @skis_with(child) is none and result is some(group) and child.age(@week) is some(age) {
-    is_right_group(group, age, child.answers)
-  }
-
-  // Whatever else was answered or wished, a child who might not be able to stop stays with the
-  // beginners.
-  claim if result is some(group) and child.answers.to(:stop) != :yes { group.stage == :first }
-
-  // Nor does anyone leave the green runs without turning and riding a lift, or go on red ones
-  // without a yes to those. The skills are named here so that a slip in `needs` can't get through.
-  claim if result is some(group) and group.stage is :blue | :red {
-    child.answers.to(:turn) == :yes and child.answers.to(:lift) == :yes
-  }
-
-  claim if result is some(group) and group.stage == :red { child.answers.to(:red) == :yes }
-
-  if @skis_with(child) is some(companion) { return companion.own_group(@week) }
-  child.own_group(@week)
-}
-
-spec fn differs_only_in(changed: Child, child: Child, skill: Skill, answer: Answer) -> Bool {
-  changed.born == child.born and changed.companion == child.companion and every other: Skill {
-    changed.answers.to(other) == if other == skill { some(answer) } else { child.answers.to(other) }
-  }
-}
-
-// A conflict can be settled upward, with a yes to the easier skill, or downward, with a no to the
-// harder one. Until then the child is where the downward answer would put them, which is never
-// harder than where the upward one would. That goes for every conflict, asked about yet or not.
-pub proof fn conflicts_get_the_easier_group(
-  family: Family,
-  child: Child,
-  easier: Skill,
-  harder: Skill,
-  up: Child,
-  down: Child,
-) {
-  require Int(easier) < Int(harder)
-  require child.answers.to(easier) is some(:no | :unsure) and child.answers.to(harder) == :yes
-  require differs_only_in(up, child, easier, :yes) and differs_only_in(down, child, harder, :no)
-  claim family.group_of(child) == family.group_of(down)
-  claim if family.group_of(child) is some(group) {
-    family.group_of(up) is some(upper) and group.stage.needs <= upper.stage.needs
-  }
-
-  // With a granted wish, it makes no difference which way it's settled.
-  claim if family.skis_with(child) is not none { family.group_of(up) == family.group_of(child) }
-}
-
-// A wish is granted just when the companion's group is for the child's age, and needs no skill
-// that they haven't had a yes to. The two are then in one group.
-pub proof fn a_granted_wish_shares_a_group(family: Family, child: Child, companion: Child) {
-  require family.children.has(child) and family.children.has(companion)
-  require child.companion == companion.id
-
-  claim (family.skis_with(child) is not none)
-    == (family.group_of(companion) is some(group)
-      and child.age(family.week) is some(age)
-      and qualifies_for(group, age, child.answers))
-
-  claim if family.skis_with(child) is some(found) {
-    found == companion and family.group_of(child) == family.group_of(companion)
-  }
-}
-
-pub proof fn no_wish_leaves_a_child_in_their_own_group(family: Family, child: Child) {
-  require child.companion is none
-  claim family.skis_with(child) is none
-  claim if family.group_of(child) is some(group) and child.age(family.week) is some(age) {
-    is_right_group(group, age, child.answers)
-  }
-}
-
 pub fn Family.is_chosen(self, id: ChildId) -> Bool { @children.any(it => it.companion == id) }
 
 pub fn Family.can_choose(self, id: ChildId, companion: ChildId) -> Bool {
@@ -317,11 +205,6 @@ pub fn Family.choose_companion(edit self, id: ChildId, companion: ChildId?) {
   claim @children.size == old @children.size
   claim every i, was in old @children {
     @children[i] == if was.id == id and is_allowed { Child { ..was, companion } } else { was }
-  }
-
-  // A wish never changes another child's group.
-  claim every i, was in old @children {
-    if was.id != id { @group_of(@children[i]) == (old self).group_of(was) }
   }
 
   if companion is some(chosen) and not @can_choose(id, chosen) { return }

@@ -4,7 +4,8 @@ import unicode
 import ./calendar { Day, Minute }
 import ./checklist { is_filled_in, todos }
 import ./family { Child, ChildId, Family }
-import ./plan { Plan, bridges_the_gap, goes_straight_on, plan_day }
+import ./placement { group_of }
+import ./plan { Plan, plan_day }
 import ./rota { Duty, Rota }
 import ./sessions { Session, are_the_drop_offs, is_drop_off_for, needs_drop_off, sessions_on }
 
@@ -35,7 +36,7 @@ spec fn is_shared_out(plan: Plan, family: Family) -> Bool {
 
 pub type Registration { pub readonly family: Family, pub readonly plans: List<Plan> }
   // Every child has a group, so every booking is among its day's sessions.
-  claim every child in @family.children { @family.group_of(child) is not none }
+  claim every child in @family.children { group_of(@family, child) is not none }
   claim @plans.size == 5
   claim every day: Day {
     @plans[Int(day)].day == day and @plans[Int(day)].sessions == sessions_on(@family, day)
@@ -82,7 +83,7 @@ pub fn register(family: Family) -> Registration? {
   claim (result is not none)
     == (is_filled_in(family) and every day: Day { plan_day(family, day).open().is_empty() })
 
-  if family.children.any(child => family.group_of(child) is none) { return none }
+  if family.children.any(child => group_of(family, child) is none) { return none }
 
   var plans = List<Plan>()
   for day in Day.all { plans.push(try complete_plan(family, day)) }

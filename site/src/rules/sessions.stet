@@ -2,6 +2,7 @@
 import ./calendar { Day, Minute }
 import ./family { Child, ChildId, Family, JobKind, Part, Slot, early_minutes }
 import ./groups { Group }
+import ./placement { group_of }
 import ./resort { Place, walk }
 
 pub data Session { slot: Slot, place: Place, start: Minute, end: Minute } where start < end
@@ -30,21 +31,21 @@ pub fn session_for(slot: Slot, group: Group) -> Session {
 // Whether the child has booked this session, and it has the place and times of their group.
 pub spec fn is_booked_by(session: Session, child: Child, family: Family, day: Day) -> Bool {
   child.booked.has((day, session.slot.part))
-    and family.group_of(child) is some(group)
+    and group_of(family, child) is some(group)
     and session == session_for(Slot { child: child.id, day, part: session.slot.part }, group)
 }
 
 // A child who has no group yet has no times, and so no sessions.
 fn sessions_of(child: Child, family: Family, day: Day) -> List<Session> {
   claim every part: Part {
-    if child.booked.has((day, part)) and family.group_of(child) is some(group) {
+    if child.booked.has((day, part)) and group_of(family, child) is some(group) {
       result.has(session_for(Slot { child: child.id, day, part }, group))
     }
   }
 
   claim every session in result { is_booked_by(session, child, family, day) }
 
-  group = family.group_of(child) else return []
+  group = group_of(family, child) else return []
   Part.all
     .filter(part => child.has_booked(day, part))
     .map(part => session_for(Slot { child: child.id, day, part }, group))
@@ -63,7 +64,7 @@ pub spec fn follow_one_timetable(a: Session, b: Session) -> Bool {
 pub fn sessions_on(family: Family, day: Day) -> List<Session> {
   claim every child in family.children {
     every part: Part {
-      if child.booked.has((day, part)) and family.group_of(child) is some(group) {
+      if child.booked.has((day, part)) and group_of(family, child) is some(group) {
         result.has(session_for(Slot { child: child.id, day, part }, group))
       }
     }

@@ -6,6 +6,7 @@ import ../form
 import ../rules/calendar { Day, hours }
 import ../rules/family { Child, DropOff, Part, Slot }
 import ../rules/groups { Group }
+import ../rules/placement { group_of }
 import ../rules/sessions { lunch_place, session_for }
 import ./clicks { is_first_click }
 import ./people { Bib, color_of }
@@ -28,7 +29,7 @@ pub view Booking() {
 }
 
 view WeekCard(child: Child) {
-  live group = form.family.group_of(child)
+  live group = group_of(form.family, child)
 
   <article class="panel kid-{color_of(child.id)}" aria-label={child.title()}>
     <header>

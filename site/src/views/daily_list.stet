@@ -3,6 +3,7 @@ import icons { Icon }
 import ../rules/agenda { Leg, Stop, leg_to, stops_of }
 import ../rules/calendar { clock }
 import ../rules/family { Adult, Child, Family }
+import ../rules/placement { group_of }
 import ../rules/plan { Plan }
 import ../rules/registration { Registration }
 import ./contacts { NameAndPhone, Notes }
@@ -28,7 +29,7 @@ pub view DailyList(registration: Registration, adult: Adult) {
 
 // Only those who are approved for this child are named as someone to call.
 view ChildNote(family: Family, child: Child, reader: Adult) {
-  group = family.group_of(child) else return
+  group = group_of(family, child) else return
   others = family.adults.filter(it => it.id != reader.id and it.approved_for.has(child.id))
 
   <p>

@@ -3,12 +3,13 @@ import ../form
 import ../rules/calendar { hours }
 import ../rules/family { Child }
 import ../rules/groups { Group, oldest, youngest }
+import ../rules/placement { group_of, skis_with }
 
 pub view Pass(child: Child) {
   live age = child.age(form.family.week)
 
   <aside class="pass" aria-label="Group for {child.title()}">
-    if form.family.group_of(child) is some(group) and @age is some(age) {
+    if group_of(form.family, child) is some(group) and @age is some(age) {
       <Placed child={child} group={group} age={age}/>
     } else {
       <div class="face blank">
@@ -33,12 +34,12 @@ view Placed(child: Child, group: Group, age: Int) {
     <span class="mascot" key={group} aria-hidden="true">{group.mascot}</span>
     <h4>{group.label}</h4>
     <p>"{group.stage.label} · Age {age}"</p>
-    if form.family.skis_with(child) is some(companion) {
+    if skis_with(form.family, child) is some(companion) {
       <p class="companion">"Skis with {companion.title()}"</p>
     }
     if child.answers.conflict() is not none {
       <strong class="stamp">
-        if form.family.skis_with(child) is none {
+        if skis_with(form.family, child) is none {
           "Easier group until settled"
         } else {
           "Skill answers conflict"

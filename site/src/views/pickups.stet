@@ -5,6 +5,7 @@ import ../form
 import ../rules/agenda { has_tight_walk, stops_of }
 import ../rules/calendar { Day }
 import ../rules/family { Family }
+import ../rules/placement { group_of }
 import ../rules/plan { Plan }
 import ./gaps { Gap }
 import ./job_list { JobList }
@@ -59,7 +60,7 @@ fn verdict(family: Family, plans: [Plan]) -> Text {
     return "Once a child has a group and a session, their drop-offs and pickups will be here."
   }
 
-  if open == 0 and family.children.any(child => family.group_of(child) is none) {
+  if open == 0 and family.children.any(child => group_of(family, child) is none) {
     return "We can’t tell until every child has a group."
   }
 
@@ -71,7 +72,7 @@ fn verdict(family: Family, plans: [Plan]) -> Text {
 }
 
 view Unplaced() {
-  for child in form.family.children if form.family.group_of(child) is none {
+  for child in form.family.children if group_of(form.family, child) is none {
     <p class="alert warning">
       "{child.title()} has no group yet, so their drop-offs and pickups haven’t been checked."
     </p>

@@ -4,6 +4,7 @@ import ../form
 import ../rules/checklist { Todo, fewest_phone_digits }
 import ../rules/family { AdultId, Family }
 import ../rules/groups { oldest, youngest }
+import ../rules/placement { skis_with }
 import ../rules/registration { Registration, register }
 import ./daily_list { DailyList }
 import ./pickups { counted, show_day }
@@ -32,7 +33,7 @@ pub view Printing() {
 view Unsettled() {
   for child in form.family.children if child.answers.conflict() is not none {
     <p class="alert warning unsettled">
-      if form.family.skis_with(child) is none {
+      if skis_with(form.family, child) is none {
         "{child.title()}’s skill answers still conflict, so these sheets use the easier group. Settling them may change the drop-offs and pickups."
       } else {
         "{child.title()}’s skill answers still conflict, and the registration says so."

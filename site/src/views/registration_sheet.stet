@@ -4,6 +4,7 @@ import locale
 import extra/data_table
 import ../rules/calendar { Minute, clock, hours }
 import ../rules/family { Child, Family, Part, Slot }
+import ../rules/placement { group_of, skis_with }
 import ../rules/plan { Plan }
 import ../rules/registration { Registration }
 import ../rules/resort { Place }
@@ -36,7 +37,7 @@ pub view RegistrationSheet(registration: Registration) {
 
 view ChildSection(registration: Registration, child: Child) {
   family = registration.family
-  group = family.group_of(child) else return
+  group = group_of(family, child) else return
   born = child.born else return
   approved = family.adults.filter(adult => adult.approved_for.has(child.id))
 
@@ -44,7 +45,7 @@ view ChildSection(registration: Registration, child: Child) {
     <header>
       <Bib child={child.id}/>
       <h4>{child.title()}</h4>
-      if family.skis_with(child) is some(companion) {
+      if skis_with(family, child) is some(companion) {
         <p class="companion">"Skis with {companion.title()}"</p>
       }
       <strong class="end">"{group.mascot} {group.label}, at the {group.place.label}"</strong>
@@ -76,7 +77,7 @@ view ChildSection(registration: Registration, child: Child) {
 
 fn skiing(child: Child, family: Family) -> Text {
   if child.answers.conflict() is some(conflict) {
-    lead = if family.skis_with(child) is none {
+    lead = if skis_with(family, child) is none {
       "In the easier group until the answers are settled"
     } else {
       "The answers conflict"

@@ -2,6 +2,7 @@
 import widgets/menus
 import ../form
 import ../rules/family { Child, ChildId, Family }
+import ../rules/placement { group_of, refusal }
 import ./people { Bib }
 
 fn choose(id: ChildId, companion: ChildId?) {
@@ -51,7 +52,7 @@ fn why_not_offered(child: Child, other: Child, family: Family) -> Text? {
 fn why_not_granted(child: Child, family: Family) -> Text? {
   companion = try family.companion_of(child)
   (name, theirs) = (child.title(), companion.title())
-  match (try child.refusal(companion, family.week), family.group_of(companion)) {
+  match (try refusal(child, companion, family.week), group_of(family, companion)) {
     (:no_group, _) => "{name} has no group yet."
     (:companion_has_no_group, _) | (_, none) => "{theirs} has no group yet."
     (:other_age, some(group)) => "{name} can’t join {theirs} in the {group.label}, who are aged {group.band.from} to {group.band.to} when the week begins."
