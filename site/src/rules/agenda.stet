@@ -1,11 +1,13 @@
 // One adult's day, as a list of the stops that they make.
 import ./calendar { Day, Minute }
 import ./family { Adult, AdultId, Child, ChildId, one_adult_to_an_id }
+import ./jobs { Job, Round }
 import ./plan { Plan, goes_straight_on }
 import ./registration { Registration, brings }
 import ./resort { Place, walk }
-import ./rota { Duty, Rota, is_free_between }
-import ./sessions { Job, Round, Session, longest_errand_gap }
+import ./rota { Duty, Rota }
+import ./sessions { Session }
+import ./walks { longest_errand_gap }
 
 pub type Errand = bring | collect | collect_for_lunch | bring_back
 

@@ -2,9 +2,9 @@
 // before it's offered, so none merely moves the problem to another child.
 import ./calendar { Day, Minute }
 import ./family { AdultId, ChildId, Family, FreeTime, Part, Slot }
+import ./jobs { Job }
 import ./plan { Plan, plan_day }
 import ./rota { busy_hours }
-import ./sessions { Job }
 
 const most_offered = 4
 

@@ -1,12 +1,12 @@
 // One day of a family's week: its sessions, the drop-offs and pickups, and who makes each.
 import ./calendar { Day }
+import ./drop_offs { are_the_drop_offs, drop_offs_before }
 import ./family { Family }
+import ./jobs { Job }
+import ./pickups { lasts_until_next_session, pickups_after }
 import ./rota { Duty, Rota }
 import ./search
-import ./sessions {
-  Job, Session, are_the_drop_offs, drop_offs_before, follow_one_timetable, lasts_until_next_session,
-  pickups_after, sessions_on,
-}
+import ./sessions { Session, follow_one_timetable, sessions_on }
 
 pub type Plan {
   pub readonly day: Day,

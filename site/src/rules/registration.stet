@@ -3,11 +3,12 @@
 import unicode
 import ./calendar { Day, Minute }
 import ./checklist { is_filled_in, todos }
+import ./drop_offs { are_the_drop_offs, is_drop_off_for, needs_drop_off }
 import ./family { Child, ChildId, Family }
 import ./placement { group_of }
 import ./plan { Plan, plan_day }
 import ./rota { Duty, Rota }
-import ./sessions { Session, are_the_drop_offs, is_drop_off_for, needs_drop_off, sessions_on }
+import ./sessions { Session, sessions_on }
 
 // Either the child's next session begins as this one ends, or one of the family's adults, who is
 // approved for that child, is there at that time.

@@ -2,8 +2,9 @@
 // break the claims below, whoever proposed it.
 import ./calendar { Minute }
 import ./family { Adult, AdultId }
+import ./jobs { Job }
 import ./resort { walk }
-import ./sessions { Job }
+import ./walks { has_time_to_walk, walking_gaps }
 
 pub data Duty { adult: Adult, job: Job }
 
@@ -25,7 +26,7 @@ pub type Rota { pub readonly duties: List<Duty> }
   }
   // The same goes for bringing a child back after lunch.
   claim every a in @duties {
-    every b in @duties { a.adult.id != b.adult.id or a.job.fits_with(b.job) }
+    every b in @duties { a.adult.id != b.adult.id or has_time_to_walk(a.job, b.job) }
   }
   // Nobody is busy while they have to get from one stop to another.
   claim every a in @duties {
@@ -61,13 +62,13 @@ pub fn is_free_to_walk(adult: Adult, job: Job, other: Job) -> Bool {
     result == (is_free_between(adult, job, other) and is_free_between(adult, other, job))
   }
 
-  job.walking_gaps(other).all(((from, to)) => adult.is_free(job.slot.day, from, to))
+  walking_gaps(job, other).all(((from, to)) => adult.is_free(job.slot.day, from, to))
 }
 
 // Returns the hours for which the adult is busy on the way between this job and the others.
 pub fn busy_hours(adult: Adult, job: Job, others: [Job]) -> (Minute, Minute)? {
   var busy = List<Minute>()
-  for (from, to) in others.flat_map(other => job.walking_gaps(other)) {
+  for (from, to) in others.flat_map(other => walking_gaps(job, other)) {
     for minute in from..to {
       if not adult.is_free_at(job.slot.day, minute) { busy.push(minute) }
     }
@@ -94,7 +95,7 @@ pub fn Rota.obstacle(self, adult: Adult, job: Job) -> Obstacle? {
   claim (result is none)
     == (is_approved_for(adult, job) and is_free_for(adult, job) and every duty in @duties {
       duty.adult.id != adult.id
-        or (duty.job.fits_with(job) and is_free_to_walk(adult, job, duty.job))
+        or (has_time_to_walk(duty.job, job) and is_free_to_walk(adult, job, duty.job))
     })
 
   if not is_approved_for(adult, job) { return :not_approved }
@@ -102,7 +103,7 @@ pub fn Rota.obstacle(self, adult: Adult, job: Job) -> Obstacle? {
 
   // A walk that's too long comes first, since no more free time would mend it.
   own = @jobs_of(adult.id)
-  if own.first_where(it => not it.fits_with(job)) is some(other) { return :clash(other) }
+  if own.first_where(it => not has_time_to_walk(it, job)) is some(other) { return :clash(other) }
   :clash(try own.first_where(it => not is_free_to_walk(adult, job, it)))
 }
 

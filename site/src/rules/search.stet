@@ -2,8 +2,9 @@
 // fewest drop-offs. It only proposes, and the rota has the last word, so a mistake here can't send
 // the wrong adult.
 import ./family { Adult }
+import ./jobs { Job, Round }
 import ./rota { Duty, Rota, is_free_to_walk }
-import ./sessions { Job, Round }
+import ./walks { has_time_to_walk }
 
 // A set of jobs, with a bit for each position in their list.
 type Picks = u32
@@ -86,7 +87,9 @@ fn fullest_shares(rota: Rota, adult: Adult, jobs: [Job]) -> List<Picks> {
     // The shares so far hold only earlier jobs.
     var clashing: Picks = 0
     for at, other in jobs[..position] {
-      if not (job.fits_with(other) and is_free_to_walk(adult, job, other)) { clashing |= only(at) }
+      if not (has_time_to_walk(job, other) and is_free_to_walk(adult, job, other)) {
+        clashing |= only(at)
+      }
     }
 
     shares = fullest(shares + shares.map(share => (share & ~clashing) | only(position)))

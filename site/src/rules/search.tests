@@ -43,7 +43,7 @@ fn every_share(rota: Rota, adult: Adult, pickups: [Job]) -> List<Int> {
     if rota.obstacle(adult, pickup) is not none { continue }
     var clashing = 0
     for at, other in pickups[..position] {
-      if not (pickup.fits_with(other) and is_free_to_walk(adult, pickup, other)) {
+      if not (has_time_to_walk(pickup, other) and is_free_to_walk(adult, pickup, other)) {
         clashing |= 1 << at
       }
     }

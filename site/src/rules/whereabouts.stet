@@ -2,9 +2,10 @@
 // that a rehearsal moves smoothly.
 import ./agenda { stops_of }
 import ./family { AdultId, ChildId }
+import ./jobs { Job, Round, handover_minutes }
 import ./plan { Plan }
 import ./resort { Place, route, walk }
-import ./sessions { Job, Round, Session, first_session, handover_minutes }
+import ./sessions { Session, first_session }
 
 // A share runs from 0 at the start of a footpath, or the top of a run, to 1 at its end.
 pub type Spot =

@@ -3,10 +3,11 @@ import icons { Icon }
 import ../form
 import ../rules/calendar { clock, hours }
 import ../rules/family { Adult, Family }
+import ../rules/jobs { Job }
 import ../rules/plan { Plan }
 import ../rules/resort { walk }
 import ../rules/rota { Obstacle, busy_hours }
-import ../rules/sessions { Job }
+import ../rules/walks { closest_stops, has_time_to_walk }
 import ./suggestions { Suggestions }
 
 // Returns the rest of a sentence that begins with the adult's name.
@@ -21,7 +22,7 @@ pub fn explain(obstacle: Obstacle, adult: Adult, job: Job, family: Family) -> Te
 }
 
 fn explain_clash(adult: Adult, job: Job, other: Job, family: Family) -> Text {
-  (mine, theirs) = job.closest_stops(other)
+  (mine, theirs) = closest_stops(job, other)
   name = family.child_name(other.slot.child)
   errand = match other.kind {
     :drop_off => "brings {name} to"
@@ -30,7 +31,7 @@ fn explain_clash(adult: Adult, job: Job, other: Job, family: Family) -> Text {
   }
 
   other_stop = "{errand} the {other.place.label} at {clock(theirs)}"
-  if job.fits_with(other) and busy_hours(adult, job, [other]) is some((from, to)) {
+  if has_time_to_walk(job, other) and busy_hours(adult, job, [other]) is some((from, to)) {
     return "{other_stop}, and isn’t free {hours(from, to)} to walk between the two"
   }
 

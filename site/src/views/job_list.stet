@@ -5,8 +5,8 @@ import widgets/menus
 import ../form
 import ../rules/calendar { clock }
 import ../rules/family { Adult, AdultId }
+import ../rules/jobs { Job }
 import ../rules/plan { Plan }
-import ../rules/sessions { Job }
 import ./gaps { explain }
 import ./people { Bib }
 

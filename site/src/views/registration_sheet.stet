@@ -4,11 +4,12 @@ import locale
 import extra/data_table
 import ../rules/calendar { Minute, clock, hours }
 import ../rules/family { Child, Family, Part, Slot }
+import ../rules/jobs { Job }
 import ../rules/placement { group_of, skis_with }
 import ../rules/plan { Plan }
 import ../rules/registration { Registration }
 import ../rules/resort { Place }
-import ../rules/sessions { Job, Session, first_session, lunch_place }
+import ../rules/sessions { Session, first_session, lunch_place }
 import ../rules/skills { Skill }
 import ./booking { euros }
 import ./contacts { NameAndPhone, Notes }

@@ -4,8 +4,8 @@ import ../form
 import ../rules/calendar { hours }
 import ../rules/family { Family }
 import ../rules/fixes { Fix, fixes_for, parts_to_stay_for }
+import ../rules/jobs { Job }
 import ../rules/plan { Plan }
-import ../rules/sessions { Job }
 import ./booking { euros }
 import ./clicks { is_first_click }
 import ./steps

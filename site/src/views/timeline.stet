@@ -5,8 +5,9 @@ import ../form
 import ../rules/agenda { leg_to, stops_of }
 import ../rules/calendar { clock, hours }
 import ../rules/family { Adult, Child, earliest_free, latest_free }
+import ../rules/jobs { Job }
 import ../rules/plan { Plan }
-import ../rules/sessions { Job, first_session }
+import ../rules/sessions { first_session }
 import ./people { Bib, color_of }
 
 pub const day_starts = earliest_free

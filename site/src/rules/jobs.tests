@@ -1,0 +1,14 @@
+import ./drop_offs { drop_offs_for }
+import ./family { DropOff, Part, earliest_free, latest_free }
+import ./groups { Group }
+import ./pickups { pickups_for }
+
+test "the free times that can be entered reach every job" (
+  group: Group,
+  parts: List<Part>,
+  drop_off: DropOff,
+) {
+  for job in drop_offs_for(group, parts, drop_off) + pickups_for(group, parts) {
+    expect earliest_free <= job.starts_at() < job.done_at() <= latest_free
+  }
+}
