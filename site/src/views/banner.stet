@@ -1,12 +1,6 @@
-import locale
-import time { Date }
 import ../form
 import ../rules/calendar { coming_weeks }
-
-pub fn week_title(monday: Date) -> Text {
-  friday = monday.plus_days(4) else monday
-  "{locale.date(monday, :month_and_day)} – {locale.date(friday)}"
-}
+import ./wording { week_title }
 
 pub view Banner() {
   <header class="banner" id="top">

@@ -11,8 +11,7 @@ import ../rules/sessions { lunch_place, session_for }
 import ./clicks { is_first_click }
 import ./people { Bib, color_of }
 import ./steps { StepTitle }
-
-pub fn euros(amount: Int) -> Text { "€{amount.with_commas()}" }
+import ./wording { euros }
 
 pub view Booking() {
   <div class="step">

@@ -1,43 +1,12 @@
 // A drop-off or pickup that nobody can make, with each adult's reason.
 import icons { Icon }
 import ../form
-import ../rules/calendar { clock, hours }
+import ../rules/calendar { clock }
 import ../rules/family { Adult, Family }
 import ../rules/jobs { Job }
 import ../rules/plan { Plan }
-import ../rules/resort { walk }
-import ../rules/rota { Obstacle, busy_hours }
-import ../rules/walks { closest_stops, has_time_to_walk }
 import ./suggestions { Suggestions }
-
-// Returns the rest of a sentence that begins with the adult's name.
-pub fn explain(obstacle: Obstacle, adult: Adult, job: Job, family: Family) -> Text {
-  match obstacle {
-    :not_approved => "isn’t approved for {family.child_name(job.slot.child)}"
-    :not_free if job.kind == :drop_off or job.back_at is not none =>
-      "isn’t free for all of {hours(job.starts_at(), job.done_at())}"
-    :not_free => "isn’t free at {clock(job.time)}"
-    :clash(other) => explain_clash(adult, job, other, family)
-  }
-}
-
-fn explain_clash(adult: Adult, job: Job, other: Job, family: Family) -> Text {
-  (mine, theirs) = closest_stops(job, other)
-  name = family.child_name(other.slot.child)
-  errand = match other.kind {
-    :drop_off => "brings {name} to"
-    :pickup if theirs == other.time => "collects {name} at"
-    :pickup => "brings {name} back to"
-  }
-
-  other_stop = "{errand} the {other.place.label} at {clock(theirs)}"
-  if has_time_to_walk(job, other) and busy_hours(adult, job, [other]) is some((from, to)) {
-    return "{other_stop}, and isn’t free {hours(from, to)} to walk between the two"
-  }
-
-  time_left = if mine == theirs { "no time" } else { "{(mine - theirs).abs()} minutes" }
-  "{other_stop}, which leaves {time_left} for a walk of {walk(job.place, other.place)} minutes"
-}
+import ./wording { explain }
 
 fn heading(family: Family, plan: Plan, job: Job) -> Str {
   var clashing = List<Job>()

@@ -7,8 +7,8 @@ import ../rules/calendar { clock }
 import ../rules/family { Adult, AdultId }
 import ../rules/jobs { Job }
 import ../rules/plan { Plan }
-import ./gaps { explain }
 import ./people { Bib }
+import ./wording { explain }
 
 pub view JobList(plan: Plan) {
   <section class="panel">

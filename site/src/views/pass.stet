@@ -4,6 +4,7 @@ import ../rules/calendar { hours }
 import ../rules/family { Child }
 import ../rules/groups { Group, oldest, youngest }
 import ../rules/placement { group_of, skis_with }
+import ./wording { conflict_remarks }
 
 pub view Pass(child: Child) {
   live age = child.age(form.family.week)
@@ -37,14 +38,8 @@ view Placed(child: Child, group: Group, age: Int) {
     if skis_with(form.family, child) is some(companion) {
       <p class="companion">"Skis with {companion.title()}"</p>
     }
-    if child.answers.conflict() is not none {
-      <strong class="stamp">
-        if skis_with(form.family, child) is none {
-          "Easier group until settled"
-        } else {
-          "Skill answers conflict"
-        }
-      </strong>
+    if conflict_remarks(form.family, child) is some(remarks) {
+      <strong class="stamp">{remarks.on_pass}</strong>
     } else if child.answers.unanswered() > 0 {
       <strong class="stamp">
         "{child.answers.unanswered().with_noun("question", "questions")} to go"

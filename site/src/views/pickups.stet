@@ -13,6 +13,7 @@ import ./rehearsal { Rehearsal }
 import ./steps { StepTitle }
 import ./tight_walks { TightWalks }
 import ./timeline { Timeline }
+import ./wording { counted }
 
 var day = Day.monday
 
@@ -44,13 +45,6 @@ pub view Pickups() {
       }
     </tabs.Panel>
   </div>
-}
-
-pub fn counted(drop_offs: Int, pickups: Int) -> Text {
-  var counts = List<Text>()
-  if drop_offs > 0 { counts.push(drop_offs.with_noun("drop-off", "drop-offs")) }
-  if pickups > 0 { counts.push(pickups.with_noun("pickup", "pickups")) }
-  counts.join(" and ")
 }
 
 fn verdict(family: Family, plans: [Plan]) -> Text {

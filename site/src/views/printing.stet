@@ -4,12 +4,12 @@ import ../form
 import ../rules/checklist { Todo, fewest_phone_digits }
 import ../rules/family { AdultId, Family }
 import ../rules/groups { oldest, youngest }
-import ../rules/placement { skis_with }
 import ../rules/registration { Registration, register }
 import ./daily_list { DailyList }
-import ./pickups { counted, show_day }
+import ./pickups { show_day }
 import ./registration_sheet { RegistrationSheet }
 import ./steps { StepTitle }
+import ./wording { conflict_remarks, counted }
 
 pub view Printing() {
   live registration = register(form.family)
@@ -31,14 +31,9 @@ pub view Printing() {
 }
 
 view Unsettled() {
-  for child in form.family.children if child.answers.conflict() is not none {
-    <p class="alert warning unsettled">
-      if skis_with(form.family, child) is none {
-        "{child.title()}’s skill answers still conflict, so these sheets use the easier group. Settling them may change the drop-offs and pickups."
-      } else {
-        "{child.title()}’s skill answers still conflict, and the registration says so."
-      }
-    </p>
+  for child in form.family.children {
+    remarks = conflict_remarks(form.family, child) else continue
+    <p class="alert warning unsettled">{remarks.before_printing}</p>
   }
 }
 

@@ -11,10 +11,10 @@ import ../rules/registration { Registration }
 import ../rules/resort { Place }
 import ../rules/sessions { Session, first_session, lunch_place }
 import ../rules/skills { Skill }
-import ./booking { euros }
 import ./contacts { NameAndPhone, Notes }
 import ./people { Bib }
 import ./sheet { Sheet }
+import ./wording { conflict_remarks, euros }
 
 pub view RegistrationSheet(registration: Registration) {
   <Sheet title="Registration" family={registration.family}>
@@ -77,15 +77,7 @@ view ChildSection(registration: Registration, child: Child) {
 }
 
 fn skiing(child: Child, family: Family) -> Text {
-  if child.answers.conflict() is some(conflict) {
-    lead = if skis_with(family, child) is none {
-      "In the easier group until the answers are settled"
-    } else {
-      "The answers conflict"
-    }
-
-    return "{lead}: said to {conflict.harder.can}, but perhaps not to {conflict.easier.can}."
-  }
+  if conflict_remarks(family, child) is some(remarks) { return remarks.on_registration }
 
   best = Skill.all.get(child.answers.level() - 1) else return "Beginner."
   "Can {best.can}."

@@ -1,6 +1,6 @@
 // The frame that the registration and the daily lists are both printed in.
 import ../rules/family { Family }
-import ./banner { week_title }
+import ./wording { week_title }
 
 pub view Sheet(title: Str, family: Family, children: view()) {
   <article class="panel sheet light" aria-label={title}>

@@ -6,9 +6,9 @@ import ../rules/family { Family }
 import ../rules/fixes { Fix, fixes_for, parts_to_stay_for }
 import ../rules/jobs { Job }
 import ../rules/plan { Plan }
-import ./booking { euros }
 import ./clicks { is_first_click }
 import ./steps
+import ./wording { euros }
 
 fn wording(fix: Fix, family: Family) -> Text {
   match fix {
