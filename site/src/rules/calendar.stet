@@ -12,6 +12,10 @@ pub table Day | label: Str  | short: Str {
 // A time of day at the resort, in minutes after midnight.
 pub type Minute = Int where 0 <= it <= 1440
 
+// Every drop-off and pickup falls between these times, so free hours go no further.
+pub const day_starts = 8 * 60
+pub const day_ends = 17 * 60
+
 pub fn clock(minute: Int) -> Text { "{minute / 60}:{(minute % 60).zero_pad(2)}" }
 
 pub fn hours(from: Int, to: Int) -> Text { "{clock(from)}–{clock(to)}" }

@@ -2,7 +2,7 @@
 // it.
 import json { Json }
 import time { Date }
-import ./calendar { Day, Minute, age_on, has_turned }
+import ./calendar { Day, Minute, age_on, day_ends, day_starts, has_turned }
 import ./names { is_nameless }
 import ./skills { Answers }
 
@@ -73,15 +73,11 @@ pub fn Child.days_booked(self, part: Part) -> Int { Day.all.count(day => @has_bo
 
 pub fn Child.euros(self) -> Int { Part.all.sum(part => @days_booked(part) * part.euros) }
 
-// Every drop-off and pickup falls between these times.
-pub const earliest_free = 8 * 60
-pub const latest_free = 17 * 60
-
 // Some hours in which an adult can be at a meeting point. They include `from` but not `to`.
 pub data FreeTime { days: Set<Day>, from: Minute, to: Minute } where from <= to
 
 pub fn FreeTime.all_week() -> FreeTime {
-  FreeTime { days: Set.of(Day.all), from: earliest_free, to: latest_free }
+  FreeTime { days: Set.of(Day.all), from: day_starts, to: day_ends }
 }
 
 pub fn FreeTime.set_day(edit self, day: Day, is_free: Bool) {

@@ -1,5 +1,6 @@
+import ./calendar { day_ends, day_starts }
 import ./drop_offs { drop_offs_for }
-import ./family { DropOff, Part, earliest_free, latest_free }
+import ./family { DropOff, Part }
 import ./groups { Group }
 import ./pickups { pickups_for }
 
@@ -9,6 +10,6 @@ test "the free times that can be entered reach every job" (
   drop_off: DropOff,
 ) {
   for job in drop_offs_for(group, parts, drop_off) + pickups_for(group, parts) {
-    expect earliest_free <= job.starts_at() < job.done_at() <= latest_free
+    expect day_starts <= job.starts_at() < job.done_at() <= day_ends
   }
 }

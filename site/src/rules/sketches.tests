@@ -1,10 +1,7 @@
 // The families that tests generate. A test takes a sketch as a parameter, and asks for its family.
 import ./builders { adult, child, family_of }
-import ./calendar { Day }
-import ./family {
-  Adult, AdultId, Child, ChildId, DropOff, Family, FreeTime, JobKind, Part, Slot, earliest_free,
-  latest_free,
-}
+import ./calendar { Day, day_ends, day_starts }
+import ./family { Adult, AdultId, Child, ChildId, DropOff, Family, FreeTime, JobKind, Part, Slot }
 import ./groups { Group }
 
 type Quarter = Int where 0 <= it <= 12
@@ -85,8 +82,8 @@ fn ChildSketch.child(self, id: Int) -> Child {
 }
 
 fn AdultSketch.adult(self, id: Int, children: Int) -> Adult {
-  (from, to) = (earliest_free + 15 * @late_by, latest_free - 15 * @early_by)
-  leaves = earliest_free + 15 * @break_at
+  (from, to) = (day_starts + 15 * @late_by, day_ends - 15 * @early_by)
+  leaves = day_starts + 15 * @break_at
   returns = leaves + 15 * @break_length
 
   Adult {
@@ -127,7 +124,7 @@ pub fn BusySketch.family(self) -> Family {
   var family = @sketch.family()
   for position, week in @appointments {
     var free = List<FreeTime>()
-    for from in earliest_free..latest_free by 15 {
+    for from in day_starts..day_ends by 15 {
       days = Day.all
         .filter(day => not week[Int(day)].any(it => it?.time() == from))
         .filter(day => not @errands[position][Int(day)].any(it => it?.time() == from))

@@ -2,8 +2,8 @@
 import icons { Icon }
 import widgets/range_slider { Range, Slider }
 import ../form
-import ../rules/calendar { Day, clock, hours }
-import ../rules/family { Adult, AdultId, FreeTime, earliest_free, latest_free }
+import ../rules/calendar { Day, clock, day_ends, day_starts, hours }
+import ../rules/family { Adult, AdultId, FreeTime }
 import ./clicks { is_first_click }
 import ./swipes { SwipeGuard }
 
@@ -122,7 +122,7 @@ view TimeRow(adult: Adult, position: Int, time: FreeTime) {
 }
 
 fn percent_along(minute: Int) -> F64 {
-  F64(minute - earliest_free) * 100.0 / F64(latest_free - earliest_free)
+  F64(minute - day_starts) * 100.0 / F64(day_ends - day_starts)
 }
 
 view HoursSlider(label: Str, edit range: Range, on.change) {
@@ -144,8 +144,8 @@ view HoursSlider(label: Str, edit range: Range, on.change) {
     class.new={@is_new}
     style.--from="{percent_along(@range.low)}%"
     style.--to="{percent_along(@range.high)}%"
-    min={earliest_free}
-    max={latest_free}
+    min={day_starts}
+    max={day_ends}
     step={step_minutes}
     value={edit @range}
     on.input={on.change()}
@@ -153,6 +153,6 @@ view HoursSlider(label: Str, edit range: Range, on.change) {
     on.mousedown={if not is_first_click(event) { event.prevent_default() }}
   />
   <div class="scale" aria-hidden="true">
-    for minute in earliest_free..=latest_free by 60 { <span>{clock(minute)}</span> }
+    for minute in day_starts..=day_ends by 60 { <span>{clock(minute)}</span> }
   </div>
 }

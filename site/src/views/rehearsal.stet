@@ -1,12 +1,11 @@
 // Plays a planned day out on the map.
 import icons { Icon }
 import ../form
-import ../rules/calendar { clock }
+import ../rules/calendar { clock, day_starts }
 import ../rules/plan { Plan }
 import ./figures { Figures, narration }
 import ./resort_map { ResortMap }
 import ./swipes { SwipeGuard }
-import ./timeline { day_starts }
 
 const rehearsal_ends = 16.0 * 60.0 + 15.0
 

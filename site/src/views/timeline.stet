@@ -3,15 +3,12 @@ import icons { Icon }
 import page
 import ../form
 import ../rules/agenda { leg_to, stops_of }
-import ../rules/calendar { clock, hours }
-import ../rules/family { Adult, Child, earliest_free, latest_free }
+import ../rules/calendar { clock, day_ends, day_starts, hours }
+import ../rules/family { Adult, Child }
 import ../rules/jobs { Job }
 import ../rules/plan { Plan }
 import ../rules/sessions { first_session }
 import ./people { Bib, color_of }
-
-pub const day_starts = earliest_free
-const day_ends = latest_free
 
 fn percent(minutes: Int) -> F64 { F64(minutes) * 100.0 / F64(day_ends - day_starts) }
 
