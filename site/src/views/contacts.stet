@@ -4,8 +4,25 @@ import unicode
 import ../rules/checklist { fewest_phone_digits }
 import ../rules/family { Adult }
 
+// The ways to punctuate a list of adults.
+pub table Listing | after_each: Str | between: Str | after_last: Str {
+  with_commas     | ","             | " "          | ""
+  ending_sentence | ""              | " or "       | "."
+}
+
+pub view Contacts(adults: [Adult], listing: Listing) {
+  for position, adult in adults {
+    is_last = position == adults.size - 1
+    if position > 0 { "{listing.between}" }
+    <NameAndPhone
+      adult={adult}
+      punctuation={if is_last { listing.after_last } else { listing.after_each }}
+    />
+  }
+}
+
 // The punctuation goes with the number, so that it can't begin a line.
-pub view NameAndPhone(adult: Adult, punctuation: Str) {
+view NameAndPhone(adult: Adult, punctuation: Str) {
   <span class="contact">
     <bdi>{adult.title()}</bdi>
     " "

@@ -6,7 +6,7 @@ import ../rules/family { Adult, Child, Family }
 import ../rules/placement { group_of }
 import ../rules/plan { Plan }
 import ../rules/registration { Registration }
-import ./contacts { NameAndPhone, Notes }
+import ./contacts { Contacts, Notes }
 import ./people { Bib }
 import ./sheet { Sheet }
 
@@ -38,13 +38,7 @@ view ChildNote(family: Family, child: Child, reader: Adult) {
       "Only you may {if child.drop_off == :not_planned { "collect" } else { "bring or collect" }} them."
     } else {
       "If you’re held up, call "
-      for position, other in others {
-        if position > 0 { " or " }
-        <NameAndPhone
-          adult={other}
-          punctuation={if position < others.size - 1 { "" } else { "." }}
-        />
-      }
+      <Contacts adults={others} listing={:ending_sentence}/>
     }
     if not child.notes.is_blank() { <strong>" Note: " <Notes text={child.notes}/></strong> }
   </p>

@@ -11,7 +11,7 @@ import ../rules/registration { Registration }
 import ../rules/resort { Place }
 import ../rules/sessions { Session, first_session, lunch_place }
 import ../rules/skills { Skill }
-import ./contacts { NameAndPhone, Notes }
+import ./contacts { Contacts, Notes }
 import ./people { Bib }
 import ./sheet { Sheet }
 import ./wording { conflict_remarks, euros }
@@ -58,15 +58,7 @@ view ChildSection(registration: Registration, child: Child) {
         <dt>"Notes"</dt><dd><strong><Notes text={child.notes}/></strong></dd>
       }
       <dt>"May go with"</dt>
-      <dd>
-        for position, adult in approved {
-          if position > 0 { " " }
-          <NameAndPhone
-            adult={adult}
-            punctuation={if position < approved.size - 1 { "," } else { "" }}
-          />
-        }
-      </dd>
+      <dd><Contacts adults={approved} listing={:with_commas}/></dd>
       <dt>"Fees"</dt><dd>{euros(child.euros())}</dd>
       if child.days_booked(:lunch) > 0 {
         <dt>"Lunch club"</dt><dd>"At the {lunch_place.label}"</dd>
