@@ -5,7 +5,7 @@ import ../form
 import ../rules/calendar { Day, clock, day_ends, day_starts, hours }
 import ../rules/family { Adult, AdultId, FreeTime }
 import ./clicks { is_first_click }
-import ./swipes { SwipeGuard }
+import ./swipes { SwipeGuard, swipe_guard }
 
 const step_minutes = 15
 
@@ -51,38 +51,26 @@ pub view FreeTimes(adult: Adult) {
 }
 
 view TimeRow(adult: Adult, position: Int, time: FreeTime) {
-  // These are the hours that are shown. Under a finger, they aren't saved yet.
-  var range = Range { low: time.from, high: time.to }
-  var is_touched = false
   live label = "{adult.title()}, hours {position + 1}"
+
+  // A finger doesn't bring the focus, so nothing else would make each touch a step to undo.
+  live guard = swipe_guard(
+    Range { low: time.from, high: time.to },
+    on.keep: save_hours(value),
+    on.lift: form.begin_entry(),
+  )
 
   fn set_day(day: Day, is_free: Bool) {
     change_time(adult.id, position, it => it.set_day(day, is_free))
   }
 
-  fn save_hours() {
-    (from, to) = (@range.low, @range.high)
+  fn save_hours(range: Range) {
     change_time(
       adult.id,
       position,
-      it => it = FreeTime { ..it, from, to },
+      it => it = FreeTime { ..it, from: range.low, to: range.high },
       field: "hours {position}",
     )
-  }
-
-  // A finger doesn't bring the focus, so nothing else would make each touch a step to undo.
-  fn save_touch() {
-    form.begin_entry()
-    save_hours()
-  }
-
-  fn show_saved_hours() { @range = Range { low: time.from, high: time.to } }
-
-  // The saved hours can also change without the slider, as when an earlier row is removed.
-  task follow_saved_hours {
-    restart on time.from, time.to
-
-    show_saved_hours()
   }
 
   <div class="time" role="group" aria-label={@label}>
@@ -101,7 +89,7 @@ view TimeRow(adult: Adult, position: Int, time: FreeTime) {
         }
       </div>
       <strong class="end">
-        if time.days.is_empty() { "Pick the days" } else { {hours(@range.low, @range.high)} }
+        if time.days.is_empty() { "Pick the days" } else { {hours(@guard.shown.low, @guard.shown.high)} }
       </strong>
       <button
         class="ghost icon small"
@@ -111,12 +99,8 @@ view TimeRow(adult: Adult, position: Int, time: FreeTime) {
         <Icon name={icons.x}/>
       </button>
     </header>
-    <SwipeGuard is_touched={edit @is_touched} on.keep={save_touch()} on.revert={show_saved_hours()}>
-      <HoursSlider
-        label={@label}
-        range={edit @range}
-        on.change={if not @is_touched { save_hours() }}
-      />
+    <SwipeGuard guard={@guard}>
+      <HoursSlider label={@label} range={@guard.shown} on.slide={@guard.slide(value)}/>
     </SwipeGuard>
   </div>
 }
@@ -125,8 +109,17 @@ fn percent_along(minute: Int) -> F64 {
   F64(minute - day_starts) * 100.0 / F64(day_ends - day_starts)
 }
 
-view HoursSlider(label: Str, edit range: Range, on.change) {
+view HoursSlider(label: Str, range: Range, on.slide: Range) {
   var is_new = true
+
+  // Stet's slider needs a var to move.
+  var thumbs = range
+
+  task follow_the_range {
+    restart on range
+
+    @thumbs = range
+  }
 
   // A touch has no count of clicks, so a slider that has just appeared lets a second tap go by.
   task outlast_a_double_tap {
@@ -142,13 +135,13 @@ view HoursSlider(label: Str, edit range: Range, on.change) {
     high_label="{label}: until"
     class="hours"
     class.new={@is_new}
-    style.--from="{percent_along(@range.low)}%"
-    style.--to="{percent_along(@range.high)}%"
+    style.--from="{percent_along(range.low)}%"
+    style.--to="{percent_along(range.high)}%"
     min={day_starts}
     max={day_ends}
     step={step_minutes}
-    value={edit @range}
-    on.input={on.change()}
+    value={edit @thumbs}
+    on.input={on.slide(@thumbs)}
     on.focusin={event.stop_propagation()}
     on.mousedown={if not is_first_click(event) { event.prevent_default() }}
   />

@@ -9,7 +9,7 @@ import ../rules/placement { group_of }
 import ../rules/plan { Plan }
 import ./gaps { Gap }
 import ./job_list { JobList }
-import ./rehearsal { Rehearsal }
+import ./rehearsal { Rehearsal, rehearsal_time }
 import ./steps { StepTitle }
 import ./tight_walks { TightWalks }
 import ./timeline { Timeline }
@@ -94,15 +94,15 @@ view DayLabel(plan: Plan) {
 fn telling_moment(plan: Plan) -> F64 { F64((plan.open() + plan.pickups).first()?.time else 720) }
 
 view DayPlan(plan: Plan) {
-  var now = telling_moment(plan)
+  live time = rehearsal_time(plan, telling_moment(plan))
 
   <div class="step" tabindex="-1">
     for job in plan.open() key job.id() { <Gap plan={plan} job={job}/> }
     for adult in form.family.adults { <TightWalks plan={plan} adult={adult}/> }
     <div class="side-by-side">
       <JobList plan={plan}/>
-      <Rehearsal plan={plan} now={edit @now}/>
+      <Rehearsal plan={plan} time={@time}/>
     </div>
-    <Timeline plan={plan} now={@now}/>
+    <Timeline plan={plan} now={@time.now}/>
   </div>
 }

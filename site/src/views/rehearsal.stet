@@ -5,7 +5,7 @@ import ../rules/calendar { clock, day_starts }
 import ../rules/plan { Plan }
 import ./figures { Figures, narration }
 import ./resort_map { ResortMap }
-import ./swipes { SwipeGuard }
+import ./swipes { SwipeGuard, swipe_guard }
 
 const rehearsal_ends = 16.0 * 60.0 + 15.0
 
@@ -15,50 +15,49 @@ fn minutes_a_second(plan: Plan, now: F64) -> F64 {
   if is_busy { 7.0 } else { 50.0 }
 }
 
-pub view Rehearsal(plan: Plan, edit now: F64) {
-  var is_playing = false
-  var is_touched = false
+// The time of day that a rehearsal has reached. Moving its slider stops it, but while a finger
+// might only be scrolling, it just waits.
+pub helper rehearsal_time(plan: Plan, opens_at: F64) {
+  var reached = opens_at
+  var is_started = false
 
-  // The time, and whether it was playing, before a finger moved the slider.
-  var before_touch: (F64, Bool)? = none
-  live minute = @now.floor().to_int_clamped(0, 1440)
+  pub live guard = swipe_guard(@reached, on.keep: (@reached, @is_started) = (value, false))
+  pub live now = @guard.shown
+  pub live is_playing = @is_started and not @guard.is_holding
 
   task play {
     run while @is_playing
 
     var last_frame = await Window.next_frame()
-    while @now < rehearsal_ends {
+    while @reached < rehearsal_ends {
       frame = await Window.next_frame()
 
       // A hidden tab gets no frames, so the gap is limited.
       seconds = min(frame - last_frame, 100.0) / 1000.0
       last_frame = frame
-      @now = min(@now + seconds * minutes_a_second(plan, @now), rehearsal_ends)
+      @reached = min(@reached + seconds * minutes_a_second(plan, @reached), rehearsal_ends)
     }
 
-    @is_playing = false
+    @is_started = false
   }
 
-  fn toggle() {
-    if @now >= rehearsal_ends { @now = F64(day_starts) }
-    @is_playing = not @is_playing
+  pub fn toggle() {
+    if @reached >= rehearsal_ends { @reached = F64(day_starts) }
+    @is_started = not @is_playing
   }
+}
 
-  fn scrub(to: Int) {
-    if @is_touched and @before_touch is none { @before_touch = (@now, @is_playing) }
-    (@now, @is_playing) = (F64(to), false)
-  }
-
-  fn revert() { (@now, @is_playing) = @before_touch.take() else return }
+pub view Rehearsal(plan: Plan, time: rehearsal_time) {
+  live minute = time.now.floor().to_int_clamped(0, 1440)
 
   <section class="panel rehearsal" aria-label="Rehearsal">
-    <ResortMap><Figures plan={plan} now={@now}/></ResortMap>
+    <ResortMap><Figures plan={plan} now={time.now}/></ResortMap>
     <div class="controls">
-      <button class="primary" on.click={toggle()}>
-        <Icon name={if @is_playing { icons.pause } else { icons.play }}/>
-        if @is_playing { "Pause" } else { "Rehearse" }
+      <button class="primary" on.click={time.toggle()}>
+        <Icon name={if time.is_playing { icons.pause } else { icons.play }}/>
+        if time.is_playing { "Pause" } else { "Rehearse" }
       </button>
-      <SwipeGuard is_touched={edit @is_touched} on.keep={@before_touch = none} on.revert={revert()}>
+      <SwipeGuard guard={time.guard}>
         <input
           type="range"
           aria-label="Time of day"
@@ -66,14 +65,16 @@ pub view Rehearsal(plan: Plan, edit now: F64) {
           min={day_starts}
           max={rehearsal_ends}
           value={@minute}
-          on.input={scrub(value)}
+          on.input={time.guard.slide(F64(value))}
         />
       </SwipeGuard>
       <strong class="clock">{clock(@minute)}</strong>
     </div>
     <ul class="narration">
       for child in form.family.children {
-        <li><strong>{child.title()}</strong>" {narration(form.family, plan, child.id, @now)}"</li>
+        <li>
+          <strong>{child.title()}</strong>" {narration(form.family, plan, child.id, time.now)}"
+        </li>
       }
     </ul>
   </section>

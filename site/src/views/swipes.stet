@@ -15,10 +15,28 @@ fn Landing.is_drag_or_tap(self, lift: PointerEvent) -> Bool {
   lift.id == @finger and (is_drag or is_tap)
 }
 
-// Goes around a slider. `on.keep` says to keep what the finger did, and `on.revert` to take back
-// whatever hasn't been kept.
-pub view SwipeGuard(edit is_touched: Bool, children: view(), on.keep, on.revert) {
+// Stands between a slider and the value that its owner has `kept`. The slider draws `shown`, and
+// reports each move to `slide`. A move by the mouse or a key goes straight on to `on.keep`. A
+// finger's is held here, and goes on only if it lifts from a drag or a tap, just after `on.lift`.
+// So the owner never has anything to take back.
+pub helper swipe_guard<T: Copy + Equal + Owned>(kept: T, on.keep: T, on.lift) {
+  var is_touched = false
   var landing: Landing? = none
+  var held: T? = none
+
+  pub live shown = @held else kept
+  pub live is_holding = @held is not none
+
+  pub fn slide(to: T) {
+    if @is_touched { @held = to } else { on.keep(to) }
+  }
+
+  // A change from elsewhere, such as another tab, shows at once.
+  task follow_the_owner {
+    restart on kept
+
+    @held = none
+  }
 
   action glide() {
     restart if running
@@ -33,7 +51,8 @@ pub view SwipeGuard(edit is_touched: Bool, children: view(), on.keep, on.revert)
     }
   }
 
-  fn land(at: PointerEvent) {
+  // The rest are for SwipeGuard to call.
+  pub fn land(at: PointerEvent) {
     @landing = Landing {
       finger: at.id,
       x: at.client_x,
@@ -42,25 +61,32 @@ pub view SwipeGuard(edit is_touched: Bool, children: view(), on.keep, on.revert)
     }
   }
 
-  fn lift(at: PointerEvent) {
-    if @is_touched and @landing is some(landing) and landing.is_drag_or_tap(at) { on.keep() }
+  pub fn lift(at: PointerEvent) {
+    if @is_touched and @landing is some(landing) and landing.is_drag_or_tap(at) {
+      on.lift()
+      on.keep(@held.take() else return)
+    }
   }
 
-  fn end_touch() {
-    @is_touched = false
-    on.revert()
-  }
+  pub fn let_go() { @held = none }
 
+  pub fn begin_touch() { @is_touched = true }
+
+  pub fn end_touch() { (@is_touched, @held) = (false, none) }
+}
+
+// Goes around the slider, and tells its guard what the fingers do.
+pub view SwipeGuard<T: Copy + Equal + Owned>(guard: swipe_guard<T>, children: view()) {
   // The pointer is canceled as the page begins to scroll, so it never lifts. But the slider can go
   // on following the finger until the touch ends.
   <div
     style.display="contents"
-    on.pointerdown={land(event)}
-    on.pointerup={lift(event)}
-    on.pointercancel={on.revert()}
-    on.touchstart={@is_touched = true}
-    on.touchend={end_touch()}
-    on.touchcancel={end_touch()}
+    on.pointerdown={guard.land(event)}
+    on.pointerup={guard.lift(event)}
+    on.pointercancel={guard.let_go()}
+    on.touchstart={guard.begin_touch()}
+    on.touchend={guard.end_touch()}
+    on.touchcancel={guard.end_touch()}
   >
     children()
   </div>
