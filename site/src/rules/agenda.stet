@@ -14,7 +14,7 @@ pub type Errand = bring | collect | collect_for_lunch | bring_back
 pub data Stop { time: Minute, place: Place, child: ChildId, errand: Errand, round: Round }
 
 // The walk to a stop from the one before it.
-pub data Leg { from: Place, minutes: Int, leave_by: Int, spare: Int }
+pub data Leg { from: Stop, to: Stop, minutes: Int, leave_by: Int, spare: Int }
 
 spec fn is_first_stop(stop: Stop, job: Job) -> Bool {
   (stop.child, stop.place, stop.time) == (job.slot.child, job.place, job.time)
@@ -107,7 +107,7 @@ fn in_order_of_time(jobs: [Job]) -> List<Stop> {
 }
 
 // Returns none if the adult is there already, or doesn't come straight from the last stop.
-pub fn leg_to(stops: [Stop], position: Int) -> Leg? {
+fn leg_to(stops: [Stop], position: Int) -> Leg? {
   claim (result is not none)
     == (1 <= position < stops.size
       and stops[position - 1].place != stops[position].place
@@ -115,10 +115,10 @@ pub fn leg_to(stops: [Stop], position: Int) -> Leg? {
 
   // Someone who leaves by the time that's given arrives just as they're needed.
   claim if result is some(leg) {
-    leg.from == stops[position - 1].place
-      and leg.minutes == walk(leg.from, stops[position].place)
-      and leg.leave_by + leg.minutes == stops[position].time
-      and stops[position - 1].time + leg.spare == leg.leave_by
+    (leg.from, leg.to) == (stops[position - 1], stops[position])
+      and leg.minutes == walk(leg.from.place, leg.to.place)
+      and leg.leave_by + leg.minutes == leg.to.time
+      and leg.from.time + leg.spare == leg.leave_by
   }
 
   (previous, stop) = (try stops.get(position - 1), try stops.get(position))
@@ -126,36 +126,34 @@ pub fn leg_to(stops: [Stop], position: Int) -> Leg? {
   if previous.place == stop.place or gap > longest_errand_gap { return none }
 
   minutes = walk(previous.place, stop.place)
-  Leg { from: previous.place, minutes, leave_by: stop.time - minutes, spare: gap - minutes }
+  Leg { from: previous, to: stop, minutes, leave_by: stop.time - minutes, spare: gap - minutes }
+}
+
+// Returns the walks that the daily list gives, in order.
+pub fn legs_between(stops: [Stop]) -> List<Leg> {
+  claim every leg: Leg {
+    result.has(leg) == any position in 0..stops.size { leg_to(stops, position) == leg }
+  }
+
+  List.filled_by(stops.size, position => leg_to(stops, position)).filter_map(leg => leg)
 }
 
 // A parent is warned of a walk that has fewer minutes than this to spare.
 const enough_to_spare = 5
 
-pub data TightWalk { from: Stop, to: Stop, spare: Int }
-
-// Returns none unless the daily list gives a walk to this stop, with too little time to spare.
-pub fn tight_walk_to(stops: [Stop], position: Int) -> TightWalk? {
-  claim (result is not none) == (leg_to(stops, position) is some(leg) and leg.spare < 5)
-  claim if result is some(tight) {
-    (tight.from, tight.to) == (stops[position - 1], stops[position])
-      and tight.from.time + walk(tight.from.place, tight.to.place) + tight.spare == tight.to.time
+pub fn tight_legs(stops: [Stop]) -> List<Leg> {
+  claim every leg: Leg {
+    result.has(leg) == (legs_between(stops).has(leg) and leg.spare < 5)
   }
 
-  spare = (try leg_to(stops, position)).spare
-  if spare >= enough_to_spare { return none }
-  TightWalk { from: stops[position - 1], to: stops[position], spare }
+  legs_between(stops).filter(leg => leg.spare < enough_to_spare)
 }
 
 pub fn has_tight_walk(stops: [Stop]) -> Bool {
   claim result
     == any position in 0..stops.size { leg_to(stops, position) is some(leg) and leg.spare < 5 }
 
-  for position in 0..stops.size {
-    if tight_walk_to(stops, position) is not none { return true }
-  }
-
-  false
+  not tight_legs(stops).is_empty()
 }
 
 // Whatever is on an adult's list, it's for a child whom that adult is approved for.

@@ -7,8 +7,8 @@ test "a lunch is two stops, and other pickups fall between them" {
   stops = stops_of(plan_day(family_of(children, [adult(10, [1, 2])]), :monday), AdultId(10))
   expect stops.map(stop => (stop.time, stop.errand))
     == [(705, Errand.collect_for_lunch), (720, :collect), (795, :bring_back), (930, :collect)]
-  expect leg_to(stops, 1) == Leg { from: :garden, minutes: 7, leave_by: 713, spare: 8 }
-  expect leg_to(stops, 0) is none and leg_to(stops, 2) is none
+  expect legs_between(stops)
+    == [Leg { from: stops[0], to: stops[1], minutes: 7, leave_by: 713, spare: 8 }]
 }
 
 test "each covered job is on just one list, and no list is rushed" (sketch: Sketch, day: Day) {

@@ -1,6 +1,6 @@
 // One adult's sheet, with where they have to be on each day.
 import icons { Icon }
-import ../rules/agenda { Leg, Stop, leg_to, stops_of }
+import ../rules/agenda { Leg, Stop, legs_between, stops_of }
 import ../rules/calendar { clock }
 import ../rules/family { Adult, Child, Family }
 import ../rules/placement { group_of }
@@ -46,6 +46,7 @@ view ChildNote(family: Family, child: Child, reader: Adult) {
 
 view DaySection(family: Family, plan: Plan, adult: Adult) {
   live stops = stops_of(plan, adult.id)
+  live legs = legs_between(@stops)
 
   <section class="day">
     <h4>"{plan.day.label} {family.date_of(plan.day).day}"</h4>
@@ -54,7 +55,7 @@ view DaySection(family: Family, plan: Plan, adult: Adult) {
     } else {
       <ol>
         for position, stop in @stops key position {
-          if leg_to(@stops, position) is some(leg) {
+          if @legs.first_where(it => it.to == stop) is some(leg) {
             <li class="leg"><Icon name={icons.footprints}/>{leg_wording(leg)}</li>
           }
           <li class="stop">

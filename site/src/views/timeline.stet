@@ -2,7 +2,7 @@
 import icons { Icon }
 import page
 import ../form
-import ../rules/agenda { leg_to, stops_of }
+import ../rules/agenda { legs_between, stops_of }
 import ../rules/calendar { clock, day_ends, day_starts, hours }
 import ../rules/family { Adult, Child }
 import ../rules/jobs { Job }
@@ -184,15 +184,13 @@ view AdultLane(plan: Plan, adult: Adult) {
           data-tip="Free {hours(time.from, time.to)}"
         ></Span>
       }
-      for position, stop in @stops key position {
-        if leg_to(@stops, position) is some(leg) {
-          <Span
-            from={leg.leave_by}
-            to={stop.time}
-            class="walk"
-            data-tip="{leg.minutes} min from the {leg.from.label}"
-          ></Span>
-        }
+      for leg in legs_between(@stops) key leg.to {
+        <Span
+          from={leg.leave_by}
+          to={leg.to.time}
+          class="walk"
+          data-tip="{leg.minutes} min from the {leg.from.place.label}"
+        ></Span>
       }
       for minute in Set.of(@stops.map(stop => stop.time)) {
         <Span from={minute} to={minute} class="stop">
