@@ -54,4 +54,6 @@ pub fn Job.done_at(self) -> Minute {
 }
 
 // The times at which the adult has to be at the meeting point.
-pub fn Job.stops(self) -> [Minute; 2] { [@time, @back_at else @time] }
+pub fn Job.stop_times(self) -> List<Minute> {
+  if @back_at is some(back) { [@time, back] } else { [@time] }
+}

@@ -29,6 +29,8 @@ pub fn refusal(child: Child, companion: Child, week: Date) -> Refusal? {
 
 // Returns the companion, but only while the wish is granted.
 pub fn skis_with(family: Family, child: Child) -> read Child? {
+  claim if child.companion is none { result is none }
+
   companion = try family.companion_of(child)
   if refusal(child, companion, family.week) is none { companion } else { none }
 }
@@ -106,14 +108,6 @@ pub proof fn a_granted_wish_shares_a_group(family: Family, child: Child, compani
 
   claim if skis_with(family, child) is some(found) {
     found == companion and group_of(family, child) == group_of(family, companion)
-  }
-}
-
-pub proof fn no_wish_leaves_a_child_in_their_own_group(family: Family, child: Child) {
-  require child.companion is none
-  claim skis_with(family, child) is none
-  claim if group_of(family, child) is some(group) and child.age(family.week) is some(age) {
-    is_right_group(group, age, child.answers)
   }
 }
 

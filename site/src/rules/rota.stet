@@ -40,8 +40,8 @@ pub type Rota { pub readonly duties: List<Duty> }
 // When two stops are at different places and at most 45 minutes apart, the adult is free for the
 // whole time between them.
 pub spec fn is_free_between(adult: Adult, a: Job, b: Job) -> Bool {
-  every from in a.stops() {
-    every to in b.stops() {
+  every from in a.stop_times() {
+    every to in b.stop_times() {
       if a.slot.day == b.slot.day and a.place != b.place and to - from <= 45 {
         every minute in from..to { adult.is_free_at(a.slot.day, minute) }
       }

@@ -12,8 +12,9 @@ pub fn has_time_to_walk(job: Job, other: Job) -> Bool {
       and (if other.back_at is some(back) { (back - job.time).abs() >= minutes })
       and (if job.back_at is some(a) and other.back_at is some(b) { (a - b).abs() >= minutes }))
 
-  job.stops()
-    .all(mine => other.stops().all(theirs => (mine - theirs).abs() >= walk(job.place, other.place)))
+  job.stop_times().all(
+    mine => other.stop_times().all(theirs => (mine - theirs).abs() >= walk(job.place, other.place))
+  )
 }
 
 // After a longer gap than this, there's no telling where the adult will be coming from.
@@ -24,14 +25,14 @@ pub const longest_errand_gap = 45
 pub fn walking_gaps(job: Job, other: Job) -> List<(Minute, Minute)> {
   if job.place == other.place { return [] }
 
-  job.stops()
-    .flat_map(mine => other.stops()
+  job.stop_times()
+    .flat_map(mine => other.stop_times()
       .map(theirs => if mine < theirs { (mine, theirs) } else { (theirs, mine) }))
     .filter(((from, to)) => to - from <= longest_errand_gap)
 }
 
-// Returns the stop of the one job and the stop of the other that are nearest to each other in time.
-pub fn closest_stops(job: Job, other: Job) -> (Minute, Minute) {
-  pairs = job.stops().flat_map(mine => other.stops().map(theirs => (mine, theirs)))
+// Returns the time of a stop of each job, for the two that are nearest to each other.
+pub fn closest_times(job: Job, other: Job) -> (Minute, Minute) {
+  pairs = job.stop_times().flat_map(mine => other.stop_times().map(theirs => (mine, theirs)))
   pairs.min_by(((mine, theirs)) => (mine - theirs).abs()) else panic("every job has a stop")
 }

@@ -12,7 +12,7 @@ table answer_label(answer: Answer) -> Str {
   :unsure => "Not sure"
 }
 
-fn first_name(child: Child) -> Text {
+fn name_or_your_child(child: Child) -> Text {
   if is_nameless(child.name) { "your child" } else { child.title() }
 }
 
@@ -21,7 +21,7 @@ pub view Questions(child: Child) {
 
   <div class="questions" tabindex="-1">
     <header>
-      <h4>"Can {first_name(child)}…"</h4>
+      <h4>"Can {name_or_your_child(child)}…"</h4>
       <button
         class="link"
         on.click={form.change_child(child.id, it => it.answers = Answers.never_skied())}
@@ -45,7 +45,7 @@ view Question(child: Child, skill: Skill, is_queried: Bool) {
     class="question"
     class.queried={is_queried}
     role="radiogroup"
-    aria-label="Can {first_name(child)} {skill.can}?"
+    aria-label="Can {name_or_your_child(child)} {skill.can}?"
   >
     <p>"{skill.can}?" <small>{skill.detail}</small></p>
     <div class="answers">
@@ -67,7 +67,7 @@ view Question(child: Child, skill: Skill, is_queried: Bool) {
 
 // Each button changes just the one answer that it names. If another conflict is left, it's next.
 view Query(child: Child, conflict: Conflict) {
-  live name = first_name(child)
+  live name = name_or_your_child(child)
   live doubt = if child.answers.to(conflict.easier) == :no { "can’t" } else { "might not" }
 
   fn settle(click: PointerEvent, skill: Skill, answer: Answer) {

@@ -11,7 +11,7 @@ const rehearsal_ends = 16.0 * 60.0 + 15.0
 
 // The day slows down around the stops, which are the part worth watching.
 fn minutes_a_second(plan: Plan, now: F64) -> F64 {
-  is_busy = plan.jobs().any(it => it.stops().any(time => -16.0 < now - F64(time) < 5.0))
+  is_busy = plan.jobs().any(it => it.stop_times().any(time => -16.0 < now - F64(time) < 5.0))
   if is_busy { 7.0 } else { 50.0 }
 }
 

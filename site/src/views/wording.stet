@@ -7,7 +7,7 @@ import ../rules/jobs { Job }
 import ../rules/placement { skis_with }
 import ../rules/resort { walk }
 import ../rules/rota { Obstacle, busy_hours }
-import ../rules/walks { closest_stops, has_time_to_walk }
+import ../rules/walks { closest_times, has_time_to_walk }
 
 pub fn euros(amount: Int) -> Text { "€{amount.with_commas()}" }
 
@@ -59,7 +59,7 @@ pub fn explain(obstacle: Obstacle, adult: Adult, job: Job, family: Family) -> Te
 }
 
 fn explain_clash(adult: Adult, job: Job, other: Job, family: Family) -> Text {
-  (mine, theirs) = closest_stops(job, other)
+  (mine, theirs) = closest_times(job, other)
   name = family.child_name(other.slot.child)
   errand = match other.kind {
     :drop_off => "brings {name} to"
