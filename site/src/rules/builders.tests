@@ -58,7 +58,7 @@ pub fn adult(id: Int, approved_for: [Int]) -> Adult {
   }
 }
 
-// Makes adults who are free all week and approved for every child. Their phones are 555 0101 and up.
+// Makes adults who are free all week and approved for every child, with phones from 555 0101 up.
 pub fn adults_named(names: [Str]) -> List<Adult> {
   List.filled_by(names.size, i => {
     Adult { ..adult(10 + i, every_child), name: names[i], phone: "555 010{i + 1}" }

@@ -89,7 +89,11 @@ view TimeRow(adult: Adult, position: Int, time: FreeTime) {
         }
       </div>
       <strong class="end">
-        if time.days.is_empty() { "Pick the days" } else { {hours(@guard.shown.low, @guard.shown.high)} }
+        if time.days.is_empty() {
+          "Pick the days"
+        } else {
+          {hours(@guard.shown.low, @guard.shown.high)}
+        }
       </strong>
       <button
         class="ghost icon small"
